@@ -1,0 +1,88 @@
+// Lists every convincing reading, as its number and then its doubts.
+fn readings(prose: Str) -> Text {
+  var found = List<Text>()
+  for place in find(prose) {
+    for reading in place.readings {
+      found.push(
+        "{reading.number}" + reading.evidence.doubts.map(doubt => " {doubt.name}").join("")
+      )
+    }
+  }
+
+  found.join(", ")
+}
+
+test readings {
+  "a new pavilion.3 The roof"  => "3"
+  "a new pavilion,12 which"    => "12"
+  "the pavilion3 was new"      => "3"
+  "the pavilion3, which"       => "3"
+  "the pavilion3—a shed"       => "3"
+  "le café.104"                => "104"
+  "he said \"never.\"3 Then"   => "3"
+  "(in 1921)3 the club"        => "3"
+  "in the 1920s.3 The"         => "3"
+  "played at Lord's.3 The"     => "3"
+  "rose by 10%.3 The"          => "3"
+  "the pavilion.3,4 The"       => "3, 4"
+  "founded in 1921.3 The"      => "3"
+  "founded in 1921,3 and"      => "3"
+  "the season 1921-22.3 The"   => "3"
+  "opened in 19213 the club"   => "3 inside_year"
+  "it cost £250.3 The"         => "3 after_number"
+  "the pavilion. 3 The roof"   => "3 detached"
+  "the pavilion.3The roof"     => "3 joined"
+  "joined the MCC3 in time"    => "3 after_initials"
+  "joined Ashby F.C.3 The"     => "3 after_initials"
+  "the pavilion.3 May was wet" => "3 before_month"
+}
+
+test "years, quantities and references aren't markers" {
+  expect readings(
+    each(
+      "founded in 1921 by 3 men",
+      "founded.1921 was wet",
+      "in1921 the club",
+      "a crowd of 19213.",
+      "it cost £3.50 a year",
+      "it cost £1921.50 Sterling",
+      "about 2.3 miles",
+      "some 2,300 came",
+      "it ran 1921.3 miles",
+      "a 3.5 Litre Bentley",
+      "at 7.30 Mr Ames spoke",
+      "at 2:30 sharp",
+      "they won 3-1 at home",
+      "they won,3-1 at home",
+      "on 3.5.21 they met",
+      "the club's3rd team",
+      "see p.3 and No.4 and vol.2",
+      "see p. 3 The end",
+      "under Rule3 he left",
+      "about12 came",
+      "on the A4 road",
+      "the U12 side",
+      "they walked on,3 miles",
+      "they raised3 pounds",
+      "they met on Saturday,3 May",
+      "on June3 they met",
+      "it closed. 3 members left",
+      "it closed. 3 Members left",
+      "it closed. 3 May was wet",
+      "it rose,3% a year",
+      "a c1ub tie",
+      "the class of '21 met",
+      "he was 6'3 tall",
+      "the pavilion.03 The",
+      "3",
+      "",
+    )
+  ) == ""
+}
+
+type Year = Int where 1000 <= it <= 2099
+
+test "a year is never a marker, whatever is around it" (year: Year) {
+  before = each("in ", "in", "club.", "club. ", "club,", "(")
+  expect readings("{before}{year}{each("", ".", " The", ", and")}") == ""
+}

@@ -1,0 +1,171 @@
+// Scores a possible marker by its surroundings. `before` and `after` are the rest of the page's
+// prose on each side of it.
+import unicode
+import ./words { first_char, last_char, last_word, next_word }
+
+// What a marker is attached to.
+pub table Anchor | points: Int {
+  punctuation    | 90
+  word           | 80
+  year           | 80
+}
+
+// A reason to check a match by eye, and what it takes off the score.
+pub table Doubt  | cost: Int | message: Str {
+  joined         | 15        | "no space follows it"
+  after_initials | 25        | "it follows initials or capitals, and may be part of a name"
+  detached       | 30        | "a space comes before it, so it may be an ordinary number"
+  inside_year    | 30        | "it was split from the end of a year"
+  before_month   | 35        | "it may be the day of a month"
+  after_number   | 40        | "it may be part of the number before it"
+}
+
+pub data Evidence { anchor: Anchor, doubts: List<Doubt> = [] }
+
+// A lower score isn't convincing.
+pub const min_score = 40
+
+pub fn Evidence.score(self) -> Int { @anchor.points - @doubts.sum(doubt => doubt.cost) }
+
+// Weighs the digits of `number` as a marker. Returns none if they're plainly something else.
+pub fn weigh(before: Str, number: Int, after: Str) -> Evidence? {
+  if continues_number(number, after) { return none }
+  var evidence = try what_precedes(before, number, after)
+  if words.starts_upper(after) { evidence.doubts.push(:joined) }
+  if words.months.has(next_word(after)) and words.starts_upper(after.trim_start()) {
+    if not words.ends_sentence(before) or evidence.doubts.has(:detached) { return none }
+    evidence.doubts.push(:before_month)
+  }
+
+  evidence
+}
+
+// Whether what follows makes this an ordinal, an amount, a score, a date or the like.
+fn continues_number(number: Int, after: Str) -> Bool {
+  next = first_char(after) else return false
+  if next.is_space() {
+    unit = next_word(after)
+    return words.starts_lower(unit) and words.units.has(unit)
+  }
+
+  rest = after[next.utf8_size()..]
+  match next {
+    ',' if leading_number(rest) == number + 1 => false  // Two markers in a row.
+    '.' | ',' | ':' | '–' => words.starts_digit(rest)
+    '-' => not rest.starts_with("-")
+    ';' | '!' | '?' | '—' => false
+    else =>
+      not words.is_closer(next) and not (words.starts_upper(after) and words.starts_lower(rest))
+  }
+}
+
+fn leading_number(text: Str) -> Int? {
+  unicode.split_prefix_where(text, c => c.is_digit()).0.to_int()
+}
+
+fn what_precedes(before: Str, number: Int, after: Str) -> Evidence? {
+  last = try last_char(before)
+  if last == ' ' { return after_space(before[..before.size - 1], after) }
+  if last.is_digit() { return inside_year(before) }
+  if words.is_letter(last) { return after_word(last_word(before)) }
+  if follows_marker(before, number) { return Evidence { anchor: :punctuation } }
+  after_punctuation(before, after)
+}
+
+// As in "the club3".
+fn after_word(word: Str) -> Evidence? {
+  if word.char_count() < 3 and word != "it" and word != "up" { return none }
+  if words.number_leaders.has(word) or words.months.has(word) { return none }
+  if unicode.upper(word) == word { return Evidence { anchor: :word, doubts: [:after_initials] } }
+  Evidence { anchor: :word }
+}
+
+fn is_punctuation(c: Char) -> Bool {
+  c is '.' | ',' | ';' | ':' | '!' | '?' | '…' or words.is_closer(c)
+}
+
+// As in "the club.3", but not "p.3".
+fn after_punctuation(before: Str, after: Str) -> Evidence? {
+  (stem, marks) = unicode.split_suffix_where(before, c => is_punctuation(c))
+  if marks.is_empty() { return none }
+  if last_char(stem) is some('0'..='9') { return after_figures(stem, marks, after) }
+  if last_char(stem) is some('%' | '½' | '¼' | '¾') { return Evidence { anchor: :punctuation } }
+
+  word = last_word(stem)
+  if word.is_empty() or marks is "'" | "’" and word.size < 3 { return none }
+  if marks == "." {
+    lead = stem[..stem.size - word.size]
+    is_suffix = last_char(lead) is some('0'..='9' | '\'' | '’')  // As in "1920s" or "Lord's".
+    is_initial = word.char_count() == 1 and not is_suffix
+    if words.abbreviations.has(word)
+        and not is_suffix
+        and not (is_initial and lead.ends_with(".")) {
+      return none
+    }
+
+    if is_initial {
+      return Evidence { anchor: :punctuation, doubts: [:after_initials] }
+    }
+  }
+
+  Evidence { anchor: :punctuation }
+}
+
+// As in "in 1921.3 The", but not "2.3", "2,300" or "2:30".
+fn after_figures(stem: Str, marks: Str, after: Str) -> Evidence? {
+  is_year = ends_with_year(stem)
+  match marks {
+    "." if is_year and starts_sentence(after) => Evidence { anchor: :year }
+    "," if is_year => Evidence { anchor: :year }
+    "." if opens_plainly(after) => Evidence { anchor: :punctuation, doubts: [:after_number] }
+    "." | "," | ":" | "'" | "’" => none
+    else => Evidence { anchor: :punctuation }
+  }
+}
+
+// As in "in 19213 the".
+fn inside_year(before: Str) -> Evidence? {
+  if not ends_with_year(before) { return none }
+  leader = last_word(unicode.split_suffix_where(before, c => c.is_digit()).0.trim_end())
+  if not words.year_leaders.has(leader) and not words.months.has(leader) { return none }
+  Evidence { anchor: :year, doubts: [:inside_year] }
+}
+
+// As in "the club. 3 The". Anywhere else, a number that stands alone is just a number.
+fn after_space(before: Str, after: Str) -> Evidence? {
+  if not words.ends_sentence(before) or not starts_sentence(after) { return none }
+  if words.units.has(next_word(after)) { return none }
+  var evidence = try after_punctuation(before, after)
+  evidence.doubts.push(:detached)
+  evidence
+}
+
+// Whether this is the second of two markers, as in "the club.3,4".
+fn follows_marker(before: Str, number: Int) -> Bool {
+  lead = before.strip_suffix("{number - 1},") else return false
+  last = last_char(lead) else return false
+  if words.is_letter(last) { return after_word(last_word(lead)) is not none }
+  after_punctuation(lead, "") is not none
+}
+
+// Whether `text` ends with a year or a season, such as 1921 or 1921-22, that isn't a sum of money.
+fn ends_with_year(text: Str) -> Bool {
+  (lead, figures) = unicode.split_suffix_where(text, c => c.is_digit() or c is '-' | '–' | '/')
+  if last_char(lead) is some('£' | '$' | '€' | '.') { return false }
+  year = leading_number(figures) else return false
+  1500 <= year <= 2099
+}
+
+// Whether a new sentence, a new paragraph or the end of the page comes next.
+fn starts_sentence(after: Str) -> Bool {
+  rest = after.trim_start()
+  gap = after[..after.size - rest.size]
+  if rest.is_empty() or gap.count("\n") > 1 { return true }
+  if gap.is_empty() { return false }
+  words.starts_upper(rest) or first_char(rest) is some('"' | '“' | '‘' | '\'' | '(')
+}
+
+fn opens_plainly(after: Str) -> Bool {
+  word = next_word(after)
+  words.starts_upper(word) and words.sentence_openers.has(word)
+}

@@ -1,0 +1,85 @@
+// What the program knows about English words, and how it finds the words next to a number.
+import unicode
+
+// The letters that `text` ends with, which may be none.
+pub fn last_word(text: Str) -> Str { unicode.split_suffix_where(text, c => is_letter(c)).1 }
+
+// The letters that come first in `text`, after any spaces or line breaks.
+pub fn next_word(text: Str) -> Str {
+  unicode.split_prefix_where(text.trim_start(), c => is_letter(c)).0
+}
+
+pub fn is_letter(c: Char) -> Bool { unicode.is_letter(c) }
+
+pub fn first_char(text: Str) -> Char? {
+  var rest = text
+  rest.next_char()
+}
+
+pub fn last_char(text: Str) -> Char? {
+  var rest = text
+  rest.next_back()
+}
+
+pub fn starts_lower(text: Str) -> Bool { first_char(text) is some(c) and unicode.is_lower(c) }
+pub fn starts_upper(text: Str) -> Bool { first_char(text) is some(c) and unicode.is_upper(c) }
+pub fn starts_digit(text: Str) -> Bool { first_char(text) is some(c) and c.is_digit() }
+
+// A quotation mark or a bracket that can close a phrase.
+pub fn is_closer(c: Char) -> Bool { c is '"' | '\'' | '”' | '’' | '»' | ')' | ']' }
+
+pub fn without_closers(text: Str) -> Str { unicode.split_suffix_where(text, c => is_closer(c)).0 }
+
+pub fn ends_sentence(text: Str) -> Bool {
+  last_char(without_closers(text.trim_end())) is some('.' | '!' | '?' | '…')
+}
+
+pub type WordList { words: Set<Text> }
+
+fn WordList.of(text: Str) -> WordList {
+  var words = Set<Text>()
+  for word in text.words() { words.add(word) }
+  WordList { words }
+}
+
+pub fn WordList.has(self, word: Str) -> Bool { @words.has(word.lower_ascii()) }
+
+pub const months = WordList.of("""
+  january february march april may june july august september october november december
+  jan feb mar apr jun jul aug sep sept oct nov dec
+  """)
+
+// The full stop after one of these doesn't end a sentence, as in "p.3" or "Mr.S Jones".
+pub const abbreviations = WordList.of("""
+  p pp no nos vol vols ch chap fig figs pl col cols para sec art pt div ed c ca approx est v vs
+  fol ff ms mr mrs dr st rev rs jan feb mar apr jun jul aug sep sept oct nov dec
+  """)
+
+// A number that's stuck to one of these has only lost its space, as in "about12" or "Rule3".
+pub const number_leaders = WordList.of("""
+  the and but for from with about some only just nearly almost over under than least were was had
+  has have all another first last next top aged scored cost numbered totalled totaled between page
+  pages chapter volume figure plate number rule division section round grade class room
+  """)
+
+// A number before one of these is a quantity.
+pub const units = WordList.of("""
+  am pm second seconds minute minutes hour hours day days week weeks month months year years season
+  seasons times inch inches foot feet ft yard yards yds mile miles mm cm km metre metres meter meters
+  acre acres lb lbs oz kg stone ton tons pint pints gallon gallons mph knots degrees pound pounds
+  shilling shillings pence guinea guineas dollar dollars cents euros per percent dozen hundred
+  thousand million man men women boys girls people member members player players spectators votes
+  teams clubs boats games matches wins goal goals point points run runs wicket wickets overs tries
+  holes lengths laps
+  """)
+
+// With a capital letter, one of these starts a sentence and can't be part of a name or a measure.
+pub const sentence_openers = WordList.of("""
+  the this that these those there then it its he she they we his her their our in on at by for from
+  after before when while with but however although since during an
+  """)
+
+// A number after one of these is probably a year.
+pub const year_leaders = WordList.of("""
+  in since until till during before after early late spring summer autumn winter
+  """)
