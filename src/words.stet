@@ -83,3 +83,8 @@ pub const sentence_openers = WordList.of("""
 pub const year_leaders = WordList.of("""
   in since until till during before after early late spring summer autumn winter
   """)
+
+// A line that begins with one of these, after its number, is very likely a note.
+pub const citation_openers = WordList.of("""
+  ibid idem op loc cf see minutes interview letter quoted source www http https
+  """)

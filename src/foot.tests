@@ -1,0 +1,62 @@
+fn note_numbered(number: Int) -> Note {
+  label = Label { scanned: "{number}", number, opening: :sentence }
+  Note { number, label, text: "Ibid.", line: 1 }
+}
+
+// The page's notes as "number=text". `previous` is the last number before it, or 0.
+fn notes_of(previous: Int, page: Str) -> Text {
+  layout = split(page, if previous > 0 { note_numbered(previous) } else { none })
+  layout.notes.map(note => "{note.number}={note.text}").join(" | ")
+}
+
+test "a page is split into its prose, its notes and its number" {
+  layout = split("It began.1\n\n______\n1 Minutes,\n  1921.\n\n- 7 -\n", none)
+  expect layout.prose == "It began.1"
+  expect layout.notes.map(note => (note.number, note.text, note.line))
+    == [(1, "Minutes,\n1921.", 4)]
+  expect layout.footer == "- 7 -"
+}
+
+test "notes are found with a rule, a blank line or neither" {
+  gap = each("\n-----\n", "\n\n", "\n")
+  expect notes_of(0, "It began.1 It grew.2{gap}1 Ann.\n2 Bob.") == "1=Ann. | 2=Bob."
+}
+
+test "a note needs no marker to be found" {
+  expect notes_of(0, "It began.\n\n1 Ann.") == "1=Ann."
+  expect notes_of(6, "It began.\n\n7 Ann.") == "7=Ann."
+  expect notes_of(6, "It began.\n\n1 Ann.") == "1=Ann."
+  expect notes_of(0, "It began.15\n\n14 Ann.\n\n15 Bob.") == "14=Ann. | 15=Bob."
+}
+
+test "numbers may skip, or restart within a page" {
+  expect notes_of(2, "A club.3 Its end.5\n\n3 Ann.\n5 Bob.") == "3=Ann. | 5=Bob."
+  expect notes_of(6, "The end.\n\nII\n\nThe war.1\n\n7 Ann.\n\n1 Bob.") == "7=Ann. | 1=Bob."
+}
+
+test "a date or an amount at the start of a note's line doesn't begin another" {
+  expect notes_of(0, "It began.1 It grew.2\n\n1 Minutes of\n2 May 1921.\n2 Bob.")
+    == "1=Minutes of\n2 May 1921. | 2=Bob."
+  expect notes_of(0, "It began.1\n\n1 There were\n2 boats and\n40 Members.")
+    == "1=There were\n2 boats and\n40 Members."
+}
+
+test "prose that starts with a number isn't a note" {
+  expect notes_of(0, "It began.\n\n25 members came.") == ""
+  expect notes_of(0, "It began.\n\n1 May 1921 was wet.") == ""
+  expect notes_of(3, "It moved.\n\n27 Acacia Road was bought.") == ""
+  expect notes_of(0, "It moved to\n1 Acacia Road.") == ""
+  expect notes_of(1, "2 THE EARLY YEARS\nIt began.") == ""
+}
+
+test "a numbered list stays in the prose" {
+  expect notes_of(0, "The rules were:\n\n1. No dogs.\n2. No hats.") == ""
+  expect notes_of(0, "The rules.\n\n1. No dogs.\n2. No hats.\n\nThey were kept.") == ""
+  expect notes_of(0, "The rules.1\n\n1. No dogs.\n2. No hats.\n\n1 Ann.") == "1=Ann."
+  expect notes_of(2, "The rules.3\n\n1. No dogs.\n2. No hats.\n\n3 Ann.") == "3=Ann."
+}
+
+test "a note may have several paragraphs" {
+  expect notes_of(0, "It began.1 It grew.2\n\n1 Ann.\n\nShe left.\n\n2 Bob.")
+    == "1=Ann.\n\nShe left. | 2=Bob."
+}

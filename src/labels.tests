@@ -1,0 +1,22 @@
+fn summary(line: Str) -> Text {
+  label = read(line) else return "none"
+  "{label.scanned} {label.number} {label.opening.name}"
+}
+
+test summary {
+  "3 The roof leaked."   => "3 3 sentence"
+  "  12. Ibid."          => "12. 12 citation"
+  "(3) ibid."            => "(3) 3 citation"
+  "3Minutes, 1921."      => "3 3 citation"
+  "3 1921 accounts."     => "3 3 sentence"
+  "3 May Smith told me." => "3 3 sentence"
+  "3 May 1921."          => "3 3 mid_prose"
+  "3 minutes later"      => "3 3 mid_prose"
+  "25 members came"      => "25 25 mid_prose"
+  "1921 The club began"  => "none"
+  "3rd May"              => "none"
+  "3.50 a year"          => "none"
+  "3-1 at home"          => "none"
+  "3."                   => "none"
+  ""                     => "none"
+}
