@@ -1,0 +1,76 @@
+// Turns recognized text into pages whose notes are attached to their markers.
+import ./foot { Note }
+import ./markers { Reading }
+import ./matching
+
+pub data Footnote {
+  note: Note,
+  chapter: Int,  // Counts from 1, and goes up each time that the numbers start again.
+  marker: Reading?,
+}
+
+pub data Page {
+  number: Int,  // Its position in the input, from 1.
+  prose: Text,
+  footnotes: List<Footnote>,
+  footer: Text,
+}
+
+// A stretch of a page's prose. `footnote` is an index into the page's footnotes.
+pub type Piece = words(Str) | marker(scanned: Str, footnote: Size)
+
+// Each of `scans` is one or more pages, with a form feed after or between them.
+pub fn link(scans: [Text]) -> List<Page> {
+  var pages = List<Page>(), previous: Footnote? = none
+  for text in scans.flat_map(scan => page_texts(scan)) {
+    layout = foot.split(text, previous?.note)
+    chosen = matching.attach(layout.notes.map(note => note.number), markers.find(layout.prose))
+    var footnotes = List<Footnote>()
+    for index, note in layout.notes {
+      footnote = Footnote { note, chapter: chapter_of(note, previous), marker: chosen[index] }
+      footnotes.push(footnote)
+      previous = footnote
+    }
+
+    pages.push(Page {
+      number: pages.size + 1,
+      prose: layout.prose,
+      footnotes,
+      footer: layout.footer,
+    })
+  }
+
+  pages
+}
+
+const form_feed = '\u{c}'
+
+fn page_texts(scan: Str) -> List<Text> {
+  var texts = scan.split(form_feed).map(page => page.lines().join("\n"))
+  if texts.size > 1 and texts[texts.size - 1].is_blank() { _ = texts.pop() }
+  texts
+}
+
+fn chapter_of(note: Note, previous: Footnote?) -> Int {
+  last = previous else return 1
+  if note.number > last.note.number { last.chapter } else { last.chapter + 1 }
+}
+
+// A name that no other note in the book has: "3" in the first chapter, and "2-3" in the second.
+pub fn Footnote.id(self) -> Text {
+  if @chapter == 1 { "{@note.number}" } else { "{@chapter}-{@note.number}" }
+}
+
+// Cuts the prose at its markers.
+pub fn Page.pieces(self) -> List<Piece> {
+  var pieces = List<Piece>(), done: Size = 0
+  for index, footnote in @footnotes {
+    marker = footnote.marker else continue
+    pieces.push(:words(@prose[done..marker.start]))
+    pieces.push(:marker(@prose[marker.start..marker.end], index))
+    done = marker.end
+  }
+
+  pieces.push(:words(@prose[done..]))
+  pieces
+}

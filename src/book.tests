@@ -1,0 +1,54 @@
+// The prose with each marker shown as <id:scanned>, and then the ids of the notes that have none.
+fn linked(scan: Str) -> Text {
+  var shown = List<Text>()
+  for page in link([scan]) {
+    var text = ""
+    for piece in page.pieces() {
+      match piece {
+        :words(words) => text.add(words)
+        :marker(scanned, index) => text.add("<{page.footnotes[index].id()}:{scanned}>")
+      }
+    }
+
+    for footnote in page.footnotes {
+      if footnote.marker is none { text.add(" (no {footnote.id()})") }
+    }
+
+    shown.push(text)
+  }
+
+  shown.join(" / ")
+}
+
+test "markers are told from years and quantities" {
+  expect linked("In 1921 it had 2 boats.1 They cost £1.2 each.2\n\n1 Ann.\n2 Bob.")
+    == "In 1921 it had 2 boats.<1:1> They cost £1.2 each.<2:2>"
+}
+
+test "a note with no marker doesn't take a quantity, or upset the others" {
+  expect linked("It began.1 It had 2 boats. It grew.3\n\n1 Ann.\n2 Bob.\n3 Cy.")
+    == "It began.<1:1> It had 2 boats. It grew.<3:3> (no 2)"
+}
+
+test "a number that's out of order stays as it was" {
+  expect linked("It began.3 It grew.1 It won.2 It shut.3\n\n1 Ann.\n2 Bob.\n3 Cy.")
+    == "It began.3 It grew.<1:1> It won.<2:2> It shut.<3:3>"
+}
+
+test "a note takes the better of two markers, and only that one" {
+  expect linked("The boat1 sank.1\n\n1 Ann.") == "The boat1 sank.<1:1>"
+}
+
+test "a chapter starts the numbers again, between pages or within one" {
+  expect linked("One.1\n\n1 Ann.\u{c}Two.1 More.2\n\nIII\n\nThree.1\n\n1 Bob.\n2 Cy.\n1 Di.\u{c}")
+    == "One.<1:1> / Two.<2-1:1> More.<2-2:2>\n\nIII\n\nThree.<3-1:1>"
+}
+
+test "a marker isn't taken from another page" {
+  expect linked("It began.1\u{c}It grew.\n\n1 Ann.") == "It began.1 / It grew. (no 1)"
+}
+
+test "blank pages count, and Windows line endings and a byte-order mark are dropped" {
+  expect linked("\u{feff}One\r\ntwo.1\r\n\r\n1 Ann.\r\n\u{c}\u{c}End.")
+    == "One\ntwo.<1:1> /  / End."
+}
