@@ -1,6 +1,6 @@
 // Turns recognized text into pages whose notes are attached to their markers.
 import ./foot { Note }
-import ./markers { Reading }
+import ./markers { Place, Reading }
 import ./matching
 
 pub data Footnote {
@@ -14,6 +14,7 @@ pub data Page {
   prose: Text,
   footnotes: List<Footnote>,
   footer: Text,
+  places: List<Place>,  // Everything in the prose that could be a marker, chosen or not.
 }
 
 // A stretch of a page's prose. `footnote` is an index into the page's footnotes.
@@ -24,7 +25,8 @@ pub fn link(scans: [Text]) -> List<Page> {
   var pages = List<Page>(), previous: Footnote? = none
   for text in scans.flat_map(scan => page_texts(scan)) {
     layout = foot.split(text, previous?.note)
-    chosen = matching.attach(layout.notes.map(note => note.number), markers.find(layout.prose))
+    places = markers.find(layout.prose)
+    chosen = matching.attach(layout.notes.map(note => note.number), places)
     var footnotes = List<Footnote>()
     for index, note in layout.notes {
       footnote = Footnote { note, chapter: chapter_of(note, previous), marker: chosen[index] }
@@ -37,6 +39,7 @@ pub fn link(scans: [Text]) -> List<Page> {
       prose: layout.prose,
       footnotes,
       footer: layout.footer,
+      places,
     })
   }
 

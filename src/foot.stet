@@ -74,11 +74,11 @@ fn is_rule(line: Str) -> Bool {
 }
 
 fn marker_lines(page: Str) -> Map<Int, Int> {
-  var first_lines = Map<Int, Int>(), line = 0, counted: Size = 0
+  var first_lines = Map<Int, Int>()
   for place in markers.find(page) {
-    line += page[counted..place.start].count("\n")
-    counted = place.start
-    for reading in place.readings { _ = first_lines.get_or_insert(reading.number, line) }
+    for reading in place.readings {
+      _ = first_lines.get_or_insert(reading.number, reading.line - 1)
+    }
   }
 
   first_lines

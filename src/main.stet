@@ -3,19 +3,24 @@ import cli
 import io
 import ./book
 import ./markdown
+import ./report
 
 // Reconnects the footnotes of scanned pages with their markers. Each FILE is UTF-8 text, with a
 // form feed between its pages. With no FILE, it reads standard input.
 data Options {
   files: List<cli.File>,
-  out: cli.File?,  // write the result here, and not to standard output
+  out: cli.File?,     // write the result here, and not to standard output
+  report: cli.File?,  // write the list of doubtful matches here, and not to standard error
 }
 
-Options is cli.Cli { files as "FILE", out as "-o --out FILE" }
+Options is cli.Cli {
+  files as "FILE", out as "-o --out FILE", report as "-r --report FILE"
+}
 
 table Problem     | message: LogLine {
   stdin_not_utf8  | "standard input isn't UTF-8 text"
   output_is_input | "an output would overwrite the scanned pages"
+  same_outputs    | "--out and --report name the same file"
 }
 
 fn read_scans(files: [cli.File], outputs: [Path]) -> List<Text> {
@@ -41,10 +46,23 @@ fn read_stdin(outputs: [Path]) -> List<u8> {
   file.read_all()
 }
 
+fn check_distinct(outputs: [Path]) {
+  if outputs is [first, second] and io.is_same_file(first, second) { fail Problem.same_outputs }
+}
+
 fn run(options: Options) {
-  outputs = [options.out].filter_map(file => file?.path())
+  outputs = [options.out, options.report].filter_map(file => file?.path())
+  check_distinct(outputs)
   pages = book.link(read_scans(options.files, outputs))
   io.save_or_print(options.out?.path(), add => add(markdown.render(pages)))
+
+  check_distinct(outputs)  // Two names for a new file can only be compared once it exists.
+  findings = report.render(pages)
+  if options.report is some(file) {
+    io.save_or_print(file.path(), add => add(findings))
+  } else {
+    io.print_error(findings.trim_end())
+  }
 }
 
 fn main() -> u8 {

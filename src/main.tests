@@ -1,5 +1,5 @@
 // These tests run the real main on a simulated machine.
-import server/scenarios { CommandResult, check_all_or_nothing, read_file, run_command, write_file }
+import server/scenarios { CommandResult, check_all_or_nothing, read_file, run_command }
 
 const first_page = "It began.1\n\n1 Ann.\n"
 const first_linked = "It began.[^1]\n\n[^1]: Ann.\n"
@@ -29,9 +29,30 @@ test "writes to a file" with scenarios {
   })
 }
 
+test "the list goes to standard error, or to a file" with scenarios {
+  with_tool(() => {
+    list = """
+      page 2, line 3: note 2 has no convincing marker: "Bob."
+      2 pages, 2 notes: 1 linked, 0 linked with doubts, 1 without a marker
+
+      """
+    expect run_command("one two -o out") == CommandResult { stderr: list }
+    expect run_command("one two -o out --report list") == CommandResult {}
+    expect read_file("list") == list
+  })
+}
+
+test "the list never overwrites the result" with scenarios {
+  with_tool(() => {
+    expect run_command("one -o out -r ./out") == refused("--out and --report name the same file")
+    expect read_file("out") == first_linked
+  })
+}
+
 test "never overwrites the scanned pages" with scenarios {
   with_tool(() => {
     expect run_command("two one -o ./one") == refused("an output would overwrite the scanned pages")
+    expect run_command("one -r one") == refused("an output would overwrite the scanned pages")
     expect read_file("one") == first_page
   })
 }

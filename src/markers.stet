@@ -2,7 +2,13 @@
 import ./scoring { Evidence }
 
 // One way to read the bytes from `start` up to `end` as a marker.
-pub data Reading { start: Size, end: Size, number: Int, evidence: Evidence } where start < end
+pub data Reading {
+  start: Size,
+  end: Size,
+  line: Int,  // The first line of a page is 1.
+  number: Int,
+  evidence: Evidence,
+} where start < end
 
 // Readings that overlap, such as 3 and 13, so at most one of them can be right.
 pub data Place { start: Size, end: Size, readings: List<Reading> }
@@ -12,18 +18,19 @@ pub const max_digits = 3
 
 // Returns the places with a convincing reading, in reading order.
 pub fn find(prose: Str) -> List<Place> {
-  var readings = List<Reading>()
+  var readings = List<Reading>(), line = 1
   for start in 0..prose.size {
+    if prose[start] == '\n' { line += 1 }
     for end in start + 1..=min(start + max_digits, prose.size) {
       if not prose[end - 1].is_digit() { break }
-      if read(prose, start, end) is some(reading) { readings.push(reading) }
+      if read(prose, start, end, line) is some(reading) { readings.push(reading) }
     }
   }
 
   group(readings.filter(reading => reading.evidence.score() >= scoring.min_score))
 }
 
-fn read(prose: Str, start: Size, end: Size) -> Reading? {
+fn read(prose: Str, start: Size, end: Size, line: Int) -> Reading? {
   if prose[start] == '0' { return none }
   number = try prose[start..end].to_int()
   evidence = try scoring.weigh(prose[..start], number, prose[end..])
@@ -32,6 +39,7 @@ fn read(prose: Str, start: Size, end: Size) -> Reading? {
   Reading {
     start: if evidence.doubts.has(:detached) { start - 1 } else { start },
     end,
+    line,
     number,
     evidence,
   }
@@ -50,3 +58,5 @@ fn group(readings: [Reading]) -> List<Place> {
 
   places
 }
+
+pub fn Place.holds(self, reading: Reading) -> Bool { @start <= reading.start < @end }

@@ -12,7 +12,7 @@ pub fn attach(numbers: [Int], places: [Place]) -> List<Reading?> {
 }
 
 // The best way to read `place` as the marker of note `number`.
-fn reading_for(place: Place, number: Int) -> Reading? {
+pub fn reading_for(place: Place, number: Int) -> Reading? {
   place.readings
     .filter(reading => reading.number == number)
     .max_by(reading => reading.evidence.score())

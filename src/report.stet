@@ -1,0 +1,76 @@
+// Writes the list of doubtful matches: a line for each thing to check, page by page, and a total.
+import ./book { Footnote, Page }
+import ./markers { Reading }
+import ./review { Concern, Verdict }
+
+pub fn render(pages: [Page]) -> Text {
+  var lines = List<Text>(), verdicts = List<Verdict>(), previous: Footnote? = none
+  for page in pages {
+    for index, footnote in page.footnotes {
+      if review.gap_before(footnote, previous) is some((first, last)) {
+        lines.push(located(page, footnote.note.line, describe_gap(first, last)))
+      }
+
+      verdict = review.verdict(page, index)
+      if finding(page, footnote, verdict) is some(line) { lines.push(line) }
+      verdicts.push(verdict)
+      previous = footnote
+    }
+
+    for marker in review.unused_markers(page) {
+      lines.push(located(page, marker.line, "no note was attached to {excerpt(page, marker)}"))
+    }
+  }
+
+  lines.push(total(pages.size, verdicts))
+  lines.join("\n") + "\n"
+}
+
+fn located(page: Page, line: Int, message: Str) -> Text {
+  "page {page.number}, line {line}: {message}"
+}
+
+fn finding(page: Page, footnote: Footnote, verdict: Verdict) -> Text? {
+  name = "note {footnote.id()}"
+  marker = footnote.marker else {
+    opening = one_line(footnote.note.text.first_bytes(2 * context_bytes))
+    return located(page, footnote.note.line, "{name} has no convincing marker: \"{opening}\"")
+  }
+
+  :doubtful(concerns) = verdict else return none
+  reasons = concerns.map(concern => describe(page, concern)).join("; ")
+  located(page, marker.line, "{name} is doubtful at {excerpt(page, marker)}: {reasons}")
+}
+
+pub fn describe(page: Page, concern: Concern) -> Text {
+  match concern {
+    :marker(doubt) => doubt.message
+    :rival(other) => "it could also be on line {other.line}, at {excerpt(page, other)}"
+    :contested(number) => "the marker could also be for note {number}"
+  }
+}
+
+fn describe_gap(first: Int, last: Int) -> Text {
+  if first == last { return "note {first} wasn't found before this one" }
+  "notes {first} to {last} weren't found before this one"
+}
+
+const context_bytes = 24
+
+// The marker in brackets, with some of its line on each side.
+fn excerpt(page: Page, marker: Reading) -> Text {
+  before = page.prose[..marker.start].last_bytes(context_bytes)
+  after = page.prose[marker.end..].first_bytes(context_bytes)
+  shown = "{before.cut_last('\n').1 else before}[{page.prose[marker.start..marker.end]}]{after.cut('\n').0}"
+  "\"{one_line(shown)}\""
+}
+
+fn one_line(text: Str) -> Text { text.words().list().join(" ") }
+
+fn total(page_count: Int, verdicts: [Verdict]) -> Text {
+  sure = verdicts.count(verdict => verdict is :sure)
+  doubtful = verdicts.count(verdict => verdict is :doubtful(_))
+  unlinked = verdicts.count(verdict => verdict is :no_marker)
+  size = "{page_count.with_noun("page", "pages")}, {verdicts.size.with_noun("note", "notes")}"
+  "{size}: {sure} linked, {doubtful} linked with doubts, {unlinked} without a marker"
+}
