@@ -2,6 +2,7 @@
 import ./foot { Note }
 import ./markers { Place, Reading }
 import ./matching
+import ./vocabulary { Vocabulary }
 
 pub data Footnote {
   note: Note,
@@ -22,10 +23,11 @@ pub type Piece = words(Str) | marker(scanned: Str, footnote: Size)
 
 // Each of `scans` is one or more pages, with a form feed after or between them.
 pub fn link(scans: [Text]) -> List<Page> {
+  vocabulary = Vocabulary.of(scans)
   var pages = List<Page>(), previous: Footnote? = none
   for text in scans.flat_map(scan => page_texts(scan)) {
-    layout = foot.split(text, previous?.note)
-    places = markers.find(layout.prose)
+    layout = foot.split(text, markers.find(text, vocabulary), previous?.note)
+    places = markers.find(layout.prose, vocabulary)
     chosen = matching.attach(layout.notes.map(note => note.number), places)
     var footnotes = List<Footnote>()
     for index, note in layout.notes {

@@ -2,7 +2,7 @@
 // one with the most evidence wins, so that a date or a numbered list stays in the prose.
 import unicode
 import ./labels { Label }
-import ./markers
+import ./markers { Place }
 import ./words
 
 pub data Note {
@@ -36,13 +36,14 @@ data Block { entries: List<Entry>, points: Int }
 // A blank line and a number that could be the next are just enough.
 const min_points = 4
 
-// `previous` is the last note before this page.
-pub fn split(page: Str, previous: Note?) -> Layout {
+// `places` are the possible markers anywhere on the page, and `previous` is the last note before
+// it.
+pub fn split(page: Str, places: [Place], previous: Note?) -> Layout {
   texts = page.split('\n').list()
   end = footer_start(texts)
   sheet = Sheet {
     lines: texts[..end].map(text => Line { text, label: labels.read(text) }),
-    marker_lines: marker_lines(page),
+    marker_lines: marker_lines(places),
     previous,
   }
 
@@ -73,9 +74,9 @@ fn is_rule(line: Str) -> Bool {
   marks.size >= 3 and marks.all(c => c is '-' | '_' | '=' | '–' | '—' | '─')
 }
 
-fn marker_lines(page: Str) -> Map<Int, Int> {
+fn marker_lines(places: [Place]) -> Map<Int, Int> {
   var first_lines = Map<Int, Int>()
-  for place in markers.find(page) {
+  for place in places {
     for reading in place.readings {
       _ = first_lines.get_or_insert(reading.number, reading.line - 1)
     }

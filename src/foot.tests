@@ -1,16 +1,22 @@
+import ./vocabulary { Vocabulary }
+
 fn note_numbered(number: Int) -> Note {
   label = Label { scanned: "{number}", number, opening: :sentence }
   Note { number, label, text: "Ibid.", line: 1 }
 }
 
+fn layout_of(page: Str, previous: Note?) -> Layout {
+  split(page, markers.find(page, Vocabulary.of([page])), previous)
+}
+
 // The page's notes as "number=text". `previous` is the last number before it, or 0.
 fn notes_of(previous: Int, page: Str) -> Text {
-  layout = split(page, if previous > 0 { note_numbered(previous) } else { none })
+  layout = layout_of(page, if previous > 0 { note_numbered(previous) } else { none })
   layout.notes.map(note => "{note.number}={note.text}").join(" | ")
 }
 
 test "a page is split into its prose, its notes and its number" {
-  layout = split("It began.1\n\n______\n1 Minutes,\n  1921.\n\n- 7 -\n", none)
+  layout = layout_of("It began.1\n\n______\n1 Minutes,\n  1921.\n\n- 7 -\n", none)
   expect layout.prose == "It began.1"
   expect layout.notes.map(note => (note.number, note.text, note.line))
     == [(1, "Minutes,\n1921.", 4)]

@@ -1,6 +1,6 @@
 // Reads the number that a note begins with.
 import unicode
-import ./markers
+import ./glyphs
 import ./words
 
 // What the text after a label looks like.
@@ -22,7 +22,7 @@ pub fn Label.is_punctuated(self) -> Bool { words.last_char(@scanned) is some('.'
 pub fn read(line: Str) -> Label? {
   text = line.trim()
   (figures, rest) = unicode.split_prefix_where(text.trim_start_chars(brackets), c => c.is_digit())
-  if figures.size > markers.max_digits or figures.starts_with("0") { return none }
+  if figures.size > glyphs.max_digits or figures.starts_with("0") { return none }
   number = try figures.to_int()
   note = if words.first_char(rest) is some('.' | ')' | ']') { rest[1..] } else { rest }
   if not is_set_off(note) { return none }

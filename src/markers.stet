@@ -1,5 +1,9 @@
 // Finds the places in a page's prose where a marker might be.
-import ./scoring { Evidence }
+import unicode
+import ./glyphs
+import ./misreads
+import ./scoring { Evidence, Spot }
+import ./vocabulary { Vocabulary }
 
 // One way to read the bytes from `start` up to `end` as a marker.
 pub data Reading {
@@ -13,36 +17,38 @@ pub data Reading {
 // Readings that overlap, such as 3 and 13, so at most one of them can be right.
 pub data Place { start: Size, end: Size, readings: List<Reading> }
 
-// Four digits would be a year.
-pub const max_digits = 3
-
 // Returns the places with a convincing reading, in reading order.
-pub fn find(prose: Str) -> List<Place> {
+pub fn find(prose: Str, vocabulary: Vocabulary) -> List<Place> {
   var readings = List<Reading>(), line = 1
-  for start in 0..prose.size {
-    if prose[start] == '\n' { line += 1 }
-    for end in start + 1..=min(start + max_digits, prose.size) {
-      if not prose[end - 1].is_digit() { break }
-      if read(prose, start, end, line) is some(reading) { readings.push(reading) }
+  for (start, first) in unicode.char_indices(prose) {
+    if first == '\n' { line += 1 }
+    var rest = prose[start..]
+    for _ in 0..glyphs.max_digits {
+      if not (rest.next_char() is some(c) and glyphs.digit(c) is not none) { break }
+      spot = Spot {
+        before: prose[..start],
+        text: prose[start..prose.size - rest.size],
+        after: rest,
+      }
+
+      if read(spot, line, vocabulary) is some(reading) { readings.push(reading) }
     }
   }
 
   group(readings.filter(reading => reading.evidence.score() >= scoring.min_score))
 }
 
-fn read(prose: Str, start: Size, end: Size, line: Int) -> Reading? {
-  if prose[start] == '0' { return none }
-  number = try prose[start..end].to_int()
-  evidence = try scoring.weigh(prose[..start], number, prose[end..])
+fn read(spot: Spot, line: Int, vocabulary: Vocabulary) -> Reading? {
+  numeral = try glyphs.read(spot.text)
+  evidence = try match numeral.spelling {
+    :digits => misreads.weigh_digits(spot, numeral.number, vocabulary)
+    :raised => scoring.weigh_raised(spot)
+    :lookalike => misreads.weigh_lookalike(spot, numeral.number, vocabulary)
+  }
 
   // A footnote sits against its word, so a space before the marker is part of it.
-  Reading {
-    start: if evidence.doubts.has(:detached) { start - 1 } else { start },
-    end,
-    line,
-    number,
-    evidence,
-  }
+  start = spot.before.size - if evidence.doubts.has(:detached) { 1 } else { 0 }
+  Reading { start, end: spot.before.size + spot.text.size, line, number: numeral.number, evidence }
 }
 
 fn group(readings: [Reading]) -> List<Place> {

@@ -1,7 +1,7 @@
 // Lists every convincing reading, as its number and then its doubts.
 fn readings(prose: Str) -> Text {
   var found = List<Text>()
-  for place in find(prose) {
+  for place in find(prose, Vocabulary.of([prose])) {
     for reading in place.readings {
       found.push(
         "{reading.number}" + reading.evidence.doubts.map(doubt => " {doubt.name}").join("")
@@ -85,4 +85,47 @@ type Year = Int where 1000 <= it <= 2099
 test "a year is never a marker, whatever is around it" (year: Year) {
   before = each("in ", "in", "club.", "club. ", "club,", "(")
   expect readings("{before}{year}{each("", ".", " The", ", and")}") == ""
+}
+
+test "digits that are still raised" {
+  expect readings("the pavilion¹² was") == "12"
+  expect readings("in 1921³ it had 3 miles") == "3"
+  expect readings("about 10² of them") == "2 after_number"
+  expect readings("a 40 m² hall, 1¹/₂ miles off") == ""
+}
+
+test "markers that were scanned as letters" {
+  expect readings("the pavilion.l The") == "1 misread"
+  expect readings("the pavilion.I The") == "1 misread"
+  expect readings("the pavilion,S which") == "5 misread"
+  expect readings("the pavilion.1O The") == "10 misread"
+  expect readings("the clubB was") == "8 misread"
+  expect readings("the clubl was") == "1 misread"
+  expect readings("the clubl2 was") == "12 misread, 2"
+  expect readings("a committee, the committeel was") == "1 misread"
+}
+
+test "ordinary letters aren't markers" {
+  prose = each(
+    "the clubs and the club's ball",
+    "he left.I stayed",
+    "he left.I'm told",
+    "he left.So did",
+    "the Secretary,S. Jones",
+    "a pear and a pearl",
+    "an orchestra, orchestral",
+    "Mr.S Jones",
+    "e.g The",
+    "it cost,3s a year",
+  )
+  expect readings(prose) == ""
+}
+
+test "letters that were scanned as digits" {
+  expect readings("he wil1 go, and thi5 is the footbal1 ha11") == ""
+  expect readings("the kennel and the kenne1 was") == ""
+  expect readings("the kenne1 was") == "1 maybe_letter"
+  expect readings("a boat, boats, the boat5 was") == "5 maybe_letter"
+  expect readings("a race, the race1 was") == "1"
+  expect readings("the football1 was") == "1"
 }

@@ -1,10 +1,15 @@
 // Scores a possible marker by its surroundings. `before` and `after` are the rest of the page's
 // prose on each side of it.
 import unicode
+import ./glyphs
 import ./words { first_char, last_char, last_word, next_word }
 
-// What a marker is attached to.
+// A possible marker, with all the prose before and after it.
+pub data Spot { before: Str, text: Str, after: Str }
+
+// What a marker is attached to, unless it's still raised and needs no such evidence.
 pub table Anchor | points: Int {
+  raised         | 100
   punctuation    | 90
   word           | 80
   year           | 80
@@ -14,6 +19,8 @@ pub table Anchor | points: Int {
 pub table Doubt  | cost: Int | message: Str {
   joined         | 15        | "no space follows it"
   after_initials | 25        | "it follows initials or capitals, and may be part of a name"
+  maybe_letter   | 25        | "it may be a misread last letter of the word"
+  misread        | 30        | "it was scanned as something other than digits"
   detached       | 30        | "a space comes before it, so it may be an ordinary number"
   inside_year    | 30        | "it was split from the end of a year"
   before_month   | 35        | "it may be the day of a month"
@@ -38,6 +45,22 @@ pub fn weigh(before: Str, number: Int, after: Str) -> Evidence? {
   }
 
   evidence
+}
+
+// A digit that was recognized as raised is a marker, unless it's a power as in "m²".
+pub fn weigh_raised(spot: Spot) -> Evidence? {
+  last = try last_char(spot.before)
+  if last.is_space() or glyphs.is_raised(last) { return none }
+  if first_char(spot.after) is some(next) and (glyphs.is_raised(next) or next is '/' | '\u{2044}') {
+    return none
+  }
+
+  if spot.text is "²" | "³" and last_word(spot.before) is "m" | "cm" | "km" | "ft" | "yd" {
+    return none
+  }
+
+  is_maybe_power = last.is_digit() and not ends_with_year(spot.before)
+  Evidence { anchor: :raised, doubts: if is_maybe_power { [:after_number] } else { [] } }
 }
 
 // Whether what follows makes this an ordinal, an amount, a score, a date or the like.
@@ -157,7 +180,7 @@ fn ends_with_year(text: Str) -> Bool {
 }
 
 // Whether a new sentence, a new paragraph or the end of the page comes next.
-fn starts_sentence(after: Str) -> Bool {
+pub fn starts_sentence(after: Str) -> Bool {
   rest = after.trim_start()
   gap = after[..after.size - rest.size]
   if rest.is_empty() or gap.count("\n") > 1 { return true }

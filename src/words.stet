@@ -88,3 +88,9 @@ pub const year_leaders = WordList.of("""
 pub const citation_openers = WordList.of("""
   ibid idem op loc cf see minutes interview letter quoted source www http https
   """)
+
+// Common words whose last letters can be taken for digits, for a book too short to show them all.
+pub const often_misread = WordList.of("""
+  will well ball hall call fall full tell till still shall small until local final total goal school
+  annual general several special social council football this thus less also into
+  """)

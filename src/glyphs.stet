@@ -1,0 +1,76 @@
+// What a small raised digit can come out as.
+
+// Four digits would be a year.
+pub const max_digits = 3
+
+pub type Spelling = digits | raised | lookalike
+
+pub data Numeral { number: Int, spelling: Spelling }
+
+table raised_digit(c: Char) -> Int? {
+  '⁰'       => 0
+  '¹'       => 1
+  '²'       => 2
+  '³'       => 3
+  '⁴'..='⁹' => Int(c) - Int('⁰')
+  else      => none
+}
+
+table lookalike_digit(c: Char) -> Int? {
+  'O' or 'o'               => 0
+  'l' or 'I' or 'i' or '|' => 1
+  'Z' or 'z'               => 2
+  'S' or 's'               => 5
+  'G' or 'b'               => 6
+  'B'                      => 8
+  'g' or 'q'               => 9
+  else                     => none
+}
+
+pub fn is_raised(c: Char) -> Bool { raised_digit(c) is not none }
+
+pub fn digit(c: Char) -> Int? {
+  if c.is_digit() { Int(c) - Int('0') } else { raised_digit(c) else lookalike_digit(c) }
+}
+
+// Reads `text` as a note's number, which has no leading zero.
+pub fn read(text: Str) -> Numeral? {
+  chars = text.char_list()
+  if chars.is_empty() or chars.size > max_digits or digit(chars[0]) == 0 { return none }
+  var number = 0
+  for c in chars { number = number * 10 + try digit(c) }
+
+  if chars.all(c => c.is_digit()) { return Numeral { number, spelling: :digits } }
+  if chars.all(c => is_raised(c)) { return Numeral { number, spelling: :raised } }
+  if chars.any(c => is_raised(c)) or is_ordinary(text) { return none }
+  Numeral { number, spelling: :lookalike }
+}
+
+// Lookalikes that make a word, or an amount such as "3s" or "1lb".
+fn is_ordinary(text: Str) -> Bool {
+  if text.size == 1 { return false }
+  text.ends_with("s")
+    or text.ends_with("b")
+    or text.lower_ascii() is "so" | "go"
+    or text.size > 2 and not text.bytes.any(byte => byte.is_digit())
+}
+
+// The letters that `digits` may have been, as in "wi11", if each of them resembles one.
+pub fn as_letters(digits: Str) -> List<Text> {
+  if not digits.bytes.all(byte => byte is '0' | '1' | '5') { return [] }
+  rest = digits.replace("0", "o").replace("5", "s")
+  [rest.replace("1", "l"), rest.replace("1", "i")]
+}
+
+test read {
+  "12"   => Numeral { number: 12, spelling: :digits }
+  "¹⁹"   => Numeral { number: 19, spelling: :raised }
+  "lO"   => Numeral { number: 10, spelling: :lookalike }
+  "2S"   => Numeral { number: 25, spelling: :lookalike }
+  "01"   => none
+  "1921" => none
+  "so"   => none
+  "3s"   => none
+  "Big"  => none
+  "x"    => none
+}

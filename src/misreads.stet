@@ -1,0 +1,56 @@
+// Scores the markers that recognition turned into something else, and discounts the letters that it
+// turned into digits.
+import ./glyphs
+import ./scoring { Evidence, Spot }
+import ./vocabulary { Vocabulary }
+import ./words { first_char, last_char, last_word }
+
+// Digits at the end of a word may be its own last letters, as in "footbal1".
+pub fn weigh_digits(spot: Spot, number: Int, vocabulary: Vocabulary) -> Evidence? {
+  var evidence = try scoring.weigh(spot.before, number, spot.after)
+  stem = last_word(spot.before)
+  endings = glyphs.as_letters(spot.text)
+  if stem.is_empty() or endings.is_empty() { return evidence }
+
+  completes_word = endings.any(ending => vocabulary.has(stem + ending))
+  if completes_word and not vocabulary.has(stem) { return none }
+  if completes_word or not vocabulary.has(stem) and could_end_with(stem, endings[0]) {
+    evidence.doubts.push(:maybe_letter)
+  }
+
+  evidence
+}
+
+// Whether English spelling allows `ending` after `stem`.
+fn could_end_with(stem: Str, ending: Str) -> Bool {
+  if ending.starts_with("s") { return not stem.ends_with("ss") }
+  last_char(stem) is some('a' | 'e' | 'i' | 'o' | 'u' | 'y' | 'l' | 'r' | 'w' | 'h')
+    and not stem.ends_with("ll")
+}
+
+// As in "the club.l The" or "the clubS was".
+pub fn weigh_lookalike(spot: Spot, number: Int, vocabulary: Vocabulary) -> Evidence? {
+  if not words.starts_digit(spot.text) and is_part_of_prose(spot, vocabulary) { return none }
+  var evidence = try scoring.weigh(spot.before, number, spot.after)
+  evidence.doubts.push(:misread)
+  evidence
+}
+
+// Whether the letters are better explained as the end of a word, an initial or the word "I".
+fn is_part_of_prose(spot: Spot, vocabulary: Vocabulary) -> Bool {
+  if spot.text == "I" and not scoring.starts_sentence(spot.after) { return true }
+  stem = last_word(spot.before)
+  if stem.is_empty() {
+    is_contraction =
+      last_char(spot.before) is some('\'' | '’') and not words.ends_sentence(spot.before)
+    return is_contraction or first_char(spot.after) is some('.' | ')' | '\'' | '’')
+  }
+
+  // Plenty of words are another word with an l on the end, but they're short, or end in "al".
+  if spot.text.starts_with("l") {
+    is_whole_word = stem.size >= 5 and not stem.ends_with("a") and vocabulary.has(stem)
+    return could_end_with(stem, "l") and not is_whole_word
+  }
+
+  words.starts_lower(spot.text)
+}
