@@ -2,6 +2,7 @@
 import ./foot { Note }
 import ./markers { Place, Reading }
 import ./matching
+import ./quotes { OpenQuotes }
 import ./vocabulary { Vocabulary }
 
 pub data Footnote {
@@ -24,10 +25,13 @@ pub type Piece = words(Str) | marker(scanned: Str, footnote: Size)
 // Each of `scans` is one or more pages, with a form feed after or between them.
 pub fn link(scans: [Text]) -> List<Page> {
   vocabulary = Vocabulary.of(scans)
-  var pages = List<Page>(), previous: Footnote? = none
+  var pages = List<Page>(), previous: Footnote? = none, open = OpenQuotes {}
   for text in scans.flat_map(scan => page_texts(scan)) {
-    layout = foot.split(text, markers.find(text, vocabulary), previous?.note)
-    places = markers.find(layout.prose, vocabulary)
+    // The first search only helps to find the notes, so it mustn't move `open` past their
+    // quotations.
+    var open_in_notes = copy open
+    layout = foot.split(text, markers.find(text, vocabulary, edit open_in_notes), previous?.note)
+    places = markers.find(layout.prose, vocabulary, edit open)
     chosen = matching.attach(layout.notes.map(note => note.number), places)
     var footnotes = List<Footnote>()
     for index, note in layout.notes {

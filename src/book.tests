@@ -52,3 +52,13 @@ test "blank pages count, and Windows line endings and a byte-order mark are drop
   expect linked("\u{feff}One\r\ntwo.1\r\n\r\n1 Ann.\r\n\u{c}\u{c}End.")
     == "One\ntwo.<1:1> /  / End."
 }
+
+test "an illegible marker goes to the note that's missing at that point" {
+  expect linked("It began.1 It grew.\" It won.3 It shut.*\n\n1 Ann.\n2 Bob.\n3 Cy.")
+    == "It began.<1:1> It grew.<2:\"> It won.<3:3> It shut.*"
+}
+
+test "a quotation that began on the page before keeps its closing mark" {
+  expect linked("He said \"we will\u{c}never move.\" They did.\n\n1 Ann.")
+    == "He said \"we will / never move.\" They did. (no 1)"
+}

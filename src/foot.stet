@@ -78,7 +78,7 @@ fn marker_lines(places: [Place]) -> Map<Int, Int> {
   var first_lines = Map<Int, Int>()
   for place in places {
     for reading in place.readings {
-      _ = first_lines.get_or_insert(reading.number, reading.line - 1)
+      if reading.number is some(number) { _ = first_lines.get_or_insert(number, reading.line - 1) }
     }
   }
 

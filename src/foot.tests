@@ -1,3 +1,4 @@
+import ./quotes { OpenQuotes }
 import ./vocabulary { Vocabulary }
 
 fn note_numbered(number: Int) -> Note {
@@ -6,7 +7,8 @@ fn note_numbered(number: Int) -> Note {
 }
 
 fn layout_of(page: Str, previous: Note?) -> Layout {
-  split(page, markers.find(page, Vocabulary.of([page])), previous)
+  var open = OpenQuotes {}
+  split(page, markers.find(page, Vocabulary.of([page]), edit open), previous)
 }
 
 // The page's notes as "number=text". `previous` is the last number before it, or 0.

@@ -1,4 +1,5 @@
 // What a small raised digit can come out as.
+import ./quotes
 
 // Four digits would be a year.
 pub const max_digits = 3
@@ -17,17 +18,23 @@ table raised_digit(c: Char) -> Int? {
 }
 
 table lookalike_digit(c: Char) -> Int? {
-  'O' or 'o'               => 0
-  'l' or 'I' or 'i' or '|' => 1
-  'Z' or 'z'               => 2
-  'S' or 's'               => 5
-  'G' or 'b'               => 6
-  'B'                      => 8
-  'g' or 'q'               => 9
-  else                     => none
+  'O' or 'o' or '°' => 0
+  'l' or 'I' or 'i' or '|' or '!' or '\'' or '’' => 1
+  'Z' or 'z'        => 2
+  'S' or 's'        => 5
+  'G' or 'b'        => 6
+  'B'               => 8
+  'g' or 'q'        => 9
+  else              => none
 }
 
 pub fn is_raised(c: Char) -> Bool { raised_digit(c) is not none }
+
+// What's left of a marker that could have been any number.
+pub fn is_smudge(c: Char) -> Bool {
+  quotes.is_mark(c)
+    or c is '*' | '?' | '!' | '^' | '°' | 'º' | '®' | '©' | '™' | '†' | '‡' | '§' | '\u{fffd}'
+}
 
 pub fn digit(c: Char) -> Int? {
   if c.is_digit() { Int(c) - Int('0') } else { raised_digit(c) else lookalike_digit(c) }
@@ -35,6 +42,7 @@ pub fn digit(c: Char) -> Int? {
 
 // Reads `text` as a note's number, which has no leading zero.
 pub fn read(text: Str) -> Numeral? {
+  if text is "\"" | "”" { return Numeral { number: 11, spelling: :lookalike } }
   chars = text.char_list()
   if chars.is_empty() or chars.size > max_digits or digit(chars[0]) == 0 { return none }
   var number = 0

@@ -2,43 +2,49 @@
 import unicode
 import ./glyphs
 import ./misreads
+import ./quotes { OpenQuotes }
 import ./scoring { Evidence, Spot }
 import ./vocabulary { Vocabulary }
+import ./words
 
 // One way to read the bytes from `start` up to `end` as a marker.
 pub data Reading {
   start: Size,
   end: Size,
-  line: Int,  // The first line of a page is 1.
-  number: Int,
+  line: Int,     // The first line of a page is 1.
+  number: Int?,  // It's none if the marker is illegible, and so could be any note's.
   evidence: Evidence,
 } where start < end
 
 // Readings that overlap, such as 3 and 13, so at most one of them can be right.
 pub data Place { start: Size, end: Size, readings: List<Reading> }
 
-// Returns the places with a convincing reading, in reading order.
-pub fn find(prose: Str, vocabulary: Vocabulary) -> List<Place> {
+// Returns the places with a convincing reading, in reading order. `open` holds the quotations that
+// are under way before the prose, and then those that are after it.
+pub fn find(prose: Str, vocabulary: Vocabulary, edit open: OpenQuotes) -> List<Place> {
+  strays = open.strays(prose)
   var readings = List<Reading>(), line = 1
   for (start, first) in unicode.char_indices(prose) {
     if first == '\n' { line += 1 }
-    var rest = prose[start..]
+    var end = start
     for _ in 0..glyphs.max_digits {
-      if not (rest.next_char() is some(c) and glyphs.digit(c) is not none) { break }
-      spot = Spot {
-        before: prose[..start],
-        text: prose[start..prose.size - rest.size],
-        after: rest,
+      c = words.first_char(prose[end..]) else break
+      if quotes.is_mark(c) and not strays.has(end) { break }
+      if glyphs.digit(c) is none and not glyphs.is_smudge(c) and not words.is_letter(c) { break }
+      end += c.utf8_size()
+      spot = Spot { before: prose[..start], text: prose[start..end], after: prose[end..] }
+      if words.starts_lower(spot.after) { continue }  // Nearly every spot is just inside a word.
+      if read_numeral(spot, line, vocabulary) is some(reading) { readings.push(reading) }
+      if misreads.weigh_smudge(spot, vocabulary) is some(evidence) {
+        readings.push(reading_at(spot, line, none, evidence))
       }
-
-      if read(spot, line, vocabulary) is some(reading) { readings.push(reading) }
     }
   }
 
   group(readings.filter(reading => reading.evidence.score() >= scoring.min_score))
 }
 
-fn read(spot: Spot, line: Int, vocabulary: Vocabulary) -> Reading? {
+fn read_numeral(spot: Spot, line: Int, vocabulary: Vocabulary) -> Reading? {
   numeral = try glyphs.read(spot.text)
   evidence = try match numeral.spelling {
     :digits => misreads.weigh_digits(spot, numeral.number, vocabulary)
@@ -46,9 +52,13 @@ fn read(spot: Spot, line: Int, vocabulary: Vocabulary) -> Reading? {
     :lookalike => misreads.weigh_lookalike(spot, numeral.number, vocabulary)
   }
 
+  reading_at(spot, line, numeral.number, evidence)
+}
+
+fn reading_at(spot: Spot, line: Int, number: Int?, evidence: Evidence) -> Reading {
   // A footnote sits against its word, so a space before the marker is part of it.
   start = spot.before.size - if evidence.doubts.has(:detached) { 1 } else { 0 }
-  Reading { start, end: spot.before.size + spot.text.size, line, number: numeral.number, evidence }
+  Reading { start, end: spot.before.size + spot.text.size, line, number, evidence }
 }
 
 fn group(readings: [Reading]) -> List<Place> {

@@ -1,10 +1,11 @@
 // Lists every convincing reading, as its number and then its doubts.
 fn readings(prose: Str) -> Text {
-  var found = List<Text>()
-  for place in find(prose, Vocabulary.of([prose])) {
+  var found = List<Text>(), open = OpenQuotes {}
+  for place in find(prose, Vocabulary.of([prose]), edit open) {
     for reading in place.readings {
       found.push(
-        "{reading.number}" + reading.evidence.doubts.map(doubt => " {doubt.name}").join("")
+        (reading.number?.text() else "?")
+          + reading.evidence.doubts.map(doubt => " {doubt.name}").join("")
       )
     }
   }
@@ -95,8 +96,8 @@ test "digits that are still raised" {
 }
 
 test "markers that were scanned as letters" {
-  expect readings("the pavilion.l The") == "1 misread"
-  expect readings("the pavilion.I The") == "1 misread"
+  expect readings("the pavilion.l The") == "1 misread, ? illegible"
+  expect readings("the pavilion.I The") == "1 misread, ? illegible"
   expect readings("the pavilion,S which") == "5 misread"
   expect readings("the pavilion.1O The") == "10 misread"
   expect readings("the clubB was") == "8 misread"
@@ -128,4 +129,33 @@ test "letters that were scanned as digits" {
   expect readings("a boat, boats, the boat5 was") == "5 maybe_letter"
   expect readings("a race, the race1 was") == "1"
   expect readings("the football1 was") == "1"
+}
+
+test "markers that were scanned as quotation marks or symbols" {
+  expect readings("the pavilion.' The") == "1 misread, ? illegible"
+  expect readings("the pavilion.” The") == "11 misread, ? illegible"
+  expect readings("the pavilion.'2 The") == "12 misread, 2"
+  expect readings("the club\" was") == "11 misread, ? illegible"
+  expect readings("he said \"never.\"' Then") == "1 misread, ? illegible"
+  expect readings("the pavilion.{each("*", "®", "?", "t")} The") == "? illegible"
+}
+
+test "real quotation marks, apostrophes and symbols aren't markers" {
+  prose = each(
+    "he said \"never.\" Then",
+    "he said ‘never.’ Then",
+    "he said, \"a 'fine' day.\" Then",
+    "he said,\"never.\" Then",
+    "he said ``never.'' Then",
+    "he said \"never.'' Then",
+    "he said \" never. \" Then",
+    "the members' room",
+    "he said 'the members' room.' Then",
+    "they were goin' home",
+    "in '21 it was 6'2\" deep",
+    "it was 20° there",
+    "he made 45* that day",
+    "Why? Why not?! Well...? No!",
+  )
+  expect readings(prose) == ""
 }

@@ -14,7 +14,7 @@ pub fn attach(numbers: [Int], places: [Place]) -> List<Reading?> {
 // The best way to read `place` as the marker of note `number`.
 pub fn reading_for(place: Place, number: Int) -> Reading? {
   place.readings
-    .filter(reading => reading.number == number)
+    .filter(reading => reading.number is none or reading.number == number)
     .max_by(reading => reading.evidence.score())
 }
 

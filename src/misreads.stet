@@ -30,14 +30,42 @@ fn could_end_with(stem: Str, ending: Str) -> Bool {
 
 // As in "the club.l The" or "the clubS was".
 pub fn weigh_lookalike(spot: Spot, number: Int, vocabulary: Vocabulary) -> Evidence? {
-  if not words.starts_digit(spot.text) and is_part_of_prose(spot, vocabulary) { return none }
+  if is_part_of_prose(spot, vocabulary) { return none }
   var evidence = try scoring.weigh(spot.before, number, spot.after)
   evidence.doubts.push(:misread)
   evidence
 }
 
-// Whether the letters are better explained as the end of a word, an initial or the word "I".
+// As in `the club.* The`, or a quotation mark that closes nothing. A lone letter between two
+// sentences counts too.
+pub fn weigh_smudge(spot: Spot, vocabulary: Vocabulary) -> Evidence? {
+  is_lone_letter = spot.text.char_count() == 1
+    and words.next_word(spot.text) == spot.text
+    and spot.before.ends_with(".")
+    and scoring.starts_sentence(spot.after)
+  if not is_lone_letter and not spot.text.char_list().all(c => glyphs.is_smudge(c)) { return none }
+  if is_part_of_prose(spot, vocabulary) { return none }
+  var evidence = try scoring.weigh(spot.before, none, spot.after)
+  evidence.doubts.push(:illegible)
+  evidence
+}
+
 fn is_part_of_prose(spot: Spot, vocabulary: Vocabulary) -> Bool {
+  first = first_char(spot.text) else return true
+  if words.is_letter(first) { return is_ordinary_letter(spot, vocabulary) }
+
+  // As in "Why?", "Why?!" or "(in 1921)?". Only after a full stop or a comma is one out of place.
+  if first is '!' | '?' {
+    return last_char(spot.before) is not some('.' | ',') or spot.before.ends_with("..")
+  }
+
+  // As in `20°`, `6'2"` or "not out, 45*".
+  not first.is_digit() and last_char(spot.before) is some('0'..='9')
+    or spot.text.ends_with("°") and first.is_digit() and not words.ends_sentence(spot.before)
+}
+
+// Whether the letters are better explained as the end of a word, an initial or the word "I".
+fn is_ordinary_letter(spot: Spot, vocabulary: Vocabulary) -> Bool {
   if spot.text == "I" and not scoring.starts_sentence(spot.after) { return true }
   stem = last_word(spot.before)
   if stem.is_empty() {

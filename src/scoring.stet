@@ -24,6 +24,7 @@ pub table Doubt  | cost: Int | message: Str {
   detached       | 30        | "a space comes before it, so it may be an ordinary number"
   inside_year    | 30        | "it was split from the end of a year"
   before_month   | 35        | "it may be the day of a month"
+  illegible      | 40        | "it's a stray mark, so only its position suggests this note"
   after_number   | 40        | "it may be part of the number before it"
 }
 
@@ -34,8 +35,8 @@ pub const min_score = 40
 
 pub fn Evidence.score(self) -> Int { @anchor.points - @doubts.sum(doubt => doubt.cost) }
 
-// Weighs the digits of `number` as a marker. Returns none if they're plainly something else.
-pub fn weigh(before: Str, number: Int, after: Str) -> Evidence? {
+// Weighs a marker for `number`, or an illegible one. Returns none if it's plainly something else.
+pub fn weigh(before: Str, number: Int?, after: Str) -> Evidence? {
   if continues_number(number, after) { return none }
   var evidence = try what_precedes(before, number, after)
   if words.starts_upper(after) { evidence.doubts.push(:joined) }
@@ -64,7 +65,7 @@ pub fn weigh_raised(spot: Spot) -> Evidence? {
 }
 
 // Whether what follows makes this an ordinal, an amount, a score, a date or the like.
-fn continues_number(number: Int, after: Str) -> Bool {
+fn continues_number(number: Int?, after: Str) -> Bool {
   next = first_char(after) else return false
   if next.is_space() {
     unit = next_word(after)
@@ -73,7 +74,8 @@ fn continues_number(number: Int, after: Str) -> Bool {
 
   rest = after[next.utf8_size()..]
   match next {
-    ',' if leading_number(rest) == number + 1 => false  // Two markers in a row.
+    // Two markers in a row.
+    ',' if number is some(first) and leading_number(rest) == first + 1 => false
     '.' | ',' | ':' | '–' => words.starts_digit(rest)
     '-' => not rest.starts_with("-")
     ';' | '!' | '?' | '—' => false
@@ -86,12 +88,15 @@ fn leading_number(text: Str) -> Int? {
   unicode.split_prefix_where(text, c => c.is_digit()).0.to_int()
 }
 
-fn what_precedes(before: Str, number: Int, after: Str) -> Evidence? {
+fn what_precedes(before: Str, number: Int?, after: Str) -> Evidence? {
   last = try last_char(before)
   if last == ' ' { return after_space(before[..before.size - 1], after) }
   if last.is_digit() { return inside_year(before) }
   if words.is_letter(last) { return after_word(last_word(before)) }
-  if follows_marker(before, number) { return Evidence { anchor: :punctuation } }
+  if number is some(second) and follows_marker(before, second) {
+    return Evidence { anchor: :punctuation }
+  }
+
   after_punctuation(before, after)
 }
 
