@@ -1,6 +1,7 @@
 // Finds the notes at the foot of a page. Each line with a label is tried as the first note, and the
 // one with the most evidence wins, so that a date or a numbered list stays in the prose.
 import unicode
+import ./glyphs
 import ./labels { Label }
 import ./markers { Place }
 import ./words
@@ -11,6 +12,9 @@ pub data Note {
   text: Text,
   line: Int,  // The first line of a page is 1.
 }
+
+// Whether its number had to be worked out.
+pub fn Note.is_renumbered(self) -> Bool { @label.is_misread or @label.number != @number }
 
 pub data Layout {
   prose: Text,
@@ -23,8 +27,9 @@ data Line { text: Str, label: Label? }
 // A page without its footer, and what's known that helps to recognize its notes.
 data Sheet {
   lines: List<Line>,
-  marker_lines: Map<Int, Int>,  // The first line with a possible marker for each number.
-  previous: Note?,              // The last note on an earlier page.
+  // The first line with a possible marker for each number, or for none.
+  marker_lines: Map<Int?, Int>,
+  previous: Note?,  // The last note on an earlier page.
 }
 
 // Where a note starts.
@@ -74,18 +79,18 @@ fn is_rule(line: Str) -> Bool {
   marks.size >= 3 and marks.all(c => c is '-' | '_' | '=' | '–' | '—' | '─')
 }
 
-fn marker_lines(places: [Place]) -> Map<Int, Int> {
-  var first_lines = Map<Int, Int>()
+fn marker_lines(places: [Place]) -> Map<Int?, Int> {
+  var first_lines = Map<Int?, Int>()
   for place in places {
     for reading in place.readings {
-      if reading.number is some(number) { _ = first_lines.get_or_insert(number, reading.line - 1) }
+      _ = first_lines.get_or_insert(reading.number, reading.line - 1)
     }
   }
 
   first_lines
 }
 
-fn Sheet.has_marker(self, number: Int, above: Size) -> Bool {
+fn Sheet.has_marker(self, number: Int?, above: Size) -> Bool {
   @marker_lines.get(number) is some(line) and line < above
 }
 
@@ -114,7 +119,8 @@ fn Sheet.best_entries(self) -> List<Entry> {
 // Reads the rest of the page as notes, and weighs how well that goes.
 fn Sheet.block_from(self, start: Size) -> Block? {
   label = try @lines[start].label
-  first = Entry { line: start, number: label.number, label }
+  expected = (@previous?.number else 0) + 1
+  first = Entry { line: start, number: @number_at(start, label, expected, start), label }
   var entries: List<Entry> = [first], points = try @opening_points(first), number = first.number
   for line in start + 1..@lines.size {
     if @entry_at(line, number, start) is some(entry) {
@@ -155,7 +161,17 @@ fn Sheet.opening_points(self, first: Entry) -> Int? {
     :mid_prose => -3
   }
 
-  separation + wording + @numbering_points(first)
+  separation + wording + @legibility_points(first) + @numbering_points(first)
+}
+
+// "I" may be a word and "*" a bullet, unless numbered notes follow it or the prose has a marker
+// that's just as illegible.
+fn Sheet.legibility_points(self, first: Entry) -> Int {
+  if first.label.number is not none {
+    return if first.label.is_misread { -2 } else { 0 }
+  }
+
+  if @has_marker(none, first.line) or @next_number(first.line) is not none { -1 } else { -3 }
 }
 
 // How well the first note carries on from the pages before.
@@ -167,25 +183,43 @@ fn Sheet.numbering_points(self, first: Entry) -> Int {
   order + style
 }
 
-// Returns the note that starts on `line`, or none if that line goes on with note `number`.
-fn Sheet.entry_at(self, line: Size, number: Int, start: Size) -> Entry? {
+// Returns the note that starts on `line`, or none if that line goes on with note `last`.
+fn Sheet.entry_at(self, line: Size, last: Int, start: Size) -> Entry? {
   label = try @lines[line].label
   above = @lines[line - 1].text
-  is_after_break = above.is_blank() or words.ends_sentence(above)
-  is_marked = @has_marker(label.number, start)
+  number = @number_at(line, label, last + 1, start)
+  is_marked = @has_marker(number, start)
+  is_supported = is_marked or above.is_blank() or words.ends_sentence(above)
+  is_only_claimant = @next_number(line) != number
   reads_well = label.opening != :mid_prose
-  is_note = if label.number == number + 1 {
-    reads_well or (is_after_break or is_marked) and not @is_next_label(line, label.number)
+  is_note = if label.is_misread {
+    is_supported and is_only_claimant and (number == last + 1 or is_marked)
+  } else if number == last + 1 {
+    reads_well or is_supported and is_only_claimant
   } else {
-    reads_well and (is_after_break or is_marked)
+    reads_well and is_supported
   }
 
-  if is_note { Entry { line, number: label.number, label } } else { none }
+  if is_note { Entry { line, number, label } } else { none }
 }
 
-// Whether the next label below `line` is `number`.
-fn Sheet.is_next_label(self, line: Size, number: Int) -> Bool {
-  @lines[line + 1..].first_where(each => each.label is not none)?.label?.number == number
+// The number of a note that starts on `line`. Its neighbors and the markers can overrule its label.
+fn Sheet.number_at(self, line: Size, label: Label, expected: Int, start: Size) -> Int {
+  next = @next_number(line)
+  scanned = label.number else {
+    return if line == start and next is some(second) and second > 1 { second - 1 } else { expected }
+  }
+
+  fits_better = next == expected + 1 or next is none and @has_marker(expected, start)
+  is_wrong =
+    fits_better and glyphs.look_alike(scanned, expected) and not @has_marker(scanned, start)
+  if is_wrong { expected } else { scanned }
+}
+
+// The number on the next label below `line`, if there is one and it's legible.
+fn Sheet.next_number(self, line: Size) -> Int? {
+  label = try @lines[line + 1..].first_where(each => each.label is not none)?.label
+  label.number
 }
 
 fn Sheet.notes(self, entries: [Entry]) -> List<Note> {

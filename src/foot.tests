@@ -68,3 +68,20 @@ test "a note may have several paragraphs" {
   expect notes_of(0, "It began.1 It grew.2\n\n1 Ann.\n\nShe left.\n\n2 Bob.")
     == "1=Ann.\n\nShe left. | 2=Bob."
 }
+
+test "a label that was misread takes the number that fits" {
+  expect notes_of(0, "It began.1 It grew.2\n\nl Ann.\nZ Bob.") == "1=Ann. | 2=Bob."
+  expect notes_of(3, "It began.\n\n4 Ann.\n® Bob.\n6 Cy.") == "4=Ann. | 5=Bob. | 6=Cy."
+  expect notes_of(0, "It began.8\n\n* Ann.\n8 Bob.") == "7=Ann. | 8=Bob."
+  expect notes_of(2, "It began.*\n\n* Ann.") == "3=Ann."
+  expect notes_of(1, "It began.\n\n2 Ann.\n8 Bob.\n4 Cy.") == "2=Ann. | 3=Bob. | 4=Cy."
+  expect notes_of(2, "It began.3\n\n8 Ann.") == "3=Ann."
+  expect notes_of(2, "It began.8\n\n8 Ann.") == "8=Ann."
+}
+
+test "bullets, headings and initials aren't misread labels" {
+  expect notes_of(0, "It had rules.\n\n* No dogs.\n* No hats.") == ""
+  expect notes_of(0, "The preface.\n\nI. The Early Years") == ""
+  expect notes_of(3, "It began.\n\n4 Ibid.\nS. Jones agrees.\n5 Bob.")
+    == "4=Ibid.\nS. Jones agrees. | 5=Bob."
+}

@@ -63,11 +63,31 @@ fn is_ordinary(text: Str) -> Bool {
     or text.size > 2 and not text.bytes.any(byte => byte.is_digit())
 }
 
+const similar_digits: List<Text> = ["17", "27", "35", "38", "56", "68", "89", "08", "06", "09"]
+
+// Whether the numbers differ in just one digit, in a way that recognition often gets wrong.
+pub fn look_alike(a: Int, b: Int) -> Bool {
+  (first, second) = ("{a}", "{b}")
+  if first.size != second.size { return false }
+  same = first.common_prefix(second).size
+  if same == first.size or first[same + 1..] != second[same + 1..] { return false }
+  similar_digits.any(pair => pair.has(first[same]) and pair.has(second[same]))
+}
+
 // The letters that `digits` may have been, as in "wi11", if each of them resembles one.
 pub fn as_letters(digits: Str) -> List<Text> {
   if not digits.bytes.all(byte => byte is '0' | '1' | '5') { return [] }
   rest = digits.replace("0", "o").replace("5", "s")
   [rest.replace("1", "l"), rest.replace("1", "i")]
+}
+
+test look_alike {
+  3, 8   => true
+  15, 16 => true
+  3, 3   => false
+  3, 4   => false
+  33, 88 => false
+  3, 38  => false
 }
 
 test read {

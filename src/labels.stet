@@ -10,8 +10,9 @@ pub type Opening =
   | mid_prose  // "members came" or "May 1921", where a line merely broke before a number
 
 pub data Label {
-  scanned: Text,  // With its punctuation, as in "3." or "(3)".
-  number: Int,
+  scanned: Text,             // With its punctuation, as in "3." or "(3)".
+  number: Int?,              // It's none if the label is illegible.
+  is_misread: Bool = false,  // It was scanned as something other than digits.
   opening: Opening,
 }
 
@@ -21,12 +22,34 @@ pub fn Label.is_punctuated(self) -> Bool { words.last_char(@scanned) is some('.'
 // Returns the label that `line` starts with, if any text follows it.
 pub fn read(line: Str) -> Label? {
   text = line.trim()
-  (figures, rest) = unicode.split_prefix_where(text.trim_start_chars(brackets), c => c.is_digit())
-  if figures.size > glyphs.max_digits or figures.starts_with("0") { return none }
-  number = try figures.to_int()
-  note = if words.first_char(rest) is some('.' | ')' | ']') { rest[1..] } else { rest }
-  if not is_set_off(note) { return none }
-  Label { scanned: text[..text.size - note.size], number, opening: opening_of(note.trim_start()) }
+  unbracketed = text.trim_start_chars(brackets)
+  (figures, rest) =
+    unicode.split_prefix_where(unbracketed, c => c.is_digit() or glyphs.is_raised(c))
+  note = without_stop(rest)
+  if glyphs.read(figures) is some(numeral) and is_set_off(note) {
+    scanned = text[..text.size - note.size]
+    return Label { scanned, number: numeral.number, opening: opening_of(note.trim_start()) }
+  }
+
+  read_misread(text)
+}
+
+// As in "l Minutes" or "* Ibid."
+fn read_misread(text: Str) -> Label? {
+  (scanned, note) = unicode.split_prefix_where(text, c => not c.is_space())
+  opening = opening_of(note.trim_start())
+  if opening == :mid_prose { return none }
+  core = scanned.trim_suffix(".").trim_suffix(")")
+  chars = core.char_list()
+  if 1 <= chars.size <= glyphs.max_digits and chars.all(c => glyphs.is_smudge(c)) {
+    return Label { scanned, number: none, is_misread: true, opening }
+  }
+
+  Label { scanned, number: (try glyphs.read(core)).number, is_misread: true, opening }
+}
+
+fn without_stop(text: Str) -> Str {
+  if words.first_char(text) is some('.' | ')' | ']') { text[1..] } else { text }
 }
 
 const brackets = ascii_set("([")

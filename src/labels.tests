@@ -1,6 +1,6 @@
 fn summary(line: Str) -> Text {
   label = read(line) else return "none"
-  "{label.scanned} {label.number} {label.opening.name}"
+  "{label.scanned} {label.number?.text() else "?"} {label.opening.name}"
 }
 
 test summary {
@@ -13,6 +13,12 @@ test summary {
   "3 May 1921."          => "3 3 mid_prose"
   "3 minutes later"      => "3 3 mid_prose"
   "25 members came"      => "25 25 mid_prose"
+  "¹² Ibid."             => "¹² 12 citation"
+  "l. Ibid."             => "l. 1 citation"
+  "1O The roof leaked."  => "1O 10 sentence"
+  "® See above."         => "® ? citation"
+  "I went home."         => "none"
+  "* * *"                => "none"
   "1921 The club began"  => "none"
   "3rd May"              => "none"
   "3.50 a year"          => "none"

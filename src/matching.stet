@@ -1,4 +1,5 @@
 // Attaches a page's notes to markers.
+import ./glyphs
 import ./markers { Place, Reading }
 import ./scoring
 import ./sequence { Weight }
@@ -14,8 +15,17 @@ pub fn attach(numbers: [Int], places: [Place]) -> List<Reading?> {
 // The best way to read `place` as the marker of note `number`.
 pub fn reading_for(place: Place, number: Int) -> Reading? {
   place.readings
-    .filter(reading => reading.number is none or reading.number == number)
+    .filter_map(reading => read_as(reading, number))
     .max_by(reading => reading.evidence.score())
+}
+
+fn read_as(reading: Reading, number: Int) -> Reading? {
+  scanned = reading.number else return reading
+  if scanned == number { return reading }
+  if not glyphs.look_alike(scanned, number) { return none }
+  var corrected = copy reading
+  corrected.evidence.doubts.push(:wrong_digit)
+  if corrected.evidence.score() >= scoring.min_score { corrected } else { none }
 }
 
 // Only the points beyond "barely convincing" count, so that a few weak markers can't outvote a

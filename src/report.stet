@@ -45,6 +45,7 @@ fn finding(page: Page, footnote: Footnote, verdict: Verdict) -> Text? {
 pub fn describe(page: Page, concern: Concern) -> Text {
   match concern {
     :marker(doubt) => doubt.message
+    :label(scanned) => "the note's own number was scanned as {scanned}"
     :rival(other) => "it could also be on line {other.line}, at {excerpt(page, other)}"
     :contested(number) => "the marker could also be for note {number}"
   }

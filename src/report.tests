@@ -43,3 +43,11 @@ test "skipped numbers are listed" {
     page 3, line 3: note 1 wasn't found before this one
     """
 }
+
+test "a number that had to be corrected is listed, in the marker or in the note" {
+  expect findings("It began.7\n\n1 Ann.\n2 Bob.").starts_with(
+    `page 1, line 1: note 1 is doubtful at "It began.[7]": it was scanned as a different number`
+  )
+  expect findings("It began.1\n\nl Ann.")
+    == `page 1, line 1: note 1 is doubtful at "It began.[1]": the note's own number was scanned as l`
+}

@@ -7,6 +7,7 @@ import ./scoring { Doubt }
 // A reason to doubt that a note is attached to the right marker.
 pub type Concern =
   | marker(Doubt)
+  | label(Text)     // The note's own number was scanned as this.
   | rival(Reading)  // Another place would suit this note about as well.
   | contested(Int)  // The marker would also suit the note with this number, which has none.
 
@@ -19,6 +20,8 @@ const rival_margin = 15
 pub fn verdict(page: Page, index: Size) -> Verdict {
   marker = page.footnotes[index].marker else return :no_marker
   var concerns = marker.evidence.doubts.map(doubt => Concern.marker(doubt))
+  note = page.footnotes[index].note
+  if note.is_renumbered() { concerns.push(:label(note.label.scanned)) }
   if rival(page, index, marker) is some(reading) { concerns.push(:rival(reading)) }
   if contender(page, marker) is some(number) { concerns.push(:contested(number)) }
   if concerns.is_empty() { :sure } else { :doubtful(concerns) }

@@ -26,6 +26,7 @@ pub table Doubt  | cost: Int | message: Str {
   before_month   | 35        | "it may be the day of a month"
   illegible      | 40        | "it's a stray mark, so only its position suggests this note"
   after_number   | 40        | "it may be part of the number before it"
+  wrong_digit    | 50        | "it was scanned as a different number that looks similar"
 }
 
 pub data Evidence { anchor: Anchor, doubts: List<Doubt> = [] }
