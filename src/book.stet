@@ -1,5 +1,6 @@
 // Turns recognized text into pages whose notes are attached to their markers.
 import ./foot { Note }
+import ./footers { Footers }
 import ./markers { Place, Reading }
 import ./matching
 import ./quotes { OpenQuotes }
@@ -24,13 +25,15 @@ pub type Piece = words(Str) | marker(scanned: Str, footnote: Size)
 
 // Each of `scans` is one or more pages, with a form feed after or between them.
 pub fn link(scans: [Text]) -> List<Page> {
-  vocabulary = Vocabulary.of(scans)
+  texts = scans.flat_map(scan => page_texts(scan))
+  vocabulary = Vocabulary.of(texts)
+  footers = Footers.of(texts)
   var pages = List<Page>(), previous: Footnote? = none, open = OpenQuotes {}
-  for text in scans.flat_map(scan => page_texts(scan)) {
-    // The first search only helps to find the notes, so it mustn't move `open` past their
-    // quotations.
+  for text in texts {
+    // This first search only helps to find the notes, whose own quotations mustn't affect `open`.
     var open_in_notes = copy open
-    layout = foot.split(text, markers.find(text, vocabulary, edit open_in_notes), previous?.note)
+    hints = markers.find(text, vocabulary, edit open_in_notes)
+    layout = foot.split(text, hints, previous?.note, footers)
     places = markers.find(layout.prose, vocabulary, edit open)
     chosen = matching.attach(layout.notes.map(note => note.number), places)
     var footnotes = List<Footnote>()

@@ -62,3 +62,14 @@ test "a quotation that began on the page before keeps its closing mark" {
   expect linked("He said \"we will\u{c}never move.\" They did.\n\n1 Ann.")
     == "He said \"we will / never move.\" They did. (no 1)"
 }
+
+test "a running title below the notes is neither a note nor part of one" {
+  pages = link(["It began.1\n\n1 Ann.\n\n12 Our Club", "It grew.2\n\n2 Bob.\n\nOur Club\n13"])
+  expect pages.map(page => page.footer) == ["12 Our Club", "Our Club\n13"]
+  expect pages.flat_map(page => page.footnotes.map(each => each.note.text)) == ["Ann.", "Bob."]
+}
+
+test "a note that ends several pages isn't a running title" {
+  expect linked("It began.1\n\n1 Club archive\u{c}It grew.\n\n2 Club archive")
+    == "It began.<1:1> / It grew. (no 2)"
+}

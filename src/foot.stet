@@ -1,6 +1,6 @@
 // Finds the notes at the foot of a page. Each line with a label is tried as the first note, and the
 // one with the most evidence wins, so that a date or a numbered list stays in the prose.
-import unicode
+import ./footers { Footers }
 import ./glyphs
 import ./labels { Label }
 import ./markers { Place }
@@ -19,7 +19,7 @@ pub fn Note.is_renumbered(self) -> Bool { @label.is_misread or @label.number != 
 pub data Layout {
   prose: Text,
   notes: List<Note>,
-  footer: Text,  // The page number, if it's at the bottom.
+  footer: Text,  // The page number and running title, if they're at the bottom.
 }
 
 data Line { text: Str, label: Label? }
@@ -43,12 +43,19 @@ const min_points = 4
 
 // `places` are the possible markers anywhere on the page, and `previous` is the last note before
 // it.
-pub fn split(page: Str, places: [Place], previous: Note?) -> Layout {
+pub fn split(page: Str, places: [Place], previous: Note?, footers: Footers) -> Layout {
   texts = page.split('\n').list()
-  end = footer_start(texts)
+  first_markers = marker_lines(places)
+  end = footers.start(texts, line => {
+    label = labels.read(line) else return false
+    label.opening == :citation
+      or first_markers.has(label.number)
+      or label.number == number_after(previous)
+  })
+
   sheet = Sheet {
     lines: texts[..end].map(text => Line { text, label: labels.read(text) }),
-    marker_lines: marker_lines(places),
+    marker_lines: first_markers,
     previous,
   }
 
@@ -62,16 +69,7 @@ pub fn split(page: Str, places: [Place], previous: Note?) -> Layout {
   }
 }
 
-fn footer_start(lines: [Str]) -> Size {
-  last = lines.find_last_where(line => not line.is_blank()) else return lines.size
-  if is_page_number(lines[last]) { last } else { lines.size }
-}
-
-// As in "12", "- 12 -" or "Page 12".
-fn is_page_number(line: Str) -> Bool {
-  core = unicode.trim_where(line, c => c.is_space() or c is '-' | '–' | '—' | '[' | ']' | '(' | ')')
-  core.lower_ascii().trim_prefix("page ").parse_digits(10) is not none
-}
+fn number_after(previous: Note?) -> Int { (previous?.number else 0) + 1 }
 
 // The line that a printer draws above the notes.
 fn is_rule(line: Str) -> Bool {
@@ -119,7 +117,7 @@ fn Sheet.best_entries(self) -> List<Entry> {
 // Reads the rest of the page as notes, and weighs how well that goes.
 fn Sheet.block_from(self, start: Size) -> Block? {
   label = try @lines[start].label
-  expected = (@previous?.number else 0) + 1
+  expected = number_after(@previous)
   first = Entry { line: start, number: @number_at(start, label, expected, start), label }
   var entries: List<Entry> = [first], points = try @opening_points(first), number = first.number
   for line in start + 1..@lines.size {
