@@ -10,6 +10,7 @@ pub data Footnote {
   note: Note,
   chapter: Int,  // Counts from 1, and goes up each time that the numbers start again.
   marker: Reading?,
+  continued_on: List<Int> = [],  // The later pages that some of its text was moved from.
 }
 
 pub data Page {
@@ -29,11 +30,20 @@ pub fn link(scans: [Text]) -> List<Page> {
   vocabulary = Vocabulary.of(texts)
   footers = Footers.of(texts)
   var pages = List<Page>(), previous: Footnote? = none, open = OpenQuotes {}
-  for text in texts {
+  var open_note_page: Size? = none  // The page whose last note may run on to the next one.
+  for position, text in texts {
     // This first search only helps to find the notes, whose own quotations mustn't affect `open`.
     var open_in_notes = copy open
     hints = markers.find(text, vocabulary, edit open_in_notes)
-    layout = foot.split(text, hints, previous?.note, footers)
+    layout = foot.split(text, hints, previous?.note, open_note_page is not none, footers)
+    if layout.overflow.is_empty() {
+      open_note_page = none
+    } else {
+      edit page = pages[open_note_page else panic("only an open note can overflow")]
+      previous = page.continue_last_note(layout.overflow, position + 1)
+    }
+
+    if not layout.notes.is_empty() { open_note_page = position }
     places = markers.find(layout.prose, vocabulary, edit open)
     chosen = matching.attach(layout.notes.map(note => note.number), places)
     var footnotes = List<Footnote>()
@@ -44,7 +54,7 @@ pub fn link(scans: [Text]) -> List<Page> {
     }
 
     pages.push(Page {
-      number: pages.size + 1,
+      number: position + 1,
       prose: layout.prose,
       footnotes,
       footer: layout.footer,
@@ -53,6 +63,13 @@ pub fn link(scans: [Text]) -> List<Page> {
   }
 
   pages
+}
+
+fn Page.continue_last_note(edit self, text: Str, from_page: Int) -> Footnote {
+  edit footnote = @footnotes[@footnotes.size - 1]
+  footnote.note.text.add("\n{text}")
+  footnote.continued_on.push(from_page)
+  footnote
 }
 
 const form_feed = '\u{c}'

@@ -73,3 +73,23 @@ test "a note that ends several pages isn't a running title" {
   expect linked("It began.1\n\n1 Club archive\u{c}It grew.\n\n2 Club archive")
     == "It began.<1:1> / It grew. (no 2)"
 }
+
+fn note_texts(scan: Str) -> List<Text> {
+  link([scan]).flat_map(page => page.footnotes.map(footnote => footnote.note.text))
+}
+
+test "a note that runs on to later pages is put back together" {
+  scan = "One.1\n\n1 Ann\u{c}Two.\n____\nSmith and\u{c}Three.2\n____\nher son.\n2 Bob."
+  expect note_texts(scan) == ["Ann\nSmith and\nher son.", "Bob."]
+  expect linked(scan) == "One.<1:1> / Two. / Three.<2:2>"
+  expect note_texts("One.1\n\n1 Ann and\u{c}Two\nmore.2\n\nher son.\n2 Bob.")
+    == ["Ann and\nher son.", "Bob."]
+}
+
+test "prose isn't mistaken for the rest of a note" {
+  expect note_texts("One.1\n\n1 Ann\u{c}Two\nmore.\n\nThree.") == ["Ann"]
+  expect note_texts("One.1\n\n1 Ann\u{c}OUR CLUB\n\nand so on.") == ["Ann"]
+  expect note_texts("One.1\n\n1 Ann.\u{c}Two.\n-----\nThree.") == ["Ann."]
+  expect note_texts("One.1\n\n1 Ann\u{c}Two.\n-----\nThree.2\n\n2 Bob.") == ["Ann", "Bob."]
+  expect note_texts("One.1\n\n1 Ann\u{c}Two.\u{c}Three.\n-----\nand so on.") == ["Ann"]
+}

@@ -18,6 +18,7 @@ pub fn Note.is_renumbered(self) -> Bool { @label.is_misread or @label.number != 
 
 pub data Layout {
   prose: Text,
+  overflow: Text,  // The rest of the last page's last note, or nothing.
   notes: List<Note>,
   footer: Text,  // The page number and running title, if they're at the bottom.
 }
@@ -42,8 +43,14 @@ data Block { entries: List<Entry>, points: Int }
 const min_points = 4
 
 // `places` are the possible markers anywhere on the page, and `previous` is the last note before
-// it.
-pub fn split(page: Str, places: [Place], previous: Note?, footers: Footers) -> Layout {
+// it. `may_overflow` says that this note ran to the bottom of the page just before.
+pub fn split(
+  page: Str,
+  places: [Place],
+  previous: Note?,
+  may_overflow: Bool,
+  footers: Footers,
+) -> Layout {
   texts = page.split('\n').list()
   first_markers = marker_lines(places)
   end = footers.start(texts, line => {
@@ -61,9 +68,13 @@ pub fn split(page: Str, places: [Place], previous: Note?, footers: Footers) -> L
 
   footer = texts[end..].join("\n")
   entries = sheet.best_entries()
-  prose_end = if entries.first() is some(first) { sheet.prose_end(first.line) } else { end }
+  notes_start = entries.first()?.line else end
+  foot_start =
+    (if may_overflow { sheet.overflow_start(notes_start) } else { none }) else notes_start
+  prose_end = if foot_start < end { sheet.prose_end(foot_start) } else { end }
   Layout {
     prose: texts[..prose_end].join("\n").trim_end(),
+    overflow: sheet.joined(foot_start, notes_start),
     notes: sheet.notes(entries),
     footer: footer.trim(),
   }
@@ -97,11 +108,11 @@ fn Sheet.line_above(self, line: Size) -> Size? {
   @lines[..line].find_last_where(each => not each.text.is_blank())
 }
 
-fn Sheet.prose_end(self, first_note: Size) -> Size {
-  if @line_above(first_note) is some(above) and is_rule(@lines[above].text) {
+fn Sheet.prose_end(self, foot_start: Size) -> Size {
+  if @line_above(foot_start) is some(above) and is_rule(@lines[above].text) {
     above
   } else {
-    first_note
+    foot_start
   }
 }
 
@@ -220,11 +231,37 @@ fn Sheet.next_number(self, line: Size) -> Int? {
   label.number
 }
 
+// Where the last paragraph above the notes starts, if it's the rest of the previous note.
+fn Sheet.overflow_start(self, notes_start: Size) -> Size? {
+  previous = try @previous
+  last = try @line_above(notes_start)
+  start =
+    1 + try @lines[..=last].find_last_where(line => line.text.is_blank() or is_rule(line.text))
+  if start > last or @marker_lines.any((_, line) => start <= line <= last) { return none }
+
+  is_cut_off = not words.ends_sentence(previous.text)
+  starts_mid_sentence = words.starts_lower(@lines[start].text.trim_start())
+  above = try @line_above(start)
+  is_overflow = if is_rule(@lines[above].text) {
+    is_cut_off or starts_mid_sentence or last + 1 == notes_start and notes_start < @lines.size
+  } else {
+    // Below nothing but a running title, it's the prose that starts in mid-sentence.
+    is_cut_off and starts_mid_sentence and @line_above(above) is not none
+  }
+
+  if is_overflow { start } else { none }
+}
+
+fn Sheet.joined(self, start: Size, end: Size) -> Text {
+  text = @lines[start..end].map(line => line.text.trim()).join("\n")
+  text.trim()
+}
+
 fn Sheet.notes(self, entries: [Entry]) -> List<Note> {
   var notes = List<Note>()
   for index, entry in entries {
     end = entries.get(index + 1)?.line else @lines.size
-    whole = @lines[entry.line..end].map(line => line.text.trim()).join("\n")
+    whole = @joined(entry.line, end)
     text = whole[entry.label.scanned.size..].trim()
     notes.push(Note { number: entry.number, label: entry.label, text, line: entry.line + 1 })
   }

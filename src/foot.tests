@@ -8,7 +8,9 @@ fn note_numbered(number: Int) -> Note {
 
 fn layout_of(page: Str, previous: Note?) -> Layout {
   var open = OpenQuotes {}
-  split(page, markers.find(page, Vocabulary.of([page]), edit open), previous, Footers.of([page]))
+  split(page, markers.find(page, Vocabulary.of([page]), edit open), previous, false, Footers.of([
+    page,
+  ]))
 }
 
 // The page's notes as "number=text". `previous` is the last number before it, or 0.

@@ -13,6 +13,16 @@ pub fn render(pages: [Page]) -> Text {
 
       verdict = review.verdict(page, index)
       if finding(page, footnote, verdict) is some(line) { lines.push(line) }
+      for later in footnote.continued_on {
+        lines.push(
+          located(
+            page,
+            footnote.note.line,
+            "note {footnote.id()} was taken to run on at the foot of page {later}",
+          )
+        )
+      }
+
       verdicts.push(verdict)
       previous = footnote
     }

@@ -51,3 +51,8 @@ test "a number that had to be corrected is listed, in the marker or in the note"
   expect findings("It began.1\n\nl Ann.")
     == `page 1, line 1: note 1 is doubtful at "It began.[1]": the note's own number was scanned as l`
 }
+
+test "text that was moved from another page is listed" {
+  expect findings("One.1\n\n1 Ann and\u{c}Two.\n____\nher son.")
+    == "page 1, line 3: note 1 was taken to run on at the foot of page 2"
+}
