@@ -42,6 +42,9 @@ data Block { entries: List<Entry>, points: Int }
 // A blank line and a number that could be the next are just enough.
 const min_points = 4
 
+// More than a typist leaves between sentences.
+const wide_gap = "   "
+
 // `places` are the possible markers anywhere on the page, and `previous` is the last note before
 // it. `may_overflow` says that this note ran to the bottom of the page just before.
 pub fn split(
@@ -199,6 +202,7 @@ fn Sheet.entry_at(self, line: Size, last: Int, start: Size) -> Entry? {
   number = @number_at(line, label, last + 1, start)
   is_marked = @has_marker(number, start)
   is_supported = is_marked or above.is_blank() or words.ends_sentence(above)
+  follows_shared_line = above.contains("{wide_gap}{number - 1}")
   is_only_claimant = @next_number(line) != number
   reads_well = label.opening != :mid_prose
   is_note = if label.is_misread {
@@ -206,7 +210,7 @@ fn Sheet.entry_at(self, line: Size, last: Int, start: Size) -> Entry? {
   } else if number == last + 1 {
     reads_well or is_supported and is_only_claimant
   } else {
-    reads_well and is_supported
+    reads_well and (is_supported or follows_shared_line)
   }
 
   if is_note { Entry { line, number, label } } else { none }
@@ -263,8 +267,40 @@ fn Sheet.notes(self, entries: [Entry]) -> List<Note> {
     end = entries.get(index + 1)?.line else @lines.size
     whole = @joined(entry.line, end)
     text = whole[entry.label.scanned.size..].trim()
-    notes.push(Note { number: entry.number, label: entry.label, text, line: entry.line + 1 })
+    var note = Note { number: entry.number, label: entry.label, text, line: entry.line + 1 }
+    while entries.get(index + 1)?.number != note.number + 1
+        and note.split_off_next(@has_marker(note.number + 1, entries[0].line)) is some(next) {
+      notes.push(replace(edit note, next))
+    }
+
+    notes.push(note)
   }
 
   notes
+}
+
+// Short notes often share a line, as in "3 Ibid. 4 Minutes, 1921." Takes the next one out of this
+// one's text. Unless a wide gap sets it off, it needs a marker to tell it from an ordinary number.
+fn Note.split_off_next(edit self, is_marked: Bool) -> Note? {
+  number = @number + 1
+  for at in 1..@text.size {
+    if @text[at - 1] != ' ' or not @text[at].is_digit() { continue }
+    (before, rest) = (@text[..at], @text[at..])
+    label = labels.read(rest.cut('\n').0) else continue
+    is_set_off = before.ends_with(wide_gap) or is_marked and ends_reference(before)
+    if label.number != number or label.opening == :mid_prose or not is_set_off { continue }
+
+    text = rest[label.scanned.size..].trim()
+    next = Note { number, label, text, line: @line + before.count("\n") }
+    @text.truncate(before.trim_end().size)
+    return next
+  }
+
+  none
+}
+
+// Whether `text` ends with a full stop, and not with the one in "vol." or "p."
+fn ends_reference(text: Str) -> Bool {
+  words.ends_sentence(text)
+    and not words.abbreviations.has(words.last_word(text.trim_end().trim_suffix(".")))
 }

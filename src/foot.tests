@@ -87,3 +87,10 @@ test "bullets, headings and initials aren't misread labels" {
   expect notes_of(3, "It began.\n\n4 Ibid.\nS. Jones agrees.\n5 Bob.")
     == "4=Ibid.\nS. Jones agrees. | 5=Bob."
 }
+
+test "notes that share a line are separated" {
+  expect notes_of(0, "One.1 Two.2 Three.3\n\n1 Ann. 2 Ibid. 3 Cy.") == "1=Ann. | 2=Ibid. | 3=Cy."
+  expect notes_of(0, "One.1\n\n1 Ann    2 Bob\n3 Cy") == "1=Ann | 2=Bob | 3=Cy"
+  expect notes_of(0, "One.1 Two.2\n\n1 Annals, vol. 2 London.") == "1=Annals, vol. 2 London."
+  expect notes_of(0, "One.1 Two.2\n\n1 Ann. 2 High St.\n2 Bob.") == "1=Ann. 2 High St. | 2=Bob."
+}
