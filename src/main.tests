@@ -22,6 +22,17 @@ test "reads standard input, or a page from each file" with scenarios {
   })
 }
 
+const sample: [u8] = embed "../sample/ashby.txt"
+const sample_markdown: Str = embed "../sample/ashby.md"
+const sample_report: Str = embed "../sample/ashby.report"
+
+test "a sample with every kind of damage" with scenarios {
+  with_tool(() => {
+    expect run_command("", input: sample)
+      == CommandResult { stdout: sample_markdown, stderr: sample_report }
+  })
+}
+
 test "writes to a file" with scenarios {
   with_tool(() => {
     expect run_command("one -o out").stdout == ""

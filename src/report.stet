@@ -43,7 +43,7 @@ fn located(page: Page, line: Int, message: Str) -> Text {
 fn finding(page: Page, footnote: Footnote, verdict: Verdict) -> Text? {
   name = "note {footnote.id()}"
   marker = footnote.marker else {
-    opening = one_line(footnote.note.text.first_bytes(2 * context_bytes))
+    opening = one_line(first_words(footnote.note.text, 2 * context_bytes))
     return located(page, footnote.note.line, "{name} has no convincing marker: \"{opening}\"")
   }
 
@@ -66,14 +66,24 @@ fn describe_gap(first: Int, last: Int) -> Text {
   "notes {first} to {last} weren't found before this one"
 }
 
-const context_bytes = 24
+const context_bytes = 30
 
-// The marker in brackets, with some of its line on each side.
+// The marker in brackets, with a few words of its line on each side.
 fn excerpt(page: Page, marker: Reading) -> Text {
-  before = page.prose[..marker.start].last_bytes(context_bytes)
-  after = page.prose[marker.end..].first_bytes(context_bytes)
-  shown = "{before.cut_last('\n').1 else before}[{page.prose[marker.start..marker.end]}]{after.cut('\n').0}"
+  before = last_words(page.prose[..marker.start], context_bytes)
+  after = first_words(page.prose[marker.end..], context_bytes)
+  scanned = page.prose[marker.start..marker.end]
+  shown = "{before.cut_last('\n').1 else before}[{scanned}]{after.cut('\n').0}"
   "\"{one_line(shown)}\""
+}
+
+fn first_words(text: Str, max_bytes: Size) -> Str {
+  if text.size <= max_bytes { text } else { text.first_bytes(max_bytes).cut_last(' ').0 }
+}
+
+fn last_words(text: Str, max_bytes: Size) -> Str {
+  tail = text.last_bytes(max_bytes)
+  if text.size <= max_bytes { text } else { tail.cut(' ').1 else tail }
 }
 
 fn one_line(text: Str) -> Text { text.words().list().join(" ") }

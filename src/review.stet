@@ -23,7 +23,7 @@ pub fn verdict(page: Page, index: Size) -> Verdict {
   note = page.footnotes[index].note
   if note.is_renumbered() { concerns.push(:label(note.label.scanned)) }
   if rival(page, index, marker) is some(reading) { concerns.push(:rival(reading)) }
-  if contender(page, marker) is some(number) { concerns.push(:contested(number)) }
+  if contender(page, index, marker) is some(number) { concerns.push(:contested(number)) }
   if concerns.is_empty() { :sure } else { :doubtful(concerns) }
 }
 
@@ -38,9 +38,13 @@ fn rival(page: Page, index: Size, marker: Reading) -> Reading? {
     .first_where(reading => is_close(reading, marker))
 }
 
-fn contender(page: Page, marker: Reading) -> Int? {
+// Only a note with no attached one in between could take the marker without breaking the order.
+fn contender(page: Page, index: Size, marker: Reading) -> Int? {
   place = try page.places.first_where(each => each.holds(marker))
-  page.footnotes.first_where(footnote => {
+  first = page.footnotes[..index].find_last_where(each => each.marker is not none) else 0
+  after = page.footnotes[index + 1..]
+  end = index + 1 + (after.find_where(each => each.marker is not none) else after.size)
+  page.footnotes[first..end].first_where(footnote => {
     footnote.marker is none
       and matching.reading_for(place, footnote.note.number) is some(reading)
       and is_close(reading, marker)
