@@ -159,3 +159,13 @@ test "real quotation marks, apostrophes and symbols aren't markers" {
   )
   expect readings(prose) == ""
 }
+
+test "asterisks around italics aren't markers" {
+  expect readings("the *Ashby Mercury* and the **Times.** Then") == ""
+  expect readings("the *Mercury* said so.* Then") == "? illegible"
+}
+
+test "a noun that often has a number may still have a marker" {
+  expect readings("the tea room4 was") == "4 after_noun"
+  expect readings("in Room4 it was") == ""
+}

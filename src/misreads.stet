@@ -1,5 +1,6 @@
 // Scores the markers that recognition turned into something else, and discounts the letters that it
 // turned into digits.
+import unicode
 import ./glyphs
 import ./scoring { Evidence, Spot }
 import ./vocabulary { Vocabulary }
@@ -59,9 +60,18 @@ fn is_part_of_prose(spot: Spot, vocabulary: Vocabulary) -> Bool {
     return last_char(spot.before) is not some('.' | ',') or spot.before.ends_with("..")
   }
 
+  if first == '*' and closes_emphasis(spot.before) { return true }
+
   // As in `20°`, `6'2"` or "not out, 45*".
   not first.is_digit() and last_char(spot.before) is some('0'..='9')
     or spot.text.ends_with("°") and first.is_digit() and not words.ends_sentence(spot.before)
+}
+
+// Some recognizers write italics as *this*, within a line.
+fn closes_emphasis(before: Str) -> Bool {
+  lead = unicode.split_suffix_where(before.trim_end_chars("*"), c => c != '*' and c != '\n').0
+  opening = before[lead.size..]
+  lead.ends_with("*") and first_char(opening) is some(c) and words.is_letter(c)
 }
 
 // Whether the letters are better explained as the end of a word, an initial or the word "I".

@@ -19,6 +19,7 @@ pub table Anchor | points: Int {
 pub table Doubt  | cost: Int | message: Str {
   joined         | 15        | "no space follows it"
   after_initials | 25        | "it follows initials or capitals, and may be part of a name"
+  after_noun     | 25        | "it may be the number of the thing named before it"
   maybe_letter   | 25        | "it may be a misread last letter of the word"
   misread        | 30        | "it was scanned as something other than digits"
   detached       | 30        | "a space comes before it, so it may be an ordinary number"
@@ -105,6 +106,14 @@ fn what_precedes(before: Str, number: Int?, after: Str) -> Evidence? {
 fn after_word(word: Str) -> Evidence? {
   if word.char_count() < 3 and word != "it" and word != "up" { return none }
   if words.number_leaders.has(word) or words.months.has(word) { return none }
+  if words.numbered_things.has(word) {
+    return if words.starts_upper(word) {
+      none
+    } else {
+      Evidence { anchor: :word, doubts: [:after_noun] }
+    }
+  }
+
   if unicode.upper(word) == word { return Evidence { anchor: :word, doubts: [:after_initials] } }
   Evidence { anchor: :word }
 }

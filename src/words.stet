@@ -55,12 +55,15 @@ pub const abbreviations = WordList.of("""
   fol ff ms mr mrs dr st rev rs jan feb mar apr jun jul aug sep sept oct nov dec
   """)
 
-// A number that's stuck to one of these has only lost its space, as in "about12" or "Rule3".
+// A number that's stuck to one of these has only lost its space, as in "about12" or "page3".
 pub const number_leaders = WordList.of("""
   the and but for from with about some only just nearly almost over under than least were was had
   has have all another first last next top aged scored cost numbered totalled totaled between page
-  pages chapter volume figure plate number rule division section round grade class room
+  pages chapter volume figure plate number
   """)
+
+// Things that often have a number, as in "Rule3", but are ordinary nouns too.
+pub const numbered_things = WordList.of("rule division section round grade class room team court")
 
 // A number before one of these is a quantity.
 pub const units = WordList.of("""
