@@ -4,18 +4,22 @@ import io
 import ./book
 import ./markdown
 import ./report
+import ./web_page
 
 // Reconnects the footnotes of scanned pages with their markers. Each FILE is UTF-8 text, with a
 // form feed between its pages. With no FILE, it reads standard input.
 data Options {
   files: List<cli.File>,
-  out: cli.File?,     // write the result here, and not to standard output
-  report: cli.File?,  // write the list of doubtful matches here, and not to standard error
+  format: Format = :markdown,  // how to write the result
+  out: cli.File?,              // write the result here, and not to standard output
+  report: cli.File?,           // write the list of doubtful matches here, and not to standard error
 }
 
 Options is cli.Cli {
-  files as "FILE", out as "-o --out FILE", report as "-r --report FILE"
+  files as "FILE", format as "-f --format", out as "-o --out FILE", report as "-r --report FILE"
 }
+
+type Format = markdown | html
 
 table Problem     | message: LogLine {
   stdin_not_utf8  | "standard input isn't UTF-8 text"
@@ -54,7 +58,12 @@ fn run(options: Options) {
   outputs = [options.out, options.report].filter_map(file => file?.path())
   check_distinct(outputs)
   pages = book.link(read_scans(options.files, outputs))
-  io.save_or_print(options.out?.path(), add => add(markdown.render(pages)))
+  linked = match options.format {
+    :markdown => markdown.render(pages)
+    :html => web_page.render(pages)
+  }
+
+  io.save_or_print(options.out?.path(), add => add(linked))
 
   check_distinct(outputs)  // Two names for a new file can only be compared once it exists.
   findings = report.render(pages)

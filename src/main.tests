@@ -33,6 +33,13 @@ test "a sample with every kind of damage" with scenarios {
   })
 }
 
+test "writes a web page on request" with scenarios {
+  with_tool(() => {
+    expect run_command("one --format html").stdout.starts_with("<!doctype html>")
+    expect run_command("one --format pdf").exit_code == 2
+  })
+}
+
 test "writes to a file" with scenarios {
   with_tool(() => {
     expect run_command("one -o out").stdout == ""

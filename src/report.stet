@@ -48,11 +48,18 @@ fn finding(page: Page, footnote: Footnote, verdict: Verdict) -> Text? {
   }
 
   :doubtful(concerns) = verdict else return none
-  reasons = concerns.map(concern => describe(page, concern)).join("; ")
-  located(page, marker.line, "{name} is doubtful at {excerpt(page, marker)}: {reasons}")
+  located(
+    page,
+    marker.line,
+    "{name} is doubtful at {excerpt(page, marker)}: {reasons(page, concerns)}",
+  )
 }
 
-pub fn describe(page: Page, concern: Concern) -> Text {
+pub fn reasons(page: Page, concerns: [Concern]) -> Text {
+  concerns.map(concern => describe(page, concern)).join("; ")
+}
+
+fn describe(page: Page, concern: Concern) -> Text {
   match concern {
     :marker(doubt) => doubt.message
     :label(scanned) => "the note's own number was scanned as {scanned}"
