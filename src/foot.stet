@@ -42,6 +42,9 @@ data Block { entries: List<Entry>, points: Int }
 // A blank line and a number that could be the next are just enough.
 const min_points = 4
 
+// For each note that has a possible marker.
+const marker_points = 3
+
 // More than a typist leaves between sentences.
 const wide_gap = "   "
 
@@ -122,10 +125,20 @@ fn Sheet.prose_end(self, foot_start: Size) -> Size {
 fn Sheet.best_entries(self) -> List<Entry> {
   var best = Block { entries: [], points: min_points - 1 }
   for start in 0..@lines.size {
-    if @block_from(start) is some(block) and block.points > best.points { best = block }
+    block = @block_from(start) else continue
+    if block.points > best.points + best.hold_on(start) { best = block }
   }
 
   best.entries
+}
+
+// How much more evidence it takes to cut this block in two above `line`. Notes that count up in one
+// style belong together, even if the later number would follow the previous page better.
+fn Block.hold_on(self, line: Size) -> Int {
+  index = @entries.find_where(entry => entry.line == line) else return 0
+  above = @entries.get(index - 1) else return 0
+  is_same_style = above.label.is_punctuated() == @entries[index].label.is_punctuated()
+  if is_same_style and above.number + 1 == @entries[index].number { 3 } else { 0 }
 }
 
 // Reads the rest of the page as notes, and weighs how well that goes.
@@ -142,10 +155,13 @@ fn Sheet.block_from(self, start: Size) -> Block? {
     } else if @lines[line - 1].text.is_blank() and not @lines[line].text.is_blank() {
       points -= 4  // A paragraph with no number is more often prose than part of a note.
     }
+
+    // Give up once no markers could save it, or a book with no page breaks would take minutes.
+    if points + marker_points * @marker_lines.size + 1 < min_points { return none }
   }
 
   numbers = Set.of(entries.map(entry => entry.number))
-  points += 3 * numbers.count(each => @has_marker(each, start))
+  points += marker_points * numbers.count(each => @has_marker(each, start))
   if first.number > 1 and numbers.has(first.number + 1) { points += 1 }
   if @lines.size - start > start + entries.size + 8 { points -= 2 }  // It's most of the page.
   Block { entries, points }

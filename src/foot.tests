@@ -94,3 +94,8 @@ test "notes that share a line are separated" {
   expect notes_of(0, "One.1 Two.2\n\n1 Annals, vol. 2 London.") == "1=Annals, vol. 2 London."
   expect notes_of(0, "One.1 Two.2\n\n1 Ann. 2 High St.\n2 Bob.") == "1=Ann. 2 High St. | 2=Bob."
 }
+
+test "a new chapter's first note isn't left behind because its second would follow on" {
+  gap = each("\n", "\n\n")
+  expect notes_of(1, "It began. It grew.2\n\n1 Ann.{gap}2 Bob.") == "1=Ann. | 2=Bob."
+}

@@ -96,9 +96,9 @@ fn last_words(text: Str, max_bytes: Size) -> Str {
 fn one_line(text: Str) -> Text { text.words().list().join(" ") }
 
 fn total(page_count: Int, verdicts: [Verdict]) -> Text {
-  sure = verdicts.count(verdict => verdict is :sure)
-  doubtful = verdicts.count(verdict => verdict is :doubtful(_))
-  unlinked = verdicts.count(verdict => verdict is :no_marker)
+  sure = verdicts.count(verdict => verdict is :sure).with_commas()
+  doubtful = verdicts.count(verdict => verdict is :doubtful(_)).with_commas()
+  unlinked = verdicts.count(verdict => verdict is :no_marker).with_commas()
   size = "{page_count.with_noun("page", "pages")}, {verdicts.size.with_noun("note", "notes")}"
   "{size}: {sure} linked, {doubtful} linked with doubts, {unlinked} without a marker"
 }
