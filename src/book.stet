@@ -1,5 +1,5 @@
 // Turns recognized text into pages whose notes are attached to their markers.
-import ./foot { Note }
+import ./foot { Layout, Note }
 import ./footers { Footers }
 import ./markers { Place, Reading }
 import ./matching
@@ -13,13 +13,25 @@ pub data Footnote {
   continued_on: List<Int> = [],  // The later pages that some of its text was moved from.
 }
 
-pub data Page {
-  number: Int,  // Its position in the input, from 1.
-  prose: Text,
-  footnotes: List<Footnote>,
-  footer: Text,
-  places: List<Place>,  // Everything in the prose that could be a marker, chosen or not.
+pub type Page {
+  pub readonly number: Int,  // Its position in the input, from 1.
+  pub readonly prose: Text,
+  pub readonly footnotes: List<Footnote>,
+  pub readonly footer: Text,
+  // Everything in the prose that could be a marker, chosen or not.
+  pub readonly places: List<Place>,
 }
+  // No two notes share a marker, and the markers are in the same order as their notes.
+  claim every later in 0..@footnotes.size {
+    every earlier in 0..later {
+      if @footnotes[earlier].marker is some(a) and @footnotes[later].marker is some(b) {
+        a.end <= b.start
+      }
+    }
+  }
+  claim every footnote in @footnotes {
+    if footnote.marker is some(marker) { matching.suits(marker, footnote.note.number) }
+  }
 
 // A stretch of a page's prose. `footnote` is an index into the page's footnotes.
 pub type Piece = words(Str) | marker(scanned: Str, footnote: Size)
@@ -39,30 +51,41 @@ pub fn link(scans: [Text]) -> List<Page> {
     if layout.overflow.is_empty() {
       open_note_page = none
     } else {
-      edit page = pages[open_note_page else panic("only an open note can overflow")]
-      previous = page.continue_last_note(layout.overflow, position + 1)
+      edit earlier = pages[open_note_page else panic("only an open note can overflow")]
+      previous = earlier.continue_last_note(layout.overflow, position + 1)
     }
 
     if not layout.notes.is_empty() { open_note_page = position }
     places = markers.find(layout.prose, vocabulary, edit open)
-    chosen = matching.attach(layout.notes.map(note => note.number), places)
-    var footnotes = List<Footnote>()
-    for index, note in layout.notes {
-      footnote = Footnote { note, chapter: chapter_of(note, previous), marker: chosen[index] }
-      footnotes.push(footnote)
-      previous = footnote
-    }
-
-    pages.push(Page {
-      number: position + 1,
-      prose: layout.prose,
-      footnotes,
-      footer: layout.footer,
-      places,
-    })
+    page = Page(position + 1, layout, places, previous)
+    if page.footnotes.last() is some(last) { previous = last }
+    pages.push(page)
   }
 
   pages
+}
+
+// `previous` is the last footnote on an earlier page.
+fn Page.new(number: Int, layout: Layout, places: [Place], previous: Footnote?) -> Page {
+  proved require markers.are_sound(places)
+
+  // Every note is kept, with or without a marker, and the prose isn't touched.
+  claim result.footnotes.map(footnote => footnote.note) == layout.notes
+  claim result.prose == layout.prose and result.footer == layout.footer
+
+  chosen = matching.attach(layout.notes.map(note => note.number), places)
+  var footnotes = List<Footnote>()
+  for index, note in layout.notes {
+    invariant footnotes.size == index
+    invariant every done in 0..index {
+      footnotes[done].note == layout.notes[done] and footnotes[done].marker == chosen[done]
+    }
+
+    chapter = chapter_of(note, if index > 0 { footnotes[index - 1] } else { previous })
+    footnotes.push(Footnote { note, chapter, marker: chosen[index] })
+  }
+
+  Page { number, prose: layout.prose, footnotes, footer: layout.footer, places }
 }
 
 fn Page.continue_last_note(edit self, text: Str, from_page: Int) -> Footnote {
@@ -90,10 +113,32 @@ pub fn Footnote.id(self) -> Text {
   if @chapter == 1 { "{@note.number}" } else { "{@chapter}-{@note.number}" }
 }
 
+spec fn scanned_bytes(piece: Piece) -> [u8] {
+  match piece {
+    :words(text) | :marker(text, _) => text.bytes
+  }
+}
+
 // Cuts the prose at its markers.
 pub fn Page.pieces(self) -> List<Piece> {
+  // Together the pieces are exactly the prose.
+  claim result.flat_map(piece => scanned_bytes(piece)) == @prose.bytes
+
+  // An attached note has one marker among them, and any other has none.
+  claim every note in 0..@footnotes.size {
+    result.count(piece => piece is :marker(_, of) and of == note)
+      == if @footnotes[note].marker is none { 0 } else { 1 }
+  }
+
   var pieces = List<Piece>(), done: Size = 0
   for index, footnote in @footnotes {
+    invariant done <= @prose.size
+      and pieces.flat_map(piece => scanned_bytes(piece)) == @prose.bytes[..done]
+    invariant every note in 0..@footnotes.size {
+      pieces.count(piece => piece is :marker(_, of) and of == note)
+        == if note >= index or @footnotes[note].marker is none { 0 } else { 1 }
+    }
+
     marker = footnote.marker else continue
     pieces.push(:words(@prose[done..marker.start]))
     pieces.push(:marker(@prose[marker.start..marker.end], index))

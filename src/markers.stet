@@ -19,9 +19,27 @@ pub data Reading {
 // Readings that overlap, such as 3 and 13, so at most one of them can be right.
 pub data Place { start: Size, end: Size, readings: List<Reading> }
 
+// Whether the places come one after another, and each holds only convincing readings within it.
+pub spec fn are_sound(places: [Place]) -> Bool {
+  every later in 0..places.size {
+    is_sound(places[later])
+      and every earlier in 0..later { places[earlier].end <= places[later].start }
+  }
+}
+
+pub spec fn is_sound(place: Place) -> Bool {
+  place.start < place.end and every reading in place.readings {
+    place.start <= reading.start and reading.end <= place.end and is_convincing(reading)
+  }
+}
+
+pub fn is_convincing(reading: Reading) -> Bool { reading.evidence.score() >= scoring.min_score }
+
 // Returns the places with a convincing reading, in reading order. `open` holds the quotations that
 // are under way before the prose, and then those that are after it.
 pub fn find(prose: Str, vocabulary: Vocabulary, edit open: OpenQuotes) -> List<Place> {
+  claim are_sound(result)
+
   strays = open.strays(prose)
   var readings = List<Reading>(), line = 1
   for (start, first) in unicode.char_indices(prose) {
@@ -41,7 +59,7 @@ pub fn find(prose: Str, vocabulary: Vocabulary, edit open: OpenQuotes) -> List<P
     }
   }
 
-  group(readings.filter(reading => reading.evidence.score() >= scoring.min_score))
+  group(readings.filter(reading => is_convincing(reading)).sorted_by(reading => reading.start))
 }
 
 fn read_numeral(spot: Spot, line: Int, vocabulary: Vocabulary) -> Reading? {
@@ -62,8 +80,20 @@ fn reading_at(spot: Spot, line: Int, number: Int?, evidence: Evidence) -> Readin
 }
 
 fn group(readings: [Reading]) -> List<Place> {
+  proved require every reading in readings { is_convincing(reading) }
+  proved require every index in 1..readings.size {
+    readings[index - 1].start <= readings[index].start
+  }
+
+  claim are_sound(result)
+
   var places = List<Place>()
-  for reading in readings.sorted_by(reading => reading.start) {
+  for index, reading in readings {
+    invariant are_sound(places)
+    invariant if places.last() is some(last) {
+      index > 0 and last.start <= readings[index - 1].start
+    }
+
     if edit places.last() is some(place) and reading.start < place.end {
       place.end = max(place.end, reading.end)
       place.readings.push(reading)

@@ -18,6 +18,16 @@ const rival_margin = 15
 
 // Judges the page's footnote at `index`.
 pub fn verdict(page: Page, index: Size) -> Verdict {
+  claim (result is :no_marker) == (page.footnotes[index].marker is none)
+
+  // A match is never called sure if its score was marked down, or either number was corrected.
+  claim if result is :sure {
+    page.footnotes[index].marker is some(chosen)
+      and chosen.evidence.doubts.is_empty()
+      and (chosen.number is none or chosen.number == page.footnotes[index].note.number)
+      and page.footnotes[index].note.label.number == page.footnotes[index].note.number
+  }
+
   marker = page.footnotes[index].marker else return :no_marker
   var concerns = marker.evidence.doubts.map(doubt => Concern.marker(doubt))
   note = page.footnotes[index].note
