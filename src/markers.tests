@@ -169,3 +169,9 @@ test "a noun that often has a number may still have a marker" {
   expect readings("the tea room4 was") == "4 after_noun"
   expect readings("in Room4 it was") == ""
 }
+
+test "a number before a plural may be a quantity that lost its space" {
+  expect readings("they bought3 oars") == "3 before_plural"
+  expect readings("in all,3 ladies joined") == "3 before_plural"
+  expect readings("the club3 was thus, the club4 unless") == "3, 4"
+}

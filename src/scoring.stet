@@ -18,6 +18,7 @@ pub table Anchor | points: Int {
 // A reason to check a match by eye, and what it takes off the score.
 pub table Doubt  | cost: Int | message: Str {
   joined         | 15        | "no space follows it"
+  before_plural  | 20        | "it may be counting the word after it"
   after_initials | 25        | "it follows initials or capitals, and may be part of a name"
   after_noun     | 25        | "it may be the number of the thing named before it"
   maybe_letter   | 25        | "it may be a misread last letter of the word"
@@ -42,6 +43,7 @@ pub fn weigh(before: Str, number: Int?, after: Str) -> Evidence? {
   if continues_number(number, after) { return none }
   var evidence = try what_precedes(before, number, after)
   if words.starts_upper(after) { evidence.doubts.push(:joined) }
+  if words.is_lower_plural(next_word(after)) { evidence.doubts.push(:before_plural) }
   if words.months.has(next_word(after)) and words.starts_upper(after.trim_start()) {
     if not words.ends_sentence(before) or evidence.doubts.has(:detached) { return none }
     evidence.doubts.push(:before_month)

@@ -34,6 +34,14 @@ pub fn ends_sentence(text: Str) -> Bool {
   last_char(without_closers(text.trim_end())) is some('.' | '!' | '?' | '…')
 }
 
+// Whether `word` looks like "oars" or "ladies". It takes verbs such as "stands" too.
+pub fn is_lower_plural(word: Str) -> Bool {
+  starts_lower(word)
+    and word.size > 3
+    and word.ends_with("s")
+    and not ["ss", "us", "is"].any(ending => word.ends_with(ending))
+}
+
 pub type WordList { words: Set<Text> }
 
 fn WordList.of(text: Str) -> WordList {
