@@ -1,4 +1,4 @@
-import random
+import ./helpers { jumble }
 
 fn rendered(scan: Str) -> Text { render(book.link([scan])) }
 
@@ -73,46 +73,6 @@ test "a made-up book comes out with just the footnotes that were put in" (leaves
   }
 
   expect render(book.link(scans)) == blocks.map(block => "{block}\n").join("\n")
-}
-
-// Pieces that between them trigger every rule about markers, notes and footers.
-const scraps: List<Text> = [
-  "club",
-  "Club",
-  " The",
-  " in ",
-  "Ibid.",
-  "é",
-  "1",
-  "2",
-  "3",
-  "8",
-  "1921",
-  "l",
-  "²",
-  ".",
-  ",",
-  "\"",
-  "'",
-  "*",
-  " ",
-  "   ",
-  "\n",
-  "\n\n",
-  "\n____\n",
-  "\u{c}",
-  "boat.1 ",
-  "boat.2 ",
-  "\n1 Ann",
-  "\n2 Bob.",
-  "\n\n1 Ann.",
-  " 2 Cy.",
-  "[^1]",
-]
-
-fn jumble(seed: u32) -> Text {
-  var rng = random.new(seed)
-  List.filled_by(rng.below(60), _ => scraps[rng.below(scraps.size)]).join("")
 }
 
 // The printed characters, in a fixed order, since the rest of a note moves back to its own page.

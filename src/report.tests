@@ -1,3 +1,5 @@
+import ./helpers { jumble }
+
 // The report without its last line, which is the total.
 fn findings(scan: Str) -> Text {
   text = render(book.link([scan]))
@@ -55,4 +57,20 @@ test "a number that had to be corrected is listed, in the marker or in the note"
 test "text that was moved from another page is listed" {
   expect findings("One.1\n\n1 Ann and\u{c}Two.\n____\nher son.")
     == "page 1, line 3: note 1 was taken to run on at the foot of page 2"
+}
+
+test "a note is left off the list only if its own number was there in the prose" (seed: u32) {
+  pages = book.link([jumble(seed)])
+  list = render(pages)
+  for page in pages {
+    for footnote in page.footnotes {
+      if footnote.marker is some(marker) {
+        is_exact =
+          page.prose[marker.start..marker.end].replace("²", "2") == "{footnote.note.number}"
+        expect is_exact or list.contains(": note {footnote.id()} is doubtful at")
+      } else {
+        expect list.contains(": note {footnote.id()} has no convincing marker")
+      }
+    }
+  }
 }
