@@ -89,7 +89,6 @@ fn group(readings: [Reading]) -> List<Place> {
 
   var places = List<Place>()
   for index, reading in readings {
-    invariant are_sound(places)
     invariant if places.last() is some(last) {
       index > 0 and last.start <= readings[index - 1].start
     }

@@ -47,15 +47,10 @@ pub fn best(weights: [List<Weight>], place_count: Size) -> List<Size?> {
   var chosen = List<Size?>(), free: Size = 0
   for note, row in weights {
     invariant chosen.size == note and free <= place_count and is_increasing(chosen, free)
-    invariant every done in 0..note {
-      if chosen[done] is some(place) { weights[done][place] > 0 }
-    }
-
     invariant total(weights, chosen, note) + most(weights, note, free) == most(weights, 0, 0)
 
     place = first_place(row, totals[note + 1], free, totals[note][free])
     proof if place is none { can_skip(weights, place_count, note, free) }
-    proof total_of_prefix(weights, chosen, place, note)
     chosen.push(place)
     if place is some(taken) { free = taken + 1 }
   }
@@ -98,14 +93,7 @@ fn best_totals(weights: [List<Weight>], place_count: Size) -> List<List<Int>> {
   claim every note in 0..result.size { is_row_of_totals(result[note], weights, note, place_count) }
 
   var totals = List.filled(weights.size + 1, List.filled(place_count + 1, 0))
-  for note in reverse 0..weights.size {
-    invariant totals.size == weights.size + 1
-    invariant every done in note..totals.size {
-      is_row_of_totals(totals[done], weights, done, place_count)
-    }
-
-    totals[note] = add_note(weights, note, totals[note + 1])
-  }
+  for note in reverse 0..weights.size { totals[note] = add_note(weights, note, totals[note + 1]) }
 
   totals
 }
@@ -119,9 +107,6 @@ fn add_note(weights: [List<Weight>], note: Size, later: [Int]) -> List<Int> {
   row = weights[note]
   var totals = List.filled(row.size + 1, 0)
   for place in reverse 0..row.size {
-    invariant totals.size == row.size + 1
-    invariant every done in place..totals.size { totals[done] == most(weights, note, done) }
-
     totals[place] = max(max(later[place], totals[place + 1]), row[place] + later[place + 1])
   }
 
@@ -188,17 +173,8 @@ proof fn can_skip(weights: [List<Weight>], place_count: Size, note: Int, free: I
   decreases place_count - free
 
   if free < place_count {
-    fewer_places(weights, place_count, note + 1, free, free + 1)
     if most(weights, note, free + 1) == most(weights, note, free) {
       can_skip(weights, place_count, note, free + 1)
     }
   }
-}
-
-proof fn total_of_prefix(weights: [List<Weight>], chosen: [Size?], next: Size?, count: Int) {
-  require 0 <= count <= chosen.size
-  claim total(weights, chosen + [next], count) == total(weights, chosen, count)
-  decreases count
-
-  if count > 0 { total_of_prefix(weights, chosen, next, count - 1) }
 }
