@@ -67,7 +67,10 @@ pub fn split(
   })
 
   sheet = Sheet {
-    lines: texts[..end].map(text => Line { text, label: labels.read(text) }),
+    lines: List.filled_by(end, line => Line {
+      text: texts[line],
+      label: label_at(texts[..end], line),
+    }),
     marker_lines: first_markers,
     previous,
   }
@@ -84,6 +87,14 @@ pub fn split(
     notes: sheet.notes(entries),
     footer: footer.trim(),
   }
+}
+
+// Being raised, a label sometimes gets a line to itself, just above its text.
+fn label_at(lines: [Str], line: Size) -> Label? {
+  if lines[line].trim().parse_digits(10) is none { return labels.read(lines[line]) }
+  below = try lines.get(line + 1)
+  if labels.read(below) is not none { return none }
+  labels.read("{lines[line]} {below}")
 }
 
 fn number_after(previous: Note?) -> Int { (previous?.number else 0) + 1 }

@@ -99,3 +99,9 @@ test "a new chapter's first note isn't left behind because its second would foll
   gap = each("\n", "\n\n")
   expect notes_of(1, "It began. It grew.2\n\n1 Ann.{gap}2 Bob.") == "1=Ann. | 2=Bob."
 }
+
+test "a label may be on a line of its own" {
+  expect notes_of(0, "One.1 Two.2\n\n1\nAnn.\n2\nBob.") == "1=Ann. | 2=Bob."
+  expect notes_of(0, "One.1 Two.2\n\n1 Annals, p.\n2\n2 Bob.") == "1=Annals, p.\n2 | 2=Bob."
+  expect notes_of(0, "One.\n\n1\n\nTwo.") == ""
+}
