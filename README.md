@@ -14,7 +14,7 @@ Build it with `stet build`, which writes tmp/main.
     [^1]: Minutes.
 
     > **Note without a marker:** 2 Accounts.
-    page 1, line 1: note 1 is doubtful at "In 1921 it had 2 boats.[l] They cost £1.2 each.": it was scanned as something other than digits
+    page 1, line 1: note 1 is doubtful at "In 1921 it had 2 boats.[l] They cost £1.2 each.": it was scanned as something other than digits; the marker could also be for note 2
     page 1, line 4: note 2 has no convincing marker: "Accounts."
     1 page, 2 notes: 0 linked, 1 linked with doubts, 1 without a marker
 
