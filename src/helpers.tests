@@ -1,5 +1,7 @@
 // Input that several modules' tests share.
 import random
+import ./book { Footnote, Page }
+import ./scoring { Anchor, Doubt }
 
 // Pieces that between them trigger every rule about markers, notes and footers.
 const scraps: List<Text> = [
@@ -39,4 +41,121 @@ const scraps: List<Text> = [
 pub fn jumble(seed: u32) -> Text {
   var rng = random.new(seed)
   List.filled_by(rng.below(60), _ => scraps[rng.below(scraps.size)]).join("")
+}
+
+// In the parts of a made-up book, # stands for a note's number and % for any other number.
+const phrases: List<Text> = [
+  "The club had % boats",
+  "It won % - % in 19%",
+  "They paid £%.% for % % oars",
+  "Café %,%",
+  "A shed  was\tbuilt",
+]
+
+// Between them, these give a marker every anchor and every doubt.
+const endings: List<Text> = [
+  ".",
+  ".#",
+  " at home#.",
+  " in 1921.#",
+  " there²(see over).",
+  ".#Then",
+  ", and bought# oars.",
+  " at the MCC#.",
+  " in a room#.",
+  " in a kenne#.",
+  ".l",
+  ". #",
+  " in 1921#.",
+  ".# May was wet.",
+  ".*",
+  " for £250.#",
+  ".%",
+]
+
+const note_openings: List<Text> = ["# Ibid. ", "#. ", "(#) ", "#Minutes. ", "#\n", "l ", "% "]
+const note_gaps: List<Text> = ["\n", "\n", "\n\n", "    "]
+const foot_gaps: List<Text> = ["\n\n", "\n____\n", "\n\n— — —\n\n", "\n____\nand so on, % %\n"]
+const footers: List<Text> = ["", "\n\n%", "\n- % -\n", "\n\n% Our <Club>", "\n\nOur Club\n%"]
+
+// What Markdown or HTML would read as markup, and a few other things that could upset a writer.
+const noise: List<Text> = [
+  "[^1]",
+  "[a](b)",
+  "[a]: b",
+  "&amp;",
+  "&#49;",
+  "</p>",
+  "\n\n1. ",
+  "\n1) ",
+  "\n\n    ",
+  "\u{a0}",
+  "\r\n",
+] + "!\"#$%&'()*+,-./:;<=>?@[\\]^_`\{|}~".char_list().flat_map(c => ["{c}", "\n{c} "])
+
+fn pick(edit rng: random.Rng, parts: [Text], note: Int) -> Text {
+  var text = ""
+  for c in parts[rng.below(parts.size)].chars {
+    match c {
+      '#' => text.add_int(note)
+      '%' => text.add_int(rng.below(if rng.below(2) == 0 { 10 } else { 100 }))
+      else => text.push_char(c)
+    }
+  }
+
+  text
+}
+
+fn phrase(edit rng: random.Rng) -> Text {
+  lead = if rng.below(4) == 0 { noise[rng.below(noise.size)] } else { "" }
+  lead + pick(edit rng, phrases, 0)
+}
+
+// Several pages that are laid out as a book is, so that most have notes, where a jumble has few.
+pub fn damaged_book(seed: u32) -> Text {
+  var rng = random.new(seed), pages = List<Text>(), number = 1
+  for _ in 0..8 {
+    var prose = "", foot = pick(edit rng, foot_gaps, 0)
+    for _ in 0..rng.below(6) {
+      if rng.below(8) == 0 { number = 1 }
+      prose += phrase(edit rng) + pick(edit rng, endings, number)
+      prose += pick(edit rng, [" ", " ", "\n", "\n\n  "], 0)
+      foot += pick(edit rng, note_openings, number) + phrase(edit rng)
+      foot += pick(edit rng, [".", ".", "", ".\n\n  It had % %."], 0) + pick(edit rng, note_gaps, 0)
+      number += 1
+    }
+
+    pages.push(prose + "The end." + foot + pick(edit rng, footers, 0))
+  }
+
+  pages.join("\u{c}")
+}
+
+// Each generated test of a whole book tries both kinds.
+pub fn scans_from(seed: u32) -> List<Text> { [jumble(seed), damaged_book(seed)] }
+
+// The page's prose with `shown(footnote)` in place of each marker. It doesn't use `Page.pieces`,
+// since the writers do.
+pub fn marked_prose(page: Page, shown: fn(Footnote) -> Text) -> Text {
+  var text = copy page.prose
+  for footnote in reverse page.footnotes {
+    marker = footnote.marker else continue
+    text = text[..marker.start] + shown(footnote) + text[marker.end..]
+  }
+
+  text
+}
+
+test "the damaged books have everything that the tests on them are meant to try" {
+  pages = List.filled_by(40, seed => book.link([damaged_book(u32(seed))])).flat_map(each => each)
+  footnotes = pages.flat_map(page => page.footnotes)
+  evidence = footnotes.filter_map(footnote => footnote.marker?.evidence)
+  expect Anchor.all.filter(anchor => not evidence.any(each => each.anchor == anchor)) == []
+  expect Doubt.all.filter(doubt => not evidence.any(each => each.doubts == [doubt])) == []
+  expect footnotes.any(footnote => footnote.marker is none)
+  expect footnotes.any(footnote => footnote.marker is not none and footnote.chapter > 2)
+  expect footnotes.any(footnote => footnote.note.is_renumbered())
+  expect footnotes.any(footnote => not footnote.continued_on.is_empty())
+  expect footnotes.any(footnote => footnote.note.text.contains("\n\n"))
+  expect pages.any(page => page.footer.contains("Our <Club>"))
 }

@@ -17,7 +17,11 @@ fn prose(page: Page) -> Text {
   var text = ""
   for piece in page.pieces() {
     match piece {
-      :words(words) => text.add(escape_inline(words))
+      :words(words) => {
+        // "[^1](see over)" would be a link, which shows neither the note nor those words.
+        if text.ends_with("]") and words.starts_with("(") { text.push('\\') }
+        text.add(escape_inline(words))
+      }
       :marker(_, index) => text.add("[^{page.footnotes[index].id()}]")
     }
   }

@@ -1,4 +1,5 @@
-import ./helpers { jumble }
+import html
+import ./helpers { jumble, marked_prose, scans_from }
 
 fn rendered(scan: Str) -> Text { render(book.link([scan])) }
 
@@ -14,6 +15,10 @@ test "a note with no marker stays visible, with its number as scanned" {
 
 test "an indented paragraph doesn't become code" {
   expect rendered("\tIt began.1\n\n1 Ann.") == "It began.[^1]\n\n[^1]: Ann.\n"
+}
+
+test "a bracket straight after a marker doesn't make it a link" {
+  expect rendered("It began¹(in May).\n\n1 Ann.") == "It began[^1]\\(in May).\n\n[^1]: Ann.\n"
 }
 
 test escape {
@@ -96,4 +101,100 @@ test "whatever is scanned, only the markers and the labels of their notes change
   }
 
   expect ink(text.replace("\\", "")) == ink(scan)
+}
+
+// A paragraph as a reader sees it. `home` is "page", "no marker" or a footnote's id, and a
+// reference is shown as ⟦id⟧.
+data Paragraph { home: Text, lines: List<Text> }
+
+const unattached_lead = "> **Note without a marker:** "
+
+// Reads Markdown by CommonMark's rules, as far as the writer should use them. Any other markup is
+// shown as ⟦markup⟧, which no scan has.
+fn read_back(markdown: Str) -> List<Paragraph> {
+  var paragraphs = List<Paragraph>(), home = "page", opens_paragraph = true
+  for line in markdown.lines() {
+    var content = line
+    if line.strip_prefix("[^")?.cut_text("]: ") is some((id, some(rest))) {
+      (home, content, opens_paragraph) = (id, rest, true)
+    } else if line.strip_prefix(unattached_lead) is some(rest) and opens_paragraph {
+      (home, content) = ("no marker", rest)
+    } else if home == "no marker" and line.starts_with(">") {
+      content = line[1..].trim_prefix(" ")
+    } else if home is not "page" | "no marker" and line.starts_with("    ") {
+      content = line[4..]
+    } else if opens_paragraph and not line.is_blank() {
+      home = "page"
+    }
+
+    if not content.is_blank() {
+      if opens_paragraph { paragraphs.push(Paragraph { home, lines: [] }) }
+      is_block = starts_block(content, opens_paragraph)
+      shown = if is_block { "⟦markup⟧{content}" } else { read_inline(content.trim_end()) }
+      paragraphs[paragraphs.size - 1].lines.push(shown)
+    }
+
+    opens_paragraph = content.is_blank()
+  }
+
+  paragraphs
+}
+
+// Whether the line would begin code, a heading, a quotation, a list, a table or a definition.
+fn starts_block(line: Str, opens_paragraph: Bool) -> Bool {
+  if " \t#>-+=|:".has(line[0]) { return true }
+  first = line.words().first() else return false
+  number = (first.strip_suffix(".") else first.strip_suffix(")"))?.parse_digits(10)
+  number is not none and (opens_paragraph or number == 1)
+}
+
+fn read_inline(line: Str) -> Text {
+  var shown = "", rest = line
+  while rest.next_char() is some(c) {
+    if c == '\\' and rest.get(0) is some('!'..='/' | ':'..='@' | '['..='`' | '{'..='~') {
+      shown.add(rest[..1])
+      rest = rest[1..]
+    } else if c == '[' and rest.strip_prefix("^")?.cut(']') is some((id, some(after))) {
+      shown.add(if after.starts_with("(") { "⟦markup⟧" } else { "⟦{id}⟧" })
+      rest = after
+    } else if c is '`' | '*' | '_' | '~' | '<' | '^'
+        or c == ']' and rest.get(0) is some('(' | ':') {
+      shown.add("⟦markup⟧")
+    } else if c == '&'
+        and html.parse_reference(rest, false) is some((_, size))
+        and rest[size - 1] == ';' {
+      shown.add("⟦markup⟧")
+    } else {
+      shown.push_char(c)
+    }
+  }
+
+  shown
+}
+
+fn paragraphs_of(home: Str, text: Str) -> List<Paragraph> {
+  lines = text.split('\n').map(line => "{line.trim()}")
+  runs = lines.split_where(line => line.is_blank()).filter(run => not run.is_empty())
+  runs.map(run => Paragraph { home, lines: run })
+}
+
+test "a reader sees each line as it was, in its place, and each note by its name" (seed: u32) {
+  for scan in scans_from(seed) {
+    pages = book.link([scan])
+    var expected = List<Paragraph>()
+    for page in pages {
+      expected += paragraphs_of("page", marked_prose(page, footnote => "⟦{footnote.id()}⟧"))
+      for footnote in page.footnotes {
+        expected += if footnote.marker is none {
+          paragraphs_of("no marker", "{footnote.note.label.scanned} {footnote.note.text}")
+        } else {
+          paragraphs_of(footnote.id(), footnote.note.text)
+        }
+      }
+
+      expected += paragraphs_of("page", page.footer)
+    }
+
+    expect read_back(render(pages)) == expected
+  }
 }
