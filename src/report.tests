@@ -1,4 +1,5 @@
-import ./helpers { jumble }
+import ./helpers { scans_from }
+import ./scoring { Doubt }
 
 // The report without its last line, which is the total.
 fn findings(scan: Str) -> Text {
@@ -59,18 +60,106 @@ test "text that was moved from another page is listed" {
     == "page 1, line 3: note 1 was taken to run on at the foot of page 2"
 }
 
-test "a note is left off the list only if its own number was there in the prose" (seed: u32) {
-  pages = book.link([jumble(seed)])
-  list = render(pages)
-  for page in pages {
-    for footnote in page.footnotes {
-      if footnote.marker is some(marker) {
-        is_exact =
-          page.prose[marker.start..marker.end].replace("²", "2") == "{footnote.note.number}"
-        expect is_exact or list.contains(": note {footnote.id()} is doubtful at")
-      } else {
-        expect list.contains(": note {footnote.id()} has no convincing marker")
+// Prose in which the marker of note 1, in brackets, has just this doubt.
+table prose_with(doubt: Doubt) -> Str {
+  :joined         => "It began.[1]Then it grew."
+  :before_plural  => "They bought[1] oars."
+  :after_initials => "He joined the MCC[1] in time."
+  :after_noun     => "The tea room[1] was new."
+  :maybe_letter   => "The kenne[1] was new."
+  :misread        => "It began,[l] and grew."
+  :detached       => "It began.[ 1] Then it grew."
+  :inside_year    => "It began in 1921[1] and grew."
+  :before_month   => "It began.[1] May was wet."
+  :illegible      => "It began.[*] Then it grew."
+  :after_number   => "It cost £250.[1] Then it grew."
+  :wrong_digit    => "It began.[7] Then it grew."
+}
+
+test "every kind of doubt is enough to put a match on the list" {
+  doubt = each(Doubt.all)
+  prose = prose_with(doubt)
+  expect render(book.link([prose.replace("[", "").replace("]", "") + "\n\n1 Ann."])) == """
+    page 1, line 1: note 1 is doubtful at "{prose}": {doubt.message}
+    1 page, 1 note: 0 linked, 1 linked with doubts, 0 without a marker
+
+    """
+}
+
+// The line of `list` that has `words`, if there's just one.
+fn only_line(list: Str, words: Str) -> Str? {
+  [line] = list.lines().filter(each => each.contains(words)) else return none
+  line
+}
+
+test "the list has every doubt, unattached note and moved text, by its page and line" (seed: u32) {
+  for scan in scans_from(seed) {
+    pages = book.link([scan])
+    list = render(pages)
+    for position, page in pages {
+      for footnote in page.footnotes {
+        at_note = "page {position + 1}, line {footnote.note.line}: note {footnote.id()}"
+        for later in footnote.continued_on {
+          expect list.contains("{at_note} was taken to run on at the foot of page {later}\n")
+        }
+
+        marker = footnote.marker else {
+          expect only_line(list, "{at_note} has no convincing marker") is not none
+          continue
+        }
+
+        line = page.prose[..marker.start].count("\n") + 1
+        finding =
+          only_line(list, "page {position + 1}, line {line}: note {footnote.id()} is doubtful")
+        for doubt in marker.evidence.doubts { expect finding?.contains(doubt.message) == true }
       }
     }
   }
+}
+
+// This judges by the text alone, and so catches a doubt that scoring never raised.
+test "a note is left off the list only if its own number was there, and stood clear" (seed: u32) {
+  for scan in scans_from(seed) {
+    pages = book.link([scan])
+    list = render(pages)
+    for page in pages {
+      for footnote in page.footnotes {
+        marker = footnote.marker else {
+          expect list.contains(": note {footnote.id()} has no convincing marker")
+          continue
+        }
+
+        if list.contains(": note {footnote.id()} is doubtful at") { continue }
+        number = "{footnote.note.number}"
+        scanned = page.prose[marker.start..marker.end]
+        expect scanned.replace("²", "2") == number
+        expect footnote.note.label.scanned.trim_chars(brackets).replace("²", "2") == number
+        if scanned == number {
+          expect stands_clear(
+            page.prose[..marker.start],
+            footnote.note.number,
+            page.prose[marker.end..],
+          )
+        }
+      }
+    }
+  }
+}
+
+const brackets = ascii_set("([.)]")
+const figures = ascii_set("0123456789")
+
+// Whether the digits `number` can't be part of a word or of another number. A year that has ended,
+// or the marker just before, is no such number.
+fn stands_clear(before: Str, number: Int, after: Str) -> Bool {
+  if after.get(0) is some(next) and (next.is_digit() or next.is_letter()) { return false }
+  last = before.bytes.last() else return false
+  if last.is_digit() or last.is_space() { return false }
+  if last is not '.' | ',' | ':' { return true }
+
+  stem = before[..before.size - 1]
+  lead = stem.trim_end_chars(figures)
+  earlier = stem[lead.size..].to_int() else return true
+  is_year = 1500 <= earlier <= 2099 and not lead.ends_with("£")
+  is_year or last == ',' and earlier + 1 == number
 }
