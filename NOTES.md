@@ -10,6 +10,8 @@ SPEC.md is a short brief, so these were decided without the owner.
   harm than a reported gap. Such a note is kept and reported.
 - **Is a numbered paragraph at the bottom of a page a note?** Nothing in the text settles it. It's
   taken as one, and reported, if its number could be the next note's and no colon introduces it.
+- **Is `1500.5 Metres` a quantity, or a year and a marker?** A number from 1500 to 2099 is taken for
+  a year unless a currency comes before it, so this reads like `in 1921.5 Members` and may be linked.
 
 ## Rules that must always hold
 1. A note is attached to at most one marker, no two notes share a marker, and the markers come in
@@ -23,6 +25,8 @@ SPEC.md is a short brief, so these were decided without the owner.
 
 ## Other rules
 - A note's number is from 1 to 999. Four digits are a year.
+- Digits after a sum or a measure and a full stop (`£250.3`, `5lbs.3`) can be a marker only before a
+  word such as "The", and the match is then doubtful. In `7min12` they never are.
 - A new chapter starts whenever a note's number isn't above the one before. Note 3 is named `3` in
   the first chapter, `2-3` in the second, and so on, in the result and in the list.
 - The list counts pages by their position in the input, blank ones included, and not by their

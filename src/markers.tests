@@ -88,6 +88,79 @@ test "a year is never a marker, whatever is around it" (year: Year) {
   expect readings("{before}{year}{each("", ".", " The", ", and")}") == ""
 }
 
+type Whole = Int where 0 <= it <= 99_999
+type YearLike = Int where 1500 <= it <= 2099
+type Fraction = Int where 1 <= it <= 999
+
+const currencies: List<Text> = ["£", "$", "€", "¥", "₹", "£ ", "$ ", "US$", "Rs", "Rs.", "GBP "]
+
+// What a marker could be followed by, short of a word that can only begin a sentence.
+const sequels: List<Text> = [
+  "", ".", ",", ")", " each", " Sterling", "\n\nPrices", " (net)", " \"net\"",
+]
+
+test "no part of a sum of money is a marker" (whole: Whole, year: YearLike, pence: Fraction) {
+  for currency in currencies {
+    for pounds in ["{whole}", whole.with_commas(), "{year}", "{year}-{year}"] {
+      for sum in [pounds, "{pounds}.{pence}", "{pounds},{pence}"] {
+        for sequel in sequels { expect unless_clear("It cost {currency}{sum}{sequel}") == "" }
+      }
+    }
+  }
+}
+
+// The prose, if anything in it could be a marker, so that a failure shows which it was.
+fn unless_clear(prose: Str) -> Str {
+  if readings(prose).is_empty() { "" } else { prose }
+}
+
+test "a sum that ends a sentence may have a marker, but never a sure one" (
+  year: YearLike,
+  number: Fraction,
+) {
+  for currency in currencies {
+    expect readings("It cost {currency}{year}.{number} The") == "{number} after_number"
+  }
+}
+
+// # and % are numbers.
+const quantities: List<Text> = [
+  "#", "#.%", "#,%", "#:%", "#-%", "#–%", "#/%", "#.%.%", "#/%/%", "#x%", "# x %", "#'%\"", "#ft%",
+  "#st%", "#lbs%", "#min%", "#hrs%", "#ft.%", "#hrs.%", "#th", "#°", "#½", "# m²", "# mm²", "#km²",
+  "#.%m", "(#)", "No.#", "p.#", "pp.#-%", "vol.#", "c.#",
+]
+
+test "no part of a measure, a time, a score or a reference is a marker" (a: Fraction, b: Fraction) {
+  for quantity in quantities {
+    text = quantity.replace("#", "{a}").replace("%", "{b}")
+    for lead in ["It was ", "It was\n", "It was ("] {
+      for sequel in ["", ".", ", and", ")", " in all", " miles"] {
+        expect unless_clear("{lead}{text}{sequel}") == ""
+      }
+    }
+  }
+}
+
+test "a number before a unit isn't a marker, even if it has lost its space" (number: Fraction) {
+  for lead in [
+    "they raised", "they raised,", "it ended.", "in 1921,", "it ended. ", "it ran 1921.",
+  ] {
+    for unit in [
+      "% more", " miles", " yards", " pounds", " guineas", " members", " runs", " years",
+    ] {
+      expect unless_clear("{lead}{number}{unit}") == ""
+    }
+  }
+}
+
+test "a marker may still follow a measure, or a year that's near a sum" {
+  expect readings("it weighed 5 lbs3 and") == "3"
+  expect readings("it weighed 5lbs.3 The") == "3 after_number"
+  expect readings("on the 21st.3 Jones") == "3"
+  expect readings("it cost £5 in 1921.3 The") == "3"
+  expect readings("it had two tours 1921.3 The") == "3"
+}
+
 test "digits that are still raised" {
   expect readings("the pavilion¹² was") == "12"
   expect readings("in 1921³ it had 3 miles") == "3"

@@ -60,7 +60,7 @@ pub fn weigh_raised(spot: Spot) -> Evidence? {
     return none
   }
 
-  if spot.text is "²" | "³" and last_word(spot.before) is "m" | "cm" | "km" | "ft" | "yd" {
+  if spot.text is "²" | "³" and last_word(spot.before) is "m" | "mm" | "cm" | "km" | "ft" | "yd" {
     return none
   }
 
@@ -96,6 +96,7 @@ fn what_precedes(before: Str, number: Int?, after: Str) -> Evidence? {
   last = try last_char(before)
   if last == ' ' { return after_space(before[..before.size - 1], after) }
   if last.is_digit() { return inside_year(before) }
+  if ends_with_measure(before) { return none }
   if words.is_letter(last) { return after_word(last_word(before)) }
   if number is some(second) and follows_marker(before, second) {
     return Evidence { anchor: :punctuation }
@@ -128,7 +129,10 @@ fn is_punctuation(c: Char) -> Bool {
 fn after_punctuation(before: Str, after: Str) -> Evidence? {
   (stem, marks) = unicode.split_suffix_where(before, c => is_punctuation(c))
   if marks.is_empty() { return none }
-  if last_char(stem) is some('0'..='9') { return after_figures(stem, marks, after) }
+  if last_char(stem) is some('0'..='9') or ends_with_measure(stem) {
+    return after_figures(stem, marks, after)
+  }
+
   if last_char(stem) is some('%' | '½' | '¼' | '¾') { return Evidence { anchor: :punctuation } }
 
   word = last_word(stem)
@@ -191,9 +195,20 @@ fn follows_marker(before: Str, number: Int) -> Bool {
 // Whether `text` ends with a year or a season, such as 1921 or 1921-22, that isn't a sum of money.
 fn ends_with_year(text: Str) -> Bool {
   (lead, figures) = unicode.split_suffix_where(text, c => c.is_digit() or c is '-' | '–' | '/')
-  if last_char(lead) is some('£' | '$' | '€' | '.') { return false }
+  if lead.ends_with(".") or ends_with_currency(lead.trim_end()) { return false }
   year = leading_number(figures) else return false
   1500 <= year <= 2099
+}
+
+// The range is Unicode's block of currency signs, which has € and ₹.
+fn ends_with_currency(text: Str) -> Bool {
+  last_char(text) is some('$' | '£' | '¥' | '₠'..='₿') or words.currencies.has(last_word(text))
+}
+
+// Whether `text` ends like "7min" or "5ft", which a smaller unit's number may follow.
+fn ends_with_measure(text: Str) -> Bool {
+  unit = last_word(text)
+  last_char(text[..text.size - unit.size]) is some('0'..='9') and words.divided_units.has(unit)
 }
 
 // Whether a new sentence, a new paragraph or the end of the page comes next.

@@ -84,6 +84,12 @@ pub const units = WordList.of("""
   holes lengths laps
   """)
 
+// One of these between two numbers makes them one quantity, as in "7min12".
+pub const divided_units = WordList.of("hr hrs min mins sec secs ft yd yds cwt lb lbs")
+
+// A number after one of these is a sum of money.
+pub const currencies = WordList.of("rs gbp usd eur")
+
 // With a capital letter, one of these starts a sentence and can't be part of a name or a measure.
 pub const sentence_openers = WordList.of("""
   the this that these those there then it its he she they we his her their our in on at by for from
