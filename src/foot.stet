@@ -4,6 +4,7 @@ import ./footers { Footers }
 import ./glyphs
 import ./labels { Label }
 import ./markers { Place }
+import ./spacing { words_in }
 import ./words
 
 pub data Note {
@@ -11,6 +12,28 @@ pub data Note {
   label: Label,
   text: Text,
   line: Int,  // The first line of a page is 1.
+  // Whether no space came between the label and the text, as in "3Minutes".
+  is_stuck: ProofOnly<Bool> = proof_only(false),
+}
+
+// The words of a note as it was scanned, beginning with its label.
+pub spec fn note_words(note: Note) -> List<List<u8>> {
+  (
+    note.label.scanned.bytes + (if note.is_stuck { [] } else { [' '] }) + note.text.bytes
+  ).word_list()
+}
+
+// `scanned` is the whole note, with its label.
+fn Note.new(number: Int, label: Label, scanned: Str, line: Int) -> Note {
+  proved require scanned.starts_with(label.scanned)
+  claim note_words(result) == scanned.bytes.word_list()
+  claim result.number == number
+
+  rest = scanned[label.scanned.size..]
+  spec is_stuck = rest.size == 0 or not rest[0].is_space()
+  proof spacing.trimming_after(label.scanned, rest)
+  prove scanned == label.scanned + rest
+  Note { number, label, text: rest.trim(), line, is_stuck: proof_only(is_stuck) }
 }
 
 // Whether its number had to be worked out.
@@ -21,6 +44,30 @@ pub data Layout {
   overflow: Text,  // The rest of the last page's last note, or nothing.
   notes: List<Note>,
   footer: Text,  // The page number and running title, if they're at the bottom.
+  dropped: ProofOnly<List<List<u8>>>,  // The lines between the prose and the foot.
+}
+
+// Whether the parts of `layout`, read from the top down, have just the words of `page`, in order.
+// The prose is the top of the page byte for byte, and nothing but a printer's rule is dropped.
+pub spec fn is_layout_of(layout: Layout, page: [u8]) -> Bool {
+  page.starts_with(layout.prose)
+    and page.word_list()
+      == layout.prose.bytes.word_list()
+        + words_in(layout.dropped)
+        + foot_words(layout)
+        + layout.footer.bytes.word_list()
+    and every line in layout.dropped { has_only_dashes(line) }
+}
+
+pub spec fn foot_words(layout: Layout) -> List<List<u8>> {
+  layout.overflow.bytes.word_list() + layout.notes.flat_map(note => note_words(note))
+}
+
+// Whether `line` has only dashes, underscores, equals signs and blanks.
+pub spec fn has_only_dashes(line: [u8]) -> Bool {
+  every code in utf8_chars(line) {
+    is_blank_char(code) or code is 0x2d | 0x3d | 0x5f | 0x2013 | 0x2014 | 0x2500
+  }
 }
 
 data Line { text: Str, label: Label? }
@@ -33,8 +80,34 @@ data Sheet {
   previous: Note?,  // The last note on an earlier page.
 }
 
+spec fn has_true_labels(lines: [Line]) -> Bool {
+  every line in lines {
+    if line.label is some(label) { labels.opens(label, line.text) }
+  }
+}
+
+spec fn line_words(lines: [Line]) -> List<List<u8>> {
+  lines.flat_map(line => line.text.bytes.word_list())
+}
+
+proof fn same_words(lines: [Line], texts: [[u8]]) {
+  require lines.size == texts.size and every at in 0..lines.size { lines[at].text == texts[at] }
+  claim line_words(lines) == words_in(texts)
+
+  flat_map_same(lines, line => line.text.bytes.word_list(), texts, text => text.word_list())
+}
+
 // Where a note starts.
 data Entry { line: Size, number: Int, label: Label }
+
+// Whether the entries go down the page, each with the label of its line.
+spec fn are_entries_of(entries: [Entry], lines: [Line]) -> Bool {
+  every index, entry in entries {
+    entry.line < lines.size
+      and lines[entry.line].label == entry.label
+      and (index == 0 or entries[index - 1].line < entry.line)
+  }
+}
 
 // One guess at where the notes are, and the evidence for it.
 data Block { entries: List<Entry>, points: Int }
@@ -57,6 +130,9 @@ pub fn split(
   may_overflow: Bool,
   footers: Footers,
 ) -> Layout {
+  claim is_layout_of(result, page)
+  claim may_overflow or result.overflow.is_empty()
+
   texts = page.split('\n').list()
   first_markers = marker_lines(places)
   end = footers.start(texts, line => {
@@ -81,16 +157,33 @@ pub fn split(
   foot_start =
     (if may_overflow { sheet.overflow_start(notes_start) } else { none }) else notes_start
   prose_end = if foot_start < end { sheet.prose_end(foot_start) } else { end }
+  prose = texts[..prose_end].join("\n")
+  proof {
+    parts_rejoin(page, texts, "\n")
+    spacing.joining(texts)
+    spacing.joining(texts[..prose_end])
+    spacing.joining(texts[end..])
+    spacing.joining_first(texts, prose_end)
+    spacing.trimming_end([], prose, prose.trim_end().size)
+    spacing.trimming(footer)
+    same_words(sheet.lines[foot_start..notes_start], texts[foot_start..notes_start])
+    same_words(sheet.lines[notes_start..], texts[notes_start..end])
+    spacing.cut_lines(texts, prose_end, foot_start, notes_start, end)
+  }
+
   Layout {
-    prose: texts[..prose_end].join("\n").trim_end(),
+    prose: prose.trim_end(),
     overflow: sheet.joined(foot_start, notes_start),
     notes: sheet.notes(entries),
     footer: footer.trim(),
+    dropped: proof_only(texts[prose_end..foot_start].map(line => line.bytes)),
   }
 }
 
 // Being raised, a label sometimes gets a line to itself, just above its text.
 fn label_at(lines: [Str], line: Size) -> Label? {
+  claim if result is some(label) { labels.opens(label, lines[line]) }
+
   if lines[line].trim().parse_digits(10) is none { return labels.read(lines[line]) }
   below = try lines.get(line + 1)
   if labels.read(below) is not none { return none }
@@ -101,6 +194,8 @@ fn number_after(previous: Note?) -> Int { (previous?.number else 0) + 1 }
 
 // The line that a printer draws above the notes.
 fn is_rule(line: Str) -> Bool {
+  claim if result { has_only_dashes(line) }
+
   marks = line.char_list().filter(c => not c.is_space())
   marks.size >= 3 and marks.all(c => c is '-' | '_' | '=' | '–' | '—' | '─')
 }
@@ -126,6 +221,9 @@ fn Sheet.line_above(self, line: Size) -> Size? {
 }
 
 fn Sheet.prose_end(self, foot_start: Size) -> Size {
+  claim result <= foot_start
+  claim every line in result..foot_start { has_only_dashes(@lines[line].text) }
+
   if @line_above(foot_start) is some(above) and is_rule(@lines[above].text) {
     above
   } else {
@@ -134,6 +232,8 @@ fn Sheet.prose_end(self, foot_start: Size) -> Size {
 }
 
 fn Sheet.best_entries(self) -> List<Entry> {
+  claim are_entries_of(result, @lines)
+
   var best = Block { entries: [], points: min_points - 1 }
   for start in 0..@lines.size {
     block = @block_from(start) else continue
@@ -154,11 +254,17 @@ fn Block.hold_on(self, line: Size) -> Int {
 
 // Reads the rest of the page as notes, and weighs how well that goes.
 fn Sheet.block_from(self, start: Size) -> Block? {
+  claim if result is some(block) { are_entries_of(block.entries, @lines) }
+
   label = try @lines[start].label
   expected = number_after(@previous)
   first = Entry { line: start, number: @number_at(start, label, expected, start), label }
   var entries: List<Entry> = [first], points = try @opening_points(first), number = first.number
   for line in start + 1..@lines.size {
+    invariant are_entries_of(entries, @lines)
+      and entries.size > 0
+      and entries[entries.size - 1].line < line
+
     if @entry_at(line, number, start) is some(entry) {
       if entry.number != number + 1 { points -= 1 }
       number = entry.number
@@ -224,6 +330,8 @@ fn Sheet.numbering_points(self, first: Entry) -> Int {
 
 // Returns the note that starts on `line`, or none if that line goes on with note `last`.
 fn Sheet.entry_at(self, line: Size, last: Int, start: Size) -> Entry? {
+  claim if result is some(entry) { entry.line == line and @lines[line].label == entry.label }
+
   label = try @lines[line].label
   above = @lines[line - 1].text
   number = @number_at(line, label, last + 1, start)
@@ -264,6 +372,8 @@ fn Sheet.next_number(self, line: Size) -> Int? {
 
 // Where the last paragraph above the notes starts, if it's the rest of the previous note.
 fn Sheet.overflow_start(self, notes_start: Size) -> Size? {
+  claim if result is some(start) { start < notes_start }
+
   previous = try @previous
   last = try @line_above(notes_start)
   start =
@@ -284,19 +394,36 @@ fn Sheet.overflow_start(self, notes_start: Size) -> Size? {
 }
 
 fn Sheet.joined(self, start: Size, end: Size) -> Text {
-  text = @lines[start..end].map(line => line.text.trim()).join("\n")
+  claim result.bytes.word_list() == line_words(@lines[start..end])
+  claim if start == end { result.is_empty() }
+  claim if start < end { result.starts_with(@lines[start].text.trim()) }
+
+  trimmed = @lines[start..end].map(line => line.text.trim())
+  spec texts = @lines[start..end].map(line => line.text.bytes)
+  proof spacing.joining_trimmed(texts, trimmed)
+  proof same_words(@lines[start..end], texts)
+  text = trimmed.join("\n")
   text.trim()
 }
 
 fn Sheet.notes(self, entries: [Entry]) -> List<Note> {
+  proved require has_true_labels(@lines) and are_entries_of(entries, @lines)
+  claim result.flat_map(note => note_words(note))
+    == line_words(@lines[(entries.first()?.line else @lines.size)..])
+
   var notes = List<Note>()
   for index, entry in entries {
+    invariant notes.flat_map(note => note_words(note)) == line_words(
+      @lines[(entries.first()?.line else @lines.size)..(entries.get(index)?.line else @lines.size)]
+    )
+
     end = entries.get(index + 1)?.line else @lines.size
-    whole = @joined(entry.line, end)
-    text = whole[entry.label.scanned.size..].trim()
-    var note = Note { number: entry.number, label: entry.label, text, line: entry.line + 1 }
+    var note = Note(entry.number, entry.label, @joined(entry.line, end), entry.line + 1)
     while entries.get(index + 1)?.number != note.number + 1
         and note.split_off_next(@has_marker(note.number + 1, entries[0].line)) is some(next) {
+      invariant notes.flat_map(each => note_words(each)) + note_words(note)
+        == line_words(@lines[entries[0].line..end])
+
       notes.push(replace(edit note, next))
     }
 
@@ -309,6 +436,11 @@ fn Sheet.notes(self, entries: [Entry]) -> List<Note> {
 // Short notes often share a line, as in "3 Ibid. 4 Minutes, 1921." Takes the next one out of this
 // one's text. Unless a wide gap sets it off, it needs a marker to tell it from an ordinary number.
 fn Note.split_off_next(edit self, is_marked: Bool) -> Note? {
+  claim match result {
+    some(next) => note_words(self) + note_words(next) == note_words(old self)
+    none => note_words(self) == note_words(old self)
+  }
+
   number = @number + 1
   for at in 1..@text.size {
     if @text[at - 1] != ' ' or not @text[at].is_digit() { continue }
@@ -317,8 +449,12 @@ fn Note.split_off_next(edit self, is_marked: Bool) -> Note? {
     is_set_off = before.ends_with(wide_gap) or is_marked and ends_reference(before)
     if label.number != number or label.opening == :mid_prose or not is_set_off { continue }
 
-    text = rest[label.scanned.size..].trim()
-    next = Note { number, label, text, line: @line + before.count("\n") }
+    next = Note(number, label, rest, @line + before.count("\n"))
+    spec lead = @label.scanned.bytes + (if @is_stuck { [] } else { [' '] })
+    prove lead + @text == lead + before + rest
+    proof spacing.cut_at_space(lead + before, rest)
+    proof spacing.trimming_end(lead, before, before.trim_end().size)
+    prove @text[..before.trim_end().size] == before[..before.trim_end().size]
     @text.truncate(before.trim_end().size)
     return next
   }

@@ -20,6 +20,8 @@ pub fn Footers.of(pages: [Text]) -> Footers {
 // The index of the page's first line of footer, or the number of lines if it has none.
 // `is_note` picks out a line such as "2 Club archive", which may well end several pages.
 pub fn Footers.start(self, lines: [Str], is_note: fn(Str) -> Bool) -> Size {
+  claim result <= lines.size
+
   end = above_page_number(lines)
   line = title_line(lines[..end]) else return end
   is_running = @titles.get(title(lines[line])) is some(count) and count > 1

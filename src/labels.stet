@@ -19,23 +19,52 @@ pub data Label {
 // Whether it's written as "3." or "3)", and not as a bare number.
 pub fn Label.is_punctuated(self) -> Bool { words.last_char(@scanned) is some('.' | ')' | ']') }
 
+// Whether `label` is the first word of `text`, or the start of it.
+pub spec fn opens(label: Label, text: [u8]) -> Bool {
+  label.scanned.size > 0
+    and text.trim().starts_with(label.scanned)
+    and every byte in label.scanned.bytes { not byte.is_space() }
+}
+
 // Returns the label that `line` starts with, if any text follows it.
 pub fn read(line: Str) -> Label? {
+  claim if result is some(label) { opens(label, line) }
+
   text = line.trim()
   unbracketed = text.trim_start_chars(brackets)
-  (figures, rest) =
-    unicode.split_prefix_where(unbracketed, c => c.is_digit() or glyphs.is_raised(c))
+  (figures, rest) = split_figures(unbracketed)
   note = without_stop(rest)
   if glyphs.read(figures) is some(numeral) and is_set_off(note) {
     scanned = text[..text.size - note.size]
+    prove figures.size > 0
+    prove unbracketed == figures + rest
+    prove every byte in figures.bytes { not byte.is_space() }
+    spec lead = text.size - unbracketed.size
+    prove every at in 0..lead { not text[at].is_space() }
+    prove every at in lead..lead + figures.size { text[at] == figures[at - lead] }
+    prove note.size == rest.size or note.size + 1 == rest.size and not rest[0].is_space()
+    prove every at in 0..scanned.size { not text[at].is_space() }
     return Label { scanned, number: numeral.number, opening: opening_of(note.trim_start()) }
   }
 
   read_misread(text)
 }
 
+fn split_figures(text: Str) -> (Str, Str) {
+  claim text == result.0 + result.1
+  claim every byte in result.0.bytes { not byte.is_space() }
+
+  unicode.split_prefix_where(text, c => c.is_digit() or glyphs.is_raised(c))
+}
+
 // As in "l Minutes" or "* Ibid."
 fn read_misread(text: Str) -> Label? {
+  claim if result is some(label) {
+    label.scanned.size > 0
+      and text.starts_with(label.scanned)
+      and every byte in label.scanned.bytes { not byte.is_space() }
+  }
+
   (scanned, note) = unicode.split_prefix_where(text, c => not c.is_space())
   opening = opening_of(note.trim_start())
   if opening == :mid_prose { return none }
