@@ -1,9 +1,12 @@
 // Turns recognized text into pages whose notes are attached to their markers.
+part proofs/book
+
 import ./foot { Layout, Note }
 import ./footers { Footers }
 import ./markers { Place, Reading }
 import ./matching
 import ./quotes { OpenQuotes }
+import ./spacing
 import ./vocabulary { Vocabulary }
 
 pub data Footnote {
@@ -20,7 +23,16 @@ pub type Page {
   pub readonly footer: Text,
   // Everything in the prose that could be a marker, chosen or not.
   pub readonly places: List<Place>,
+  pub readonly layout: ProofOnly<Layout>,  // What it was made from.
 }
+  // The prose and the footer are as they were found, and so is each note, though more may follow
+  // it.
+  claim @prose == @layout.prose and @footer == @layout.footer
+  claim @footnotes.size == @layout.notes.size and every index, footnote in @footnotes {
+    footnote.note.label == @layout.notes[index].label
+      and footnote.note.number == @layout.notes[index].number
+      and footnote.note.text.starts_with(@layout.notes[index].text)
+  }
   // No two notes share a marker, and the markers are in the same order as their notes.
   claim every later in 0..@footnotes.size {
     every earlier in 0..later {
@@ -36,14 +48,41 @@ pub type Page {
 // A stretch of a page's prose. `footnote` is an index into the page's footnotes.
 pub type Piece = words(Str) | marker(scanned: Str, footnote: Size)
 
+spec fn footnote_words(footnotes: [Footnote]) -> List<List<u8>> {
+  footnotes.flat_map(footnote => foot.note_words(footnote.note))
+}
+
+// All the words of the book's notes, with their labels.
+spec fn kept_words(pages: [Page]) -> List<List<u8>> {
+  pages.flat_map(page => footnote_words(page.footnotes))
+}
+
+// All the words that were found at the feet of its pages.
+spec fn found_words(pages: [Page]) -> List<List<u8>> {
+  pages.flat_map(page => foot.foot_words(page.layout))
+}
+
+spec fn are_pages_of(pages: [Page], texts: [Text]) -> Bool {
+  pages.size == texts.size and every index, page in pages {
+    page.number == index + 1 and foot.is_layout_of(page.layout, texts[index])
+  }
+}
+
 // Each of `scans` is one or more pages, with a form feed after or between them.
 pub fn link(scans: [Text]) -> List<Page> {
+  // Each page is made of what was scanned, and text that runs on goes to the note just before it.
+  claim are_pages_of(result, scans.flat_map(scan => page_texts(scan)))
+  claim kept_words(result) == found_words(result)
+
   texts = scans.flat_map(scan => page_texts(scan))
   vocabulary = Vocabulary.of(texts)
   footers = Footers.of(texts)
   var pages = List<Page>(), previous: Footnote? = none, open = OpenQuotes {}
   var open_note_page: Size? = none  // The page whose last note may run on to the next one.
   for position, text in texts {
+    invariant are_pages_of(pages, texts[..position]) and kept_words(pages) == found_words(pages)
+    invariant if open_note_page is some(index) { has_last_note(pages, index) }
+
     // This first search only helps to find the notes, whose own quotations mustn't affect `open`.
     var open_in_notes = copy open
     hints = markers.find(text, vocabulary, edit open_in_notes)
@@ -51,8 +90,10 @@ pub fn link(scans: [Text]) -> List<Page> {
     if layout.overflow.is_empty() {
       open_note_page = none
     } else {
-      edit earlier = pages[open_note_page else panic("only an open note can overflow")]
-      previous = earlier.continue_last_note(layout.overflow, position + 1)
+      index = open_note_page else panic("only an open note can overflow")
+      spec before = pages
+      previous = pages[index].continue_last_note(layout.overflow, position + 1)
+      proof words_run_on(before, pages, index, layout.overflow.bytes.word_list())
     }
 
     if not layout.notes.is_empty() { open_note_page = position }
@@ -71,7 +112,8 @@ fn Page.new(number: Int, layout: Layout, places: [Place], previous: Footnote?) -
 
   // Every note is kept, with or without a marker, and the prose isn't touched.
   claim result.footnotes.map(footnote => footnote.note) == layout.notes
-  claim result.prose == layout.prose and result.footer == layout.footer
+  claim result.number == number and identical(result.layout, layout)
+  claim footnote_words(result.footnotes) == layout.notes.flat_map(note => foot.note_words(note))
 
   chosen = matching.attach(layout.notes.map(note => note.number), places)
   var footnotes = List<Footnote>()
@@ -85,22 +127,54 @@ fn Page.new(number: Int, layout: Layout, places: [Place], previous: Footnote?) -
     footnotes.push(Footnote { note, chapter, marker: chosen[index] })
   }
 
-  Page { number, prose: layout.prose, footnotes, footer: layout.footer, places }
+  Page {
+    number,
+    prose: layout.prose,
+    footnotes,
+    footer: layout.footer,
+    places,
+    layout: proof_only(layout),
+  }
 }
 
 fn Page.continue_last_note(edit self, text: Str, from_page: Int) -> Footnote {
+  claim @number == old @number and identical(@layout, old @layout)
+  claim footnote_words(@footnotes) == footnote_words(old @footnotes) + text.bytes.word_list()
+
   edit footnote = @footnotes[@footnotes.size - 1]
+  spec scanned = foot.as_scanned(footnote.note)
   footnote.note.text.add("\n{text}")
+  prove foot.as_scanned(footnote.note) == scanned + ['\n'] + text.bytes
+  proof spacing.parted_by(scanned, '\n', text)
   footnote.continued_on.push(from_page)
   footnote
 }
 
 const form_feed = '\u{c}'
 
+// The pages between the form feeds, with plain line endings. Blank text after the last isn't a
+// page.
 fn page_texts(scan: Str) -> List<Text> {
-  var texts = scan.split(form_feed).map(page => page.lines().join("\n"))
-  if texts.size > 1 and texts[texts.size - 1].is_blank() { _ = texts.pop() }
-  texts
+  spec parts = scan.bytes.parts(form_feed)
+  claim result.size == parts.size
+    or result.size == parts.size - 1
+      and every code in utf8_chars(parts[result.size]) { is_blank_char(code) }
+  claim every index, text in result {
+    text.bytes.word_list() == spacing.without_bom(parts[index]).word_list()
+  }
+
+  var pages = scan.split(form_feed).list()
+  if pages.size > 1 and pages[pages.size - 1].is_blank() { _ = pages.pop() }
+  pages.map(page => with_plain_line_endings(page))
+}
+
+fn with_plain_line_endings(page: Str) -> Text {
+  claim result.bytes.word_list() == spacing.without_bom(page).word_list()
+
+  lines = page.lines()
+  proof spacing.joining(lines)
+  proof spacing.splitting_lines(page)
+  lines.join("\n")
 }
 
 fn chapter_of(note: Note, previous: Footnote?) -> Int {

@@ -16,12 +16,12 @@ pub data Note {
   is_stuck: ProofOnly<Bool> = proof_only(false),
 }
 
-// The words of a note as it was scanned, beginning with its label.
-pub spec fn note_words(note: Note) -> List<List<u8>> {
-  (
-    note.label.scanned.bytes + (if note.is_stuck { [] } else { [' '] }) + note.text.bytes
-  ).word_list()
+// The note with its label in front.
+pub spec fn as_scanned(note: Note) -> [u8] {
+  note.label.scanned.bytes + (if note.is_stuck { [] } else { [' '] }) + note.text.bytes
 }
+
+pub spec fn note_words(note: Note) -> List<List<u8>> { as_scanned(note).word_list() }
 
 // `scanned` is the whole note, with its label.
 fn Note.new(number: Int, label: Label, scanned: Str, line: Int) -> Note {

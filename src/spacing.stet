@@ -157,3 +157,35 @@ pub proof fn cut_lines(lines: [[u8]], a: Int, b: Int, c: Int, d: Int) {
       + words_in(lines[c..d])
       + words_in(lines[d..])
 }
+
+// `text` without a byte-order mark at its start.
+pub spec fn without_bom(text: [u8]) -> [u8] {
+  if text.starts_with("\u{feff}") { text[3..] } else { text }
+}
+
+pub proof fn splitting_lines(text: Str) {
+  claim words_in(text.lines()) == without_bom(text).word_list()
+
+  listing_lines(without_bom(text))
+  if text.starts_with("\u{feff}") and text.size > 3 {
+    end = text.bytes.find_or_end('\n')
+    prove end >= 3 and text.bytes[3..].find_or_end('\n') == end - 3
+    prove end == text.size or text.bytes[3..][end - 2..] == text.bytes[end + 1..]
+    prove text.bytes.line_list()[0].starts_with("\u{feff}")
+    prove text.bytes[3..].line_list()
+      == [text.bytes.line_list()[0][3..]] + text.bytes.line_list()[1..]
+  }
+}
+
+proof fn listing_lines(text: [u8]) {
+  claim words_in(text.line_list()) == text.word_list()
+  decreases text.size
+
+  end = text.find_or_end('\n')
+  if end < text.size {
+    listing_lines(text[end + 1..])
+    prove text == text[..end] + ['\n'] + text[end + 1..]
+    parted_by(text[..end], '\n', text[end + 1..])
+    if end > 0 and text[end - 1] == '\r' { trimming_end([], text[..end], end - 1) }
+  }
+}
