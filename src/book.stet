@@ -68,11 +68,23 @@ spec fn are_pages_of(pages: [Page], texts: [Text]) -> Bool {
   }
 }
 
+// Whether no two notes have the same name, on one page or on two.
+spec fn have_distinct_names(pages: [Page]) -> Bool {
+  every p, one_page in pages {
+    every q, other_page in pages {
+      every i, one in one_page.footnotes {
+        every j, other in other_page.footnotes { p == q and i == j or name(one) != name(other) }
+      }
+    }
+  }
+}
+
 // Each of `scans` is one or more pages, with a form feed after or between them.
 pub fn link(scans: [Text]) -> List<Page> {
   // Each page is made of what was scanned, and text that runs on goes to the note just before it.
   claim are_pages_of(result, scans.flat_map(scan => page_texts(scan)))
   claim kept_words(result) == found_words(result)
+  claim have_distinct_names(result)
 
   texts = scans.flat_map(scan => page_texts(scan))
   vocabulary = Vocabulary.of(texts)
@@ -82,6 +94,11 @@ pub fn link(scans: [Text]) -> List<Page> {
   for position, text in texts {
     invariant are_pages_of(pages, texts[..position]) and kept_words(pages) == found_words(pages)
     invariant if open_note_page is some(index) { has_last_note(pages, index) }
+    invariant count_up_to(pages, previous)
+    invariant if open_note_page is some(index) {
+      previous is some(last)
+        and is_numbered_alike(last, pages[index].footnotes[pages[index].footnotes.size - 1])
+    }
 
     // This first search only helps to find the notes, whose own quotations mustn't affect `open`.
     var open_in_notes = copy open
@@ -103,12 +120,15 @@ pub fn link(scans: [Text]) -> List<Page> {
     pages.push(page)
   }
 
+  proof names_differ(pages, previous)
   pages
 }
 
 // `previous` is the last footnote on an earlier page.
 fn Page.new(number: Int, layout: Layout, places: [Place], previous: Footnote?) -> Page {
   proved require markers.are_sound(places)
+  proved require if previous is some(last) { last.chapter >= 1 }
+  claim count_up_from(previous, result.footnotes)
 
   // Every note is kept, with or without a marker, and the prose isn't touched.
   claim result.footnotes.map(footnote => footnote.note) == layout.notes
@@ -118,7 +138,7 @@ fn Page.new(number: Int, layout: Layout, places: [Place], previous: Footnote?) -
   chosen = matching.attach(layout.notes.map(note => note.number), places)
   var footnotes = List<Footnote>()
   for index, note in layout.notes {
-    invariant footnotes.size == index
+    invariant footnotes.size == index and count_up_from(previous, footnotes)
     invariant every done in 0..index {
       footnotes[done].note == layout.notes[done] and footnotes[done].marker == chosen[done]
     }
@@ -140,6 +160,9 @@ fn Page.new(number: Int, layout: Layout, places: [Place], previous: Footnote?) -
 fn Page.continue_last_note(edit self, text: Str, from_page: Int) -> Footnote {
   claim @number == old @number and identical(@layout, old @layout)
   claim footnote_words(@footnotes) == footnote_words(old @footnotes) + text.bytes.word_list()
+  claim @footnotes.size == old @footnotes.size
+    and is_numbered_alike(result, @footnotes[@footnotes.size - 1])
+  claim every index, footnote in @footnotes { is_numbered_alike(footnote, (old @footnotes)[index]) }
 
   edit footnote = @footnotes[@footnotes.size - 1]
   spec scanned = foot.as_scanned(footnote.note)
@@ -184,7 +207,14 @@ fn chapter_of(note: Note, previous: Footnote?) -> Int {
 
 // A name that no other note in the book has: "3" in the first chapter, and "2-3" in the second.
 pub fn Footnote.id(self) -> Text {
+  claim result == name(self)
+
   if @chapter == 1 { "{@note.number}" } else { "{@chapter}-{@note.number}" }
+}
+
+pub spec fn name(footnote: Footnote) -> [u8] {
+  number = signed_decimal(footnote.note.number)
+  if footnote.chapter == 1 { number } else { signed_decimal(footnote.chapter) + ['-'] + number }
 }
 
 spec fn scanned_bytes(piece: Piece) -> [u8] {

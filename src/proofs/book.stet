@@ -25,3 +25,64 @@ proof fn words_run_on(before: [Page], after: [Page], index: Int, added: [List<u8
     prove identical(before[..last], after[..last])
   }
 }
+
+spec fn comes_before(a: Footnote, b: Footnote) -> Bool {
+  a.chapter < b.chapter or a.chapter == b.chapter and a.note.number < b.note.number
+}
+
+spec fn is_numbered_alike(a: Footnote, b: Footnote) -> Bool {
+  a.chapter == b.chapter and a.note.number == b.note.number
+}
+
+// Whether one page's notes count up by chapter and number, from beyond `previous`.
+spec fn count_up_from(previous: Footnote?, footnotes: [Footnote]) -> Bool {
+  every later, footnote in footnotes {
+    footnote.chapter >= 1
+      and (if previous is some(last) { comes_before(last, footnote) })
+      and every earlier in 0..later { comes_before(footnotes[earlier], footnote) }
+  }
+}
+
+// Whether the book's notes count up by chapter and number, and end no later than `previous`.
+spec fn count_up_to(pages: [Page], previous: Footnote?) -> Bool {
+  (if previous is some(last) { last.chapter >= 1 }) and every later, page in pages {
+    count_up_from(none, page.footnotes) and every footnote in page.footnotes {
+      previous is some(last) and not comes_before(last, footnote) and every earlier in 0..later {
+        every other in pages[earlier].footnotes { comes_before(other, footnote) }
+      }
+    }
+  }
+}
+
+proof fn names_differ(pages: [Page], previous: Footnote?) {
+  require count_up_to(pages, previous)
+  claim have_distinct_names(pages)
+
+  prove every p, one_page in pages {
+    every q, other_page in pages {
+      every i, one in one_page.footnotes {
+        every j, other in other_page.footnotes { p == q and i == j or name(one) != name(other) }
+      }
+    }
+  } by {
+    name_tells_note(one, other)
+  }
+}
+
+// The hyphen can't be mistaken, since a chapter's number has only digits.
+proof fn name_tells_note(a: Footnote, b: Footnote) {
+  require a.chapter >= 1 and b.chapter >= 1
+  claim if name(a) == name(b) { is_numbered_alike(a, b) }
+
+  only_digits(a.chapter)
+  only_digits(b.chapter)
+  only_digits(a.note.number.abs())
+  only_digits(b.note.number.abs())
+  cut_join(signed_decimal(a.chapter), '-', signed_decimal(a.note.number))
+  cut_join(signed_decimal(b.chapter), '-', signed_decimal(b.note.number))
+}
+
+proof fn only_digits(number: Int) {
+  require number >= 0
+  claim decimal(number).size > 0 and not decimal(number).has('-')
+}
