@@ -29,8 +29,15 @@ pub spec fn are_sound(places: [Place]) -> Bool {
 
 pub spec fn is_sound(place: Place) -> Bool {
   place.start < place.end and every reading in place.readings {
-    place.start <= reading.start and reading.end <= place.end and is_convincing(reading)
+    place.start <= reading.start
+      and reading.end <= place.end
+      and is_convincing(reading)
+      and admits_if_illegible(reading)
   }
+}
+
+pub spec fn admits_if_illegible(reading: Reading) -> Bool {
+  reading.number is not none or reading.evidence.doubts.has(:illegible)
 }
 
 pub fn is_convincing(reading: Reading) -> Bool { reading.evidence.score() >= scoring.min_score }
@@ -43,9 +50,13 @@ pub fn find(prose: Str, vocabulary: Vocabulary, edit open: OpenQuotes) -> List<P
   strays = open.strays(prose)
   var readings = List<Reading>(), line = 1
   for (start, first) in unicode.char_indices(prose) {
+    invariant every reading in readings { admits_if_illegible(reading) }
+
     if first == '\n' { line += 1 }
     var end = start
     for _ in 0..glyphs.max_digits {
+      invariant every reading in readings { admits_if_illegible(reading) }
+
       c = words.first_char(prose[end..]) else break
       if quotes.is_mark(c) and not strays.has(end) { break }
       if glyphs.digit(c) is none and not glyphs.is_smudge(c) and not words.is_letter(c) { break }
@@ -63,6 +74,8 @@ pub fn find(prose: Str, vocabulary: Vocabulary, edit open: OpenQuotes) -> List<P
 }
 
 fn read_numeral(spot: Spot, line: Int, vocabulary: Vocabulary) -> Reading? {
+  claim if result is some(reading) { reading.number is not none }
+
   numeral = try glyphs.read(spot.text)
   evidence = try match numeral.spelling {
     :digits => misreads.weigh_digits(spot, numeral.number, vocabulary)
@@ -80,7 +93,10 @@ fn reading_at(spot: Spot, line: Int, number: Int?, evidence: Evidence) -> Readin
 }
 
 fn group(readings: [Reading]) -> List<Place> {
-  proved require every reading in readings { is_convincing(reading) }
+  proved require every reading in readings {
+    is_convincing(reading) and admits_if_illegible(reading)
+  }
+
   proved require every index in 1..readings.size {
     readings[index - 1].start <= readings[index].start
   }

@@ -15,10 +15,10 @@ pub spec fn are_in_order(chosen: [Reading?]) -> Bool {
 
 // Whether `marker` is convincing, and either reads as `number` or admits that it doesn't.
 pub spec fn suits(marker: Reading, number: Int) -> Bool {
-  markers.is_convincing(marker)
-    and (marker.number is none
-      or marker.number == number
-      or marker.evidence.doubts.has(:wrong_digit))
+  markers.is_convincing(marker) and match marker.number {
+    some(scanned) => scanned == number or marker.evidence.doubts.has(:wrong_digit)
+    none => marker.evidence.doubts.has(:illegible)
+  }
 }
 
 // Returns the marker for each of `numbers`, which are the page's notes in the order printed. Only

@@ -40,6 +40,8 @@ pub fn weigh_lookalike(spot: Spot, number: Int, vocabulary: Vocabulary) -> Evide
 // As in `the club.* The`, or a quotation mark that closes nothing. A lone letter between two
 // sentences counts too.
 pub fn weigh_smudge(spot: Spot, vocabulary: Vocabulary) -> Evidence? {
+  claim if result is some(found) { found.doubts.has(:illegible) }
+
   is_lone_letter = spot.text.char_count() == 1
     and words.next_word(spot.text) == spot.text
     and spot.before.ends_with(".")

@@ -3,10 +3,25 @@ import ./book { Footnote, Page }
 import ./markers { Reading }
 import ./review { Concern, Verdict }
 
-pub fn render(pages: [Page]) -> Text {
+pub fn render(pages: [Page]) -> Text { lines_for(pages).join("\n") + "\n" }
+
+fn lines_for(pages: [Page]) -> List<Text> {
+  // Every note is either judged sure, or has its line on the list.
+  claim every page in pages {
+    every index in 0..page.footnotes.size { is_sure_or_listed(page, index, result) }
+  }
+
   var lines = List<Text>(), verdicts = List<Verdict>(), previous: Footnote? = none
-  for page in pages {
+  for position, page in pages {
+    invariant every done in pages[..position] {
+      every index in 0..done.footnotes.size { is_sure_or_listed(done, index, lines) }
+    }
+
+    spec earlier = lines
     for index, footnote in page.footnotes {
+      invariant earlier.is_prefix_of(lines)
+      invariant every done in 0..index { is_sure_or_listed(page, done, lines) }
+
       if review.gap_before(footnote, previous) is some((first, last)) {
         lines.push(located(page, footnote.note.line, describe_gap(first, last)))
       }
@@ -33,7 +48,14 @@ pub fn render(pages: [Page]) -> Text {
   }
 
   lines.push(total(pages.size, verdicts))
-  lines.join("\n") + "\n"
+  lines
+}
+
+spec fn is_sure_or_listed(page: Page, index: Size, lines: [Text]) -> Bool {
+  if index >= page.footnotes.size or not (review.verdict(page, index) returns _) { return false }
+  verdict = review.verdict(page, index)
+  verdict is :sure
+    or finding(page, page.footnotes[index], verdict) is some(line) and lines.has(line)
 }
 
 fn located(page: Page, line: Int, message: Str) -> Text {
@@ -41,6 +63,8 @@ fn located(page: Page, line: Int, message: Str) -> Text {
 }
 
 fn finding(page: Page, footnote: Footnote, verdict: Verdict) -> Text? {
+  claim (result is not none) == (footnote.marker is none or verdict is :doubtful(_))
+
   name = "note {footnote.id()}"
   marker = footnote.marker else {
     opening = one_line(first_words(footnote.note.text, 2 * context_bytes))

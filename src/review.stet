@@ -20,11 +20,13 @@ const rival_margin = 15
 pub fn verdict(page: Page, index: Size) -> Verdict {
   claim (result is :no_marker) == (page.footnotes[index].marker is none)
 
-  // A match is never called sure if its score was marked down, or either number was corrected.
+  // A match is never called sure if its score was marked down, or either number was illegible or
+  // corrected.
   claim if result is :sure {
     page.footnotes[index].marker is some(chosen)
       and chosen.evidence.doubts.is_empty()
-      and (chosen.number is none or chosen.number == page.footnotes[index].note.number)
+      and chosen.number == page.footnotes[index].note.number
+      and not page.footnotes[index].note.label.is_misread
       and page.footnotes[index].note.label.number == page.footnotes[index].note.number
   }
 
