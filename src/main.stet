@@ -27,7 +27,24 @@ table Problem     | message: LogLine {
   same_outputs    | "--out and --report name the same file"
 }
 
+// Nothing is written until all the input has been read, and then only to the outputs that it was
+// compared with.
+claim before io.save_or_print(out, _) {
+  any read_scans(_, outputs) returned _ {
+    if out is some(path) { outputs.has(path) }
+  }
+}
+
+claim never uses files except [files.read, io.save_or_print]
+
 fn read_scans(files: [cli.File], outputs: [Path]) -> List<Text> {
+  // A file is only read as a scan once it's known to be none of the outputs.
+  claim before io.read_text(scan, _) {
+    every output in outputs { io.is_same_file(scan, output) returned false }
+  }
+
+  claim never uses files except [io.is_same_file, io.read_text, read_stdin]
+
   if files.is_empty() {
     return [read_stdin(outputs).into_text() else fail Problem.stdin_not_utf8]
   }

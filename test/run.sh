@@ -32,6 +32,11 @@ expect_exit 2 "$PROGRAM" in -o link
 expect_text err 'would overwrite'
 expect_exit 2 "$PROGRAM" -o in < in
 expect_text err 'would overwrite'
+expect_exit 2 "$PROGRAM" -o saved -r link < in
+expect_text err 'would overwrite'
+ln in other_name
+expect_exit 2 "$PROGRAM" in -r other_name
+expect_text err 'would overwrite'
 diff original in
 
 expect_exit 2 "$PROGRAM" missing
