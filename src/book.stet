@@ -168,6 +168,8 @@ fn Page.continue_last_note(edit self, text: Str, from_page: Int) -> Footnote {
   spec scanned = foot.as_scanned(footnote.note)
   footnote.note.text.add("\n{text}")
   prove foot.as_scanned(footnote.note) == scanned + ['\n'] + text.bytes
+
+  // The line break keeps the note's last word apart from the first that's added.
   proof spacing.parted_by(scanned, '\n', text)
   footnote.continued_on.push(from_page)
   footnote

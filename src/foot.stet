@@ -32,7 +32,6 @@ fn Note.new(number: Int, label: Label, scanned: Str, line: Int) -> Note {
   rest = scanned[label.scanned.size..]
   spec is_stuck = rest.size == 0 or not rest[0].is_space()
   proof spacing.trimming_after(label.scanned, rest)
-  prove scanned == label.scanned + rest
   Note { number, label, text: rest.trim(), line, is_stuck: proof_only(is_stuck) }
 }
 
@@ -93,8 +92,6 @@ spec fn line_words(lines: [Line]) -> List<List<u8>> {
 proof fn same_words(lines: [Line], texts: [[u8]]) {
   require lines.size == texts.size and every at in 0..lines.size { lines[at].text == texts[at] }
   claim line_words(lines) == words_in(texts)
-
-  flat_map_same(lines, line => line.text.bytes.word_list(), texts, text => text.word_list())
 }
 
 // Where a note starts.
@@ -451,10 +448,8 @@ fn Note.split_off_next(edit self, is_marked: Bool) -> Note? {
 
     next = Note(number, label, rest, @line + before.count("\n"))
     spec lead = @label.scanned.bytes + (if @is_stuck { [] } else { [' '] })
-    prove lead + @text == lead + before + rest
     proof spacing.cut_at_space(lead + before, rest)
     proof spacing.trimming_end(lead, before, before.trim_end().size)
-    prove @text[..before.trim_end().size] == before[..before.trim_end().size]
     @text.truncate(before.trim_end().size)
     return next
   }

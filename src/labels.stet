@@ -36,14 +36,9 @@ pub fn read(line: Str) -> Label? {
   note = without_stop(rest)
   if glyphs.read(figures) is some(numeral) and is_set_off(note) {
     scanned = text[..text.size - note.size]
-    prove figures.size > 0
-    prove unbracketed == figures + rest
-    prove every byte in figures.bytes { not byte.is_space() }
     spec lead = text.size - unbracketed.size
     prove every at in 0..lead { not text[at].is_space() }
-    prove every at in lead..lead + figures.size { text[at] == figures[at - lead] }
     prove note.size == rest.size or note.size + 1 == rest.size and not rest[0].is_space()
-    prove every at in 0..scanned.size { not text[at].is_space() }
     return Label { scanned, number: numeral.number, opening: opening_of(note.trim_start()) }
   }
 

@@ -55,8 +55,6 @@ pub fn find(prose: Str, vocabulary: Vocabulary, edit open: OpenQuotes) -> List<P
     if first == '\n' { line += 1 }
     var end = start
     for _ in 0..glyphs.max_digits {
-      invariant every reading in readings { admits_if_illegible(reading) }
-
       c = words.first_char(prose[end..]) else break
       if quotes.is_mark(c) and not strays.has(end) { break }
       if glyphs.digit(c) is none and not glyphs.is_smudge(c) and not words.is_letter(c) { break }

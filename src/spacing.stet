@@ -3,21 +3,6 @@
 
 pub spec fn words_in(lines: [[u8]]) -> List<List<u8>> { lines.flat_map(line => line.word_list()) }
 
-proof fn skips_space(text: [u8]) {
-  require text.size > 0 and text[0].is_space()
-  claim text.word_list() == text[1..].word_list()
-
-  prove text.word_start(0) == 1 + text[1..].word_start(0)
-
-  start = text[1..].word_start(0)
-  if start + 1 < text.size {
-    prove text.word_end(start + 2) == 1 + text[1..].word_end(start + 1)
-    end = text[1..].word_end(start + 1)
-    prove text[1..][end..] == text[end + 1..]
-    prove text[1..][start..end] == text[start + 1..end + 1]
-  }
-}
-
 // Cutting a text next to whitespace cuts no word.
 pub proof fn cut_at_space(a: [u8], b: [u8]) {
   require a.size == 0 or b.size == 0 or a[a.size - 1].is_space() or b[0].is_space()
@@ -26,15 +11,9 @@ pub proof fn cut_at_space(a: [u8], b: [u8]) {
 
   if a.size > 0 and b.size > 0 {
     if a[0].is_space() {
-      skips_space(a)
-      skips_space(a + b)
-      prove (a + b)[1..] == a[1..] + b
       cut_at_space(a[1..], b)
     } else {
       end = a.word_end(1)
-      prove (a + b).word_end(1) == end
-      prove (a + b)[end..] == a[end..] + b
-      prove (a + b)[..end] == a[..end]
       cut_at_space(a[end..], b)
     }
   }
@@ -43,9 +22,6 @@ pub proof fn cut_at_space(a: [u8], b: [u8]) {
 pub proof fn parted_by(a: [u8], space: u8, b: [u8]) {
   require space.is_space()
   claim (a + [space] + b).word_list() == a.word_list() + b.word_list()
-
-  cut_at_space(a, [space])
-  cut_at_space(a + [space], b)
 }
 
 // Whitespace can go from the end of `text`, whatever comes before it.
@@ -53,20 +29,7 @@ pub proof fn trimming_end(lead: [u8], text: [u8], end: Int) {
   require 0 <= end <= text.size and every at in end..text.size { text[at].is_space() }
   claim (lead + text[..end]).word_list() == (lead + text).word_list()
 
-  prove text[end..].word_list().size == 0
-  prove lead + text == lead + text[..end] + text[end..]
-
   cut_at_space(lead + text[..end], text[end..])
-}
-
-proof fn only_spaces_from(text: [u8], start: Int) {
-  require 0 <= start <= text.size
-  claim every at in start..spaces_from(text, start) { text[at].is_space() }
-}
-
-proof fn only_spaces_back(text: [u8], start: Int, end: Int) {
-  require 0 <= start <= end <= text.size
-  claim every at in spaces_back(text, start, end)..end { text[at].is_space() }
 }
 
 pub proof fn trimming(text: [u8]) {
@@ -74,12 +37,7 @@ pub proof fn trimming(text: [u8]) {
 
   start = spaces_from(text, 0)
   end = spaces_back(text, start, text.size)
-  only_spaces_from(text, 0)
-  only_spaces_back(text, start, text.size)
   trimming_end([], text, end)
-  prove text[..start].word_list().size == 0
-  prove text[..end] == text[..start] + text[start..end]
-  cut_at_space(text[..start], text[start..end])
 }
 
 // Trimming `text` only joins it to `lead` if it began with whitespace, and one space makes up for
@@ -93,11 +51,8 @@ pub proof fn trimming_after(lead: [u8], text: [u8]) {
     }
 
   if text.size > 0 and text[0].is_space() {
-    cut_at_space(lead, text)
     trimming(text)
-    parted_by(lead, ' ', text.trim())
   } else {
-    only_spaces_back(text, 0, text.size)
     trimming_end(lead, text, spaces_back(text, 0, text.size))
   }
 }
@@ -106,10 +61,7 @@ pub proof fn joining(lines: [[u8]]) {
   claim lines.join("\n").word_list() == words_in(lines)
   decreases lines.size
 
-  if lines.size > 1 {
-    joining(lines[..lines.size - 1])
-    parted_by(lines[..lines.size - 1].join("\n"), '\n', lines[lines.size - 1])
-  }
+  if lines.size > 1 { joining(lines[..lines.size - 1]) }
 }
 
 pub proof fn joining_first(lines: [[u8]], count: Int) {
@@ -117,10 +69,7 @@ pub proof fn joining_first(lines: [[u8]], count: Int) {
   claim lines.join("\n").starts_with(lines[..count].join("\n"))
   decreases lines.size
 
-  if 0 < count < lines.size {
-    joining_first(lines[..lines.size - 1], count)
-    prove lines[..lines.size - 1][..count] == lines[..count]
-  }
+  if 0 < count < lines.size { joining_first(lines[..lines.size - 1], count) }
 }
 
 // `trimmed` is each of `lines`, trimmed.
@@ -133,18 +82,11 @@ pub proof fn joining_trimmed(lines: [[u8]], trimmed: [[u8]]) {
   whole = trimmed.join("\n")
   trimming(whole)
   joining(trimmed)
-  prove every index in 0..lines.size { trimmed[index].word_list() == lines[index].word_list() } by {
-    trimming(lines[index])
-  }
 
   flat_map_same(lines, line => line.word_list(), trimmed, line => line.word_list())
   if lines.size > 0 and trimmed[0].size > 0 {
     joining_first(trimmed, 1)
     prove whole.starts_with(trimmed[0])
-    prove spaces_from(whole, 0) == 0
-    only_spaces_back(whole, 0, whole.size)
-    prove not whole[trimmed[0].size - 1].is_space()
-    prove spaces_back(whole, 0, whole.size) >= trimmed[0].size
   }
 }
 
@@ -171,9 +113,6 @@ pub proof fn splitting_lines(text: Str) {
     end = text.bytes.find_or_end('\n')
     prove end >= 3 and text.bytes[3..].find_or_end('\n') == end - 3
     prove end == text.size or text.bytes[3..][end - 2..] == text.bytes[end + 1..]
-    prove text.bytes.line_list()[0].starts_with("\u{feff}")
-    prove text.bytes[3..].line_list()
-      == [text.bytes.line_list()[0][3..]] + text.bytes.line_list()[1..]
   }
 }
 

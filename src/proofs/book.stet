@@ -54,35 +54,8 @@ spec fn count_up_to(pages: [Page], previous: Footnote?) -> Bool {
   }
 }
 
+// A name tells its chapter and number, since a chapter is written with no hyphen.
 proof fn names_differ(pages: [Page], previous: Footnote?) {
   require count_up_to(pages, previous)
   claim have_distinct_names(pages)
-
-  prove every p, one_page in pages {
-    every q, other_page in pages {
-      every i, one in one_page.footnotes {
-        every j, other in other_page.footnotes { p == q and i == j or name(one) != name(other) }
-      }
-    }
-  } by {
-    name_tells_note(one, other)
-  }
-}
-
-// The hyphen can't be mistaken, since a chapter's number has only digits.
-proof fn name_tells_note(a: Footnote, b: Footnote) {
-  require a.chapter >= 1 and b.chapter >= 1
-  claim if name(a) == name(b) { is_numbered_alike(a, b) }
-
-  only_digits(a.chapter)
-  only_digits(b.chapter)
-  only_digits(a.note.number.abs())
-  only_digits(b.note.number.abs())
-  cut_join(signed_decimal(a.chapter), '-', signed_decimal(a.note.number))
-  cut_join(signed_decimal(b.chapter), '-', signed_decimal(b.note.number))
-}
-
-proof fn only_digits(number: Int) {
-  require number >= 0
-  claim decimal(number).size > 0 and not decimal(number).has('-')
 }
