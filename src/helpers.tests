@@ -71,6 +71,8 @@ const endings: List<Text> = [
   ".*",
   " for £250.#",
   ".%",
+  ".7",
+  ".8",
 ]
 
 const note_openings: List<Text> = ["# Ibid. ", "#. ", "(#) ", "#Minutes. ", "#\n", "l ", "% "]
@@ -93,12 +95,15 @@ const noise: List<Text> = [
   "\r\n",
 ] + "!\"#$%&'()*+,-./:;<=>?@[\\]^_`\{|}~".char_list().flat_map(c => ["{c}", "\n{c} "])
 
+// Most numbers are small, so that they often repeat, or look like a note's.
+const number_limits = [1, 3, 10, 100]
+
 fn pick(edit rng: random.Rng, parts: [Text], note: Int) -> Text {
   var text = ""
   for c in parts[rng.below(parts.size)].chars {
     match c {
       '#' => text.add_int(note)
-      '%' => text.add_int(rng.below(if rng.below(2) == 0 { 10 } else { 100 }))
+      '%' => text.add_int(rng.below(number_limits[rng.below(number_limits.size)]))
       else => text.push_char(c)
     }
   }
