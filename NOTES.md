@@ -16,7 +16,8 @@ SPEC.md is a short brief, so these were decided without the owner.
 ## Rules that must always hold
 1. A note is attached to at most one marker, no two notes share a marker, and the markers come in
    the same order as their notes.
-2. No note is lost. One with no convincing marker is still in the result, and is reported.
+2. No note is lost, and no two have the same name. One with no convincing marker is still in the
+   result, and is reported.
 3. Digits that aren't chosen as markers remain exactly as they were scanned, and so do the words
    around them.
 4. A year or a quantity isn't turned into a footnote just because a note needs a marker.

@@ -42,19 +42,36 @@ note may go without, and the numbers may skip or start again. The list also name
 numbering, and likely markers that no note took.
 
 ## What's proved, and what's only tested
-Proved, for every input:
-- A note has at most one marker, no two notes share one, and a page's markers are in the same order
-  as its notes. Every attached marker has a convincing score.
+Proved, for every input on which the command doesn't crash:
+- **Linking keeps the text.** Each page's prose, printer's rule, run-on text, notes and footer, read
+  from the top down, have the words and numbers that were scanned, in order, with none run together.
+  Only the white space between them may differ. What's dropped is lines of dashes, underscores,
+  equals signs and blanks, a byte-order mark, and a blank end of a file.
+- **Every note that was found is kept,** with its label, and run-on text is added to the note just
+  before it. No two notes in a book have the same name.
+- **A note has at most one marker,** no two notes share one, and a page's markers are in the same
+  order as its notes. Every attached marker has a convincing score. The pieces that the prose is cut
+  into for writing add up to exactly that prose, with one marker for each attached note.
 - Given a page's table of weights, no other increasing sequence weighs more than the one picked.
-- Attaching markers keeps every note that was found on the page. The pieces that a page's prose is
-  cut into for writing add up to exactly that prose, with one marker for each attached note.
-- A match is never judged sure if its score was marked down, or if its marker or its label was read
-  as a different number than the note's.
+- **Every note is either judged sure or has a line on the list.** It's never judged sure if it has no
+  marker, if its score was marked down, or if its marker or its label was illegible or was read as a
+  different number than the note's.
+- **Nothing is written until all the input has been read,** and then only to files that were found
+  to differ from every scan that it read by name. They're compared once, before each scan is read,
+  so this doesn't cover another program that moves files meanwhile.
+
+The proofs about the text stop at the linked pages and the list's lines. They don't say that the
+page was divided in the right places, or that a marker is the one that the author meant.
 
 Only tested:
-- Finding the notes, and the scores themselves, including that years and quantities aren't markers.
-  These are rules of thumb for English prose. They were tried on made-up pages, not on real scans.
-- That the Markdown loses or changes nothing but the markers and their notes' labels, and that the
-  list names every guess and every unattached note. Both are tested on generated text.
-- The web page, and that an output never overwrites an input.
-- Size: 5,000 full pages (15 MB) take about 3 seconds.
+- Finding the notes and their labels, and the scores and doubts themselves. These are rules of thumb
+  for English prose. They were tried on made-up pages, not on real scans.
+- That years and quantities aren't markers, on drawn years, sums of money, measures, times and
+  references. NOTES.md has the forms that can't be told apart.
+- Writing the Markdown and the web page. On generated books, each is read back and compared with the
+  linked pages, line by line for Markdown and byte for byte for the web page, whose links are
+  followed both ways. The tests use their own readers, and not a real renderer or browser.
+- What the list's lines say, with an example of every kind of doubt, and which rivals they name. On
+  generated books, a match that's left off has to be the note's own number, clear of other figures.
+- That an output never overwrites a file that's given as standard input.
+- Size: 5,000 full pages (15 MB) take under 3 seconds.
