@@ -74,6 +74,23 @@ test "a note that ends several pages isn't a running title" {
     == "It began.<1:1> / It grew. (no 2)"
 }
 
+test "a page number that's also a note's doesn't make a running title a note" {
+  scan = "One.1\n\n1 Ann.\n\n1 Our Club\u{c}Two.2 More.3\n\n2 Bob.\n3 Cy.\n\n2 Our Club"
+  expect note_texts(scan) == ["Ann.", "Bob.", "Cy."]
+  expect linked(scan) == "One.<1:1> / Two.<2:2> More.<3:3>"
+}
+
+test "a page number may be above the title, or in Roman numerals" {
+  expect note_texts("One.1\n\n1 Ann.\n\n12\nOur Club\u{c}Two.2\n\n2 Bob.\n\n13\nOur Club")
+    == ["Ann.", "Bob."]
+  expect note_texts("One.1\n\n1 Ann.\n\niv") == ["Ann."]
+}
+
+test "a page's second note may end as another page's did, and have no marker" {
+  expect linked("One.1\n\n1 Mercury, 1921\u{c}Two.2 Three.\n\n2 Ann.\n\n3 Mercury, 1922")
+    == "One.<1:1> / Two.<2:2> Three. (no 3)"
+}
+
 fn note_texts(scan: Str) -> List<Text> {
   link([scan]).flat_map(page => page.footnotes.map(footnote => footnote.note.text))
 }
