@@ -110,3 +110,48 @@ test "prose isn't mistaken for the rest of a note" {
   expect note_texts("One.1\n\n1 Ann\u{c}Two.\n-----\nThree.2\n\n2 Bob.") == ["Ann", "Bob."]
   expect note_texts("One.1\n\n1 Ann\u{c}Two.\u{c}Three.\n-----\nand so on.") == ["Ann"]
 }
+
+// What's printed at the bottom of each page of a made-up book. # is the page's number.
+table Footer  | text: Str             | reads_as_note: Bool {
+  plain       | ""                    | false
+  number      | "\n\n#"               | false
+  roman       | "\n\nxiv"             | false
+  title       | "\n\nOur Club"        | false
+  title_above | "\n\nOur Club\n#"     | false
+  title_first | "\n\nOur Club #"      | false
+  title_close | "\nOur Club #"        | false
+  title_last  | "\n\n# Our Club"      | true
+  title_below | "\n\n#\nOur Club"     | true
+  dashed      | "\n\n- # -\nOur Club" | true
+}
+
+type HasMarkers = List<Bool> where it.size <= 3
+type FirstPage = Int where 1 <= it <= 6
+
+test "whatever the footer, the notes are just those that were printed" (
+  leaves: [HasMarkers; 4],
+  first_page: FirstPage,
+) {
+  footer = each(Footer.all)
+  (note, gap) = (each("Told by Ann.", "Mercury, 1921"), each("\n", "\n\n"))
+  var scans = List<Text>(), expected = List<(Int, Text, Bool)>(), number = 1, is_plain = false
+  for index, has_markers in leaves {
+    var prose = "The Club\nIt met.", notes = List<Text>()
+    for has_marker in has_markers {
+      prose.add(if has_marker { " It won.{number}" } else { " It won." })
+      notes.push("{number} {note}")
+      expected.push((number, note, has_marker))
+      number += 1
+    }
+
+    if not notes.is_empty() and first_page + index != number { is_plain = true }
+    foot = if notes.is_empty() { "" } else { "\n\n" + notes.join(gap) }
+    scans.push(prose + foot + footer.text.replace("#", "{first_page + index}"))
+  }
+
+  // If "3 Our Club" could be the next note on every page, nothing shows that it isn't.
+  if footer.reads_as_note and not is_plain { return }
+  footnotes = link(scans).flat_map(page => page.footnotes)
+  expect footnotes.map(found => (found.note.number, found.note.text, found.marker is not none))
+    == expected
+}
