@@ -89,6 +89,8 @@ test "a page number may be above the title, or in Roman numerals" {
 test "a page's second note may end as another page's did, and have no marker" {
   expect linked("One.1\n\n1 Mercury, 1921\u{c}Two.2 Three.\n\n2 Ann.\n\n3 Mercury, 1922")
     == "One.<1:1> / Two.<2:2> Three. (no 3)"
+  expect linked("One.1\n\n1\nMercury, 1921\u{c}Two.2 Three.\n\n2\nAnn.\n\n3\nMercury, 1922")
+    == "One.<1:1> / Two.<2:2> Three. (no 3)"
 }
 
 fn note_texts(scan: Str) -> List<Text> {

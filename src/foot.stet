@@ -142,7 +142,7 @@ pub fn split(
   sheet = Sheet {
     lines: List.filled_by(end, line => Line {
       text: texts[line],
-      label: label_at(texts[..end], line),
+      label: labels.read_at(texts[..end], line),
     }),
     marker_lines: first_markers,
     previous,
@@ -175,16 +175,6 @@ pub fn split(
     footer: footer.trim(),
     dropped: proof_only(texts[prose_end..foot_start].map(line => line.bytes)),
   }
-}
-
-// Being raised, a label sometimes gets a line to itself, just above its text.
-fn label_at(lines: [Str], line: Size) -> Label? {
-  claim if result is some(label) { labels.opens(label, lines[line]) }
-
-  if lines[line].trim().parse_digits(10) is none { return labels.read(lines[line]) }
-  below = try lines.get(line + 1)
-  if labels.read(below) is not none { return none }
-  labels.read("{lines[line]} {below}")
 }
 
 fn number_after(previous: Note?) -> Int { (previous?.number else 0) + 1 }

@@ -1,20 +1,43 @@
 // Recognizes the page number and the running title, which may be printed below the notes.
 import unicode
+import ./labels
 import ./words
 
-// How many of the book's pages end with each title.
-pub type Footers { titles: Map<Text, Int> }
+pub type Footers {
+  titles: Map<Text, Int>,  // How many of the book's pages end with each title, set apart.
+  numbered: Set<Text>,     // The endings, such as "2 Our Club", whose number is the page's.
+}
+
+// The last line of a page, with the page number if that's just above it.
+data Ending { start: Size, text: Text, stands_apart: Bool }
+
+// The pages that end with one title, and with a number that keeps pace with the pages.
+data Series { endings: List<Ending> = [], could_all_be_notes: Bool = true }
 
 pub fn Footers.of(pages: [Text]) -> Footers {
-  var titles = Map<Text, Int>()
-  for page in pages {
+  var titles = Map<Text, Int>(), all_series = Map<(Text, Int), Series>()
+  for position, page in pages {
     lines = page.lines()
-    if title_line(lines[..above_page_number(lines)]) is some(line) {
-      titles.increment(title(lines[line]))
-    }
+    ending = ending_of(lines[..above_page_number(lines)]) else continue
+    if ending.stands_apart { titles.increment(ending.title()) }
+
+    number = ending.number() else continue
+    edit series = all_series.get_or_insert((ending.title(), number - position), Series {})
+    if not ending.could_be_note(lines) { series.could_all_be_notes = false }
+    series.endings.push(ending)
   }
 
-  Footers { titles }
+  var numbered = Set<Text>()
+  for _, series in all_series {
+    if series.is_footer() { numbered.extend(series.endings.map(ending => ending.text)) }
+  }
+
+  Footers { titles, numbered }
+}
+
+// Notes keep pace too, if each page has one. So may two notes' last lines, as "p. 4" and "p. 5" do.
+fn Series.is_footer(self) -> Bool {
+  not @could_all_be_notes and (@endings.size > 2 or @endings.count(each => each.stands_apart) > 1)
 }
 
 // The index of the page's first line of footer, or the number of lines if it has none.
@@ -23,9 +46,13 @@ pub fn Footers.start(self, lines: [Str], is_note: fn(Str) -> Bool) -> Size {
   claim result <= lines.size
 
   end = above_page_number(lines)
-  line = title_line(lines[..end]) else return end
-  is_running = @titles.get(title(lines[line])) is some(count) and count > 1
-  if is_running and not is_note(lines[line]) { line } else { end }
+  ending = ending_of(lines[..end]) else return end
+  if @numbered.has(ending.text) { return ending.start }
+
+  is_running = ending.stands_apart and @titles.get(ending.title()) is some(count) and count > 1
+  follows_note = ending.number() is some(number) and ending.note_above(lines) == number - 1
+  is_next_note = follows_note and labels.read(ending.text) is not none
+  if is_running and not is_next_note and not is_note(ending.text) { ending.start } else { end }
 }
 
 fn last_line(lines: [Str]) -> Size? { lines.find_last_where(line => not line.is_blank()) }
@@ -34,21 +61,58 @@ fn above_page_number(lines: [Str]) -> Size {
   if last_line(lines) is some(last) and is_page_number(lines[last]) { last } else { lines.size }
 }
 
-// As in "12", "- 12 -" or "Page 12".
+// As in "12", "- 12 -", "Page 12" or "xii".
 fn is_page_number(line: Str) -> Bool {
-  core = unicode.trim_where(line, c => c.is_space() or c is '-' | '–' | '—' | '[' | ']' | '(' | ')')
-  core.lower_ascii().trim_prefix("page ").parse_digits(10) is not none
+  core = undecorated(line)
+  core.lower_ascii().trim_prefix("page ").parse_digits(10) is not none or is_roman(core)
 }
 
-// The last line, if it stands apart and isn't a sentence.
-fn title_line(lines: [Str]) -> Size? {
+fn undecorated(line: Str) -> Str {
+  unicode.trim_where(line, c => c.is_space() or c is '-' | '–' | '—' | '[' | ']' | '(' | ')')
+}
+
+fn is_roman(text: Str) -> Bool {
+  units = text.trim_start_chars("x")
+  not text.is_empty()
+    and units is "" | "i" | "ii" | "iii" | "iv" | "v" | "vi" | "vii" | "viii" | "ix"
+}
+
+// Returns none if the last line is a sentence, or is all that the page has.
+fn ending_of(lines: [Str]) -> Ending? {
+  claim if result is some(ending) { ending.start < lines.size }
+
   last = try last_line(lines)
-  if last > 0 and lines[last - 1].is_blank() and not words.ends_sentence(lines[last]) {
-    last
-  } else {
-    none
+  if last == 0 or words.ends_sentence(lines[last]) { return none }
+  text = lines[last].trim()
+  if last > 1 and is_page_number(lines[last - 1]) and lines[last - 2].is_blank() {
+    number = undecorated(lines[last - 1])
+    return Ending { start: last - 1, text: "{number} {text}", stands_apart: true }
   }
+
+  Ending { start: last, text, stands_apart: lines[last - 1].is_blank() }
 }
 
-// The line without a page number at either end.
-fn title(line: Str) -> Str { unicode.trim_where(line, c => c.is_space() or c.is_digit()) }
+// The text without a page number at either end.
+fn Ending.title(self) -> Text { unicode.trim_where(@text, c => c.is_space() or c.is_digit()) }
+
+// The number that it starts with, or else the one that it ends with.
+fn Ending.number(self) -> Int? {
+  unicode.split_prefix_where(@text, c => c.is_digit()).0.to_int()
+    else unicode.split_suffix_where(@text, c => c.is_digit()).1.to_int()
+}
+
+// The number on the nearest of the page's `lines` above it that reads like a note.
+fn Ending.note_above(self, lines: [Str]) -> Int? {
+  for line in reverse 0..@start {
+    label = labels.read_at(lines, line) else continue
+    if label.opening != :mid_prose { return label.number }
+  }
+
+  none
+}
+
+fn Ending.could_be_note(self, lines: [Str]) -> Bool {
+  label = labels.read(@text) else return false
+  above = @note_above(lines) else return true
+  label.opening == :citation or label.number == above + 1
+}

@@ -45,6 +45,16 @@ pub fn read(line: Str) -> Label? {
   read_misread(text)
 }
 
+// Being raised, a label sometimes gets a line to itself, just above its text.
+pub fn read_at(lines: [Str], line: Size) -> Label? {
+  claim if result is some(label) { opens(label, lines[line]) }
+
+  if lines[line].trim().parse_digits(10) is none { return read(lines[line]) }
+  below = try lines.get(line + 1)
+  if read(below) is not none { return none }
+  read("{lines[line]} {below}")
+}
+
 fn split_figures(text: Str) -> (Str, Str) {
   claim text == result.0 + result.1
   claim every byte in result.0.bytes { not byte.is_space() }
