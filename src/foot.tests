@@ -105,3 +105,12 @@ test "a label may be on a line of its own" {
   expect notes_of(0, "One.1 Two.2\n\n1 Annals, p.\n2\n2 Bob.") == "1=Annals, p.\n2 | 2=Bob."
   expect notes_of(0, "One.\n\n1\n\nTwo.") == ""
 }
+
+test "an address or a volume at the start of a note's line doesn't begin another" {
+  expect notes_of(0, "One.1 Two.2\n\n1 He lived at\n2 Acacia Road.\n2 Bob.")
+    == "1=He lived at\n2 Acacia Road. | 2=Bob."
+  expect notes_of(0, "One.1 Two.2\n\n1 See vol.\n12 The War.\n2 Bob.")
+    == "1=See vol.\n12 The War. | 2=Bob."
+  expect notes_of(0, "One.1 Two.2\n\n1 He left.\n14 Acacia Road was sold.\n2 Bob.")
+    == "1=He left.\n14 Acacia Road was sold. | 2=Bob."
+}
