@@ -114,3 +114,31 @@ test "an address or a volume at the start of a note's line doesn't begin another
   expect notes_of(0, "One.1 Two.2\n\n1 He left.\n14 Acacia Road was sold.\n2 Bob.")
     == "1=He left.\n14 Acacia Road was sold. | 2=Bob."
 }
+
+// # is any number.
+const numbered_texts: List<Text> = [
+  "He lived at # Acacia Road.",
+  "See vol. # The War Years.",
+  "Minutes of # May 1921.",
+  "Letter from # Squadron to the club.",
+  "There were # boats and # Members.",
+]
+
+type SmallNumber = Int where 1 <= it <= 6
+
+test "the notes are the same wherever a line breaks within one of them" (
+  previous: SmallNumber,
+  numbers: [SmallNumber; 3],
+) {
+  (text, broken) = (each(numbered_texts), each(0..3))
+  texts = numbers.map(number => text.replace("#", "{number}"))
+  prose = "One.{previous + 1} Two.{previous + 2} Three.{previous + 3}"
+  expected = List.filled_by(3, index => "{previous + index + 1}={texts[index]}").join(" | ")
+  for at in 0..texts[broken].size {
+    if texts[broken][at] != ' ' { continue }
+    var wrapped = copy texts
+    wrapped[broken] = "{texts[broken][..at]}\n{texts[broken][at + 1..]}"
+    foot = List.filled_by(3, index => "{previous + index + 1} {wrapped[index]}").join("\n")
+    expect notes_of(previous, "{prose}\n\n{foot}").replace("\n", " ") == expected
+  }
+}
