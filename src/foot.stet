@@ -325,14 +325,19 @@ fn Sheet.entry_at(self, line: Size, last: Int, start: Size) -> Entry? {
   is_marked = @has_marker(number, start)
   is_supported = is_marked or above.is_blank() or words.ends_sentence(above)
   follows_shared_line = above.contains("{wide_gap}{number - 1}")
-  is_only_claimant = @next_number(line) != number
+  next = @next_number(line)
+  is_only_claimant = next != number
   reads_well = label.opening != :mid_prose
-  is_note = if label.is_misread {
+  is_note = if words.breaks_off(above) and label.opening != :citation {
+    number == last + 1 and is_marked and is_only_claimant
+  } else if label.is_misread {
     is_supported and is_only_claimant and (number == last + 1 or is_marked)
   } else if number == last + 1 {
     reads_well or is_supported and is_only_claimant
   } else {
-    reads_well and (is_supported or follows_shared_line)
+    // A number that leaps ahead, just before the one that's due, is part of the note above.
+    is_aside = number > last + 1 and next == last + 1 and not is_marked and not above.is_blank()
+    reads_well and not is_aside and (is_supported or follows_shared_line)
   }
 
   if is_note { Entry { line, number, label } } else { none }

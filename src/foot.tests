@@ -142,3 +142,8 @@ test "the notes are the same wherever a line breaks within one of them" (
     expect notes_of(previous, "{prose}\n\n{foot}").replace("\n", " ") == expected
   }
 }
+
+test "a note may end with an abbreviation, or seem to break off" {
+  expect notes_of(0, "One.\n\n1 Annals, 2 vols.\n2 Bob.") == "1=Annals, 2 vols. | 2=Bob."
+  expect notes_of(0, "One.1 Two.2\n\n1 Letter to\n2 Bob.") == "1=Letter to | 2=Bob."
+}

@@ -34,6 +34,14 @@ pub fn ends_sentence(text: Str) -> Bool {
   last_char(without_closers(text.trim_end())) is some('.' | '!' | '?' | '…')
 }
 
+// Whether `line` ends with a word that no note could end with, as in "he lived at" or "see vol."
+pub fn breaks_off(line: Str) -> Bool {
+  text = line.trim_end()
+  if text.strip_suffix(".") is some(stem) { return number_abbreviations.has(last_word(stem)) }
+  word = last_word(text)
+  starts_lower(word) and connectives.has(word)
+}
+
 // Whether `word` looks like "oars" or "ladies". It takes verbs such as "stands" too.
 pub fn is_lower_plural(word: Str) -> Bool {
   starts_lower(word)
@@ -62,6 +70,11 @@ pub const abbreviations = WordList.of("""
   p pp no nos vol vols ch chap fig figs pl col cols para sec art pt div ed c ca approx est v vs
   fol ff ms mr mrs dr st rev rs jan feb mar apr jun jul aug sep sept oct nov dec
   """)
+
+// With a full stop, one of these needs a number after it. "2 vols." and "45 pp." can end a note.
+const number_abbreviations = WordList.of("nos vol ch chap fig para")
+
+const connectives = WordList.of("of at to in on by for from with and or the was were had")
 
 // A number that's stuck to one of these has only lost its space, as in "about12" or "page3".
 pub const number_leaders = WordList.of("""
