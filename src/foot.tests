@@ -147,3 +147,12 @@ test "a note may end with an abbreviation, or seem to break off" {
   expect notes_of(0, "One.\n\n1 Annals, 2 vols.\n2 Bob.") == "1=Annals, 2 vols. | 2=Bob."
   expect notes_of(0, "One.1 Two.2\n\n1 Letter to\n2 Bob.") == "1=Letter to | 2=Bob."
 }
+
+test "a note is found though its number has lost its space, or it shares a line" {
+  expect notes_of(0, "One.1 Two.2\n\n¹A. Smith, Oars.\n²ibid.") == "1=A. Smith, Oars. | 2=ibid."
+  expect notes_of(0, "One.1 Two.2\n\n1A. Smith, Oars.\n2J. Brown.")
+    == "1=A. Smith, Oars. | 2=J. Brown."
+  expect notes_of(0, "One.1 Two.\n\n1 Ann. 2 Ibid.") == "1=Ann. | 2=Ibid."
+  expect notes_of(0, "One.1 Two.2\n\n1 Ann.\t2 Bob.") == "1=Ann. | 2=Bob."
+  expect notes_of(0, "One.\n\n1 £5 in today's money.") == "1=£5 in today's money."
+}
