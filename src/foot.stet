@@ -426,7 +426,8 @@ fn Sheet.notes(self, entries: [Entry]) -> List<Note> {
 }
 
 // Short notes often share a line, as in "3 Ibid. 4 Minutes, 1921." Takes the next one out of this
-// one's text. Unless a wide gap sets it off, it needs a marker to tell it from an ordinary number.
+// one's text. Unless a wide gap sets it off, it needs a marker or a word such as "Ibid." to tell it
+// from an ordinary number.
 fn Note.split_off_next(edit self, is_marked: Bool) -> Note? {
   claim match result {
     some(next) => note_words(self) + note_words(next) == note_words(old self)
@@ -435,10 +436,12 @@ fn Note.split_off_next(edit self, is_marked: Bool) -> Note? {
 
   number = @number + 1
   for at in 1..@text.size {
-    if @text[at - 1] != ' ' or not @text[at].is_digit() { continue }
+    if @text[at - 1] is not ' ' | '\t' or @text[at].is_space() or @text[at].is_letter() { continue }
     (before, rest) = (@text[..at], @text[at..])
     label = labels.read(rest.cut('\n').0) else continue
-    is_set_off = before.ends_with(wide_gap) or is_marked and ends_reference(before)
+    is_set_off = before.ends_with(wide_gap)
+      or before.ends_with("\t")
+      or (is_marked or label.opening == :citation) and ends_reference(before)
     if label.number != number or label.opening == :mid_prose or not is_set_off { continue }
 
     next = Note(number, label, rest, @line + before.count("\n"))

@@ -34,7 +34,7 @@ pub fn read(line: Str) -> Label? {
   unbracketed = text.trim_start_chars(brackets)
   (figures, rest) = split_figures(unbracketed)
   note = without_stop(rest)
-  if glyphs.read(figures) is some(numeral) and is_set_off(note) {
+  if glyphs.read(figures) is some(numeral) and is_set_off(note, numeral.spelling) {
     scanned = text[..text.size - note.size]
     spec lead = text.size - unbracketed.size
     prove every at in 0..lead { not text[at].is_space() }
@@ -59,7 +59,8 @@ fn split_figures(text: Str) -> (Str, Str) {
   claim text == result.0 + result.1
   claim every byte in result.0.bytes { not byte.is_space() }
 
-  unicode.split_prefix_where(text, c => c.is_digit() or glyphs.is_raised(c))
+  if words.starts_digit(text) { return unicode.split_prefix_where(text, c => c.is_digit()) }
+  unicode.split_prefix_where(text, c => glyphs.is_raised(c))
 }
 
 // As in "l Minutes" or "* Ibid."
@@ -88,20 +89,23 @@ fn without_stop(text: Str) -> Str {
 
 const brackets = ascii_set("([")
 
-// A raised label often loses its space, as in "3Minutes", but "3rd" and "3.50" aren't labels.
-fn is_set_off(note: Str) -> Bool {
+// A label often loses its space, as in "3Minutes" or "3A. Smith", but "3rd", "3.50" and "¹/₂"
+// aren't labels.
+fn is_set_off(note: Str, spelling: glyphs.Spelling) -> Bool {
   first = words.first_char(note) else return false
+  if spelling == :raised { return first is not '/' | '\u{2044}' }
+  rest = note[first.utf8_size()..]
   first.is_space()
     or first is '"' | '“' | '‘'
-    or words.starts_upper(note) and words.starts_lower(note[first.utf8_size()..])
+    or words.starts_upper(note) and (words.starts_lower(rest) or rest.starts_with("."))
 }
 
 fn opening_of(note: Str) -> Opening {
   word = words.next_word(note)
   if word.is_empty() {
-    // A note may well open with a quotation, or with a year as in "1921 accounts".
-    is_plausible =
-      words.starts_digit(note) or words.first_char(note) is some('"' | '\'' | '“' | '‘' | '(' | '[')
+    // A note may well open with a quotation, a sum of money, or a year as in "1921 accounts".
+    is_plausible = words.starts_digit(note)
+      or words.first_char(note) is some('"' | '\'' | '“' | '‘' | '(' | '[' | '£' | '$' | '€')
     return if is_plausible { :sentence } else { :mid_prose }
   }
 

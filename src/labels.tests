@@ -20,6 +20,9 @@ test summary {
   "I went home."         => "none"
   "* * *"                => "none"
   "1921 The club began"  => "none"
+  "3A. Smith, Oars."     => "3 3 sentence"
+  "³ibid."               => "³ 3 citation"
+  "¹/₂ mile"             => "none"
   "3rd May"              => "none"
   "3.50 a year"          => "none"
   "3-1 at home"          => "none"
