@@ -168,3 +168,7 @@ test "two notes are found however they're printed, with or without markers" {
   gap = each("\n", "\n\n", "    ", "\t")
   expect notes_of(0, "{prose}\n\n{first}{text}{gap}{second}{text}") == "1={text} | 2={text}"
 }
+
+test "a no-break space or an em space may follow a label" {
+  expect notes_of(0, "One. Two.\n\n1\u{a0}Ann\n2\u{2003}Bob") == "1=\u{a0}Ann | 2=\u{2003}Bob"
+}

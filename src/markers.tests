@@ -248,3 +248,9 @@ test "a number before a plural may be a quantity that lost its space" {
   expect readings("in all,3 ladies joined") == "3 before_plural"
   expect readings("the club3 was thus, the club4 unless") == "3, 4"
 }
+
+test "a no-break space doesn't hide a unit or a currency" {
+  expect readings("they raised3\u{a0}pounds") == ""
+  expect readings("it cost £\u{a0}1921.5 Sterling") == ""
+  expect readings("in 1921.3\u{a0}The") == "3"
+}
