@@ -1,3 +1,5 @@
+import ./helpers
+
 fn summary(line: Str) -> Text {
   label = read(line) else return "none"
   "{label.scanned} {label.number?.text() else "?"} {label.opening.name}"
@@ -28,4 +30,11 @@ test summary {
   "3-1 at home"          => "none"
   "3."                   => "none"
   ""                     => "none"
+}
+
+test "a label is the same whatever kind of space parts the words" (seed: u32) {
+  space = each("\u{a0}", "\u{2003}", "\u{2009}")
+  for line in helpers.damaged_book(seed).lines() + ["3 May Smith told me.", "3 May 1921."] {
+    expect summary(line.trim().replace(" ", space)) == summary(line)
+  }
 }

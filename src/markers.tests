@@ -1,3 +1,5 @@
+import ./helpers
+
 // Lists every convincing reading, as its number and then its doubts.
 fn readings(prose: Str) -> Text {
   var found = List<Text>(), open = OpenQuotes {}
@@ -253,4 +255,10 @@ test "a no-break space doesn't hide a unit or a currency" {
   expect readings("they raised3\u{a0}pounds") == ""
   expect readings("it cost £\u{a0}1921.5 Sterling") == ""
   expect readings("in 1921.3\u{a0}The") == "3"
+}
+
+test "the markers are the same whatever kind of space parts the words" (seed: u32) {
+  space = each("\u{a0}", "\u{2003}", "\u{2009}")
+  scan = helpers.damaged_book(seed)
+  expect readings(scan.replace(" ", space)) == readings(scan)
 }
