@@ -39,7 +39,7 @@ pub fn read(line: Str) -> Label? {
     spec lead = text.size - unbracketed.size
     prove every at in 0..lead { not text[at].is_space() }
     prove note.size == rest.size or note.size + 1 == rest.size and not rest[0].is_space()
-    return Label { scanned, number: numeral.number, opening: opening_of(note.trim_start()) }
+    return Label { scanned, number: numeral.number, opening: opening_of(words.trim_start(note)) }
   }
 
   read_misread(text)
@@ -72,7 +72,7 @@ fn read_misread(text: Str) -> Label? {
   }
 
   (scanned, note) = unicode.split_prefix_where(text, c => not c.is_space())
-  opening = opening_of(note.trim_start())
+  opening = opening_of(words.trim_start(note))
   if opening == :mid_prose { return none }
   core = scanned.trim_suffix(".").trim_suffix(")")
   chars = core.char_list()
@@ -109,7 +109,7 @@ fn opening_of(note: Str) -> Opening {
     return if is_plausible { :sentence } else { :mid_prose }
   }
 
-  if words.months.has(word) and not words.starts_upper(note[word.size..].trim_start()) {
+  if words.months.has(word) and not words.starts_upper(words.trim_start(note[word.size..])) {
     return :mid_prose
   }
 

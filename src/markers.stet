@@ -86,7 +86,9 @@ fn read_numeral(spot: Spot, line: Int, vocabulary: Vocabulary) -> Reading? {
 
 fn reading_at(spot: Spot, line: Int, number: Int?, evidence: Evidence) -> Reading {
   // A footnote sits against its word, so a space before the marker is part of it.
-  start = spot.before.size - if evidence.doubts.has(:detached) { 1 } else { 0 }
+  var lead = spot.before
+  if evidence.doubts.has(:detached) { _ = lead.next_back() }
+  start = lead.size
   Reading { start, end: spot.before.size + spot.text.size, line, number, evidence }
 }
 

@@ -44,7 +44,7 @@ pub fn weigh(before: Str, number: Int?, after: Str) -> Evidence? {
   var evidence = try what_precedes(before, number, after)
   if words.starts_upper(after) { evidence.doubts.push(:joined) }
   if words.is_lower_plural(next_word(after)) { evidence.doubts.push(:before_plural) }
-  if words.months.has(next_word(after)) and words.starts_upper(after.trim_start()) {
+  if words.months.has(next_word(after)) and words.starts_upper(words.trim_start(after)) {
     if not words.ends_sentence(before) or evidence.doubts.has(:detached) { return none }
     evidence.doubts.push(:before_month)
   }
@@ -94,7 +94,10 @@ fn leading_number(text: Str) -> Int? {
 
 fn what_precedes(before: Str, number: Int?, after: Str) -> Evidence? {
   last = try last_char(before)
-  if last == ' ' { return after_space(before[..before.size - 1], after) }
+  if words.is_word_space(last) {
+    return after_space(before[..before.size - last.utf8_size()], after)
+  }
+
   if last.is_digit() { return inside_year(before) }
   if ends_with_measure(before) { return none }
   if words.is_letter(last) { return after_word(last_word(before)) }
@@ -170,7 +173,7 @@ fn after_figures(stem: Str, marks: Str, after: Str) -> Evidence? {
 // As in "in 19213 the".
 fn inside_year(before: Str) -> Evidence? {
   if not ends_with_year(before) { return none }
-  leader = last_word(unicode.split_suffix_where(before, c => c.is_digit()).0.trim_end())
+  leader = last_word(words.trim_end(unicode.split_suffix_where(before, c => c.is_digit()).0))
   if not words.year_leaders.has(leader) and not words.months.has(leader) { return none }
   Evidence { anchor: :year, doubts: [:inside_year] }
 }
@@ -195,7 +198,7 @@ fn follows_marker(before: Str, number: Int) -> Bool {
 // Whether `text` ends with a year or a season, such as 1921 or 1921-22, that isn't a sum of money.
 fn ends_with_year(text: Str) -> Bool {
   (lead, figures) = unicode.split_suffix_where(text, c => c.is_digit() or c is '-' | '–' | '/')
-  if lead.ends_with(".") or ends_with_currency(lead.trim_end()) { return false }
+  if lead.ends_with(".") or ends_with_currency(words.trim_end(lead)) { return false }
   year = leading_number(figures) else return false
   1500 <= year <= 2099
 }
@@ -213,7 +216,7 @@ fn ends_with_measure(text: Str) -> Bool {
 
 // Whether a new sentence, a new paragraph or the end of the page comes next.
 pub fn starts_sentence(after: Str) -> Bool {
-  rest = after.trim_start()
+  rest = words.trim_start(after)
   gap = after[..after.size - rest.size]
   if rest.is_empty() or gap.count("\n") > 1 { return true }
   if gap.is_empty() { return false }

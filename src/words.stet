@@ -6,8 +6,15 @@ pub fn last_word(text: Str) -> Str { unicode.split_suffix_where(text, c => is_le
 
 // The letters that come first in `text`, after any spaces or line breaks.
 pub fn next_word(text: Str) -> Str {
-  unicode.split_prefix_where(text.trim_start(), c => is_letter(c)).0
+  unicode.split_prefix_where(trim_start(text), c => is_letter(c)).0
 }
+
+// Str's own trimming leaves no-break, thin and em spaces, which are common next to numbers.
+pub fn trim_start(text: Str) -> Str { unicode.split_prefix_where(text, c => c.is_space()).1 }
+pub fn trim_end(text: Str) -> Str { unicode.split_suffix_where(text, c => c.is_space()).0 }
+
+// Any of those, or a plain space, but not a tab or a line break.
+pub fn is_word_space(c: Char) -> Bool { c is ' ' | '\u{a0}' | '\u{2000}'..='\u{200a}' | '\u{202f}' }
 
 pub fn is_letter(c: Char) -> Bool { unicode.is_letter(c) }
 
@@ -31,12 +38,12 @@ pub fn is_closer(c: Char) -> Bool { c is '"' | '\'' | '”' | '’' | '»' | ')'
 pub fn without_closers(text: Str) -> Str { unicode.split_suffix_where(text, c => is_closer(c)).0 }
 
 pub fn ends_sentence(text: Str) -> Bool {
-  last_char(without_closers(text.trim_end())) is some('.' | '!' | '?' | '…')
+  last_char(without_closers(trim_end(text))) is some('.' | '!' | '?' | '…')
 }
 
 // Whether `line` ends with a word that no note could end with, as in "he lived at" or "see vol."
 pub fn breaks_off(line: Str) -> Bool {
-  text = line.trim_end()
+  text = trim_end(line)
   if text.strip_suffix(".") is some(stem) { return number_abbreviations.has(last_word(stem)) }
   word = last_word(text)
   starts_lower(word) and connectives.has(word)
