@@ -262,3 +262,23 @@ test "the markers are the same whatever kind of space parts the words" (seed: u3
   scan = helpers.damaged_book(seed)
   expect readings(scan.replace(" ", space)) == readings(scan)
 }
+
+test "shillings, stones, areas and a table's figures aren't markers" {
+  prose = each(
+    "the fee was 2s.6 a week",
+    "he weighed 12st.3 then",
+    "he was 5 ft.3 tall",
+    "it was 40 in² in all",
+    "J. Smith..........3\nA. Jones",
+    "see photo2.jpg for it",
+  )
+  expect readings(prose) == ""
+}
+
+test "figures that could as well be a quantity are never a sure marker" {
+  expect readings("some 2000,500 came") == "500 after_number"
+  expect readings("they drew 3;3 at home") == "3 after_number"
+  expect readings("it was 1500.5 Metres long") == "5 after_number"
+  expect readings("it was 40 metres² in all") == "2 after_number"
+  expect readings("in 1921.5 Members left") == "5"
+}
