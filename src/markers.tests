@@ -282,3 +282,38 @@ test "figures that could as well be a quantity are never a sure marker" {
   expect readings("it was 40 metres² in all") == "2 after_number"
   expect readings("in 1921.5 Members left") == "5"
 }
+
+fn has_sure_reading(prose: Str) -> Bool {
+  var open = OpenQuotes {}
+  find(prose, Vocabulary.of([prose]), edit open)
+    .any(place => place.readings.any(reading => reading.evidence.doubts.is_empty()))
+}
+
+type Small = Int where 2 <= it <= 20
+
+test "no way of joining two figures makes a sure marker of the second" (a: Small, b: Fraction) {
+  var joints: List<Text> = [".", ",", ":", ";", "'", "\"", "”", " not out........", " goals……"]
+  for unit in ["s", "st", "lb", "lbs", "cwt", "ft", "in", "yds", "h", "hrs", "m", "min", "sec"] {
+    for space in ["", " "] {
+      for stop in ["", ".", ","] { joints.push("{space}{unit}{stop}") }
+    }
+  }
+
+  for joint in joints {
+    for sequel in ["", " in all", " The", " Metres", "\nJones"] {
+      prose = "It was {a}{joint}{b}{sequel}"
+      expect (prose, has_sure_reading(prose)) == (prose, false)
+    }
+  }
+}
+
+test "a quantity as large as a year has no sure marker" (whole: YearLike, rest: Fraction) {
+  unit = each("Metres", "Yards", "Miles", "Pounds", "Points")
+  expect not has_sure_reading("It was {whole}.{rest} {unit}")
+  expect not has_sure_reading("Some {whole},{rest.zero_pad(3)} came")
+}
+
+test "an area or a volume has no sure marker" (size: Fraction) {
+  unit = each("in", "ins", "inches", "ft", "feet", "yds", "yards", "miles", "m", "metres", "km")
+  expect not has_sure_reading("It was {size}{each("", " ")}{unit}{each("2", "3", "²", "³")} in all")
+}
