@@ -156,7 +156,7 @@ test "a number before a unit isn't a marker, even if it has lost its space" (num
 }
 
 test "a marker may still follow a measure, or a year that's near a sum" {
-  expect readings("it weighed 5 lbs3 and") == "3"
+  expect readings("it weighed 5 lbs3 and") == "3 after_number"
   expect readings("it weighed 5lbs.3 The") == "3 after_number"
   expect readings("on the 21st.3 Jones") == "3"
   expect readings("it cost £5 in 1921.3 The") == "3"

@@ -60,15 +60,18 @@ pub fn weigh_raised(spot: Spot) -> Evidence? {
     return none
   }
 
-  if spot.text is "²" | "³" and last_word(spot.before) is "m" | "mm" | "cm" | "km" | "ft" | "yd" {
-    return none
-  }
+  is_small = spot.text is "²" | "³"
+  unit = last_word(spot.before)
+  if is_small and unit is "m" | "mm" | "cm" | "km" | "ft" | "yd" { return none }
+  if is_small and unit is "in" | "ins" | "yds" and ends_with_measure(spot.before) { return none }
 
   is_maybe_power = last.is_digit() and not ends_with_year(spot.before)
+    or is_small and ends_with_length(spot.before)
   Evidence { anchor: :raised, doubts: if is_maybe_power { [:after_number] } else { [] } }
 }
 
-// Whether what follows makes this an ordinal, an amount, a score, a date or the like.
+// Whether what follows makes this an ordinal, an amount, a score, a date, a file's name or the
+// like.
 fn continues_number(number: Int?, after: Str) -> Bool {
   next = first_char(after) else return false
   if next.is_space() {
@@ -80,7 +83,8 @@ fn continues_number(number: Int?, after: Str) -> Bool {
   match next {
     // Two markers in a row.
     ',' if number is some(first) and leading_number(rest) == first + 1 => false
-    '.' | ',' | ':' | '–' => words.starts_digit(rest)
+    '.' => words.starts_digit(rest) or words.starts_lower(rest)
+    ',' | ':' | '–' => words.starts_digit(rest)
     '-' => not rest.starts_with("-")
     ';' | '!' | '?' | '—' => false
     else =>
@@ -99,13 +103,25 @@ fn what_precedes(before: Str, number: Int?, after: Str) -> Evidence? {
   }
 
   if last.is_digit() { return inside_year(before) }
-  if ends_with_measure(before) { return none }
-  if words.is_letter(last) { return after_word(last_word(before)) }
+  if words.is_letter(last) { return after_letters(before, number) }
   if number is some(second) and follows_marker(before, second) {
     return Evidence { anchor: :punctuation }
   }
 
-  after_punctuation(before, after)
+  after_punctuation(before, number, after)
+}
+
+// "7min12" is one quantity, and "5 lbs3" or "40 yards2" may be.
+fn after_letters(before: Str, number: Int?) -> Evidence? {
+  word = last_word(before)
+  is_measure = ends_with_measure(before)
+  if is_measure and last_char(before[..before.size - word.size]) is some('0'..='9') { return none }
+  var evidence = try after_word(word)
+  if is_measure or number is some(2 | 3) and ends_with_length(before) {
+    evidence.doubts.push(:after_number)
+  }
+
+  evidence
 }
 
 // As in "the club3".
@@ -129,11 +145,11 @@ fn is_punctuation(c: Char) -> Bool {
 }
 
 // As in "the club.3", but not "p.3".
-fn after_punctuation(before: Str, after: Str) -> Evidence? {
+fn after_punctuation(before: Str, number: Int?, after: Str) -> Evidence? {
   (stem, marks) = unicode.split_suffix_where(before, c => is_punctuation(c))
-  if marks.is_empty() { return none }
+  if marks.is_empty() or is_dotted_line(marks) { return none }
   if last_char(stem) is some('0'..='9') or ends_with_measure(stem) {
-    return after_figures(stem, marks, after)
+    return after_figures(stem, marks, number, after)
   }
 
   if last_char(stem) is some('%' | '½' | '¼' | '¾') { return Evidence { anchor: :punctuation } }
@@ -158,31 +174,49 @@ fn after_punctuation(before: Str, after: Str) -> Evidence? {
   Evidence { anchor: :punctuation }
 }
 
+// More dots than an ellipsis and a full stop, as lead to a figure in a table.
+fn is_dotted_line(marks: Str) -> Bool { marks.count(".") + 3 * marks.count("…") > 4 }
+
 // As in "in 1921.3 The", but not "2.3", "2,300" or "2:30".
-fn after_figures(stem: Str, marks: Str, after: Str) -> Evidence? {
+fn after_figures(stem: Str, marks: Str, number: Int?, after: Str) -> Evidence? {
   is_year = ends_with_year(stem)
+  if is_year and (marks == "," or marks == "." and starts_sentence(after)) {
+    // As in "2000,500" or "1500.5 Metres".
+    fits_quantity = if marks == "," {
+      number is some(100..=999)
+    } else {
+      words.units.has(next_word(after))
+    }
+
+    is_doubtful = fits_quantity and not is_led_as_year(stem)
+    return Evidence { anchor: :year, doubts: if is_doubtful { [:after_number] } else { [] } }
+  }
+
   match marks {
-    "." if is_year and starts_sentence(after) => Evidence { anchor: :year }
-    "," if is_year => Evidence { anchor: :year }
     "." if opens_plainly(after) => Evidence { anchor: :punctuation, doubts: [:after_number] }
     "." | "," | ":" | "'" | "’" => none
+    ";" | "\"" | "”" if not is_year => Evidence { anchor: :punctuation, doubts: [:after_number] }
     else => Evidence { anchor: :punctuation }
   }
 }
 
 // As in "in 19213 the".
 fn inside_year(before: Str) -> Evidence? {
-  if not ends_with_year(before) { return none }
-  leader = last_word(words.trim_end(unicode.split_suffix_where(before, c => c.is_digit()).0))
-  if not words.year_leaders.has(leader) and not words.months.has(leader) { return none }
+  if not ends_with_year(before) or not is_led_as_year(before) { return none }
   Evidence { anchor: :year, doubts: [:inside_year] }
+}
+
+// Whether the figures that end `text` come after a word such as "in" or "May".
+fn is_led_as_year(text: Str) -> Bool {
+  leader = last_word(words.trim_end(unicode.split_suffix_where(text, c => c.is_digit()).0))
+  words.year_leaders.has(leader) or words.months.has(leader)
 }
 
 // As in "the club. 3 The". Anywhere else, a number that stands alone is just a number.
 fn after_space(before: Str, after: Str) -> Evidence? {
   if not words.ends_sentence(before) or not starts_sentence(after) { return none }
   if words.units.has(next_word(after)) { return none }
-  var evidence = try after_punctuation(before, after)
+  var evidence = try after_punctuation(before, none, after)
   evidence.doubts.push(:detached)
   evidence
 }
@@ -192,7 +226,7 @@ fn follows_marker(before: Str, number: Int) -> Bool {
   lead = before.strip_suffix("{number - 1},") else return false
   last = last_char(lead) else return false
   if words.is_letter(last) { return after_word(last_word(lead)) is not none }
-  after_punctuation(lead, "") is not none
+  after_punctuation(lead, number - 1, "") is not none
 }
 
 // Whether `text` ends with a year or a season, such as 1921 or 1921-22, that isn't a sum of money.
@@ -208,10 +242,24 @@ fn ends_with_currency(text: Str) -> Bool {
   last_char(text) is some('$' | '£' | '¥' | '₠'..='₿') or words.currencies.has(last_word(text))
 }
 
-// Whether `text` ends like "7min" or "5ft", which a smaller unit's number may follow.
+// Whether `text` ends like "7min" or "5 ft", which a smaller unit's number may follow.
 fn ends_with_measure(text: Str) -> Bool {
-  unit = last_word(text)
-  last_char(text[..text.size - unit.size]) is some('0'..='9') and words.divided_units.has(unit)
+  (figures, unit) = last_amount(text)
+  is_decade = unit == "s" and figures.size == 4
+  is_ordinal = unit == "st" and figures.ends_with("1") and not figures.ends_with("11")
+  not figures.is_empty() and words.divided_units.has(unit) and not is_decade and not is_ordinal
+}
+
+fn ends_with_length(text: Str) -> Bool {
+  (figures, unit) = last_amount(text)
+  not figures.is_empty() and words.lengths.has(unit)
+}
+
+// The word that ends `text`, and the figures just before it. Either may be empty.
+fn last_amount(text: Str) -> (Str, Str) {
+  word = last_word(text)
+  lead = words.trim_end(text[..text.size - word.size])
+  (unicode.split_suffix_where(lead, c => c.is_digit()).1, word)
 }
 
 // Whether a new sentence, a new paragraph or the end of the page comes next.

@@ -104,8 +104,14 @@ pub const units = WordList.of("""
   holes lengths laps
   """)
 
-// One of these between two numbers makes them one quantity, as in "7min12".
-pub const divided_units = WordList.of("hr hrs min mins sec secs ft yd yds cwt lb lbs")
+// One of these between two numbers makes them one quantity, as in "7min12" or "2s.6".
+pub const divided_units =
+  WordList.of("h hr hrs m min mins s sec secs in ins ft yd yds cwt st lb lbs")
+
+// A 2 or a 3 after one of these may be a power.
+pub const lengths = WordList.of("""
+  inch inches foot feet yard yards mile miles metre metres meter meters
+  """)
 
 // A number after one of these is a sum of money.
 pub const currencies = WordList.of("rs gbp usd eur")
