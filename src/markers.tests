@@ -317,3 +317,13 @@ test "an area or a volume has no sure marker" (size: Fraction) {
   unit = each("in", "ins", "inches", "ft", "feet", "yds", "yards", "miles", "m", "metres", "km")
   expect not has_sure_reading("It was {size}{each("", " ")}{unit}{each("2", "3", "²", "³")} in all")
 }
+
+test "a quotation keeps its closing mark, whatever it starts with or holds" {
+  prose = each(
+    "he said, “the “Swan” is ours.” Then",
+    "he said, '3 cheers for the club.' Then",
+    "he said—\"£5 is enough.\" Then",
+    "he said, \"a 12\" gun is ours.\" Then",
+  )
+  expect readings(prose) == ""
+}
