@@ -327,3 +327,31 @@ test "a quotation keeps its closing mark, whatever it starts with or holds" {
   )
   expect readings(prose) == ""
 }
+
+table Marks     | opening: Str | closing: Str {
+  double        | "\""         | "\""
+  single        | "'"          | "'"
+  curly_double  | "“"          | "”"
+  curly_single  | "‘"          | "’"
+  doubled_ticks | "``"         | "''"
+}
+
+const quoted_openings: List<Text> = [
+  "never", "3 cheers", "21 men", "£5 is enough", "...and so", "a 12\" gun", "a 12' boat",
+  "rock 'n' roll", "the members' room",
+]
+
+test "no mark of a well-formed quotation is a marker" (outer: Marks, inner: Marks) {
+  for lead in ["he said, ", "he said:", "he said—", "he said\n\n", "he said ("] {
+    for opening in quoted_openings {
+      for middle in ["", " at the {inner.opening}Swan{inner.closing} today"] {
+        expect unless_clear("{lead}{outer.opening}{opening}{middle}.{outer.closing} Then") == ""
+      }
+    }
+  }
+}
+
+test "a quotation that's never closed only hides stray marks until the next paragraph's is" {
+  expect readings("\"One \"two \"three.\n\nHe said \"no.\" It won.\" Then")
+    == "11 misread, ? illegible"
+}
