@@ -4,7 +4,29 @@ import ./words { first_char, last_char }
 
 // Which quotations are under way. One stays open until it's closed, even on a later page, because
 // missing a marker does less harm than taking away a real quotation mark.
-pub data OpenQuotes { single: Bool = false, double: Bool = false }
+pub data OpenQuotes { single: Nesting = Nesting {}, double: Nesting = Nesting {} }
+
+// The quotations of one kind. Those from earlier paragraphs count as one, which the next opening
+// mark takes over: a long quotation opens each of its paragraphs, and a closing mark may have been
+// lost.
+pub data Nesting { depth: Size = 0, is_carried: Bool = false }
+
+fn Nesting.open(edit self) {
+  @depth = if @is_carried { 1 } else { @depth + 1 }
+  @is_carried = false
+}
+
+// Returns false if none was open.
+fn Nesting.close(edit self) -> Bool {
+  if @depth == 0 { return false }
+  @depth -= 1
+  true
+}
+
+fn OpenQuotes.start_paragraph(edit self) {
+  @single = Nesting { depth: min(@single.depth, 1), is_carried: true }
+  @double = Nesting { depth: min(@double.depth, 1), is_carried: true }
+}
 
 pub fn is_mark(c: Char) -> Bool { is_single(c) or is_double(c) }
 fn is_single(c: Char) -> Bool { c is '\'' | '‘' | '’' | '`' }
@@ -13,7 +35,9 @@ fn is_double(c: Char) -> Bool { c is '"' | '“' | '”' | '„' }
 // Follows the quotations through `prose`, and returns the offsets of the marks that are left over.
 pub fn OpenQuotes.strays(edit self, prose: Str) -> Set<Int> {
   var strays = Set<Int>()
+  @start_paragraph()
   for (at, c) in unicode.char_indices(prose) {
+    if c == '\n' and prose[at + 1..].cut('\n').0.is_blank() { @start_paragraph() }
     if not is_mark(c) { continue }
     (before, after) = (prose[..at], prose[at + c.utf8_size()..])
 
@@ -23,10 +47,10 @@ pub fn OpenQuotes.strays(edit self, prose: Str) -> Set<Int> {
       continue
     }
 
-    edit is_open = if is_double(c) or first_char(after) == c { @double } else { @single }
+    edit nesting = if is_double(c) or first_char(after) == c { @double } else { @single }
     match role(before, c, after) {
-      :opens => is_open = true
-      :closes => if not replace(edit is_open, false) { strays.add(at) }
+      :opens => nesting.open()
+      :closes => if not nesting.close() { strays.add(at) }
       :apostrophe => {}
     }
   }
@@ -39,14 +63,17 @@ type Role = opens | closes | apostrophe
 fn role(before: Str, mark: Char, after: Str) -> Role {
   lead = unicode.split_suffix_where(before, c => is_mark(c)).0
   last = last_char(lead) else return :opens
-  if last.is_space() or last is '(' | '[' {
-    return if is_single(mark) and words.starts_digit(after) { :apostrophe } else { :opens }
+  if last.is_space() or last is '(' | '[' { return :opens }
+  if last is ':' | '—' | '–' and first_char(after) is some(next) and not next.is_space() {
+    return :opens
   }
+
+  if last.is_digit() and lead.size == before.size { return :apostrophe }  // Or feet, or inches.
 
   is_before_word = first_char(after) is some(next) and words.is_letter(next)
   if is_single(mark) and lead.size == before.size and first_char(after) != mark {
     // As in "club's", "members'" or "goin'".
-    is_inside = is_before_word and (words.is_letter(last) or last.is_digit())
+    is_inside = is_before_word and words.is_letter(last)
     if is_inside or last is 's' | 'S' | 'o' or lead.ends_with("in") { return :apostrophe }
   }
 

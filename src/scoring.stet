@@ -148,6 +148,7 @@ fn is_punctuation(c: Char) -> Bool {
 fn after_punctuation(before: Str, number: Int?, after: Str) -> Evidence? {
   (stem, marks) = unicode.split_suffix_where(before, c => is_punctuation(c))
   if marks.is_empty() or is_dotted_line(marks) { return none }
+  if marks is ":\"" | ":'" { return none }  // The mark opens a quotation, as in said:"3 cheers".
   if last_char(stem) is some('0'..='9') or ends_with_measure(stem) {
     return after_figures(stem, marks, number, after)
   }
