@@ -157,3 +157,8 @@ test "whatever the footer, the notes are just those that were printed" (
   expect footnotes.map(found => (found.note.number, found.note.text, found.marker is not none))
     == expected
 }
+
+test "all of a note's paragraphs that run on are put back" {
+  expect note_texts("One.1\n\n1 Ann and\u{c}Two.2\n____\nher son.\n\nShe came back.\n2 Bob.")
+    == ["Ann and\nher son.\n\nShe came back.", "Bob."]
+}
