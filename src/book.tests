@@ -162,3 +162,15 @@ test "all of a note's paragraphs that run on are put back" {
   expect note_texts("One.1\n\n1 Ann and\u{c}Two.2\n____\nher son.\n\nShe came back.\n2 Bob.")
     == ["Ann and\nher son.\n\nShe came back.", "Bob."]
 }
+
+type Paragraphs = Int where 1 <= it <= 4
+
+test "a note is whole wherever a page cuts one of its sentences" (count: Paragraphs) {
+  note = List.filled(count, "Ann and her son rowed.\nThey won twice.").join("\n\n")
+  (rule, below) = (each("\n____\n", "\n\n____\n\n"), each("", "\n2 Bob.", "\n\n2 Bob."))
+  for at in 0..note.size {
+    if note[at] != ' ' { continue }
+    scan = "One.1\n\n1 {note[..at]}\u{c}Two.2{rule}{note[at + 1..]}{below}"
+    expect note_texts(scan)[0] == "{note[..at]}\n{note[at + 1..]}"
+  }
+}
