@@ -170,7 +170,7 @@ test "a note is whole wherever a page cuts one of its sentences" (count: Paragra
   (rule, below) = (each("\n____\n", "\n\n____\n\n"), each("", "\n2 Bob.", "\n\n2 Bob."))
   for at in 0..note.size {
     if note[at] != ' ' { continue }
-    scan = "One.1\n\n1 {note[..at]}\u{c}Two.2{rule}{note[at + 1..]}{below}"
+    scan = "One.1{rule}1 {note[..at]}\u{c}Two.2{rule}{note[at + 1..]}{below}"
     expect note_texts(scan)[0] == "{note[..at]}\n{note[at + 1..]}"
   }
 }

@@ -247,6 +247,11 @@ fn Sheet.block_from(self, start: Size) -> Block? {
   expected = number_after(@previous)
   first = Entry { line: start, number: @number_at(start, label, expected, start), label }
   var entries: List<Entry> = [first], points = try @opening_points(first), number = first.number
+
+  // A paragraph with no number is more often prose than part of a note, unless it's plainly the
+  // foot.
+  is_below_rule = @line_above(start) is some(above) and is_rule(@lines[above].text)
+  paragraph_cost = if is_below_rule and @has_marker(first.number, start) { 1 } else { 4 }
   for line in start + 1..@lines.size {
     invariant are_entries_of(entries, @lines)
       and entries.size > 0
@@ -257,7 +262,7 @@ fn Sheet.block_from(self, start: Size) -> Block? {
       number = entry.number
       entries.push(entry)
     } else if @lines[line - 1].text.is_blank() and not @lines[line].text.is_blank() {
-      points -= 4  // A paragraph with no number is more often prose than part of a note.
+      points -= paragraph_cost
     }
 
     // Give up once no markers could save it, or a book with no page breaks would take minutes.
@@ -362,17 +367,20 @@ fn Sheet.next_number(self, line: Size) -> Int? {
   label.number
 }
 
-// Where the last paragraph above the notes starts, if it's the rest of the previous note.
+// Where the text just above the notes starts, if it's the rest of the previous note.
 fn Sheet.overflow_start(self, notes_start: Size) -> Size? {
   claim if result is some(start) { start < notes_start }
 
   previous = try @previous
   last = try @line_above(notes_start)
+  is_cut_off = not words.ends_sentence(previous.text)
+  if is_cut_off and @sentence_below_rule(last) is some(first) { return first }
+
+  // With less evidence than that, it can only be the last paragraph.
   start =
     1 + try @lines[..=last].find_last_where(line => line.text.is_blank() or is_rule(line.text))
-  if start > last or @marker_lines.any((_, line) => start <= line <= last) { return none }
+  if start > last or @has_markers_in(start, last) { return none }
 
-  is_cut_off = not words.ends_sentence(previous.text)
   starts_mid_sentence = words.starts_lower(@lines[start].text.trim_start())
   above = try @line_above(start)
   is_overflow = if is_rule(@lines[above].text) {
@@ -383,6 +391,21 @@ fn Sheet.overflow_start(self, notes_start: Size) -> Size? {
   }
 
   if is_overflow { start } else { none }
+}
+
+// Where the text from a rule down to line `last` starts, if that's in mid-sentence and it has no
+// markers.
+fn Sheet.sentence_below_rule(self, last: Size) -> Size? {
+  claim if result is some(start) { start <= last }
+
+  below = 1 + try @lines[..last].find_last_where(line => is_rule(line.text))
+  start = below + try @lines[below..=last].find_where(line => not line.text.is_blank())
+  starts_mid_sentence = words.starts_lower(@lines[start].text.trim_start())
+  if starts_mid_sentence and not @has_markers_in(start, last) { start } else { none }
+}
+
+fn Sheet.has_markers_in(self, first: Size, last: Size) -> Bool {
+  @marker_lines.any((_, line) => first <= line <= last)
 }
 
 fn Sheet.joined(self, start: Size, end: Size) -> Text {

@@ -55,6 +55,11 @@ test "a number that had to be corrected is listed, in the marker or in the note"
     == `page 1, line 1: note 1 is doubtful at "It began.[1]": the note's own number was scanned as l`
 }
 
+test "three paragraphs after a number, with no rule above, stay prose, and the marker is listed" {
+  expect findings("One.1\n\n1 Ann.\n\nShe left.\n\nShe came back.")
+    == `page 1, line 1: no note was attached to "One.[1]"`
+}
+
 test "text that was moved from another page is listed" {
   expect findings("One.1\n\n1 Ann and\u{c}Two.\n____\nher son.")
     == "page 1, line 3: note 1 was taken to run on at the foot of page 2"
