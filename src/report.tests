@@ -168,3 +168,12 @@ fn stands_clear(before: Str, number: Int, after: Str) -> Bool {
   is_year = 1500 <= earlier <= 2099 and not lead.ends_with("£")
   is_year or last == ',' and earlier + 1 == number
 }
+
+test "a match is listed if the whole run of markers could as well be somewhere else" {
+  expect findings("It began.1 It grew.2\nIt won.1 It shut.2\n\n1 Ann.\n2 Bob.").starts_with(
+    `page 1, line 1: note 1 is doubtful at "It began.[1] It grew.2": it could also be on line 2`
+  )
+  expect findings("It began.1 It grew.2\n\n1 Ann.\n2 Bob.\n1 Cy.\n2 Di.").starts_with(
+    `page 1, line 1: note 1 is doubtful at "It began.[1] It grew.2": the marker could also be for`
+  )
+}
