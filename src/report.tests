@@ -177,3 +177,39 @@ test "a match is listed if the whole run of markers could as well be somewhere e
     `page 1, line 1: note 1 is doubtful at "It began.[1] It grew.2": the marker could also be for`
   )
 }
+
+type FewNumbers = List<Number> where it.size <= 5
+type Number = Int where 1 <= it <= 3
+
+// Every way to give the notes, from the first on, markers with their numbers, from `free` on.
+fn all_matchings(notes: [Int], markers: [Number], free: Size) -> List<List<Int?>> {
+  if notes.is_empty() { return [[]] }
+  var matchings = List<List<Int?>>()
+  for rest in all_matchings(notes[1..], markers, free) { matchings.push([none] + rest) }
+  for at in free..markers.size {
+    if markers[at] != notes[0] { continue }
+    for rest in all_matchings(notes[1..], markers, at + 1) { matchings.push([some(at)] + rest) }
+  }
+
+  matchings
+}
+
+test "a match is sure just if no sequence that's as good gives its note or its marker another" (
+  markers: FewNumbers,
+  notes: FewNumbers,
+) {
+  prose = markers.map(number => "It won.{number}\n").join("")
+  foot = notes.map(number => "{number} Ibid.\n").join("")
+  page = book.link(["{prose}The end.\n____\n{foot}"])[0]
+  matchings = all_matchings(page.footnotes.map(footnote => footnote.note.number), markers, 0)
+  most = matchings.map(each => each.count(at => at is not none)).max()
+  best = matchings.filter(each => each.count(at => at is not none) == most)
+  for index, footnote in page.footnotes {
+    marker = footnote.marker else continue
+    is_disputed = best.any(other => {
+      if other[index] is some(at) { at != marker.line - 1 } else { other.has(marker.line - 1) }
+    })
+
+    expect (review.verdict(page, index) is :sure) == not is_disputed
+  }
+}
