@@ -13,6 +13,7 @@ pub data Footnote {
   note: Note,
   chapter: Int,  // Counts from 1, and goes up each time that the numbers start again.
   marker: Reading?,
+  candidates: List<Size>,        // The page's places that might really be its marker, in order.
   continued_on: List<Int> = [],  // The later pages that some of its text was moved from.
 }
 
@@ -135,7 +136,9 @@ fn Page.new(number: Int, layout: Layout, places: [Place], previous: Footnote?) -
   claim result.number == number and identical(result.layout, layout)
   claim footnote_words(result.footnotes) == layout.notes.flat_map(note => foot.note_words(note))
 
-  chosen = matching.attach(layout.notes.map(note => note.number), places)
+  numbers = layout.notes.map(note => note.number)
+  chosen = matching.attach(numbers, places)
+  candidates = matching.candidates(numbers, places)
   var footnotes = List<Footnote>()
   for index, note in layout.notes {
     invariant footnotes.size == index and count_up_from(previous, footnotes)
@@ -144,7 +147,7 @@ fn Page.new(number: Int, layout: Layout, places: [Place], previous: Footnote?) -
     }
 
     chapter = chapter_of(note, if index > 0 { footnotes[index - 1] } else { previous })
-    footnotes.push(Footnote { note, chapter, marker: chosen[index] })
+    footnotes.push(Footnote { note, chapter, marker: chosen[index], candidates: candidates[index] })
   }
 
   Page {

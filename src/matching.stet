@@ -30,9 +30,20 @@ pub fn attach(numbers: [Int], places: [Place]) -> List<Reading?> {
     if result[note] is some(marker) { suits(marker, numbers[note]) }
   }
 
-  weights = numbers.map(number => places.map(place => weight(reading_for(place, number))))
-  chosen = sequence.best(weights, places.size)
+  chosen = sequence.best(weights(numbers, places), places.size)
   List.filled_by(numbers.size, note => { reading_for(places[try chosen[note]], numbers[note]) })
+}
+
+// A sequence whose score is no further behind than this might be the real one.
+const rival_margin = 15
+
+// For each of `numbers`, the indexes of the places that might really be its marker, in order.
+pub fn candidates(numbers: [Int], places: [Place]) -> List<List<Size>> {
+  sequence.close_places(weights(numbers, places), places.size, rival_margin)
+}
+
+fn weights(numbers: [Int], places: [Place]) -> List<List<Weight>> {
+  numbers.map(number => places.map(place => weight(reading_for(place, number))))
 }
 
 // The best way to read `place` as the marker of note `number`.

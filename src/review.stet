@@ -9,12 +9,9 @@ pub type Concern =
   | marker(Doubt)
   | label(Text)     // The note's own number was scanned as this.
   | rival(Reading)  // Another place would suit this note about as well.
-  | contested(Int)  // The marker would also suit the note with this number, which has none.
+  | contested(Int)  // The marker would also suit the note with this number.
 
 pub type Verdict = sure | doubtful(List<Concern>) | no_marker
-
-// A rival whose score is no further behind than this might be the real marker.
-const rival_margin = 15
 
 // Judges the page's footnote at `index`.
 pub fn verdict(page: Page, index: Size) -> Verdict {
@@ -39,32 +36,20 @@ pub fn verdict(page: Page, index: Size) -> Verdict {
   if concerns.is_empty() { :sure } else { :doubtful(concerns) }
 }
 
-// Only a place between the markers of the neighboring notes could replace the chosen one.
 fn rival(page: Page, index: Size, marker: Reading) -> Reading? {
-  low = page.footnotes[..index].last_where(each => each.marker is not none)?.marker?.end else 0
-  next = page.footnotes[index + 1..].first_where(each => each.marker is not none)
-  high = next?.marker?.start else page.prose.size
-  page.places
-    .filter(place => low <= place.start and place.end <= high and not place.holds(marker))
-    .filter_map(place => matching.reading_for(place, page.footnotes[index].note.number))
-    .first_where(reading => is_close(reading, marker))
+  footnote = page.footnotes[index]
+  other = try footnote.candidates.first_where(place => not page.places[place].holds(marker))
+  matching.reading_for(page.places[other], footnote.note.number)
 }
 
-// Only a note with no attached one in between could take the marker without breaking the order.
 fn contender(page: Page, index: Size, marker: Reading) -> Int? {
-  place = try page.places.first_where(each => each.holds(marker))
-  first = page.footnotes[..index].find_last_where(each => each.marker is not none) else 0
-  after = page.footnotes[index + 1..]
-  end = index + 1 + (after.find_where(each => each.marker is not none) else after.size)
-  page.footnotes[first..end].first_where(footnote => {
-    footnote.marker is none
-      and matching.reading_for(place, footnote.note.number) is some(reading)
-      and is_close(reading, marker)
-  })?.note.number
-}
+  place = page.places.partition_point(each => each.end <= marker.start)
+  for other, footnote in page.footnotes {
+    at = footnote.candidates.partition_point(each => each < place)
+    if other != index and footnote.candidates.get(at) == place { return footnote.note.number }
+  }
 
-fn is_close(other: Reading, chosen: Reading) -> Bool {
-  other.evidence.score() >= chosen.evidence.score() - rival_margin
+  none
 }
 
 // What looks plainly like a marker, but was left as it was scanned.

@@ -58,6 +58,25 @@ pub fn best(weights: [List<Weight>], place_count: Size) -> List<Size?> {
   chosen
 }
 
+// Returns, for each note and in order, the places that it has in any sequence that weighs no more
+// than `margin` less than the best.
+pub fn close_places(weights: [List<Weight>], place_count: Size, margin: Int) -> List<List<Size>> {
+  require every row in weights { row.size == place_count }
+  claim result.size == weights.size
+
+  later = best_totals(weights, place_count)
+  earlier = best_totals(weights.reversed().map(row => row.reversed()), place_count)
+  List.filled_by(weights.size, note => {
+    var places = List<Size>()
+    for place, weight in weights[note] {
+      around = earlier[weights.size - note][place_count - place] + later[note + 1][place + 1]
+      if weight > 0 and weight + around >= later[0][0] - margin { places.push(place) }
+    }
+
+    places
+  })
+}
+
 // Returns the first place from `free` on that lets this note and the later ones reach `goal`.
 fn first_place(row: [Weight], later: [Int], free: Size, goal: Int) -> Size? {
   require later.size == row.size + 1

@@ -49,3 +49,18 @@ test "no other increasing sequence is better" (grid: [[Small; 5]; 4]) {
 
   expect total == most_by_search(weights, 0)
 }
+
+test "the close places are those of the sequences near the best" (
+  grid: [[Small; 5]; 4],
+  margin: Small,
+) {
+  weights = grid.map(row => List<Weight>.filled_by(5, place => row[place]))
+  close = close_places(weights, 5, margin)
+  for note, row in weights {
+    for place, weight in row {
+      earlier = weights[..note].map(each => copy each[..place])
+      most = most_by_search(earlier, 0) + weight + most_by_search(weights[note + 1..], place + 1)
+      expect close[note].has(place) == (weight > 0 and most >= most_by_search(weights, 0) - margin)
+    }
+  }
+}
