@@ -213,3 +213,9 @@ test "a match is sure just if no sequence that's as good gives its note or its m
     expect (review.verdict(page, index) is :sure) == not is_disputed
   }
 }
+
+test "a rival or a missing note in a later chapter has its chapter in its name" {
+  expect findings("One.1\n\n1 Ann.\u{c}Two.*\n\n1 Bob.\n2 Cy.").contains("also be for note 2-2\n")
+  expect findings("One.1\n\n1 Ann.\u{c}Two.1 More.3\n\n1 Bob.\n3 Cy.")
+    == "page 2, line 4: note 2-2 wasn't found before this one"
+}
