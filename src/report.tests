@@ -219,3 +219,16 @@ test "a rival or a missing note in a later chapter has its chapter in its name" 
   expect findings("One.1\n\n1 Ann.\u{c}Two.1 More.3\n\n1 Bob.\n3 Cy.")
     == "page 2, line 4: note 2-2 wasn't found before this one"
 }
+
+test "past the first chapter, the list never gives a note a bare number" (seed: u32) {
+  pages = book.link([helpers.damaged_book(seed)])
+  for line in render(pages).lines() {
+    number = line.strip_prefix("page ")?.cut(',').0.to_int() else continue
+    if pages[number - 1].footnotes.any(footnote => footnote.chapter == 1) { continue }
+    words = line.words().list()
+    for at in 1..words.size {
+      is_name = words[at - 1] is "note" | "notes" or words.get(at - 3) == "notes"
+      if is_name and words[at][0].is_digit() { expect words[at].contains("-") }
+    }
+  }
+}
