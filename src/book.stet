@@ -214,7 +214,14 @@ fn chapter_of(note: Note, previous: Footnote?) -> Int {
 pub fn Footnote.id(self) -> Text {
   claim result == name(self)
 
-  if @chapter == 1 { "{@note.number}" } else { "{@chapter}-{@note.number}" }
+  @id_in_chapter(@note.number)
+}
+
+// The name of the note with this number in the same chapter.
+pub fn Footnote.id_in_chapter(self, number: Int) -> Text {
+  claim if number == @note.number { result == name(self) }
+
+  if @chapter == 1 { "{number}" } else { "{@chapter}-{number}" }
 }
 
 pub spec fn name(footnote: Footnote) -> [u8] {

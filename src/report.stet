@@ -23,7 +23,7 @@ fn lines_for(pages: [Page]) -> List<Text> {
       invariant every done in 0..index { is_sure_or_listed(page, done, lines) }
 
       if review.gap_before(footnote, previous) is some((first, last)) {
-        lines.push(located(page, footnote.note.line, describe_gap(first, last)))
+        lines.push(located(page, footnote.note.line, describe_gap(footnote, first, last)))
       }
 
       verdict = review.verdict(page, index)
@@ -88,13 +88,16 @@ fn describe(page: Page, concern: Concern) -> Text {
     :marker(doubt) => doubt.message
     :label(scanned) => "the note's own number was scanned as {scanned}"
     :rival(other) => "it could also be on line {other.line}, at {excerpt(page, other)}"
-    :contested(number) => "the marker could also be for note {number}"
+    :contested(id) => "the marker could also be for note {id}"
   }
 }
 
-fn describe_gap(first: Int, last: Int) -> Text {
-  if first == last { return "note {first} wasn't found before this one" }
-  "notes {first} to {last} weren't found before this one"
+fn describe_gap(next: Footnote, first: Int, last: Int) -> Text {
+  if first == last {
+    return "note {next.id_in_chapter(first)} wasn't found before this one"
+  }
+
+  "notes {next.id_in_chapter(first)} to {next.id_in_chapter(last)} weren't found before this one"
 }
 
 const context_bytes = 30

@@ -35,7 +35,7 @@ test "a close rival is listed, but not one that the order rules out" {
 
 test "a marker that two notes could have is listed" {
   expect findings("It began.1\n\n1 Ann.\n1 Bob.") == """
-    page 1, line 1: note 1 is doubtful at "It began.[1]": the marker could also be for note 1
+    page 1, line 1: note 1 is doubtful at "It began.[1]": the marker could also be for note 2-1
     page 1, line 4: note 2-1 has no convincing marker: "Bob."
     """
 }
@@ -43,7 +43,7 @@ test "a marker that two notes could have is listed" {
 test "skipped numbers are listed" {
   expect findings("It began.1\n\n1 Ann.\u{c}It grew.5\n\n5 Bob.\u{c}It won.2\n\n2 Cy.") == """
     page 2, line 3: notes 2 to 4 weren't found before this one
-    page 3, line 3: note 1 wasn't found before this one
+    page 3, line 3: note 2-1 wasn't found before this one
     """
 }
 

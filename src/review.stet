@@ -7,9 +7,9 @@ import ./scoring { Doubt }
 // A reason to doubt that a note is attached to the right marker.
 pub type Concern =
   | marker(Doubt)
-  | label(Text)     // The note's own number was scanned as this.
-  | rival(Reading)  // Another place would suit this note about as well.
-  | contested(Int)  // The marker would also suit the note with this number.
+  | label(Text)      // The note's own number was scanned as this.
+  | rival(Reading)   // Another place would suit this note about as well.
+  | contested(Text)  // The marker would also suit the note with this name.
 
 pub type Verdict = sure | doubtful(List<Concern>) | no_marker
 
@@ -32,7 +32,7 @@ pub fn verdict(page: Page, index: Size) -> Verdict {
   note = page.footnotes[index].note
   if note.is_renumbered() { concerns.push(:label(note.label.scanned)) }
   if rival(page, index, marker) is some(reading) { concerns.push(:rival(reading)) }
-  if contender(page, index, marker) is some(number) { concerns.push(:contested(number)) }
+  if contender(page, index, marker) is some(id) { concerns.push(:contested(id)) }
   if concerns.is_empty() { :sure } else { :doubtful(concerns) }
 }
 
@@ -42,11 +42,11 @@ fn rival(page: Page, index: Size, marker: Reading) -> Reading? {
   matching.reading_for(page.places[other], footnote.note.number)
 }
 
-fn contender(page: Page, index: Size, marker: Reading) -> Int? {
+fn contender(page: Page, index: Size, marker: Reading) -> Text? {
   place = page.places.partition_point(each => each.end <= marker.start)
   for other, footnote in page.footnotes {
     at = footnote.candidates.partition_point(each => each < place)
-    if other != index and footnote.candidates.get(at) == place { return footnote.note.number }
+    if other != index and footnote.candidates.get(at) == place { return footnote.id() }
   }
 
   none
