@@ -60,6 +60,13 @@ test "the list goes to standard error, or to a file" with scenarios {
   })
 }
 
+test "scanned text can't send commands to the terminal through the list" with scenarios {
+  with_tool(() => {
+    list = run_command("", input: "It began.\n\n1 Ann \u{1b}[2J.").stderr
+    expect list.contains("no convincing marker") and not list.contains("\u{1b}")
+  })
+}
+
 test "the list never overwrites the result" with scenarios {
   with_tool(() => {
     expect run_command("one -o out -r ./out") == refused("--out and --report name the same file")

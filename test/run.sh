@@ -44,3 +44,8 @@ expect_text err 'no such file or folder'
 
 expect_exit 0 "$PROGRAM" --help
 expect_text out usage
+
+# A list that's lost mustn't look like a book with no doubts.
+if [ -w /dev/full ]; then
+  expect_exit 2 sh -c '"$PROGRAM" in 2> /dev/full'
+fi
