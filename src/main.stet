@@ -1,6 +1,8 @@
 // The command: reads the pages, and writes them with their footnotes linked.
 import cli
 import io
+import printf
+import unix
 import ./book
 import ./markdown
 import ./report
@@ -25,6 +27,7 @@ table Problem     | message: LogLine {
   stdin_not_utf8  | "standard input isn't UTF-8 text"
   output_is_input | "an output would overwrite the scanned pages"
   same_outputs    | "--out and --report name the same file"
+  list_lost       | "the list couldn't be written to standard error"
 }
 
 // Nothing is written until all the input has been read, and then only to the outputs that it was
@@ -87,8 +90,14 @@ fn run(options: Options) {
   if options.report is some(file) {
     io.save_or_print(file.path(), add => add(findings))
   } else {
-    io.print_error(findings.trim_end())
+    print_list(findings)
   }
+}
+
+// io.print_error would ignore a write that failed.
+fn print_list(list: Str) {
+  harmless = list.split('\n').map(line => printf.replace_control_chars(line)).join("\n")
+  if Stderr.write(harmless) is :failed(_) { fail Problem.list_lost }
 }
 
 fn main() -> u8 {
