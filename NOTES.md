@@ -10,8 +10,23 @@ SPEC.md is a short brief, so these were decided without the owner.
   harm than a reported gap. Such a note is kept and reported.
 - **Is a numbered paragraph at the bottom of a page a note?** Nothing in the text settles it. It's
   taken as one, and reported, if its number could be the next note's and no colon introduces it.
-- **Is `1500.5 Metres` a quantity, or a year and a marker?** A number from 1500 to 2099 is taken for
-  a year unless a currency comes before it, so this reads like `in 1921.5 Members` and may be linked.
+- **Should more matches be listed, to catch numbers that look just like markers?** These are linked
+  as sure if the page has a note with that number and no other marker for it: `Played:3`, `Smith,3`,
+  `League2`, `they had,3 or 4`, and `1760.5 (a mile)`, since 1500 to 2099 is taken for a year.
+  Doubting them would also list every `as follows:3`, `club,3`, `club2` and `of 1894.5`.
+- **Should the list name lines at the foot that might have been read another way?** Today it
+  doesn't, though a gap in the numbering or a marker with no note often gives them away:
+  - A note with no marker stays in the note or the prose above it if it opens with a small letter
+    (`2 de Vere`), or if it shares a line, as in `1 Ann. 2 Bob.`
+  - A number alone on a page's last line is its page number, even if it ends a note (`p.` and `45`).
+  - A running title that only one page has joins that page's last note.
+  - A note of three paragraphs or more may stay in the prose if no rule is drawn above it.
+- **Can a book have over 999 notes without starting again?** Taken to be no, since four digits are a
+  year. Later notes would stay in the prose or in note 999, and the list wouldn't say so.
+- **Should the shell's redirections be checked?** Only `--out`, `--report` and the input are
+  compared. So `scan >> scan` adds to the scan, and `-r list > list` loses the result, both with
+  exit code 0. Checking would mean letting the program look at files that its command line doesn't
+  name.
 
 ## Rules that must always hold
 1. A note is attached to at most one marker, no two notes share a marker, and the markers come in
@@ -25,21 +40,29 @@ SPEC.md is a short brief, so these were decided without the owner.
 6. The scanned pages are never overwritten.
 
 ## Other rules
-- A note's number is from 1 to 999. Four digits are a year.
-- Digits after a sum or a measure and a full stop (`£250.3`, `5lbs.3`) can be a marker only before a
-  word such as "The", and the match is then doubtful. In `7min12` they never are.
+- Digits after a sum or a measure and a full stop (`£250.3`, `5 ft.3`, `2s.6`) can be a marker only
+  before a word such as "The", and the match is then doubtful. In `7min12` and `40 in²`, or after
+  five dots or more, they never are.
+- `3;3`, `6"3`, `7 min12` and `40 yards²` can only be doubtful markers. So can `2000,500` and
+  `1500.5 Metres`, unless a word such as "in" or "May" shows that it's a year.
 - A new chapter starts whenever a note's number isn't above the one before. Note 3 is named `3` in
   the first chapter, `2-3` in the second, and so on, in the result and in the list.
 - The list counts pages by their position in the input, blank ones included, and not by their
   printed numbers.
-- Of two equally good markers the earlier is taken, and the match is listed as doubtful.
+- Of two equally good markers the earlier is taken. A match is listed as doubtful if any sequence
+  that's about as good gives its note another marker, or its marker another note.
 - A note's own number may be corrected from its neighbors and the markers. The match is then
   doubtful. A note with no marker keeps its number as scanned.
 - A note that runs on to the foot of the next page is moved back to its start, and that's listed.
+  More than a paragraph is moved only from below a rule, and if the page cut a sentence before a
+  small letter.
+- A last line such as `2 Our Club` is a running title if its number keeps pace with the pages,
+  unless it could be the next note on every one of them.
 - Page numbers and running titles stay where they were. The line drawn above the notes is dropped,
   and so are carriage returns at the ends of lines, a byte-order mark, and a space before a marker.
 - In Markdown, indents are dropped and characters that would be read as markup get a backslash, so
   that the text shows as it was scanned.
-- A quotation stays open until it's closed, even on a later page, and its closing mark is never
-  taken as a marker.
+- A quotation stays open until it's closed, even on a later page, and its closing mark isn't taken
+  as a marker. It can be, doubtfully, if an apostrophe seemed to close it early (`'Mr Cox' boat.'`),
+  or if it holds a quotation of the same kind in a later paragraph or page.
 - If any input can't be read or isn't UTF-8, nothing is written.

@@ -26,7 +26,8 @@ result goes to standard output and the list to standard error, unless you name f
 
 The web page highlights what needs checking. sample/ has three damaged pages and what comes of them.
 To correct a match, type the marker into the scanned text as a raised digit (`club³`) and run it
-again. The exit code is 0 even if there are doubts, and 2 if a file or an option can't be used.
+again. The exit code is 0 even if there are doubts, and 2 if a file or an option can't be used or
+the list can't be written.
 
 ## How it decides
 Each possible marker is scored by its surroundings (src/scoring.stet and src/misreads.stet).
@@ -50,22 +51,25 @@ Proved, for every input on which the command doesn't crash:
 - **Every note that was found is kept,** with its label, and run-on text is added to the note just
   before it. No two notes in a book have the same name.
 - **A note has at most one marker,** no two notes share one, and a page's markers are in the same
-  order as its notes. Every attached marker has a convincing score. The pieces that the prose is cut
-  into for writing add up to exactly that prose, with one marker for each attached note.
-- Given a page's table of weights, no other increasing sequence weighs more than the one picked.
+  order as its notes. Every attached marker reaches the program's own pass mark. The pieces that the
+  prose is cut into for writing add up to exactly that prose, with one marker for each attached note.
+- Given a page's table of weights, the search finds an increasing sequence that no other outweighs.
 - **Every note is either judged sure or has a line on the list.** It's never judged sure if it has no
   marker, if its score was marked down, or if its marker or its label was illegible or was read as a
   different number than the note's.
-- **Nothing is written until all the input has been read,** and then only to files that were found
-  to differ from every scan that it read by name. They're compared once, before each scan is read,
-  so this doesn't cover another program that moves files meanwhile.
+- **Nothing is written until all the input has been read,** and `--out` and `--report` only if they
+  were found to differ from every scan that it read by name. They're compared once, before each scan
+  is read. This doesn't cover the shell's `>`, or another program that moves files meanwhile.
 
 The proofs about the text stop at the linked pages and the list's lines. They don't say that the
-page was divided in the right places, or that a marker is the one that the author meant.
+page was divided in the right places, or that a marker is the one that the author meant. A program
+that found no notes, or linked none, would meet them too.
 
 Only tested:
-- Finding the notes and their labels, and the scores and doubts themselves. These are rules of thumb
-  for English prose. They were tried on made-up pages, not on real scans.
+- Finding the notes, their labels and the footers, and the scores and doubts themselves. These are
+  rules of thumb for English prose. They were tried on made-up pages, not on real scans.
+- That the links follow the sequence that the search found, and that a match is listed if another
+  sequence is about as good. The rivals are compared with a search of every sequence, on small pages.
 - That years and quantities aren't markers, on drawn years, sums of money, measures, times and
   references. NOTES.md has the forms that can't be told apart.
 - Writing the Markdown and the web page. On generated books, each is read back and compared with the
