@@ -232,3 +232,41 @@ test "past the first chapter, the list never gives a note a bare number" (seed: 
     }
   }
 }
+
+test "a last note that was left in the note above, or in the prose, is listed" {
+  expect findings("The club began.1\n\n1 Minutes, 3 May 1887\n2 de Vere, p. 4.\n")
+    == `page 1, line 4: this may be note 2: "2 de Vere, p. 4."`
+  expect findings("It opened.1\n\n1 Minutes.\n\u{c}It closed.1 It sank.\n\n1 Ann. 2 Bob.\n")
+    == `page 2, line 3: this may be note 2-2: "2 Bob."`
+  expect findings("It was paid off by 1875.1\n1 Accounts for 1899.\n")
+    == `page 1, line 2: this may be note 1: "1 Accounts for 1899."`
+}
+
+test "note 1000 is listed, and the totals leave it out" {
+  scan = "The club met.998 It rained.999 It left.1000\n\n998 Minutes.\n999 Ibid.\n1000 Accounts.\n"
+  expect render(book.link([scan])) == """
+    page 1, line 3: notes 1 to 997 weren't found before this one
+    page 1, line 5: this may be note 1000: "1000 Accounts."
+    1 page, 2 notes: 2 linked, 0 linked with doubts, 0 without a marker
+
+    """
+}
+
+test "a number isn't listed if its note was found, or if it's a page's or a volume's" {
+  first = "The club began.1\n\n1 The race for\n2 oars was not rowed.\n"
+  expect findings("{first}\u{c}It grew.2\n\n2 Minutes, vol. 3 and p. 3 of the index.\n") == ""
+}
+
+test "an overlooked note is listed where it was scanned, though its text was moved" {
+  expect findings("One.1\n\n1\nAnn and\u{c}Two.\n2 oars sank.\n____\nher son.\n2 de Vere.") == """
+    page 1, line 3: note 1 was taken to run on at the foot of page 2
+    page 2, line 2: this may be note 2: "2 oars sank."
+    page 2, line 5: this may be note 2: "2 de Vere."
+    """
+  expect findings("One.1\n\n1\nAnn. 2 Bob.") == `page 1, line 4: this may be note 2: "2 Bob."`
+}
+
+test "a note that shares a line has that line, though the number above had one to itself" {
+  expect findings("One.1\n\n1\nAnn. 2 Ibid.")
+    == `page 1, line 4: note 2 has no convincing marker: "Ibid."`
+}
