@@ -1,3 +1,5 @@
+import random
+import unicode
 import ./helpers { scans_from }
 import ./scoring { Doubt }
 
@@ -269,4 +271,92 @@ test "an overlooked note is listed where it was scanned, though its text was mov
 test "a note that shares a line has that line, though the number above had one to itself" {
   expect findings("One.1\n\n1\nAnn. 2 Ibid.")
     == `page 1, line 4: note 2 has no convincing marker: "Ibid."`
+}
+
+// A line of a made-up book. # is a number, and @ is a word that says where the line was scanned.
+table Printed  | text: Str {
+  blank        | ""
+  rule         | "____"
+  page_break   | "\u{c}"
+  label        | "#"
+  prose        | "It met @."
+  marked       | "It won @.#"
+  run_on       | "and so on @"
+  note         | "# Ibid @."
+  cut_note     | "#. Ann @ and"
+  small_letter | "  # de Vere @."
+  with_stop    | "#. élan @."
+  shared       | "# Ann @. # Bob @? #. de Vere @."
+  quoted       | "\"Why @!\" # oars @ and # more @."
+  reference    | "See p. # of @, or vol. # at @."
+  no_letter    | "# (see @). #th @. #0 men @. # 5 @. #"
+}
+
+// Returns the pages, in which the numbers stay close enough to `first` that they often count on.
+fn printed_book(seed: u32, first: Int) -> List<Text> {
+  var rng = random.new(seed), pages: List<Text> = [""]
+  for _ in 0..40 {
+    kind = Printed.all[rng.below(Printed.all.size)]
+    if kind == :page_break or rng.below(10) == 0 {
+      pages.push("")
+      continue
+    }
+
+    page = pages.size
+    line = pages[page - 1].count("\n") + 1
+    for c in "{kind.text}\n".chars {
+      pages[page - 1].add(match c {
+        '#' => "{first + rng.below(3)}"
+        '@' => "<{page}/{line}>"
+        else => "{c}"
+      })
+    }
+  }
+
+  pages
+}
+
+// The lines that the list should have for `text`, if the note that's due has this number and name.
+fn possible_notes(text: Str, number: Int, name: Str) -> List<Text> {
+  var found = List<Text>()
+  for line in text.lines() {
+    words = line.words().list()
+    for at in 1..words.size {
+      if words[at - 1].trim_suffix(".") != "{number}" { continue }
+      if not unicode.is_letter(words[at].char_list()[0]) { continue }
+      if words.get(at - 2) is some(before) {
+        if before is "p." | "vol." { continue }
+        if not [".", "?", "!\""].any(end => before.ends_with(end)) { continue }
+      }
+
+      (page, some(scanned_line)) = (line.cut('<').1 else "").cut('>').0.cut('/') else panic("no @")
+      quotation = words[at - 1..].join(" ")
+      found.push("page {page}, line {scanned_line}: this may be note {name}: \"{quotation}\"")
+    }
+  }
+
+  found
+}
+
+test "the list has just the places where a note that's due may have been passed over" (seed: u32) {
+  pages = book.link(printed_book(seed, each(1, 998)))
+  notes = pages.flat_map(page => page.footnotes.map(footnote => (page.number, footnote)))
+  var expected = List<Text>()
+  for count in 0..=notes.size {
+    (last, next) = (notes.get(count - 1), notes.get(count))
+    number = (last?.1.note.number else 0) + 1
+    if next?.1.note.number == number { continue }
+
+    chapter = last?.1.chapter else 1
+    name = if chapter == 1 { "{number}" } else { "{chapter}-{number}" }
+    expected += possible_notes(last?.1.note.text else "", number, name)
+    for page in pages {
+      if (last?.0 else 0) < page.number < (next?.0 else pages.size + 1) {
+        expected += possible_notes(page.prose, number, name)
+      }
+    }
+  }
+
+  listed = render(pages).lines().filter(line => line.contains(": this may be note "))
+  expect listed.map(line => "{line}").sorted() == expected.sorted()
 }
