@@ -14,15 +14,6 @@ SPEC.md is a short brief, so these were decided without the owner.
   as sure if the page has a note with that number and no other marker for it: `Played:3`, `Smith,3`,
   `League2`, `they had,3 or 4`, and `1760.5 (a mile)`, since 1500 to 2099 is taken for a year.
   Doubting them would also list every `as follows:3`, `club,3`, `club2` and `of 1894.5`.
-- **Should the list name lines at the foot that might have been read another way?** Today it
-  doesn't, though a gap in the numbering or a marker with no note often gives them away:
-  - A note with no marker stays in the note or the prose above it if it opens with a small letter
-    (`2 de Vere`), or if it shares a line, as in `1 Ann. 2 Bob.`
-  - A number alone on a page's last line is its page number, even if it ends a note (`p.` and `45`).
-  - A running title that only one page has joins that page's last note.
-  - A note of three paragraphs or more may stay in the prose if no rule is drawn above it.
-- **Can a book have over 999 notes without starting again?** Taken to be no, since four digits are a
-  year. Later notes would stay in the prose or in note 999, and the list wouldn't say so.
 - **Should the shell's redirections be checked?** Only `--out`, `--report` and the input are
   compared. So `scan >> scan` adds to the scan, and `-r list > list` loses the result, both with
   exit code 0. Checking would mean letting the program look at files that its command line doesn't
@@ -38,6 +29,8 @@ SPEC.md is a short brief, so these were decided without the owner.
 4. A year or a quantity isn't turned into a footnote just because a note needs a marker.
 5. A guess is never silent: every doubtful match is on the list.
 6. The scanned pages are never overwritten.
+7. A note that was passed over is on the list whenever README.md's rule for overlooked notes points
+   to it.
 
 ## Other rules
 - Digits after a sum or a measure and a full stop (`£250.3`, `5 ft.3`, `2s.6`) can be a marker only
@@ -56,6 +49,10 @@ SPEC.md is a short brief, so these were decided without the owner.
 - A note that runs on to the foot of the next page is moved back to its start, and that's listed.
   More than a paragraph is moved only from below a rule, and if the page cut a sentence before a
   small letter.
+- In the search for overlooked notes, the digits may be raised, any white space counts as a space,
+  and a note's first line starts after its own number. No sentence ends at the stop in `1.2`, or at
+  that of a listed abbreviation such as `No.`, `pp.`, `St.` or `Dec.` These lines come last for their
+  page.
 - A last line such as `2 Our Club` is a running title if its number keeps pace with the pages,
   unless it could be the next note on every one of them.
 - Page numbers and running titles stay where they were. The line drawn above the notes is dropped,

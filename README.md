@@ -42,6 +42,20 @@ On each page it then picks the best sequence of markers that's in the same order
 note may go without, and the numbers may skip or start again. The list also names gaps in the
 numbering, and likely markers that no note took.
 
+A note can be overlooked, and stay in the prose or in the note above. So if note N isn't followed by
+note N+1, the list has a line such as `this may be note 2: "2 de Vere, p. 4."` wherever N+1 stands in
+digits, with or without a full stop, before a space and a letter:
+- at the start of a line of note N, or after the end of a sentence in it, or
+- at the start of a line of prose, on a page with no notes between note N's and the next note's.
+
+Before the book's first note, N is 0. These lines change neither the result nor the totals.
+
+## Limits
+- The rule for overlooked notes doesn't see a note whose own number is illegible.
+- Notes stop at 999, since four digits are a year. Note 1000 is listed by that rule, but not linked.
+- A number alone on a page's last line is its page number, even if it ends a note (`p.` and `45`).
+- A title or a caption below the notes that only one page has joins that page's last note.
+
 ## What's proved, and what's only tested
 Proved, for every input on which the command doesn't crash:
 - **Linking keeps the text.** Each page's prose, printer's rule, run-on text, notes and footer, read
@@ -77,5 +91,7 @@ Only tested:
   followed both ways. The tests use their own readers, and not a real renderer or browser.
 - What the list's lines say, with an example of every kind of doubt, and which rivals they name. On
   generated books, a match that's left off has to be the note's own number, clear of other figures.
+- That overlooked notes are listed, with their pages and lines. On generated books, the list is
+  compared with a plain version of the rule.
 - That an output never overwrites a file that's given as standard input.
 - Size: 5,000 full pages (15 MB) take under 3 seconds.

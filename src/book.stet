@@ -13,9 +13,12 @@ pub data Footnote {
   note: Note,
   chapter: Int,  // Counts from 1, and goes up each time that the numbers start again.
   marker: Reading?,
-  candidates: List<Size>,        // The page's places that might really be its marker, in order.
-  continued_on: List<Int> = [],  // The later pages that some of its text was moved from.
+  candidates: List<Size>,          // The page's places that might really be its marker, in order.
+  continued_on: List<RunOn> = [],  // The later pages that some of its text was moved from.
 }
+
+// A note's text from byte `start` on was moved from this page and line.
+pub data RunOn { page: Int, line: Int, start: Size }
 
 pub type Page {
   pub readonly number: Int,  // Its position in the input, from 1.
@@ -110,7 +113,8 @@ pub fn link(scans: [Text]) -> List<Page> {
     } else {
       index = open_note_page else panic("only an open note can overflow")
       spec before = pages
-      previous = pages[index].continue_last_note(layout.overflow, position + 1)
+      previous =
+        pages[index].continue_last_note(layout.overflow, position + 1, layout.overflow_line)
       proof words_run_on(before, pages, index, layout.overflow.bytes.word_list())
     }
 
@@ -160,7 +164,7 @@ fn Page.new(number: Int, layout: Layout, places: [Place], previous: Footnote?) -
   }
 }
 
-fn Page.continue_last_note(edit self, text: Str, from_page: Int) -> Footnote {
+fn Page.continue_last_note(edit self, text: Str, page: Int, line: Int) -> Footnote {
   claim @number == old @number and identical(@layout, old @layout)
   claim footnote_words(@footnotes) == footnote_words(old @footnotes) + text.bytes.word_list()
   claim @footnotes.size == old @footnotes.size
@@ -174,7 +178,7 @@ fn Page.continue_last_note(edit self, text: Str, from_page: Int) -> Footnote {
 
   // The line break keeps the note's last word apart from the first that's added.
   proof spacing.parted_by(scanned, '\n', text)
-  footnote.continued_on.push(from_page)
+  footnote.continued_on.push(RunOn { page, line, start: footnote.note.text.size - text.size })
   footnote
 }
 

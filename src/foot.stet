@@ -11,7 +11,8 @@ pub data Note {
   number: Int,
   label: Label,
   text: Text,
-  line: Int,  // The first line of a page is 1.
+  line: Int,       // The first line of a page is 1.
+  text_line: Int,  // It's the next one if the label has a line to itself.
   // Whether no space came between the label and the text, as in "3Minutes".
   is_stuck: ProofOnly<Bool> = proof_only(false),
 }
@@ -32,7 +33,8 @@ fn Note.new(number: Int, label: Label, scanned: Str, line: Int) -> Note {
   rest = scanned[label.scanned.size..]
   spec is_stuck = rest.size == 0 or not rest[0].is_space()
   proof spacing.trimming_after(label.scanned, rest)
-  Note { number, label, text: rest.trim(), line, is_stuck: proof_only(is_stuck) }
+  text_line = line + rest[..rest.size - rest.trim_start().size].count("\n")
+  Note { number, label, text: rest.trim(), line, text_line, is_stuck: proof_only(is_stuck) }
 }
 
 // Whether its number had to be worked out.
@@ -41,6 +43,7 @@ pub fn Note.is_renumbered(self) -> Bool { @label.is_misread or @label.number != 
 pub data Layout {
   prose: Text,
   overflow: Text,  // The rest of the last page's last note, or nothing.
+  overflow_line: Int,
   notes: List<Note>,
   footer: Text,  // The page number and running title, if they're at the bottom.
   dropped: ProofOnly<List<List<u8>>>,  // The lines between the prose and the foot.
@@ -171,6 +174,7 @@ pub fn split(
   Layout {
     prose: prose.trim_end(),
     overflow: sheet.joined(foot_start, notes_start),
+    overflow_line: foot_start + 1,
     notes: sheet.notes(entries),
     footer: footer.trim(),
     dropped: proof_only(texts[prose_end..foot_start].map(line => line.bytes)),
@@ -467,7 +471,7 @@ fn Note.split_off_next(edit self, is_marked: Bool) -> Note? {
       or (is_marked or label.opening == :citation) and ends_reference(before)
     if label.number != number or label.opening == :mid_prose or not is_set_off { continue }
 
-    next = Note(number, label, rest, @line + before.count("\n"))
+    next = Note(number, label, rest, @text_line + before.count("\n"))
     spec lead = @label.scanned.bytes + (if @is_stuck { [] } else { [' '] })
     proof spacing.cut_at_space(lead + before, rest)
     proof spacing.trimming_end(lead, before, before.trim_end().size)

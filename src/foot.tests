@@ -3,7 +3,7 @@ import ./vocabulary { Vocabulary }
 
 fn note_numbered(number: Int) -> Note {
   label = Label { scanned: "{number}", number, opening: :sentence }
-  Note { number, label, text: "Ibid.", line: 1 }
+  Note { number, label, text: "Ibid.", line: 1, text_line: 1 }
 }
 
 fn layout_of(page: Str, previous: Note?) -> Layout {

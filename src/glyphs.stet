@@ -1,5 +1,6 @@
 // What a small raised digit can come out as.
 import ./quotes
+import ./words
 
 // Four digits would be a year.
 pub const max_digits = 3
@@ -54,6 +55,20 @@ pub fn read(text: Str) -> Numeral? {
   Numeral { number, spelling: :lookalike }
 }
 
+// What follows `number` in `text`, if that starts with it, in plain or raised digits.
+pub fn strip_digits(text: Str, number: Int) -> Str? {
+  var rest = text, value = 0
+  while value < number {
+    c = try rest.next_char()
+    if not c.is_digit() and not is_raised(c) { return none }
+    value = value * 10 + try digit(c)
+    if value == 0 { return none }
+  }
+
+  is_whole = not (words.first_char(rest) is some(c) and (c.is_digit() or is_raised(c)))
+  if value == number and is_whole { rest } else { none }
+}
+
 // Lookalikes that make a word, or an amount such as "3s" or "1lb".
 fn is_ordinary(text: Str) -> Bool {
   if text.size == 1 { return false }
@@ -101,4 +116,14 @@ test read {
   "3s"   => none
   "Big"  => none
   "x"    => none
+}
+
+test strip_digits {
+  "12 Ann", 12 => " Ann"
+  "¹²", 12     => ""
+  "1000", 1000 => ""
+  "123", 12    => none
+  "1", 12      => none
+  "012", 12    => none
+  "l2", 12     => none
 }

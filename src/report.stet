@@ -1,6 +1,7 @@
 // Writes the list of doubtful matches: a line for each thing to check, page by page, and a total.
 import ./book { Footnote, Page }
 import ./markers { Reading }
+import ./overlooked { Suspect }
 import ./review { Concern, Verdict }
 
 pub fn render(pages: [Page]) -> Text { lines_for(pages).join("\n") + "\n" }
@@ -11,6 +12,7 @@ fn lines_for(pages: [Page]) -> List<Text> {
     every index in 0..page.footnotes.size { is_sure_or_listed(page, index, result) }
   }
 
+  suspects = overlooked.find(pages).group_by(suspect => suspect.page)
   var lines = List<Text>(), verdicts = List<Verdict>(), previous: Footnote? = none
   for position, page in pages {
     invariant every done in pages[..position] {
@@ -33,7 +35,7 @@ fn lines_for(pages: [Page]) -> List<Text> {
           located(
             page,
             footnote.note.line,
-            "note {footnote.id()} was taken to run on at the foot of page {later}",
+            "note {footnote.id()} was taken to run on at the foot of page {later.page}",
           )
         )
       }
@@ -44,6 +46,10 @@ fn lines_for(pages: [Page]) -> List<Text> {
 
     for marker in review.unused_markers(page) {
       lines.push(located(page, marker.line, "no note was attached to {excerpt(page, marker)}"))
+    }
+
+    if suspects.get(page.number) is some(here) {
+      lines += here.map(each => possible_note(page, each))
     }
   }
 
@@ -67,8 +73,8 @@ fn finding(page: Page, footnote: Footnote, verdict: Verdict) -> Text? {
 
   name = "note {footnote.id()}"
   marker = footnote.marker else {
-    opening = one_line(first_words(footnote.note.text, 2 * context_bytes))
-    return located(page, footnote.note.line, "{name} has no convincing marker: \"{opening}\"")
+    quotation = opening(footnote.note.text)
+    return located(page, footnote.note.line, "{name} has no convincing marker: {quotation}")
   }
 
   :doubtful(concerns) = verdict else return none
@@ -77,6 +83,10 @@ fn finding(page: Page, footnote: Footnote, verdict: Verdict) -> Text? {
     marker.line,
     "{name} is doubtful at {excerpt(page, marker)}: {reasons(page, concerns)}",
   )
+}
+
+fn possible_note(page: Page, suspect: Suspect) -> Text {
+  located(page, suspect.line, "this may be note {suspect.id}: {opening(suspect.text)}")
 }
 
 pub fn reasons(page: Page, concerns: [Concern]) -> Text {
@@ -101,6 +111,9 @@ fn describe_gap(next: Footnote, first: Int, last: Int) -> Text {
 }
 
 const context_bytes = 30
+
+// The first few words of a note, in quotation marks.
+fn opening(text: Str) -> Text { "\"{one_line(first_words(text, 2 * context_bytes))}\"" }
 
 // The marker in brackets, with a few words of its line on each side.
 fn excerpt(page: Page, marker: Reading) -> Text {

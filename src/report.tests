@@ -58,8 +58,10 @@ test "a number that had to be corrected is listed, in the marker or in the note"
 }
 
 test "three paragraphs after a number, with no rule above, stay prose, and the marker is listed" {
-  expect findings("One.1\n\n1 Ann.\n\nShe left.\n\nShe came back.")
-    == `page 1, line 1: no note was attached to "One.[1]"`
+  expect findings("One.1\n\n1 Ann.\n\nShe left.\n\nShe came back.") == """
+    page 1, line 1: no note was attached to "One.[1]"
+    page 1, line 3: this may be note 1: "1 Ann."
+    """
 }
 
 test "text that was moved from another page is listed" {
@@ -107,7 +109,7 @@ test "the list has every doubt, unattached note and moved text, by its page and 
       for footnote in page.footnotes {
         at_note = "page {position + 1}, line {footnote.note.line}: note {footnote.id()}"
         for later in footnote.continued_on {
-          expect list.contains("{at_note} was taken to run on at the foot of page {later}\n")
+          expect list.contains("{at_note} was taken to run on at the foot of page {later.page}\n")
         }
 
         marker = footnote.marker else {
@@ -227,6 +229,11 @@ test "past the first chapter, the list never gives a note a bare number" (seed: 
   for line in render(pages).lines() {
     number = line.strip_prefix("page ")?.cut(',').0.to_int() else continue
     if pages[number - 1].footnotes.any(footnote => footnote.chapter == 1) { continue }
+
+    // The first chapter's last note may be overlooked on any page up to the second chapter's first.
+    is_past = pages[..number - 1].any(page => page.footnotes.any(each => each.chapter > 1))
+    if line.contains(": this may be note ") and not is_past { continue }
+
     words = line.words().list()
     for at in 1..words.size {
       is_name = words[at - 1] is "note" | "notes" or words.get(at - 3) == "notes"
@@ -273,6 +280,28 @@ test "a note that shares a line has that line, though the number above had one t
     == `page 1, line 4: note 2 has no convincing marker: "Ibid."`
 }
 
+test "a number that's due may be raised, or come after any space or none" {
+  for ending in [
+    "Ann.\u{a0}2\u{2003}Bob",
+    "Ann. 2  Bob",
+    "Ann.2 Bob",
+    "May 1st. 2 Bob",
+    "Ashby F.C. 2 Bob",
+  ] {
+    expect findings("One.1\n\n1 {ending}").starts_with(`page 1, line 3: this may be note 2: "2`)
+  }
+
+  expect findings("One.1\n\n1 Ann\n² de Vere") == `page 1, line 4: this may be note 2: "² de Vere"`
+  expect findings("One.1\n\n1 {each("It ran 1.2 miles", "No. 2 boat", "See p.\u{a0}2 of it")}")
+    == ""
+}
+
+test "an overlooked note is cut short as one with no marker is" {
+  text = "2 de Vere, who rowed at bow in the crew that won at Henley"
+  expect findings("One.1\n\n1 Ann\n{text} in 1921.")
+    == "page 1, line 4: this may be note 2: \"{text}\""
+}
+
 // A line of a made-up book. # is a number, and @ is a word that says where the line was scanned.
 table Printed  | text: Str {
   blank        | ""
@@ -317,7 +346,7 @@ fn printed_book(seed: u32, first: Int) -> List<Text> {
 }
 
 // The lines that the list should have for `text`, if the note that's due has this number and name.
-fn possible_notes(text: Str, number: Int, name: Str) -> List<Text> {
+fn possible_notes(text: Str, number: Int, name: Str, is_prose: Bool) -> List<Text> {
   var found = List<Text>()
   for line in text.lines() {
     words = line.words().list()
@@ -325,7 +354,7 @@ fn possible_notes(text: Str, number: Int, name: Str) -> List<Text> {
       if words[at - 1].trim_suffix(".") != "{number}" { continue }
       if not unicode.is_letter(words[at].char_list()[0]) { continue }
       if words.get(at - 2) is some(before) {
-        if before is "p." | "vol." { continue }
+        if is_prose or before is "p." | "vol." { continue }
         if not [".", "?", "!\""].any(end => before.ends_with(end)) { continue }
       }
 
@@ -349,10 +378,10 @@ test "the list has just the places where a note that's due may have been passed 
 
     chapter = last?.1.chapter else 1
     name = if chapter == 1 { "{number}" } else { "{chapter}-{number}" }
-    expected += possible_notes(last?.1.note.text else "", number, name)
+    expected += possible_notes(last?.1.note.text else "", number, name, is_prose: false)
     for page in pages {
       if (last?.0 else 0) < page.number < (next?.0 else pages.size + 1) {
-        expected += possible_notes(page.prose, number, name)
+        expected += possible_notes(page.prose, number, name, is_prose: true)
       }
     }
   }

@@ -158,16 +158,8 @@ fn after_punctuation(before: Str, number: Int?, after: Str) -> Evidence? {
   word = last_word(stem)
   if word.is_empty() or marks is "'" | "’" and word.size < 3 { return none }
   if marks == "." {
-    lead = stem[..stem.size - word.size]
-    is_suffix = last_char(lead) is some('0'..='9' | '\'' | '’')  // As in "1920s" or "Lord's".
-    is_initial = word.char_count() == 1 and not is_suffix
-    if words.abbreviations.has(word)
-        and not is_suffix
-        and not (is_initial and lead.ends_with(".")) {
-      return none
-    }
-
-    if is_initial {
+    if words.ends_with_abbreviation(stem) { return none }
+    if word.char_count() == 1 and not words.takes_suffix(stem[..stem.size - word.size]) {
       return Evidence { anchor: :punctuation, doubts: [:after_initials] }
     }
   }

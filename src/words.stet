@@ -41,6 +41,18 @@ pub fn ends_sentence(text: Str) -> Bool {
   last_char(without_closers(trim_end(text))) is some('.' | '!' | '?' | '…')
 }
 
+// Whether the last word is like "vol" or "Mr". The end of "21st" or "F.C" only looks like one.
+pub fn ends_with_abbreviation(text: Str) -> Bool {
+  word = last_word(text)
+  lead = text[..text.size - word.size]
+  abbreviations.has(word)
+    and not takes_suffix(lead)
+    and not (word.char_count() == 1 and lead.ends_with("."))
+}
+
+// Whether letters after `text` would only be an ending, as in "1920s" or "Lord's".
+pub fn takes_suffix(text: Str) -> Bool { last_char(text) is some('0'..='9' | '\'' | '’') }
+
 // Whether `line` ends with a word that no note could end with, as in "he lived at" or "see vol."
 pub fn breaks_off(line: Str) -> Bool {
   text = trim_end(line)
