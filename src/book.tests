@@ -174,3 +174,25 @@ test "a note is whole wherever a page cuts one of its sentences" (count: Paragra
     expect note_texts(scan)[0] == "{note[..at]}\n{note[at + 1..]}"
   }
 }
+
+test "every marker in a row is linked, and the commas stay" {
+  expect linked(
+    "The club began.1,2,3,4 Boats 5,6,7 were sold, as pp.5,6,7 show.\n\n1 Ann.\n2 Bob.\n3 Cy.\n4 Di.\n5 Ed.\n"
+  ) == "The club began.<1:1>,<2:2>,<3:3>,<4:4> Boats 5,6,7 were sold, as pp.5,6,7 show. (no 5)"
+  expect linked("It opened in 1921.1,2,3 It grew.\n\n1 Ann.\n2 Bob.\n3 Cy.\n")
+    == "It opened in 1921.<1:1>,<2:2>,<3:3> It grew."
+  expect linked("It opened. 1,2 It grew.\n\n1 Ann.\n2 Bob.") == "It opened.<1: 1>,<2:2> It grew."
+}
+
+test "figures in a row that make a quantity or a reference stay as they were" {
+  prose = each(
+    "Boats 1,2,3 sank.",
+    "See pp.1,2,3 of it.",
+    "It cost £1,2,3 The end.",
+    "The club.1,200,300 The end.",
+    "They raised1,2,3 pounds.",
+    "It ran 1921.1,2 and stopped.",
+    "They raised1,002 in all.",
+  )
+  expect linked("{prose}\n\n1 Ann.\n2 Bob.\n3 Cy.") == "{prose} (no 1) (no 2) (no 3)"
+}

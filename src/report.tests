@@ -95,6 +95,15 @@ test "every kind of doubt is enough to put a match on the list" {
     """
 }
 
+test "markers in a row are all listed if the first could be a quantity" {
+  expect render(book.link(["It cost £250.1,2 The end.\n\n1 Ann.\n2 Bob."])) == """
+    page 1, line 1: note 1 is doubtful at "It cost £250.[1],2 The end.": {Doubt.after_number.message}
+    page 1, line 1: note 2 is doubtful at "It cost £250.1,[2] The end.": {Doubt.after_number.message}
+    1 page, 2 notes: 0 linked, 2 linked with doubts, 0 without a marker
+
+    """
+}
+
 // The line of `list` that has `words`, if there's just one.
 fn only_line(list: Str, words: Str) -> Str? {
   [line] = list.lines().filter(each => each.contains(words)) else return none
