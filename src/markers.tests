@@ -1,4 +1,5 @@
 import ./helpers
+import ./scoring { Doubt }
 
 // Lists every convincing reading, as its number and then its doubts.
 fn readings(prose: Str) -> Text {
@@ -354,4 +355,45 @@ test "no mark of a well-formed quotation is a marker" (outer: Marks, inner: Mark
 test "a quotation that's never closed only hides stray marks until the next paragraph's is" {
   expect readings("\"One \"two \"three.\n\nHe said \"no.\" It won.\" Then")
     == "11 misread, ? illegible"
+}
+
+// The doubts of the convincing reading of `number` that ends at `end`, if there is one.
+fn doubts_at(prose: Str, number: Int, end: Int) -> List<Doubt>? {
+  var open = OpenQuotes {}
+  find(prose, Vocabulary.of([prose]), edit open)
+    .flat_map(place => place.readings)
+    .first_where(reading => reading.number == number and reading.end == end)?.evidence.doubts
+}
+
+const row_leads: List<Text> = [
+  "the club.", "the club", "the club,", "the club. ", "he said \"no.\"", "Ashby F.C.",
+  "the tea room", "in 1921.", "in 1921,", "in 1921", "it ran 1921.", "some 2000,", "£250.", "5 lbs",
+  "5 ft.", "3;", "Boats ", "pp.", "£", "2.", "Rule",
+]
+
+const row_sequels: List<Text> = [
+  "", " The", " Jones", " and", ", and", ".", ")", " oars", " miles", " Metres", " May was", "%",
+]
+
+type RowStart = Int where 1 <= it <= 994
+type RowSize = Int where 2 <= it <= 6
+
+test "a row is all markers just where one number would be, and as doubtful" (
+  first: RowStart,
+  size: RowSize,
+  lead_index: u8,
+) {
+  lead = row_leads[Int(lead_index) % row_leads.size]
+  numbers = List.filled_by(size, index => "{first + index}")
+  for sequel in row_sequels {
+    alone = doubts_at("{lead}{first}{sequel}", first, "{lead}{first}".size)
+    prose = "{lead}{numbers.join(",")}{sequel}"
+    for index in 0..size {
+      doubts = doubts_at(prose, first + index, lead.size + numbers[..=index].join(",").size)
+
+      // Initials cast doubt only on the number that touches them.
+      is_sure = alone.map(each => each.is_empty() or index > 0 and each == [:after_initials])
+      expect (prose, index, doubts?.is_empty()) == (prose, index, is_sure)
+    }
+  }
 }
