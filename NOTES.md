@@ -38,6 +38,10 @@ SPEC.md is a short brief, so these were decided without the owner.
   five dots or more, they never are.
 - `3;3`, `6"3`, `7 min12` and `40 yards²` can only be doubtful markers. So can `2000,500` and
   `1500.5 Metres`, unless a word such as "in" or "May" shows that it's a year.
+- A row such as `club.3,4,5` is judged as one marker would be, by what comes before it and after it,
+  so `raised3,4,5 pounds` has none. Its numbers may be raised or misread. If its last number runs
+  on into something else, as in `club.1,2,4` or `club.1,2nd`, only those before it are markers. A
+  doubt that only concerns the first, as in `club.l,2` or `F.C.1,2`, isn't passed on.
 - A new chapter starts whenever a note's number isn't above the one before. Note 3 is named `3` in
   the first chapter, `2-3` in the second, and so on, in the result and in the list.
 - The list counts pages by their position in the input, blank ones included, and not by their

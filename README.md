@@ -35,8 +35,9 @@ Each possible marker is scored by its surroundings (src/scoring.stet and src/mis
 | Scanned | Taken as |
 |-|-|
 | `club.3`, `club3`, `in 1921.3 The`, `club³` | a marker |
+| `club.3,4,5`, where each is one more than the last | markers, all doubtful if the first could be a quantity |
 | `club.l`, `club.*`, a quotation mark that closes nothing, `club.8` for 3, `in 19213`, `club. 3 The` | a doubtful marker, if a note needs one there |
-| `1921`, `3 boats`, `£1.3`, `2,300`, `p.3`, `3rd`, `3-1`, `wil1`, `members'` | not a marker |
+| `1921`, `3 boats`, `£1.3`, `2,300`, `p.3`, `3rd`, `3-1`, `pp.5,6,7`, `wil1`, `members'` | not a marker |
 
 On each page it then picks the best sequence of markers that's in the same order as the notes. A
 note may go without, and the numbers may skip or start again. The list also names gaps in the
@@ -86,6 +87,7 @@ Only tested:
   sequence is about as good. The rivals are compared with a search of every sequence, on small pages.
 - That years and quantities aren't markers, on drawn years, sums of money, measures, times and
   references. NOTES.md has the forms that can't be told apart.
+- That a row of numbers is linked just where one number would be, on drawn rows.
 - Writing the Markdown and the web page. On generated books, each is read back and compared with the
   linked pages, line by line for Markdown and byte for byte for the web page, whose links are
   followed both ways. The tests use their own readers, and not a real renderer or browser.

@@ -1,4 +1,5 @@
 // What a small raised digit can come out as.
+import unicode
 import ./quotes
 import ./words
 
@@ -67,6 +68,13 @@ pub fn strip_digits(text: Str, number: Int) -> Str? {
 
   is_whole = not (words.first_char(rest) is some(c) and (c.is_digit() or is_raised(c)))
   if value == number and is_whole { rest } else { none }
+}
+
+// The same, though the number may also have been misread, as in "1O".
+pub fn strip_number(text: Str, number: Int) -> Str? {
+  if strip_digits(text, number) is some(rest) { return rest }
+  (word, rest) = unicode.split_prefix_where(text, c => c.is_digit() or words.is_letter(c))
+  if read(word)?.number == number { rest } else { none }
 }
 
 // Lookalikes that make a word, or an amount such as "3s" or "1lb".

@@ -3,6 +3,7 @@ import unicode
 import ./glyphs
 import ./misreads
 import ./quotes { OpenQuotes }
+import ./rows { Rows }
 import ./scoring { Evidence, Spot }
 import ./vocabulary { Vocabulary }
 import ./words
@@ -48,7 +49,7 @@ pub fn find(prose: Str, vocabulary: Vocabulary, edit open: OpenQuotes) -> List<P
   claim are_sound(result)
 
   strays = open.strays(prose)
-  var readings = List<Reading>(), line = 1
+  var readings = List<Reading>(), rows = Rows(), line = 1
   for (start, first) in unicode.char_indices(prose) {
     invariant every reading in readings { admits_if_illegible(reading) }
 
@@ -59,9 +60,10 @@ pub fn find(prose: Str, vocabulary: Vocabulary, edit open: OpenQuotes) -> List<P
       if quotes.is_mark(c) and not strays.has(end) { break }
       if glyphs.digit(c) is none and not glyphs.is_smudge(c) and not words.is_letter(c) { break }
       end += c.utf8_size()
-      spot = Spot { before: prose[..start], text: prose[start..end], after: prose[end..] }
-      if words.starts_lower(spot.after) { continue }  // Nearly every spot is just inside a word.
-      if read_numeral(spot, line, vocabulary) is some(reading) { readings.push(reading) }
+      after = prose[end..]
+      if words.starts_lower(after) { continue }  // Nearly every spot is just inside a word.
+      spot = Spot { before: prose[..start], text: prose[start..end], after, after_row: after }
+      if read_numeral(spot, line, vocabulary, edit rows) is some(reading) { readings.push(reading) }
       if misreads.weigh_smudge(spot, vocabulary) is some(evidence) {
         readings.push(reading_at(spot, line, none, evidence))
       }
@@ -71,17 +73,20 @@ pub fn find(prose: Str, vocabulary: Vocabulary, edit open: OpenQuotes) -> List<P
   group(readings.filter(reading => is_convincing(reading)).sorted_by(reading => reading.start))
 }
 
-fn read_numeral(spot: Spot, line: Int, vocabulary: Vocabulary) -> Reading? {
+fn read_numeral(alone: Spot, line: Int, vocabulary: Vocabulary, edit rows: Rows) -> Reading? {
   claim if result is some(reading) { reading.number is not none }
 
-  numeral = try glyphs.read(spot.text)
+  numeral = try glyphs.read(alone.text)
+  spot = rows.place(alone, numeral.number)
   evidence = try match numeral.spelling {
     :digits => misreads.weigh_digits(spot, numeral.number, vocabulary)
     :raised => scoring.weigh_raised(spot)
     :lookalike => misreads.weigh_lookalike(spot, numeral.number, vocabulary)
   }
 
-  reading_at(spot, line, numeral.number, evidence)
+  reading = reading_at(spot, line, numeral.number, evidence)
+  if is_convincing(reading) { rows.accept(spot, numeral.number, evidence) }
+  reading
 }
 
 fn reading_at(spot: Spot, line: Int, number: Int?, evidence: Evidence) -> Reading {
@@ -89,7 +94,7 @@ fn reading_at(spot: Spot, line: Int, number: Int?, evidence: Evidence) -> Readin
   var lead = spot.before
   if evidence.doubts.has(:detached) { _ = lead.next_back() }
   start = lead.size
-  Reading { start, end: spot.before.size + spot.text.size, line, number, evidence }
+  Reading { start, end: spot.end(), line, number, evidence }
 }
 
 fn group(readings: [Reading]) -> List<Place> {

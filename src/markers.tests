@@ -391,9 +391,25 @@ test "a row is all markers just where one number would be, and as doubtful" (
     for index in 0..size {
       doubts = doubts_at(prose, first + index, lead.size + numbers[..=index].join(",").size)
 
-      // Initials cast doubt only on the number that touches them.
-      is_sure = alone.map(each => each.is_empty() or index > 0 and each == [:after_initials])
+      // Only the first number touches the word, and so could be part of it.
+      is_sure =
+        alone.map(each => each.all(doubt => index > 0 and doubt is :after_initials | :maybe_letter))
       expect (prose, index, doubts?.is_empty()) == (prose, index, is_sure)
     }
   }
+}
+
+test "a row's numbers may be raised or misread" {
+  expect readings("the club³,4,⁵ was") == "3, 4, 5"
+  expect readings("about 10²,³ of them") == "2 after_number, 3 after_number"
+  expect readings("in 1921.9,1O,11 The") == "9, 10 misread, 11"
+  expect readings("the club.I,2,3 The") == "1 misread, 2, 3"
+  expect readings("the club.1,2,3The") == "1, 2, 3 joined"
+  expect readings("the club¹,2 miles off") == "1"
+}
+
+test "a row ends before a number that doesn't count on, or that's part of another" {
+  expect readings("the club.1,2,{each("4", "300")} The") == "1"
+  expect readings("the club.1,2,3{each("rd", ".5", "-6")} and") == "1, 2"
+  expect readings("the club.998,999,1000 The") == "998, 999"
 }

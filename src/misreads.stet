@@ -8,7 +8,7 @@ import ./words { first_char, last_char, last_word }
 
 // Digits at the end of a word may be its own last letters, as in "footbal1".
 pub fn weigh_digits(spot: Spot, number: Int, vocabulary: Vocabulary) -> Evidence? {
-  var evidence = try scoring.weigh(spot.before, number, spot.after)
+  var evidence = try scoring.weigh(spot, number)
   stem = last_word(spot.before)
   endings = glyphs.as_letters(spot.text)
   if stem.is_empty() or endings.is_empty() { return evidence }
@@ -32,7 +32,7 @@ fn could_end_with(stem: Str, ending: Str) -> Bool {
 // As in "the club.l The" or "the clubS was".
 pub fn weigh_lookalike(spot: Spot, number: Int, vocabulary: Vocabulary) -> Evidence? {
   if is_part_of_prose(spot, vocabulary) { return none }
-  var evidence = try scoring.weigh(spot.before, number, spot.after)
+  var evidence = try scoring.weigh(spot, number)
   evidence.doubts.push(:misread)
   evidence
 }
@@ -48,7 +48,7 @@ pub fn weigh_smudge(spot: Spot, vocabulary: Vocabulary) -> Evidence? {
     and scoring.starts_sentence(spot.after)
   if not is_lone_letter and not spot.text.char_list().all(c => glyphs.is_smudge(c)) { return none }
   if is_part_of_prose(spot, vocabulary) { return none }
-  var evidence = try scoring.weigh(spot.before, none, spot.after)
+  var evidence = try scoring.weigh(spot, none)
   evidence.doubts.push(:illegible)
   evidence
 }
@@ -78,7 +78,7 @@ fn closes_emphasis(before: Str) -> Bool {
 
 // Whether the letters are better explained as the end of a word, an initial or the word "I".
 fn is_ordinary_letter(spot: Spot, vocabulary: Vocabulary) -> Bool {
-  if spot.text == "I" and not scoring.starts_sentence(spot.after) { return true }
+  if spot.text == "I" and not scoring.starts_sentence(spot.after_row) { return true }
   stem = last_word(spot.before)
   if stem.is_empty() {
     is_contraction =

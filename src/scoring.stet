@@ -5,7 +5,16 @@ import ./glyphs
 import ./words { first_char, last_char, last_word, next_word }
 
 // A possible marker, with all the prose before and after it.
-pub data Spot { before: Str, text: Str, after: Str }
+pub data Spot {
+  before: Str,
+  text: Str,
+  after: Str,
+  after_row: Str,  // `after` without the rest of a row, such as the ",4,5" that follows a 3.
+  // What it takes over from the marker before it in a row, if any.
+  row_doubts: List<Doubt>? = none,
+}
+
+pub fn Spot.end(self) -> Size { @before.size + @text.size }
 
 // What a marker is attached to, unless it's still raised and needs no such evidence.
 pub table Anchor | points: Int {
@@ -39,12 +48,20 @@ pub const min_score = 40
 pub fn Evidence.score(self) -> Int { @anchor.points - @doubts.sum(doubt => doubt.cost) }
 
 // Weighs a marker for `number`, or an illegible one. Returns none if it's plainly something else.
-pub fn weigh(before: Str, number: Int?, after: Str) -> Evidence? {
-  if continues_number(number, after) { return none }
-  var evidence = try what_precedes(before, number, after)
-  if words.starts_upper(after) { evidence.doubts.push(:joined) }
+pub fn weigh(spot: Spot, number: Int?) -> Evidence? {
+  (before, after) = (spot.before, spot.after_row)
+  if continues_number(number, spot.after) or starts_with_unit(after) { return none }
+  var evidence = if spot.row_doubts is some(doubts) {
+    Evidence { anchor: :punctuation, doubts }
+  } else {
+    try what_precedes(before, number, after)
+  }
+
+  if words.starts_upper(spot.after) { evidence.doubts.push(:joined) }
   if words.is_lower_plural(next_word(after)) { evidence.doubts.push(:before_plural) }
-  if words.months.has(next_word(after)) and words.starts_upper(words.trim_start(after)) {
+  is_before_month =
+    words.months.has(next_word(after)) and words.starts_upper(words.trim_start(after))
+  if is_before_month and not evidence.doubts.has(:before_month) {
     if not words.ends_sentence(before) or evidence.doubts.has(:detached) { return none }
     evidence.doubts.push(:before_month)
   }
@@ -67,22 +84,30 @@ pub fn weigh_raised(spot: Spot) -> Evidence? {
 
   is_maybe_power = last.is_digit() and not ends_with_year(spot.before)
     or is_small and ends_with_length(spot.before)
-  Evidence { anchor: :raised, doubts: if is_maybe_power { [:after_number] } else { [] } }
+  Evidence {
+    anchor: :raised,
+    doubts: spot.row_doubts else if is_maybe_power { [:after_number] } else { [] },
+  }
 }
 
-// Whether what follows makes this an ordinal, an amount, a score, a date, a file's name or the
+// As in "3 miles" or "3%".
+fn starts_with_unit(after: Str) -> Bool {
+  next = first_char(after) else return false
+  if not next.is_space() { return next == '%' }
+  unit = next_word(after)
+  words.starts_lower(unit) and words.units.has(unit)
+}
+
+// Whether what touches it makes this an ordinal, a decimal, a score, a date, a file's name or the
 // like.
 fn continues_number(number: Int?, after: Str) -> Bool {
   next = first_char(after) else return false
-  if next.is_space() {
-    unit = next_word(after)
-    return words.starts_lower(unit) and words.units.has(unit)
-  }
+  if next.is_space() { return false }
 
   rest = after[next.utf8_size()..]
   match next {
-    // Two markers in a row.
-    ',' if number is some(first) and leading_number(rest) == first + 1 => false
+    // Markers in a row.
+    ',' if number is some(first) and glyphs.strip_number(rest, first + 1) is not none => false
     '.' => words.starts_digit(rest) or words.starts_lower(rest)
     ',' | ':' | '–' => words.starts_digit(rest)
     '-' => not rest.starts_with("-")
@@ -104,10 +129,6 @@ fn what_precedes(before: Str, number: Int?, after: Str) -> Evidence? {
 
   if last.is_digit() { return inside_year(before) }
   if words.is_letter(last) { return after_letters(before, number) }
-  if number is some(second) and follows_marker(before, second) {
-    return Evidence { anchor: :punctuation }
-  }
-
   after_punctuation(before, number, after)
 }
 
@@ -212,14 +233,6 @@ fn after_space(before: Str, after: Str) -> Evidence? {
   var evidence = try after_punctuation(before, none, after)
   evidence.doubts.push(:detached)
   evidence
-}
-
-// Whether this is the second of two markers, as in "the club.3,4".
-fn follows_marker(before: Str, number: Int) -> Bool {
-  lead = before.strip_suffix("{number - 1},") else return false
-  last = last_char(lead) else return false
-  if words.is_letter(last) { return after_word(last_word(lead)) is not none }
-  after_punctuation(lead, number - 1, "") is not none
 }
 
 // Whether `text` ends with a year or a season, such as 1921 or 1921-22, that isn't a sum of money.

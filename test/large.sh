@@ -33,6 +33,15 @@ awk 'BEGIN {
 }' > in
 expect_total '1 page, 999 notes: 999 linked, 0 linked with doubts, 0 without a marker'
 
+# The same, with all the markers in one row.
+awk 'BEGIN {
+  printf "It opened in 1921.1"
+  for (note = 2; note <= 999; note++) printf ",%d", note
+  printf " It grew.\n\n"
+  for (note = 1; note <= 999; note++) printf "%d Minutes.\n", note
+}' > in
+expect_total '1 page, 999 notes: 999 linked, 0 linked with doubts, 0 without a marker'
+
 # A book whose page breaks were lost, so that only its last notes are at a foot.
 awk 'BEGIN {
   for (page = 0; page < 10000; page++) printf "A boat.1 A flag.2\n\n1 Minutes.\n2 Ibid.\n\n"
