@@ -4,7 +4,7 @@ import ./glyphs
 import ./misreads
 import ./quotes { OpenQuotes }
 import ./rows { Rows }
-import ./scoring { Evidence, Spot }
+import ./scoring { Evidence, Punctuation, Spot }
 import ./vocabulary { Vocabulary }
 import ./words
 
@@ -49,7 +49,7 @@ pub fn find(prose: Str, vocabulary: Vocabulary, edit open: OpenQuotes) -> List<P
   claim are_sound(result)
 
   strays = open.strays(prose)
-  var readings = List<Reading>(), rows = Rows(), line = 1
+  var readings = List<Reading>(), rows = Rows(), marks = Punctuation {}, line = 1
   for (start, first) in unicode.char_indices(prose) {
     invariant every reading in readings { admits_if_illegible(reading) }
 
@@ -62,12 +62,21 @@ pub fn find(prose: Str, vocabulary: Vocabulary, edit open: OpenQuotes) -> List<P
       end += c.utf8_size()
       after = prose[end..]
       if words.starts_lower(after) { continue }  // Nearly every spot is just inside a word.
-      spot = Spot { before: prose[..start], text: prose[start..end], after, after_row: after }
+      spot = Spot {
+        before: prose[..start],
+        marks,
+        text: prose[start..end],
+        after,
+        after_row: after,
+      }
+
       if read_numeral(spot, line, vocabulary, edit rows) is some(reading) { readings.push(reading) }
       if misreads.weigh_smudge(spot, vocabulary) is some(evidence) {
         readings.push(reading_at(spot, line, none, evidence))
       }
     }
+
+    marks = marks.then(first)
   }
 
   group(readings.filter(reading => is_convincing(reading)).sorted_by(reading => reading.start))

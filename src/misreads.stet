@@ -71,13 +71,18 @@ fn is_part_of_prose(spot: Spot, vocabulary: Vocabulary) -> Bool {
 
 // Some recognizers write italics as *this*, within a line.
 fn closes_emphasis(before: Str) -> Bool {
-  lead = unicode.split_suffix_where(before.trim_end_chars("*"), c => c != '*' and c != '\n').0
+  lead = unicode.split_suffix_where(before, c => c != '*' and c != '\n').0
   opening = before[lead.size..]
   lead.ends_with("*") and first_char(opening) is some(c) and words.is_letter(c)
 }
 
-// Whether the letters are better explained as the end of a word, an initial or the word "I".
+// Whether the letters are better explained as part of a word, an initial or the word "I".
 fn is_ordinary_letter(spot: Spot, vocabulary: Vocabulary) -> Bool {
+  is_inside_word = last_char(spot.before) is some(last)
+    and words.is_letter(last)
+    and first_char(spot.after) is some(next)
+    and words.is_letter(next)
+  if is_inside_word { return true }
   if spot.text == "I" and not scoring.starts_sentence(spot.after_row) { return true }
   stem = last_word(spot.before)
   if stem.is_empty() {

@@ -34,11 +34,15 @@ fn is_double(c: Char) -> Bool { c is '"' | '“' | '”' | '„' }
 
 // Follows the quotations through `prose`, and returns the offsets of the marks that are left over.
 pub fn OpenQuotes.strays(edit self, prose: Str) -> Set<Int> {
-  var strays = Set<Int>()
+  var strays = Set<Int>(), lead: Str = ""  // `lead` is all that's before the latest run of marks.
   @start_paragraph()
   for (at, c) in unicode.char_indices(prose) {
     if c == '\n' and prose[at + 1..].cut('\n').0.is_blank() { @start_paragraph() }
-    if not is_mark(c) { continue }
+    if not is_mark(c) {
+      lead = prose[..at + c.utf8_size()]
+      continue
+    }
+
     (before, after) = (prose[..at], prose[at + c.utf8_size()..])
 
     // A double mark is often scanned as two single ones. Then the first stands for both.
@@ -48,7 +52,7 @@ pub fn OpenQuotes.strays(edit self, prose: Str) -> Set<Int> {
     }
 
     edit nesting = if is_double(c) or first_char(after) == c { @double } else { @single }
-    match role(before, c, after) {
+    match role(lead, before, c, after) {
       :opens => nesting.open()
       :closes => if not nesting.close() { strays.add(at) }
       :apostrophe => {}
@@ -60,8 +64,8 @@ pub fn OpenQuotes.strays(edit self, prose: Str) -> Set<Int> {
 
 type Role = opens | closes | apostrophe
 
-fn role(before: Str, mark: Char, after: Str) -> Role {
-  lead = unicode.split_suffix_where(before, c => is_mark(c)).0
+// `lead` is `before` without the marks that it ends with.
+fn role(lead: Str, before: Str, mark: Char, after: Str) -> Role {
   last = last_char(lead) else return :opens
   if last.is_space() or last is '(' | '[' { return :opens }
   if last is ':' | '—' | '–' and first_char(after) is some(next) and not next.is_space() {

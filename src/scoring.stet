@@ -7,6 +7,7 @@ import ./words { first_char, last_char, last_word, next_word }
 // A possible marker, with all the prose before and after it.
 pub data Spot {
   before: Str,
+  marks: Punctuation,  // Those that `before` ends with.
   text: Str,
   after: Str,
   after_row: Str,  // `after` without the rest of a row, such as the ",4,5" that follows a 3.
@@ -15,6 +16,29 @@ pub data Spot {
 }
 
 pub fn Spot.end(self) -> Size { @before.size + @text.size }
+
+// The punctuation that a text ends with. It's counted as the text is read, since looking back from
+// each mark of a scanned border would take minutes.
+pub data Punctuation { size: Size = 0, dots: Int = 0 }
+
+// The marks that the text ends with once `c` is added.
+pub fn Punctuation.then(self, c: Char) -> Punctuation {
+  if not is_punctuation(c) { return Punctuation {} }
+  dots = if c == '.' { 1 } else if c == '…' { 3 } else { 0 }
+  Punctuation { size: @size + c.utf8_size(), dots: @dots + dots }
+}
+
+fn Punctuation.ending(text: Str) -> Punctuation {
+  var marks = Punctuation {}
+  for c in unicode.split_suffix_where(text, c => is_punctuation(c)).1.chars {
+    marks = marks.then(c)
+  }
+
+  marks
+}
+
+// More dots than an ellipsis and a full stop, as lead to a figure in a table.
+fn Punctuation.is_dotted_line(self) -> Bool { @dots > 4 }
 
 // What a marker is attached to, unless it's still raised and needs no such evidence.
 pub table Anchor | points: Int {
@@ -54,7 +78,7 @@ pub fn weigh(spot: Spot, number: Int?) -> Evidence? {
   var evidence = if spot.row_doubts is some(doubts) {
     Evidence { anchor: :punctuation, doubts }
   } else {
-    try what_precedes(before, number, after)
+    try what_precedes(before, spot.marks, number, after)
   }
 
   if words.starts_upper(spot.after) { evidence.doubts.push(:joined) }
@@ -121,7 +145,7 @@ fn leading_number(text: Str) -> Int? {
   unicode.split_prefix_where(text, c => c.is_digit()).0.to_int()
 }
 
-fn what_precedes(before: Str, number: Int?, after: Str) -> Evidence? {
+fn what_precedes(before: Str, marks: Punctuation, number: Int?, after: Str) -> Evidence? {
   last = try last_char(before)
   if words.is_word_space(last) {
     return after_space(before[..before.size - last.utf8_size()], after)
@@ -129,7 +153,7 @@ fn what_precedes(before: Str, number: Int?, after: Str) -> Evidence? {
 
   if last.is_digit() { return inside_year(before) }
   if words.is_letter(last) { return after_letters(before, number) }
-  after_punctuation(before, number, after)
+  after_punctuation(before, marks, number, after)
 }
 
 // "7min12" is one quantity, and "5 lbs3" or "40 yards2" may be.
@@ -166,18 +190,20 @@ fn is_punctuation(c: Char) -> Bool {
 }
 
 // As in "the club.3", but not "p.3".
-fn after_punctuation(before: Str, number: Int?, after: Str) -> Evidence? {
-  (stem, marks) = unicode.split_suffix_where(before, c => is_punctuation(c))
-  if marks.is_empty() or is_dotted_line(marks) { return none }
+fn after_punctuation(before: Str, ending: Punctuation, number: Int?, after: Str) -> Evidence? {
+  (stem, marks) = (before[..before.size - ending.size], before[before.size - ending.size..])
+  if marks.is_empty() or ending.is_dotted_line() { return none }
   if marks is ":\"" | ":'" { return none }  // The mark opens a quotation, as in said:"3 cheers".
-  if last_char(stem) is some('0'..='9') or ends_with_measure(stem) {
-    return after_figures(stem, marks, number, after)
-  }
+  last = try last_char(stem)
+  if last is '%' | '½' | '¼' | '¾' { return Evidence { anchor: :punctuation } }
+  if not last.is_digit() and not words.is_letter(last) { return none }
 
-  if last_char(stem) is some('%' | '½' | '¼' | '¾') { return Evidence { anchor: :punctuation } }
+  // Only a single mark can be part of a number or a word, so a longer run needs no look at those.
+  if first_char(marks)?.utf8_size() != marks.size { return Evidence { anchor: :punctuation } }
+  if last.is_digit() or ends_with_measure(stem) { return after_figures(stem, marks, number, after) }
 
   word = last_word(stem)
-  if word.is_empty() or marks is "'" | "’" and word.size < 3 { return none }
+  if marks is "'" | "’" and word.size < 3 { return none }
   if marks == "." {
     if words.ends_with_abbreviation(stem) { return none }
     if word.char_count() == 1 and not words.takes_suffix(stem[..stem.size - word.size]) {
@@ -187,9 +213,6 @@ fn after_punctuation(before: Str, number: Int?, after: Str) -> Evidence? {
 
   Evidence { anchor: :punctuation }
 }
-
-// More dots than an ellipsis and a full stop, as lead to a figure in a table.
-fn is_dotted_line(marks: Str) -> Bool { marks.count(".") + 3 * marks.count("…") > 4 }
 
 // As in "in 1921.3 The", but not "2.3", "2,300" or "2:30".
 fn after_figures(stem: Str, marks: Str, number: Int?, after: Str) -> Evidence? {
@@ -216,7 +239,7 @@ fn after_figures(stem: Str, marks: Str, number: Int?, after: Str) -> Evidence? {
 
 // As in "in 19213 the".
 fn inside_year(before: Str) -> Evidence? {
-  if not ends_with_year(before) or not is_led_as_year(before) { return none }
+  if not is_led_as_year(before) or not ends_with_year(before) { return none }
   Evidence { anchor: :year, doubts: [:inside_year] }
 }
 
@@ -230,7 +253,7 @@ fn is_led_as_year(text: Str) -> Bool {
 fn after_space(before: Str, after: Str) -> Evidence? {
   if not words.ends_sentence(before) or not starts_sentence(after) { return none }
   if words.units.has(next_word(after)) { return none }
-  var evidence = try after_punctuation(before, none, after)
+  var evidence = try after_punctuation(before, Punctuation.ending(before), none, after)
   evidence.doubts.push(:detached)
   evidence
 }
