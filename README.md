@@ -96,4 +96,5 @@ Only tested:
 - That overlooked notes are listed, with their pages and lines. On generated books, the list is
   compared with a plain version of the rule.
 - That an output never overwrites a file that's given as standard input.
-- Size: 5,000 full pages (15 MB) take under 3 seconds.
+- Size: 5,000 full pages (15 MB) take under 3 seconds. Junk from a border or a picture, such as
+  100,000 quotation marks or 20,000 bullets, takes well under a second.

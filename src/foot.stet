@@ -112,6 +112,26 @@ spec fn are_entries_of(entries: [Entry], lines: [Line]) -> Bool {
 // One guess at where the notes are, and the evidence for it.
 data Block { entries: List<Entry>, points: Int }
 
+// What some lines add to a block.
+data Stretch {
+  last: Int,                // The number of the note that they end in.
+  numbers: List<Int> = [],  // Those of its notes, with no repeats in a row.
+  note_count: Int = 0,
+  leaps: Int = 0,       // Notes whose numbers don't count on by one.
+  paragraphs: Int = 0,  // Those that begin no note.
+}
+
+// A page of bullets has thousands of guesses, which mostly read the lines below them alike. So the
+// page is weighed in stretches of `size` lines, which the guesses share.
+data Stretches {
+  size: Size,
+  // No label or marker on the page is higher, so the lines read the same after any note from this
+  // one on.
+  highest: Int,
+  // By their first line and the note before it. They depend on which markers are above the guess.
+  known: Map<(Int, Int), Stretch> = Map(),
+}
+
 // A blank line and a number that could be the next are just enough.
 const min_points = 4
 
@@ -226,9 +246,10 @@ fn Sheet.best_entries(self) -> List<Entry> {
   claim are_entries_of(result, @lines)
 
   var best = Block { entries: [], points: min_points - 1 }
-  for start in 0..@lines.size {
-    block = @block_from(start) else continue
-    if block.points > best.points + best.hold_on(start) { best = block }
+  for (start, points) in @likely_starts() {
+    if points > best.points + best.hold_on(start) {
+      best = Block { entries: @entries_from(start), points }
+    }
   }
 
   best.entries
@@ -237,47 +258,101 @@ fn Sheet.best_entries(self) -> List<Entry> {
 // How much more evidence it takes to cut this block in two above `line`. Notes that count up in one
 // style belong together, even if the later number would follow the previous page better.
 fn Block.hold_on(self, line: Size) -> Int {
-  index = @entries.find_where(entry => entry.line == line) else return 0
+  index = @entries.partition_point(entry => entry.line < line)
+  if @entries.get(index)?.line != line { return 0 }
   above = @entries.get(index - 1) else return 0
   is_same_style = above.label.is_punctuated() == @entries[index].label.is_punctuated()
   if is_same_style and above.number + 1 == @entries[index].number { 3 } else { 0 }
 }
 
-// Reads the rest of the page as notes, and weighs how well that goes.
-fn Sheet.block_from(self, start: Size) -> Block? {
-  claim if result is some(block) { are_entries_of(block.entries, @lines) }
-
+// The page's first note, if that's on line `start`.
+fn Sheet.first_entry(self, start: Size) -> Entry? {
   label = try @lines[start].label
-  expected = number_after(@previous)
-  first = Entry { line: start, number: @number_at(start, label, expected, start), label }
-  var entries: List<Entry> = [first], points = try @opening_points(first), number = first.number
+  Entry { line: start, number: @number_at(start, label, number_after(@previous), start), label }
+}
 
-  // A paragraph with no number is more often prose than part of a note, unless it's plainly the
-  // foot.
-  is_below_rule = @line_above(start) is some(above) and is_rule(@lines[above].text)
-  paragraph_cost = if is_below_rule and @has_marker(first.number, start) { 1 } else { 4 }
+// Reads the rest of the page as notes.
+fn Sheet.entries_from(self, start: Size) -> List<Entry> {
+  claim are_entries_of(result, @lines)
+
+  first = @first_entry(start) else return []
+  var entries: List<Entry> = [first]
   for line in start + 1..@lines.size {
     invariant are_entries_of(entries, @lines)
       and entries.size > 0
       and entries[entries.size - 1].line < line
 
-    if @entry_at(line, number, start) is some(entry) {
-      if entry.number != number + 1 { points -= 1 }
-      number = entry.number
+    if @entry_at(line, entries[entries.size - 1].number, start) is some(entry) {
       entries.push(entry)
-    } else if @lines[line - 1].text.is_blank() and not @lines[line].text.is_blank() {
-      points -= paragraph_cost
     }
-
-    // Give up once no markers could save it, or a book with no page breaks would take minutes.
-    if points + marker_points * @marker_lines.size + 1 < min_points { return none }
   }
 
-  numbers = Set.of(entries.map(entry => entry.number))
+  entries
+}
+
+// Each line with enough evidence to be the first note, and its points.
+fn Sheet.likely_starts(self, stretch_size: Size = 128) -> List<(Size, Int)> {
+  numbers =
+    @lines.filter_map(line => line.label?.number) + @marker_lines.keys().filter_map(key => key)
+  highest = max(numbers.max() else 0, number_after(@previous))
+  lines_with_markers = Set.of(@marker_lines.values())
+  var stretches = Stretches { size: stretch_size, highest }, starts = List<(Size, Int)>()
+  for start in 0..@lines.size {
+    if lines_with_markers.has(start - 1) { stretches.known.clear() }
+    if @points_from(start, edit stretches) is some(points) and points >= min_points {
+      starts.push((start, points))
+    }
+  }
+
+  starts
+}
+
+// Weighs how well the rest of the page reads as notes.
+fn Sheet.points_from(self, start: Size, edit stretches: Stretches) -> Int? {
+  first = try @first_entry(start)
+  var points = try @opening_points(first)
+
+  // A paragraph with no number is more often prose than part of a note, unless it's plainly the
+  // foot.
+  is_below_rule = @line_above(start) is some(above) and is_rule(@lines[above].text)
+  paragraph_cost = if is_below_rule and @has_marker(first.number, start) { 1 } else { 4 }
+  var numbers = Set.of([first.number]), note_count = 1, last = first.number, line = start + 1
+  while line < @lines.size {
+    // Give up once no markers could save it.
+    if points + marker_points * @marker_lines.size + 1 < min_points { return none }
+
+    end = min((line + 1).round_up(stretches.size), @lines.size)
+    stretch = stretches.known.get_or_insert_by(
+      (line, last),
+      () => @stretch(line, end, last, start, stretches.highest),
+    )
+    points -= stretch.leaps + paragraph_cost * stretch.paragraphs
+    numbers.extend(stretch.numbers)
+    note_count += stretch.note_count
+    (last, line) = (stretch.last, end)
+  }
+
   points += marker_points * numbers.count(each => @has_marker(each, start))
   if first.number > 1 and numbers.has(first.number + 1) { points += 1 }
-  if @lines.size - start > start + entries.size + 8 { points -= 2 }  // It's most of the page.
-  Block { entries, points }
+  if @lines.size - start > start + note_count + 8 { points -= 2 }  // It's most of the page.
+  points
+}
+
+// Reads the lines from `first` up to `end` as they'd go on after note `last`.
+fn Sheet.stretch(self, first: Size, end: Size, last: Int, start: Size, highest: Int) -> Stretch {
+  var stretch = Stretch { last }
+  for line in first..end {
+    if @entry_at(line, stretch.last, start) is some(entry) {
+      if entry.number != stretch.last + 1 { stretch.leaps += 1 }
+      if stretch.numbers.last() != entry.number { stretch.numbers.push(entry.number) }
+      stretch.note_count += 1
+      stretch.last = min(entry.number, highest)
+    } else if @lines[line - 1].text.is_blank() and not @lines[line].text.is_blank() {
+      stretch.paragraphs += 1
+    }
+  }
+
+  stretch
 }
 
 // The evidence that `first` is the page's first note. Returns none if nothing is above it.
