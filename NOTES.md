@@ -1,23 +1,7 @@
 # Notes
 
 ## Open questions
-SPEC.md is a short brief, so these were decided without the owner.
-- **What do recognized pages look like?** Taken to be UTF-8 text, with a form feed between pages or
-  a file for each page, as OCR programs write it.
-- **What is a "proper linked footnote"?** Taken to be a Markdown footnote, or a pair of links in
-  HTML.
-- **May a marker be on another page than its note?** Taken to be no, since a wrong link does more
-  harm than a reported gap. Such a note is kept and reported.
-- **Is a numbered paragraph at the bottom of a page a note?** Nothing in the text settles it. It's
-  taken as one, and reported, if its number could be the next note's and no colon introduces it.
-- **Should more matches be listed, to catch numbers that look just like markers?** These are linked
-  as sure if the page has a note with that number and no other marker for it: `Played:3`, `Smith,3`,
-  `League2`, `they had,3 or 4`, and `1760.5 (a mile)`, since 1500 to 2099 is taken for a year.
-  Doubting them would also list every `as follows:3`, `club,3`, `club2` and `of 1894.5`.
-- **Should the shell's redirections be checked?** Only `--out`, `--report` and the input are
-  compared. So `scan >> scan` adds to the scan, and `-r list > list` loses the result, both with
-  exit code 0. Checking would mean letting the program look at files that its command line doesn't
-  name.
+None.
 
 ## Rules that must always hold
 1. A note is attached to at most one marker, no two notes share a marker, and the markers come in
@@ -33,6 +17,9 @@ SPEC.md is a short brief, so these were decided without the owner.
    to it.
 
 ## Other rules
+- A numbered paragraph at the bottom of a page is taken as a note, and reported, if its number could
+  be the next note's and no colon introduces it. A note of three paragraphs or more may stay in the
+  prose if no rule is drawn above it.
 - Digits after a sum or a measure and a full stop (`£250.3`, `5 ft.3`, `2s.6`) can be a marker only
   before a word such as "The", and the match is then doubtful. In `7min12` and `40 in²`, or after
   five dots or more, they never are.

@@ -19,7 +19,8 @@ Build it with `stet build`, which writes tmp/main.
     1 page, 2 notes: 0 linked, 1 linked with doubts, 1 without a marker
 
 The input is UTF-8 text, with a form feed between pages or a file for each page, in order. The
-result goes to standard output and the list to standard error, unless you name files for them:
+result, with Markdown footnotes, goes to standard output and the list to standard error, unless you
+name files for them:
 
     tmp/main sample/ashby.txt --out tmp/ashby.md --report tmp/ashby.report
     tmp/main sample/ashby.txt --format html --out tmp/ashby.html
@@ -52,10 +53,16 @@ digits, with or without a full stop, before a space and a letter:
 Before the book's first note, N is 0. These lines change neither the result nor the totals.
 
 ## Limits
+- Some numbers look just like markers, and may be linked as sure if the page has a note with that
+  number and no other marker for it: `Played:3`, `Smith,3`, `League2`, `they had,3 or 4`, and
+  `1760.5 (a mile)`, since 1500 to 2099 is taken for a year.
+- A marker has to be on its note's page. Otherwise the note is kept and reported.
 - The rule for overlooked notes doesn't see a note whose own number is illegible.
 - Notes stop at 999, since four digits are a year. Note 1000 is listed by that rule, but not linked.
 - A number alone on a page's last line is its page number, even if it ends a note (`p.` and `45`).
 - A title or a caption below the notes that only one page has joins that page's last note.
+- The shell's redirections aren't checked. `scan >> scan` adds to the scan, and `-r list > list`
+  loses the result, both with exit code 0.
 
 ## What's proved, and what's only tested
 Proved, for every input on which the command doesn't crash:
@@ -86,7 +93,7 @@ Only tested:
 - That the links follow the sequence that the search found, and that a match is listed if another
   sequence is about as good. The rivals are compared with a search of every sequence, on small pages.
 - That years and quantities aren't markers, on drawn years, sums of money, measures, times and
-  references. NOTES.md has the forms that can't be told apart.
+  references. The forms that can't be told apart are under Limits.
 - That a row of numbers is linked just where one number would be, on drawn rows.
 - Writing the Markdown and the web page. On generated books, each is read back and compared with the
   linked pages, line by line for Markdown and byte for byte for the web page, whose links are
