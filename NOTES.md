@@ -42,8 +42,8 @@ None.
   small letter.
 - In the search for overlooked notes, the digits may be raised, any white space counts as a space,
   and a note's first line starts after its own number. No sentence ends at the stop in `1.2`, or at
-  that of a listed abbreviation such as `No.`, `pp.`, `St.` or `Dec.` These lines come last for their
-  page.
+  that of a listed abbreviation such as `No.`, `pp.`, `St.` or `Dec.` These lines come last for
+  their page.
 - A last line such as `2 Our Club` is a running title if its number keeps pace with the pages,
   unless it could be the next note on every one of them.
 - Page numbers and running titles stay where they were. The line drawn above the notes is dropped,

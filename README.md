@@ -45,8 +45,8 @@ note may go without, and the numbers may skip or start again. The list also name
 numbering, and likely markers that no note took.
 
 A note can be overlooked, and stay in the prose or in the note above. So if note N isn't followed by
-note N+1, the list has a line such as `this may be note 2: "2 de Vere, p. 4."` wherever N+1 stands in
-digits, with or without a full stop, before a space and a letter:
+note N+1, the list has a line such as `this may be note 2: "2 de Vere, p. 4."` wherever N+1 stands
+in digits, with or without a full stop, before a space and a letter:
 - at the start of a line of note N, or after the end of a sentence in it, or
 - at the start of a line of prose, on a page with no notes between note N's and the next note's.
 
@@ -54,8 +54,8 @@ Before the book's first note, N is 0. These lines change neither the result nor 
 
 ## Limits
 - Some numbers look just like markers, and may be linked as sure if the page has a note with that
-  number and no other marker for it: `Played:3`, `Smith,3`, `League2`, `they had,3 or 4`, and
-  `1760.5 (a mile)`, since 1500 to 2099 is taken for a year.
+  number and no other marker for it: `Played:3`, `Smith,3`, `League2`, `they had,3 or 4`,
+  `raised199,200`, and `1760.5 (a mile)`, since 1500 to 2099 is taken for a year.
 - A marker has to be on its note's page. Otherwise the note is kept and reported.
 - The rule for overlooked notes doesn't see a note whose own number is illegible.
 - Notes stop at 999, since four digits are a year. Note 1000 is listed by that rule, but not linked.
