@@ -1,7 +1,8 @@
 # Notes
 
 ## Open questions
-None.
+- With `--join`, may a bare page number keep pace with a title that only one page has, as in `11`
+  and then `12 OUR CLUB`? For now both stay, since that line could as well be `12 men rowed`.
 
 ## Rules that must always hold
 1. A note is attached to at most one marker, no two notes share a marker, and the markers come in
@@ -9,12 +10,16 @@ None.
 2. No note is lost, and no two have the same name. One with no convincing marker is still in the
    result, and is reported.
 3. Digits that aren't chosen as markers remain exactly as they were scanned, and so do the words
-   around them.
+   around them, apart from what rule 8 lets `--join` drop.
 4. A year or a quantity isn't turned into a footnote just because a note needs a marker.
 5. A guess is never silent: every doubtful match is on the list.
 6. The scanned pages are never overwritten.
 7. A note that was passed over is on the list whenever README.md's rule for overlooked notes points
    to it.
+8. Joining loses only the page numbers, titles and hyphens that README.md's rules drop. Every other
+   character of the prose and of each note, white space aside, appears once and in order, and no two
+   numbers run together. A line with a linked marker is never dropped.
+9. With or without `--join`, each note has the same name, the same marker and the same doubts.
 
 ## Other rules
 - A numbered paragraph at the bottom of a page is taken as a note, and reported, if its number could
@@ -43,14 +48,33 @@ None.
 - In the search for overlooked notes, the digits may be raised, any white space counts as a space,
   and a note's first line starts after its own number. No sentence ends at the stop in `1.2`, or at
   that of a listed abbreviation such as `No.`, `pp.`, `St.` or `Dec.` These lines come last for
-  their page.
+  their page, but for those that `--join` adds.
 - A last line such as `2 Our Club` is a running title if its number keeps pace with the pages,
   unless it could be the next note on every one of them.
-- Page numbers and running titles stay where they were. The line drawn above the notes is dropped,
-  and so are carriage returns at the ends of lines, a byte-order mark, and a space before a marker.
+- Without `--join`, page numbers and running titles stay where they were. The line drawn above the
+  notes is always dropped, and so are carriage returns at the ends of lines, a byte-order mark, and
+  a space before a marker.
 - In Markdown, indents are dropped and characters that would be read as markup get a backslash, so
   that the text shows as it was scanned.
 - A quotation stays open until it's closed, even on a later page, and its closing mark isn't taken
   as a marker. It can be, doubtfully, if an apostrophe seemed to close it early (`'Mr Cox' boat.'`),
   or if it holds a quotation of the same kind in a later paragraph or page.
 - If any input can't be read or isn't UTF-8, nothing is written.
+
+## Other rules for `--join`
+- `Page 12` is a bare page number too. A title has a letter in it. Its number may be stuck to it, or
+  be a small Roman numeral, as in `xii PREFACE`. With a number at both ends, either may keep pace.
+- Lines are compared as they were scanned, apart from the white space at their ends. One with a
+  linked marker counts toward dropping the others.
+- A title that's dropped for being shared is listed whole, even if it has a number in it.
+- `Hale's` and `1920s` aren't words of small letters. The commas in a row of linked markers are set
+  aside with them, so `club.1,2` ends a sentence.
+- Blank lines part paragraphs, and one is written between them. Lines lose the white space at their
+  ends. A page with no prose left ends in the paragraph before it.
+- The halves of a broken word are the runs of letters on each side of the break. They, and the
+  joined word, are looked for as whole words, in any case. A line that ends in a marker isn't joined.
+- A soft hyphen, U+2010 and U+2011 are hyphens too. A dash isn't.
+- A word that's broken twice is joined twice, as `com-mit` and then `commit-tee`. Only the last 100
+  bytes of a first half are carried on to the next break.
+- On the joined web page, a marker still shows just its number, and the title is the first line that
+  was kept.
