@@ -41,6 +41,18 @@ pub fn ends_sentence(text: Str) -> Bool {
   last_char(without_closers(trim_end(text))) is some('.' | '!' | '?' | '…')
 }
 
+pub fn is_hyphen(c: Char) -> Bool { c is '-' | '\u{ad}' | '\u{2010}' | '\u{2011}' }
+
+// Whether `text` ends in a comma, a hyphen or a word of small letters, which "Hale's" and "1920s"
+// aren't.
+pub fn ends_mid_sentence(text: Str) -> Bool {
+  trimmed = trim_end(text)
+  last = last_char(trimmed) else return false
+  if not unicode.is_lower(last) { return last == ',' or is_hyphen(last) }
+  lead = unicode.split_suffix_where(trimmed, c => unicode.is_lower(c) or c is '\'' | '’').0
+  not (last_char(lead) is some(c) and (is_letter(c) or c.is_digit()))
+}
+
 // Whether the last word is like "vol" or "Mr". The end of "21st" or "F.C" only looks like one.
 pub fn ends_with_abbreviation(text: Str) -> Bool {
   word = last_word(text)

@@ -1,0 +1,83 @@
+// The lines of a linked page, which remember where they were scanned and can be moved about with
+// their markers.
+import ./book { Page }
+import ./words
+
+// The marker of `pages[page - 1].footnotes[footnote]`.
+pub data Marker { page: Int, footnote: Size, scanned: Text }
+
+pub type Span = words(Text) | marker(Marker)
+
+// A line has no white space at its ends, and never two spans of words in a row. A blank one has no
+// spans.
+pub data Line { page: Int, number: Int, spans: List<Span> = [] }
+
+pub fn of_prose(page: Page) -> List<Line> {
+  var lines: List<Line> = [Line { page: page.number, number: 1 }]
+  for piece in page.pieces() {
+    match piece {
+      :words(text) => add_text(edit lines, text)
+      :marker(scanned, footnote) =>
+        lines[lines.size - 1].spans.push(:marker(Marker { page: page.number, footnote, scanned }))
+    }
+  }
+
+  for edit line in lines { line.trim() }
+  lines
+}
+
+// Carries on the last of `lines`, and adds a line for each line break.
+fn add_text(edit lines: List<Line>, text: Str) {
+  for index, part in text.split('\n').list() {
+    if index > 0 {
+      above = lines[lines.size - 1]
+      lines.push(Line { page: above.page, number: above.number + 1 })
+    }
+
+    if not part.is_empty() { lines[lines.size - 1].spans.push(:words(part)) }
+  }
+}
+
+fn Line.trim(edit self) {
+  if @spans is [:words(text)] and text.is_blank() { @spans.clear() }
+  if @spans.first() is some(:words(text)) { @spans[0] = :words(words.trim_start(text)) }
+  if @spans.last() is some(:words(text)) { @spans[@spans.size - 1] = :words(words.trim_end(text)) }
+  @spans.retain(span => span is not :words(""))
+}
+
+pub fn Line.is_blank(self) -> Bool { @spans.is_empty() }
+
+// The line with its markers as they were scanned.
+pub fn Line.scanned(self) -> Text {
+  var text = ""
+  for span in @spans {
+    match span {
+      :words(part) => text.add(part)
+      :marker(marker) => text.add(marker.scanned)
+    }
+  }
+
+  text
+}
+
+// The words that it starts with, as far as its first marker.
+pub fn Line.opening(self) -> Str {
+  if @spans.first() is some(:words(text)) { text } else { "" }
+}
+
+// The words that it ends with, or that come before the marker or the row of them at its end.
+fn Line.closing_before_markers(self) -> Str {
+  for index, span in reverse @spans {
+    :words(text) = span else continue
+    if text != "," or index == @spans.size - 1 { return text }
+  }
+
+  ""
+}
+
+// Whether the last of `lines` that isn't blank ends in mid-sentence. It's none if they're all
+// blank.
+pub fn end_mid_sentence(lines: [Line]) -> Bool? {
+  last = try lines.last_where(line => not line.is_blank())
+  words.ends_mid_sentence(last.closing_before_markers())
+}
