@@ -1,6 +1,7 @@
 // Input that several modules' tests share.
 import random
 import ./book { Footnote, Page }
+import ./lines { Line }
 import ./scoring { Anchor, Doubt }
 
 // Pieces that between them trigger every rule about markers, notes and footers.
@@ -146,6 +147,22 @@ pub fn marked_prose(page: Page, shown: fn(Footnote) -> Text) -> Text {
   for footnote in reverse page.footnotes {
     marker = footnote.marker else continue
     text = text[..marker.start] + shown(footnote) + text[marker.end..]
+  }
+
+  text
+}
+
+// The same for a paragraph of the joined text.
+pub fn marked_lines(pages: [Page], paragraph: [Line], shown: fn(Footnote) -> Text) -> Text {
+  var text = ""
+  for index, line in paragraph {
+    if index > 0 { text.add("\n") }
+    for span in line.spans {
+      match span {
+        :words(words) => text.add(words)
+        :marker(marker) => text.add(shown(pages[marker.page - 1].footnotes[marker.footnote]))
+      }
+    }
   }
 
   text

@@ -4,11 +4,24 @@ import ./book { Page }
 import ./lines { Line }
 import ./words
 
-pub data Joined { paragraphs: List<List<Line>> }
+pub data Joined { paragraphs: List<List<Line>>, notes: List<Endnote> }
+
+// `pages[page - 1].footnotes[footnote]`, and the text to show for it.
+pub data Endnote { page: Int, footnote: Size, text: Text }
 
 pub fn join(pages: [Page]) -> Joined {
-  Joined { paragraphs: flow(pages.map(page => lines.of_prose(page))) }
+  var notes = List<Endnote>()
+  for page in pages {
+    for index, footnote in page.footnotes {
+      notes.push(Endnote { page: page.number, footnote: index, text: footnote.note.text })
+    }
+  }
+
+  Joined { paragraphs: flow(pages.map(page => lines.of_prose(page))), notes }
 }
+
+// What introduces a note that has no marker to show where it belongs.
+pub fn Endnote.unattached_heading(self) -> Text { "Note without a marker (page {@page})" }
 
 fn flow(leaves: [List<Line>]) -> List<List<Line>> {
   var paragraphs = List<List<Line>>(), is_mid_sentence = false

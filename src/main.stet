@@ -4,6 +4,7 @@ import io
 import printf
 import unix
 import ./book
+import ./joined
 import ./markdown
 import ./report
 import ./web_page
@@ -13,6 +14,7 @@ import ./web_page
 data Options {
   files: List<cli.File>,
   format: Format = :markdown,  // how to write the result
+  join: Bool,                  // write one continuous text, with all the notes after it
   out: cli.File?,              // write the result here, and not to standard output
   report: cli.File?,           // write the list of doubtful matches here, and not to standard error
 }
@@ -78,9 +80,12 @@ fn run(options: Options) {
   outputs = [options.out, options.report].filter_map(file => file?.path())
   check_distinct(outputs)
   pages = book.link(read_scans(options.files, outputs))
-  linked = match options.format {
-    :markdown => markdown.render(pages)
-    :html => web_page.render(pages)
+  whole = if options.join { joined.join(pages) } else { none }
+  linked = match (options.format, whole) {
+    (:markdown, none) => markdown.render(pages)
+    (:markdown, some(text)) => markdown.render_joined(pages, text)
+    (:html, none) => web_page.render(pages)
+    (:html, some(text)) => web_page.render_joined(pages, text)
   }
 
   io.save_or_print(options.out?.path(), add => add(linked))

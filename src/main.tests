@@ -40,6 +40,15 @@ test "writes a web page on request" with scenarios {
   })
 }
 
+test "joins the pages on request, in either format" with scenarios {
+  with_tool(() => {
+    expect run_command("one two --join").stdout
+      == "It began.[^1]\n\nIt grew.\n\n[^1]: Ann.\n\n> **Note without a marker (page 2):** 2 Bob.\n"
+    expect run_command("one two --join -f html").stdout.contains("<p>It grew.</p>")
+    expect run_command("--join", input: "").stdout == ""
+  })
+}
+
 test "writes to a file" with scenarios {
   with_tool(() => {
     expect run_command("one -o out").stdout == ""

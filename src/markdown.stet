@@ -1,15 +1,36 @@
 // Writes the book as Markdown, with footnotes as GitHub and Pandoc read them.
 import unicode
 import ./book { Footnote, Page }
+import ./joined { Joined }
+import ./lines { Line }
 
 pub fn render(pages: [Page]) -> Text {
   var blocks = List<Text>()
   for page in pages {
     blocks.push(escape_line_starts(prose(page)))
-    for footnote in page.footnotes { blocks.push(note(footnote)) }
+    for footnote in page.footnotes {
+      blocks.push(note(footnote, footnote.note.text, "Note without a marker"))
+    }
+
     blocks.push(escape(page.footer))
   }
 
+  document(blocks)
+}
+
+pub fn render_joined(pages: [Page], whole: Joined) -> Text {
+  paragraphs = whole.paragraphs.map(paragraph => {
+    escape_line_starts(paragraph.map(line => prose_line(pages, line)).join("\n"))
+  })
+
+  notes = whole.notes.map(each => {
+    note(pages[each.page - 1].footnotes[each.footnote], each.text, each.unattached_heading())
+  })
+
+  document(paragraphs + notes)
+}
+
+fn document(blocks: [Text]) -> Text {
   blocks.filter(block => not block.is_blank()).map(block => "{block}\n").join("\n")
 }
 
@@ -17,26 +38,42 @@ fn prose(page: Page) -> Text {
   var text = ""
   for piece in page.pieces() {
     match piece {
-      :words(words) => {
-        // "[^1](see over)" would be a link, which shows neither the note nor those words.
-        if text.ends_with("]") and words.starts_with("(") { text.push('\\') }
-        text.add(escape_inline(words))
-      }
-      :marker(_, index) => text.add("[^{page.footnotes[index].id()}]")
+      :words(words) => add_words(edit text, words)
+      :marker(_, index) => text.add(reference(page.footnotes[index]))
     }
   }
 
   text
 }
 
-// A renderer drops a footnote that nothing refers to, so a note with no marker is a quotation.
-fn note(footnote: Footnote) -> Text {
-  if footnote.marker is none {
-    text = escape("{footnote.note.label.scanned} {footnote.note.text}")
-    return "> **Note without a marker:** {prefix_later_lines(text, "> ")}"
+fn prose_line(pages: [Page], line: Line) -> Text {
+  var text = ""
+  for span in line.spans {
+    match span {
+      :words(words) => add_words(edit text, words)
+      :marker(marker) => text.add(reference(pages[marker.page - 1].footnotes[marker.footnote]))
+    }
   }
 
-  "[^{footnote.id()}]: {prefix_later_lines(escape(footnote.note.text), "    ")}"
+  text
+}
+
+fn add_words(edit text: Text, words: Str) {
+  // "[^1](see over)" would be a link, which shows neither the note nor those words.
+  if text.ends_with("]") and words.starts_with("(") { text.push('\\') }
+  text.add(escape_inline(words))
+}
+
+fn reference(footnote: Footnote) -> Text { "[^{footnote.id()}]" }
+
+// A renderer drops a footnote that nothing refers to, so a note with no marker is a quotation.
+fn note(footnote: Footnote, text: Str, unattached_heading: Str) -> Text {
+  if footnote.marker is none {
+    labeled = escape("{footnote.note.label.scanned} {text}")
+    return "> **{unattached_heading}:** {prefix_later_lines(labeled, "> ")}"
+  }
+
+  "{reference(footnote)}: {prefix_later_lines(escape(text), "    ")}"
 }
 
 fn prefix_later_lines(text: Str, prefix: Str) -> Text {

@@ -1,5 +1,5 @@
 import html
-import ./helpers { jumble, marked_prose, scans_from }
+import ./helpers { jumble, marked_lines, marked_prose, scans_from }
 
 fn rendered(scan: Str) -> Text { render(book.link([scan])) }
 
@@ -103,11 +103,11 @@ test "whatever is scanned, only the markers and the labels of their notes change
   expect ink(text.replace("\\", "")) == ink(scan)
 }
 
-// A paragraph as a reader sees it. `home` is "page", "no marker" or a footnote's id, and a
-// reference is shown as ⟦id⟧.
+// A paragraph as a reader sees it. `home` is "page", a footnote's id, or "no marker" and any page
+// that the note names. A reference is shown as ⟦id⟧.
 data Paragraph { home: Text, lines: List<Text> }
 
-const unattached_lead = "> **Note without a marker:** "
+const unattached_lead = "> **Note without a marker"
 
 // Reads Markdown by CommonMark's rules, as far as the writer should use them. Any other markup is
 // shown as ⟦markup⟧, which no scan has.
@@ -117,11 +117,12 @@ fn read_back(markdown: Str) -> List<Paragraph> {
     var content = line
     if line.strip_prefix("[^")?.cut_text("]: ") is some((id, some(rest))) {
       (home, content, opens_paragraph) = (id, rest, true)
-    } else if line.strip_prefix(unattached_lead) is some(rest) and opens_paragraph {
-      (home, content) = ("no marker", rest)
-    } else if home == "no marker" and line.starts_with(">") {
+    } else if line.strip_prefix(unattached_lead)?.cut_text(":** ") is some((page, some(rest)))
+        and opens_paragraph {
+      (home, content) = ("no marker{page}", rest)
+    } else if home.starts_with("no marker") and line.starts_with(">") {
       content = line[1..].trim_prefix(" ")
-    } else if home is not "page" | "no marker" and line.starts_with("    ") {
+    } else if home != "page" and not home.starts_with("no marker") and line.starts_with("    ") {
       content = line[4..]
     } else if opens_paragraph and not line.is_blank() {
       home = "page"
@@ -196,5 +197,28 @@ test "a reader sees each line as it was, in its place, and each note by its name
     }
 
     expect read_back(render(pages)) == expected
+  }
+}
+
+test "a reader sees each joined line in its place, and then each note by its name" (seed: u32) {
+  for scan in scans_from(seed) {
+    pages = book.link([scan])
+    whole = joined.join(pages)
+    var expected = List<Paragraph>()
+    for paragraph in whole.paragraphs {
+      expected += paragraphs_of("page", marked_lines(pages, paragraph, each => "⟦{each.id()}⟧"))
+    }
+
+    for endnote in whole.notes {
+      footnote = pages[endnote.page - 1].footnotes[endnote.footnote]
+      expected += if footnote.marker is none {
+        text = "{footnote.note.label.scanned} {endnote.text}"
+        paragraphs_of("no marker (page {endnote.page})", text)
+      } else {
+        paragraphs_of(footnote.id(), endnote.text)
+      }
+    }
+
+    expect read_back(render_joined(pages, whole)) == expected
   }
 }

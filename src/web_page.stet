@@ -2,27 +2,46 @@
 // need checking stand out.
 import markup
 import ./book { Page }
+import ./joined { Endnote, Joined }
+import ./lines { Line }
 import ./report
 import ./review
 
 const style: Html = embed "style.html"
 
-pub fn render(pages: [Page]) -> Text {
-  sections = pages.map(page => section(page))
-  document: Html = """
+const untitled = "Scanned pages"
+
+pub fn render(pages: [Page]) -> Text { document(title(pages), pages.map(page => section(page))) }
+
+pub fn render_joined(pages: [Page], whole: Joined) -> Text {
+  paragraphs = whole.paragraphs.map(paragraph => paragraph_html(pages, paragraph))
+  notes = whole.notes.map(note => endnote_html(pages[note.page - 1], note))
+  body: Html = """
+    <main>
+    {paragraphs}</main>
+    <aside>{notes}</aside>
+
+    """
+
+  first_line = whole.paragraphs.first().map(paragraph => paragraph[0].scanned())
+  document(first_line else untitled, [body])
+}
+
+fn document(heading: Str, parts: [Html]) -> Text {
+  html: Html = """
     <!doctype html>
     <meta charset="utf-8">
     <meta name="viewport" content="width=device-width">
-    <title>{title(pages)}</title>
-    {style}{sections}
+    <title>{heading}</title>
+    {style}{parts}
     """
 
-  document.into_text()
+  html.into_text()
 }
 
 // The book's first line.
 fn title(pages: [Page]) -> Str {
-  page = pages.first_where(each => not each.prose.is_blank()) else return "Scanned pages"
+  page = pages.first_where(each => not each.prose.is_blank()) else return untitled
   page.prose.trim_start().cut('\n').0
 }
 
@@ -42,26 +61,54 @@ fn section(page: Page) -> Html {
 fn piece_html(page: Page, piece: book.Piece) -> Html {
   match piece {
     :words(words) => "{words}"
-    :marker(_, index) => {
-      footnote = page.footnotes[index]
-      id = footnote.id()
-      kind = if review.verdict(page, index) is :sure { "sure" } else { "doubtful" }
-      "<sup class='{kind}'><a id='marker-{id}' href='#note-{id}'>{footnote.note.number}</a></sup>"
+    :marker(_, index) => marker_html(page, index)
+  }
+}
+
+// A browser shows each line break in it as a space.
+fn paragraph_html(pages: [Page], paragraph: [Line]) -> Html {
+  var parts = List<Html>()
+  for index, line in paragraph {
+    if index > 0 { parts.push("\n") }
+    for span in line.spans {
+      match span {
+        :words(words) => parts.push("{words}")
+        :marker(marker) => parts.push(marker_html(pages[marker.page - 1], marker.footnote))
+      }
     }
   }
+
+  "<p>{parts}</p>\n"
+}
+
+fn marker_html(page: Page, index: Size) -> Html {
+  footnote = page.footnotes[index]
+  id = footnote.id()
+  kind = if review.verdict(page, index) is :sure { "sure" } else { "doubtful" }
+  "<sup class='{kind}'><a id='marker-{id}' href='#note-{id}'>{footnote.note.number}</a></sup>"
 }
 
 fn note_html(page: Page, index: Size) -> Html {
   footnote = page.footnotes[index]
   (id, note) = (footnote.id(), footnote.note)
-  link: Html = "<a href='#marker-{id}'>{note.number}</a>"
-  match review.verdict(page, index) {
-    :sure => "<p id='note-{id}'>{link} {note.text}</p>"
-    :doubtful(concerns) => {
-      reasons = report.reasons(page, concerns)
-      "<p id='note-{id}'>{link} {note.text} <mark>Check the marker: {reasons}.</mark></p>"
-    }
-    :no_marker =>
-      "<p id='note-{id}'>{note.label.scanned} {note.text} <mark>No marker was found.</mark></p>"
-  }
+  if footnote.marker is not none { return linked_note(page, index, "{note.number}", note.text) }
+  "<p id='note-{id}'>{note.label.scanned} {note.text} <mark>No marker was found.</mark></p>"
+}
+
+fn endnote_html(page: Page, note: Endnote) -> Html {
+  footnote = page.footnotes[note.footnote]
+  id = footnote.id()
+  if footnote.marker is not none { return linked_note(page, note.footnote, id, note.text) }
+  remark: Html = "<mark>{note.unattached_heading()}:</mark>"
+  "<p id='note-{id}'>{id} {remark} {footnote.note.label.scanned} {note.text}</p>"
+}
+
+fn linked_note(page: Page, index: Size, name: Str, text: Str) -> Html {
+  id = page.footnotes[index].id()
+  link: Html = "<a href='#marker-{id}'>{name}</a>"
+  :doubtful(concerns) =
+    review.verdict(page, index) else return "<p id='note-{id}'>{link} {text}</p>"
+
+  reasons = report.reasons(page, concerns)
+  "<p id='note-{id}'>{link} {text} <mark>Check the marker: {reasons}.</mark></p>"
 }

@@ -1,5 +1,5 @@
 import html
-import ./helpers { marked_prose, scans_from }
+import ./helpers { marked_lines, marked_prose, scans_from }
 
 fn rendered(scan: Str) -> Text { render(book.link([scan])) }
 
@@ -129,4 +129,85 @@ test "just the matches that need checking stand out, at the marker and at the no
       .map(tag => tag.attribute("class")?.text())
     == classes
   expect document.split_text("<p ")[1..].map(note => note.contains("<mark>")) == has_remarks
+}
+
+fn rendered_joined(scan: Str) -> Text {
+  pages = book.link([scan])
+  render_joined(pages, joined.join(pages))
+}
+
+test "joined paragraphs flow, and the notes follow them under their full names" {
+  html = rendered_joined("It began.1 It\n\n1 Ann.\u{c}grew.1\n\nIt <shut>.\n\n1 Bob.\n2. Cy.")
+  expect html.cut_text("</style>\n").1 == """
+    <main>
+    <p>It began.<sup class='sure'><a id='marker-1' href='#note-1'>1</a></sup> It
+    grew.<sup class='sure'><a id='marker-2-1' href='#note-2-1'>1</a></sup></p>
+    <p>It &lt;shut&gt;.</p>
+    </main>
+    <aside><p id='note-1'><a href='#marker-1'>1</a> Ann.</p><p id='note-2-1'><a href='#marker-2-1'>2-1</a> Bob.</p><p id='note-2-2'>2-2 <mark>Note without a marker (page 2):</mark> 2. Cy.</p></aside>
+
+    """
+}
+
+// What a reader sees of each <p>, shown as in a Section.
+fn read_paragraphs(document: Str) -> List<Text> {
+  var shown = List<Text>()
+  for tag in tags_of(document) {
+    match tag.name() {
+      "p" => shown.push("{tag.attribute("id") else "prose"}: {tag.text}")
+      "sup" | "/sup" | "/a" | "/mark" => shown[shown.size - 1].add(tag.text)
+      "a" => shown[shown.size - 1].add("⟦{tag.attribute("href") else "nowhere"}|{tag.text}⟧")
+      "mark" => {}
+      "main" | "aside" | "/p" | "/main" | "/aside" => expect tag.text.is_blank()
+      else => shown.push("⟦markup⟧")
+    }
+  }
+
+  shown
+}
+
+test "a reader sees each joined paragraph, and then each note" (seed: u32) {
+  for scan in scans_from(seed) {
+    pages = book.link([scan])
+    whole = joined.join(pages)
+    var expected = whole.paragraphs.map(paragraph => {
+      "prose: " + marked_lines(pages, paragraph, each => "⟦#note-{each.id()}|{each.note.number}⟧")
+    })
+
+    for endnote in whole.notes {
+      page = pages[endnote.page - 1]
+      footnote = page.footnotes[endnote.footnote]
+      id = footnote.id()
+      expected.push(match review.verdict(page, endnote.footnote) {
+        :sure => "note-{id}: ⟦#marker-{id}|{id}⟧ {endnote.text}"
+        :doubtful(_) => "note-{id}: ⟦#marker-{id}|{id}⟧ {endnote.text} "
+        :no_marker => "note-{id}: {id}  {footnote.note.label.scanned} {endnote.text}"
+      })
+    }
+
+    expect read_paragraphs(render_joined(pages, whole)) == expected
+  }
+}
+
+// The markers, the notes and their remarks, without the pages or the prose.
+fn links_and_doubts(document: Str) -> (List<Text>, List<Text>) {
+  var markers = List<Text>(), notes = List<Text>()
+  for tag in tags_of(document) {
+    id = tag.attribute("id") else ""
+    if tag.name() == "sup" or id.starts_with("marker-") {
+      markers.push("{tag.source}>{tag.text}")
+    } else if id.starts_with("note-") or tag.name() == "a" {
+      notes.push(tag.source)
+    } else if tag.name() == "mark" {
+      notes.push(if tag.text.starts_with("Check") { tag.text } else { "no marker" })
+    }
+  }
+
+  (markers, notes)
+}
+
+test "joining changes no link and no doubt" (seed: u32) {
+  for scan in scans_from(seed) {
+    expect links_and_doubts(rendered_joined(scan)) == links_and_doubts(rendered(scan))
+  }
 }
