@@ -25,6 +25,7 @@ pub type Page {
   pub readonly prose: Text,
   pub readonly footnotes: List<Footnote>,
   pub readonly footer: Text,
+  pub readonly footer_line: Int,
   // Everything in the prose that could be a marker, chosen or not.
   pub readonly places: List<Place>,
   pub readonly layout: ProofOnly<Layout>,  // What it was made from.
@@ -159,6 +160,7 @@ fn Page.new(number: Int, layout: Layout, places: [Place], previous: Footnote?) -
     prose: layout.prose,
     footnotes,
     footer: layout.footer,
+    footer_line: layout.footer_line,
     places,
     layout: proof_only(layout),
   }

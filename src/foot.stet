@@ -46,6 +46,7 @@ pub data Layout {
   overflow_line: Int,
   notes: List<Note>,
   footer: Text,  // The page number and running title, if they're at the bottom.
+  footer_line: Int,
   dropped: ProofOnly<List<List<u8>>>,  // The lines between the prose and the foot.
 }
 
@@ -197,6 +198,7 @@ pub fn split(
     overflow_line: foot_start + 1,
     notes: sheet.notes(entries),
     footer: footer.trim(),
+    footer_line: end + 1,
     dropped: proof_only(texts[prose_end..foot_start].map(line => line.bytes)),
   }
 }

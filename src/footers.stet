@@ -61,20 +61,24 @@ fn above_page_number(lines: [Str]) -> Size {
   if last_line(lines) is some(last) and is_page_number(lines[last]) { last } else { lines.size }
 }
 
-// As in "12", "- 12 -", "Page 12" or "xii".
-fn is_page_number(line: Str) -> Bool {
+fn is_page_number(line: Str) -> Bool { page_number(line) is not none }
+
+// Reads a line such as "12", "- 12 -", "Page 12" or "xii".
+pub fn page_number(line: Str) -> Int? {
   core = undecorated(line)
-  core.lower_ascii().trim_prefix("page ").parse_digits(10) is not none or is_roman(core)
+  core.lower_ascii().trim_prefix("page ").parse_digits(10) else read_roman(core)
 }
 
 fn undecorated(line: Str) -> Str {
   unicode.trim_where(line, c => c.is_space() or c is '-' | '–' | '—' | '[' | ']' | '(' | ')')
 }
 
-fn is_roman(text: Str) -> Bool {
+const roman_units: List<Text> = ["", "i", "ii", "iii", "iv", "v", "vi", "vii", "viii", "ix"]
+
+pub fn read_roman(text: Str) -> Int? {
+  if text.is_empty() { return none }
   units = text.trim_start_chars("x")
-  not text.is_empty()
-    and units is "" | "i" | "ii" | "iii" | "iv" | "v" | "vi" | "vii" | "viii" | "ix"
+  10 * (text.size - units.size) + try roman_units.find_where(each => each == units)
 }
 
 // Returns none if the last line is a sentence, or is all that the page has.

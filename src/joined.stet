@@ -2,14 +2,48 @@
 // notes keep their names, markers and doubts.
 import ./book { Page }
 import ./lines { Line }
+import ./margins { Leaf }
 import ./words
 
-pub data Joined { paragraphs: List<List<Line>>, notes: List<Endnote> }
+pub data Joined {
+  paragraphs: List<List<Line>>,
+  notes: List<Endnote>,
+  remarks: List<Remark>,  // In the order of their pages and lines.
+}
 
 // `pages[page - 1].footnotes[footnote]`, and the text to show for it.
 pub data Endnote { page: Int, footnote: Size, text: Text }
 
+// Something that joining did on a guess, and where that was scanned.
+pub data Remark { page: Int, line: Int, guess: Guess }
+
+pub type Guess = dropped_title(title: Text, page_count: Int) | kept_footer(Text)
+
+// Some prose, and the footer lines that stay from the pages that end in it. The book's first has no
+// prose, and holds the footers that come before any.
+data Paragraph { lines: List<Line> = [], footers: List<Line> = [] }
+
 pub fn join(pages: [Page]) -> Joined {
+  var leaves = pages.map(page => Leaf.of(page))
+  var remarks = margins.strip(edit leaves).map(title => Remark {
+    page: title.page,
+    line: title.line,
+    guess: :dropped_title(title.text, title.dropped_from.size),
+  })
+
+  var paragraphs = List<List<Line>>()
+  for paragraph in flow(leaves) {
+    if not paragraph.lines.is_empty() { paragraphs.push(paragraph.lines) }
+    for line in paragraph.footers {
+      paragraphs.push([line])
+      remarks.push(Remark {
+        page: line.page,
+        line: line.number,
+        guess: :kept_footer(line.scanned()),
+      })
+    }
+  }
+
   var notes = List<Endnote>()
   for page in pages {
     for index, footnote in page.footnotes {
@@ -17,28 +51,30 @@ pub fn join(pages: [Page]) -> Joined {
     }
   }
 
-  Joined { paragraphs: flow(pages.map(page => lines.of_prose(page))), notes }
+  remarks.sort_by(remark => (remark.page, remark.line))
+  Joined { paragraphs, notes, remarks }
 }
 
 // What introduces a note that has no marker to show where it belongs.
 pub fn Endnote.unattached_heading(self) -> Text { "Note without a marker (page {@page})" }
 
-fn flow(leaves: [List<Line>]) -> List<List<Line>> {
-  var paragraphs = List<List<Line>>(), is_mid_sentence = false
+fn flow(leaves: [Leaf]) -> List<Paragraph> {
+  var paragraphs: List<Paragraph> = [Paragraph {}], is_mid_sentence = false
   for leaf in leaves {
     var is_first = true
-    for run in leaf.split_where(line => line.is_blank()) {
+    for run in leaf.prose.split_where(line => line.is_blank()) {
       if run.is_empty() { continue }
-      if is_first and continues(run, is_mid_sentence) and edit paragraphs.last() is some(last) {
-        last.extend(run)
+      if is_first and paragraphs.size > 1 and continues(run, is_mid_sentence) {
+        paragraphs[paragraphs.size - 1].lines.extend(run)
       } else {
-        paragraphs.push(run)
+        paragraphs.push(Paragraph { lines: run })
       }
 
       is_first = false
     }
 
-    is_mid_sentence = lines.end_mid_sentence(leaf) else is_mid_sentence
+    paragraphs[paragraphs.size - 1].footers.extend(leaf.footer)
+    is_mid_sentence = lines.end_mid_sentence(leaf.prose) else is_mid_sentence
   }
 
   paragraphs

@@ -1,8 +1,12 @@
 import ./lines { Span }
+import ./report
 
-// The paragraphs, with each marker shown as <scanned>. A | stands for a page break in the scan.
+// A | stands for a page break.
+fn linked(scan: Str) -> List<Page> { book.link([scan.replace("|", "\u{c}")]) }
+
+// The paragraphs, with each marker shown as <scanned>.
 fn joined(scan: Str) -> Text {
-  paragraphs = join(book.link([scan.replace("|", "\u{c}")])).paragraphs
+  paragraphs = join(linked(scan)).paragraphs
   paragraphs.map(paragraph => paragraph.map(line => shown(line.spans)).join("\n")).join("\n\n")
 }
 
@@ -63,4 +67,84 @@ test is_cut_off {
   "the club¹,²" => true
   "the club.1"  => false
   "it.1,2"      => false
+}
+
+// The list without its total.
+fn listed(scan: Str) -> List<Text> {
+  pages = linked(scan)
+  list = report.render(pages, join(pages).remarks)
+  list.lines()[..list.count("\n") - 1].map(line => "{line}")
+}
+
+test "bare page numbers that keep pace are dropped, at the top or the foot, and aren't listed" {
+  scan = "One.\n\nviii|ix\nTwo.||Four.\n- 11 -|Five.\n\n[12]\n\nMore.|Six.\n\nPage 13"
+  expect joined(scan) == "One.\n\nTwo.\n\nFour.\n\nFive.\n\nMore.\n\nSix."
+  expect listed(scan) == []
+}
+
+test "a bare number stays if it keeps pace with no other page's, however many share it" {
+  expect joined("7\nOne.\n\n7") == "7\nOne.\n\n7"
+  expect joined("7\nOne.|7\nTwo.|7\nThree.") == "7\nOne.\n\n7\nTwo.\n\n7\nThree."
+  expect joined("11\nOne.|12 men rowed.") == "11\nOne.\n\n12 men rowed."
+}
+
+test "a title is dropped if its number keeps pace, at either end" {
+  scan = "One.\n\n11|12 OUR CLUB\nTwo.|OUR CLUB13\nThree.|OUR CLUB 19\n\nFour.|xv OUR CLUB\nFive."
+  expect joined(scan) == "One.\n\nTwo.\n\nThree.\n\nOUR CLUB 19\n\nFour.\n\nFive."
+  expect listed(scan) == [`page 2, line 1: the running title "OUR CLUB" was dropped from 3 pages`]
+  expect joined("1921 SEASON 4\nOne.|5 1921 SEASON\nTwo.") == "One.\n\nTwo."
+  expect joined("1.5\nOne.|2.5\nTwo.") == "1.5\nOne.\n\n2.5\nTwo."
+}
+
+test "the second line is looked at only beside a bare number, and the third never" {
+  expect joined("One.\n4 CLUB\nOn.|Two.\n5 CLUB\nOn.") == "One.\n4 CLUB\nOn.\n\nTwo.\n5 CLUB\nOn."
+  expect joined("9\n4 CLUB\nOne.|9\n\n5 CLUB\nTwo.") == "9\nOne.\n\n9\n\nTwo."
+  expect joined("4\nA.\n4\nB.|5\nC.\n5\nD.") == "A.\n4\nB.\n\nC.\n5\nD."
+}
+
+test "a line that three pages share is dropped, but the first may be a heading" {
+  expect joined("CLUB\nOne.|CLUB\nTwo.") == "CLUB\nOne.\n\nCLUB\nTwo."
+  expect joined("CLUB\n\nOne.|CLUB\nTwo.|CLUB\nThree.") == "CLUB\n\nOne.\n\nTwo.\n\nThree."
+  expect joined("It met||CLUB\nand won.|CLUB\nTwo.|CLUB\nThree.")
+    == "It met\nand won.\n\nTwo.\n\nThree."
+  expect joined("One.\n\nCLUB|Two.\n\nCLUB|CLUB\nThree.") == "One.\n\nTwo.\n\nThree."
+}
+
+test "a page ends in mid-sentence by what's left of it" {
+  expect joined("It met\n\n1|2\n\n2|CLUB\nMr Ames\nthere.|CLUB\nTwo.|CLUB\nThree.")
+    == "It met\nMr Ames\nthere.\n\nTwo.\n\nThree."
+}
+
+test "a line with a linked marker is never dropped" {
+  expect joined("Results1\nOne.\n\n1 Ann.|Results1\nTwo.\n\n1 Bob.|Results1\nThree.\n\n1 Cy.")
+    == "Results<1>\nOne.\n\nResults<1>\nTwo.\n\nResults<1>\nThree."
+}
+
+test "a title is listed once, with or without a number, and each page counts once" {
+  expect listed(
+    "CLUB\nOne.|CLUB\nTwo.|CLUB\nThree.|4 CLUB\nFour.\n\n4 CLUB|5 CLUB\nFive.\n\n5 CLUB"
+  ) == [`page 2, line 1: the running title "CLUB" was dropped from 4 pages`]
+}
+
+test "each footer line that stays follows the paragraph in which its page ends" {
+  expect joined("It had\n\n45|9|two\n\n70|boats.\n\nIt shut.")
+    == "It had\ntwo\nboats.\n\n45\n\n9\n\n70\n\nIt shut."
+  expect joined("45|it began.") == "45\n\nit began."
+  scan = "One.\n\nOur Club\n\n7|Two.\n\nOur Club"
+  expect joined(scan) == "One.\n\nOur Club\n\n7\n\nTwo.\n\nOur Club"
+  expect listed(scan) == [
+    `page 1, line 3: "Our Club" was kept from the foot of the page`,
+    `page 1, line 5: "7" was kept from the foot of the page`,
+    `page 2, line 3: "Our Club" was kept from the foot of the page`,
+  ]
+}
+
+test "the new lines follow the others for their page" {
+  expect listed("4 CLUB\nOne.\n\n1 Ann. 2 Bob.\n\n45|5 CLUB\nTwo.3") == [
+    `page 1, line 4: note 1 has no convincing marker: "Ann. 2 Bob."`,
+    `page 1, line 4: this may be note 2: "2 Bob."`,
+    `page 1, line 1: the running title "CLUB" was dropped from 2 pages`,
+    `page 1, line 6: "45" was kept from the foot of the page`,
+    `page 2, line 2: no note was attached to "Two.[3]"`,
+  ]
 }

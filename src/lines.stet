@@ -26,6 +26,14 @@ pub fn of_prose(page: Page) -> List<Line> {
   lines
 }
 
+// The lines of a text with no markers, which starts on line `number` of `page`.
+pub fn of_text(text: Str, page: Int, number: Int) -> List<Line> {
+  var lines: List<Line> = [Line { page, number }]
+  add_text(edit lines, text)
+  for edit line in lines { line.trim() }
+  lines
+}
+
 // Carries on the last of `lines`, and adds a line for each line break.
 fn add_text(edit lines: List<Line>, text: Str) {
   for index, part in text.split('\n').list() {

@@ -91,7 +91,7 @@ fn run(options: Options) {
   io.save_or_print(options.out?.path(), add => add(linked))
 
   check_distinct(outputs)  // Two names for a new file can only be compared once it exists.
-  findings = report.render(pages)
+  findings = report.render(pages, whole?.remarks else [])
   if options.report is some(file) {
     io.save_or_print(file.path(), add => add(findings))
   } else {

@@ -1,18 +1,23 @@
 // Writes the list of doubtful matches: a line for each thing to check, page by page, and a total.
 import ./book { Footnote, Page }
+import ./joined { Guess, Remark }
 import ./markers { Reading }
 import ./overlooked { Suspect }
 import ./review { Concern, Verdict }
 
-pub fn render(pages: [Page]) -> Text { lines_for(pages).join("\n") + "\n" }
+// `remarks` are those of the joined text, if there is one.
+pub fn render(pages: [Page], remarks: [Remark] = []) -> Text {
+  lines_for(pages, remarks).join("\n") + "\n"
+}
 
-fn lines_for(pages: [Page]) -> List<Text> {
+fn lines_for(pages: [Page], remarks: [Remark]) -> List<Text> {
   // Every note is either judged sure, or has its line on the list.
   claim every page in pages {
     every index in 0..page.footnotes.size { is_sure_or_listed(page, index, result) }
   }
 
   suspects = overlooked.find(pages).group_by(suspect => suspect.page)
+  remarks_by_page = remarks.group_by(remark => remark.page)
   var lines = List<Text>(), verdicts = List<Verdict>(), previous: Footnote? = none
   for position, page in pages {
     invariant every done in pages[..position] {
@@ -50,6 +55,10 @@ fn lines_for(pages: [Page]) -> List<Text> {
 
     if suspects.get(page.number) is some(here) {
       lines += here.map(each => possible_note(page, each))
+    }
+
+    if remarks_by_page.get(page.number) is some(here) {
+      lines += here.map(each => located(page, each.line, describe_guess(each.guess)))
     }
   }
 
@@ -108,6 +117,14 @@ fn describe_gap(next: Footnote, first: Int, last: Int) -> Text {
   }
 
   "notes {next.id_in_chapter(first)} to {next.id_in_chapter(last)} weren't found before this one"
+}
+
+fn describe_guess(guess: Guess) -> Text {
+  match guess {
+    :dropped_title(title, count) =>
+      "the running title \"{one_line(title)}\" was dropped from {count.with_noun("page", "pages")}"
+    :kept_footer(text) => "\"{one_line(text)}\" was kept from the foot of the page"
+  }
 }
 
 const context_bytes = 30
