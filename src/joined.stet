@@ -1,6 +1,7 @@
 // Joins linked pages into one continuous text. The pages themselves are left alone, so that the
 // notes keep their names, markers and doubts.
 import ./book { Page }
+import ./hyphens { Spellings }
 import ./lines { Line }
 import ./margins { Leaf }
 import ./words
@@ -17,7 +18,10 @@ pub data Endnote { page: Int, footnote: Size, text: Text }
 // Something that joining did on a guess, and where that was scanned.
 pub data Remark { page: Int, line: Int, guess: Guess }
 
-pub type Guess = dropped_title(title: Text, page_count: Int) | kept_footer(Text)
+pub type Guess =
+  | dropped_title(title: Text, page_count: Int)
+  | kept_footer(Text)
+  | joined_word(first: Text, second: Text)
 
 // Some prose, and the footer lines that stay from the pages that end in it. The book's first has no
 // prose, and holds the footers that come before any.
@@ -31,9 +35,13 @@ pub fn join(pages: [Page]) -> Joined {
     guess: :dropped_title(title.text, title.dropped_from.size),
   })
 
-  var paragraphs = List<List<Line>>()
+  spellings = Spellings.of(pages)
+  var paragraphs = List<List<Line>>(), guessed = List<hyphens.GuessedWord>()
   for paragraph in flow(leaves) {
-    if not paragraph.lines.is_empty() { paragraphs.push(paragraph.lines) }
+    if not paragraph.lines.is_empty() {
+      paragraphs.push(hyphens.mend(paragraph.lines, spellings, edit guessed))
+    }
+
     for line in paragraph.footers {
       paragraphs.push([line])
       remarks.push(Remark {
@@ -47,9 +55,17 @@ pub fn join(pages: [Page]) -> Joined {
   var notes = List<Endnote>()
   for page in pages {
     for index, footnote in page.footnotes {
-      notes.push(Endnote { page: page.number, footnote: index, text: footnote.note.text })
+      mended = hyphens.mend(lines.of_note(footnote, page.number), spellings, edit guessed)
+      text = mended.map(line => line.scanned()).join("\n")
+      notes.push(Endnote { page: page.number, footnote: index, text })
     }
   }
+
+  remarks += guessed.map(word => Remark {
+    page: word.first.page,
+    line: word.first.line,
+    guess: :joined_word(word.first.letters, word.second),
+  })
 
   remarks.sort_by(remark => (remark.page, remark.line))
   Joined { paragraphs, notes, remarks }

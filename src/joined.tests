@@ -148,3 +148,61 @@ test "the new lines follow the others for their page" {
     `page 2, line 2: no note was attached to "Two.[3]"`,
   ]
 }
+
+test "the start of a line moves up to a broken word, with its markers" {
+  expect joined("A boat- \n  house, and  a\tshed.") == "A boathouse,\nand  a\tshed."
+  expect joined("A boat-\nhouse.\nIt fell.") == "A boathouse.\nIt fell."
+  expect joined("A boat-\nhouse.1,2 It fell.3\n\n1 Ann.\n2 Bob.\n3 Cy.")
+    == "A boathouse.<1>,<2>\nIt fell.<3>"
+  expect joined("A boat-\nhouse. 1 It fell.\n\n1 Ann.") == "A boathouse.< 1>\nIt fell."
+  expect joined("A boat-\n\n7|8 CLUB\nhouse fell.|9 CLUB\nOn.") == "A boathouse\nfell.\n\nOn."
+  expect joined("A caf\u{ad}\né fell.") == "A café\nfell."
+}
+
+test "nothing else is a broken word" {
+  scan = each(
+    "In 1921-\n22.",
+    "A 4-\noared boat.",
+    "Anglo-\nFrench.",
+    "A --\nboat.",
+    "A—\nboat.",
+    "A-\n\nboat.",
+  )
+  expect joined(scan) == scan
+}
+
+test "the hyphen stays if the book has those halves with one, in any case and anywhere" {
+  expect joined("An éX-CAPTAIN. An Éx-\ncaptain.") == "An éX-CAPTAIN. An Éx-captain."
+  expect joined("A re-\nform.1 Reform.\n\n1 Re-form.") == "A re-form.<1>\nReform."
+  expect joined("A re-\nform. Fire-forms.") == "A reform.\nFire-forms."
+  expect joined("A son-in-law, a son-\nin-\nlaw.") == "A son-in-law, a son-in-law."
+}
+
+test "a joined word is listed at its first half, unless the book has it" {
+  expect listed("A Boat-\nhouse and a trea-\nsurer.") == [
+    `page 1, line 1: "Boat-house" was joined as "Boathouse"`,
+    `page 1, line 2: "trea-surer" was joined as "treasurer"`,
+  ]
+  expect listed("A boat-\nhouse. BOATHOUSE.") == []
+  expect listed("A boat-\nyard and the boatyard1.\n\n1 Ann.") == []
+  expect listed("Boathouses and a boat-\nhouse.").size == 1
+}
+
+test "a word that's broken twice is joined twice" {
+  expect joined("The com-\nmit-\ntee met.") == "The committee\nmet."
+  expect listed("The com-\nmit-\ntee met.") == [
+    `page 1, line 1: "com-mit" was joined as "commit"`,
+    `page 1, line 1: "commit-tee" was joined as "committee"`,
+  ]
+}
+
+test "a note's words are mended too, and listed where they were scanned" {
+  scan = "One.1\n____\n1\nA sec-|Two.\n____\nretary,\n\nand a trea-|Three.\n____\nsurer, in a boat-\nhouse."
+  expect join(linked(scan)).notes.map(note => note.text)
+    == ["A secretary,\n\nand a treasurer,\nin a boathouse."]
+  expect listed(scan).filter(line => line.contains("joined")) == [
+    `page 1, line 4: "sec-retary" was joined as "secretary"`,
+    `page 2, line 5: "trea-surer" was joined as "treasurer"`,
+    `page 3, line 3: "boat-house" was joined as "boathouse"`,
+  ]
+}

@@ -1,6 +1,7 @@
 // The lines of a linked page, which remember where they were scanned and can be moved about with
 // their markers.
-import ./book { Page }
+import unicode
+import ./book { Footnote, Page }
 import ./words
 
 // The marker of `pages[page - 1].footnotes[footnote]`.
@@ -32,6 +33,18 @@ pub fn of_text(text: Str, page: Int, number: Int) -> List<Line> {
   add_text(edit lines, text)
   for edit line in lines { line.trim() }
   lines
+}
+
+// The lines of a note that starts on `page`, and may have run on to later ones.
+pub fn of_note(footnote: Footnote, page: Int) -> List<Line> {
+  var parts = List<List<Line>>(), text: Str = footnote.note.text
+  for later in reverse footnote.continued_on {
+    parts.push(of_text(text[later.start..], later.page, later.line))
+    text = text[..later.start].trim_suffix("\n")
+  }
+
+  parts.push(of_text(text, page, footnote.note.text_line))
+  parts.reversed().flat_map(part => part)
 }
 
 // Carries on the last of `lines`, and adds a line for each line break.
@@ -73,6 +86,11 @@ pub fn Line.opening(self) -> Str {
   if @spans.first() is some(:words(text)) { text } else { "" }
 }
 
+// The words that it ends with, after its last marker.
+pub fn Line.closing(self) -> Str {
+  if @spans.last() is some(:words(text)) { text } else { "" }
+}
+
 // The words that it ends with, or that come before the marker or the row of them at its end.
 fn Line.closing_before_markers(self) -> Str {
   for index, span in reverse @spans {
@@ -88,4 +106,40 @@ fn Line.closing_before_markers(self) -> Str {
 pub fn end_mid_sentence(lines: [Line]) -> Bool? {
   last = try lines.last_where(line => not line.is_blank())
   words.ends_mid_sentence(last.closing_before_markers())
+}
+
+// Moves the start of `below` up to this line, which ends in a hyphen.
+pub fn Line.pull_up(edit self, edit below: Line, keeps_hyphen: Bool) {
+  if not keeps_hyphen {
+    :words(text) = edit @spans[@spans.size - 1] else panic("the line ends in a hyphen")
+    _ = text.pop()
+  }
+
+  for span in below.take_start() { @add(span) }
+}
+
+fn Line.add(edit self, span: Span) {
+  if span is :words(more) and edit @spans.last() is some(:words(text)) {
+    text.add(more)
+  } else {
+    @spans.push(span)
+  }
+}
+
+// Takes out what comes before its first space. A space before a marker doesn't count, so that no
+// marker is parted from its word.
+fn Line.take_start(edit self) -> List<Span> {
+  for index, span in copy @spans {
+    :words(text) = span else continue
+    (start, spaced) = unicode.split_prefix_where(text, c => not c.is_space())
+    rest = words.trim_start(spaced)
+    if rest.is_empty() { continue }
+
+    var taken = copy @spans[..index]
+    if not start.is_empty() { taken.push(:words(start)) }
+    @spans = [Span.words(rest)] + @spans[index + 1..]
+    return taken
+  }
+
+  replace(edit @spans, [])
 }

@@ -124,6 +124,7 @@ fn describe_guess(guess: Guess) -> Text {
     :dropped_title(title, count) =>
       "the running title \"{one_line(title)}\" was dropped from {count.with_noun("page", "pages")}"
     :kept_footer(text) => "\"{one_line(text)}\" was kept from the foot of the page"
+    :joined_word(first, second) => "\"{first}-{second}\" was joined as \"{first}{second}\""
   }
 }
 

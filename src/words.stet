@@ -43,6 +43,12 @@ pub fn ends_sentence(text: Str) -> Bool {
 
 pub fn is_hyphen(c: Char) -> Bool { c is '-' | '\u{ad}' | '\u{2010}' | '\u{2011}' }
 
+// Returns none unless `text` ends with a hyphen.
+pub fn without_hyphen(text: Str) -> Str? {
+  var rest = text
+  if is_hyphen(try rest.next_back()) { rest } else { none }
+}
+
 // Whether `text` ends in a comma, a hyphen or a word of small letters, which "Hale's" and "1920s"
 // aren't.
 pub fn ends_mid_sentence(text: Str) -> Bool {
