@@ -102,3 +102,219 @@ test "input that can't be read is refused, and nothing is written" with scenario
 test "whatever fails, the output is whole or absent" with scenarios {
   with_tool(() => check_all_or_nothing("one -o out"))
 }
+
+// Runs `--join` on the pages, and checks the whole result and one part of the list.
+fn expect_joined(pages: [Str], result: Str, listed: Str) {
+  outcome = run_command("--join", input: pages.join("\u{c}"))
+  expect outcome.exit_code == 0 and outcome.stdout == result
+  expect outcome.stderr.contains(listed)
+}
+
+test "joined, sentences run on past notes and page numbers" with scenarios {
+  with_tool(() => {
+    pages: List<Str> = [
+      "The club began.1 It soon found that it\n\n1 Minutes.\n\n- 11 -\n",
+      "owed money.2 The debt was paid by\n\n2 Accounts.\n\n- 12 -\n",
+      "Mr Ames, who had been the first\ncaptain.\n\n- 13 -\n",
+      "A new shed was built.\n\n- 14 -\n",
+    ]
+    result = """
+      The club began.[^1] It soon found that it
+      owed money.[^2] The debt was paid by
+      Mr Ames, who had been the first
+      captain.
+
+      A new shed was built.
+
+      [^1]: Minutes.
+
+      [^2]: Accounts.
+
+      """
+    expect_joined(
+      pages,
+      result,
+      `4 pages, 2 notes: 2 linked, 0 linked with doubts, 0 without a marker`,
+    )
+  })
+}
+
+test "joined, a numbered title goes, and a note with no marker names its page" with scenarios {
+  with_tool(() => {
+    pages: List<Str> = [
+      "CHAPTER 1\n\nThe club began.1 It had\n\n1 Minutes.\n\n11\n",
+      "12 OUR CLUB\n\ntwo boats and\n",
+      "OUR CLUB 13\n\na shed.\n",
+      "CHAPTER 2\n\nThe shed fell.1\n\n1 Accounts.\n2 Told by Mrs Hale.\n",
+    ]
+    result = """
+      CHAPTER 1
+
+      The club began.[^1] It had
+      two boats and
+      a shed.
+
+      CHAPTER 2
+
+      The shed fell.[^2-1]
+
+      [^1]: Minutes.
+
+      [^2-1]: Accounts.
+
+      > **Note without a marker (page 4):** 2 Told by Mrs Hale.
+
+      """
+    expect_joined(
+      pages,
+      result,
+      `page 2, line 1: the running title "OUR CLUB" was dropped from 2 pages`,
+    )
+  })
+}
+
+test "joined, broken words are mended" with scenarios {
+  with_tool(() => {
+    pages: List<Str> = [
+      "The Committee chose a Vice-President in 1921-\n22. The com-\nmittee and the vice-\npresident\nthen built a boat-\n",
+      "house.1 It still stands.\n\n1 Minutes.\n",
+    ]
+    result = """
+      The Committee chose a Vice-President in 1921-
+      22. The committee
+      and the vice-president
+      then built a boathouse.[^1]
+      It still stands.
+
+      [^1]: Minutes.
+
+      """
+    expect_joined(pages, result, `page 1, line 5: "boat-house" was joined as "boathouse"`)
+  })
+}
+
+test "joined, a footer line that stays follows its paragraph" with scenarios {
+  with_tool(() => {
+    pages: List<Str> = [
+      "The club began.\n\n7\n",
+      "It grew.1 By then it had\n\n1 Minutes, p.\n45\n",
+      "nine boats.\n\nIt sold them.\n\n9\n",
+    ]
+    result = """
+      The club began.
+
+      It grew.[^1] By then it had
+      nine boats.
+
+      45
+
+      It sold them.
+
+      [^1]: Minutes, p.
+
+      """
+    expect_joined(pages, result, `page 2, line 4: "45" was kept from the foot of the page`)
+  })
+}
+
+test "joined, the first of a shared title stays as a heading" with scenarios {
+  with_tool(() => {
+    pages: List<Str> = [
+      "The Early Years\n\nThe club began with\n",
+      "2\n\nThe Early Years\n\nfourteen men.\n",
+      "The Early Years\n3\n\nThey had no boat.\n",
+    ]
+    result = """
+      The Early Years
+
+      The club began with
+      fourteen men.
+
+      They had no boat.
+
+      """
+    expect_joined(
+      pages,
+      result,
+      `page 2, line 3: the running title "The Early Years" was dropped from 2 pages`,
+    )
+  })
+}
+
+test "joined, a misread title stays" with scenarios {
+  with_tool(() => {
+    pages: List<Str> = [
+      "A History\nby Ann Hale\n",
+      "The club was founded by men from\nthe tannery, who\n",
+      "\n",
+      "4 OUR CLUB\n\nrowed on Sundays. They bought\n",
+      "5 OUR CLUD\n\na boat.\n",
+      "6 OUR CLUB\n\nIt sank.\n",
+    ]
+    result = """
+      A History
+      by Ann Hale
+
+      The club was founded by men from
+      the tannery, who
+      rowed on Sundays. They bought
+
+      5 OUR CLUD
+
+      a boat.
+
+      It sank.
+
+      """
+    expect_joined(
+      pages,
+      result,
+      `page 4, line 1: the running title "OUR CLUB" was dropped from 2 pages`,
+    )
+  })
+}
+
+test "joined, a note's words are mended across pages" with scenarios {
+  with_tool(() => {
+    pages: List<Str> = [
+      "The club began.1 It had\n\n__________\n1 Minutes, kept by the first sec-\n",
+      "a shed.2\n\n__________\nretary and later by the trea-\nsurer of the club.\n2 Accounts.\n",
+    ]
+    result = """
+      The club began.[^1] It had
+      a shed.[^2]
+
+      [^1]: Minutes, kept by the first secretary
+          and later by the treasurer
+          of the club.
+
+      [^2]: Accounts.
+
+      """
+    expect_joined(pages, result, `page 2, line 4: "trea-surer" was joined as "treasurer"`)
+  })
+}
+
+test "joined, a title with a marker stays" with scenarios {
+  with_tool(() => {
+    pages: List<Str> = [
+      "The Season1\n\nThe club won.\n\n1 Minutes.\n",
+      "The Season2\n\nThe club lost.\n\n2 Accounts.\n",
+    ]
+    result = """
+      The Season[^1]
+
+      The club won.
+
+      The Season[^2]
+
+      The club lost.
+
+      [^1]: Minutes.
+
+      [^2]: Accounts.
+
+      """
+    expect_joined(pages, result, `0 without a marker`)
+  })
+}
