@@ -66,7 +66,8 @@
   be a small Roman numeral, as in `xii PREFACE`. With a number at both ends, either may keep pace.
 - Lines are compared as they were scanned, apart from the white space at their ends. One with a
   linked marker counts toward dropping the others.
-- A title that's dropped for being shared is listed whole, even if it has a number in it.
+- A title that's dropped for being shared is listed whole, even if it has a number in it. The list
+  quotes a run of white space as one space, as it does elsewhere.
 - `Hale's` and `1920s` aren't words of small letters. The commas in a row of linked markers are set
   aside with them, so `club.1,2` ends a sentence.
 - Blank lines part paragraphs, and one is written between them. Lines lose the white space at their
