@@ -1,4 +1,7 @@
+import unicode
+import ./helpers { marked_lines, marked_prose, scans_from }
 import ./lines { Span }
+import ./plain_join { broken_book }
 import ./report
 
 // A | stands for a page break.
@@ -205,4 +208,73 @@ test "a note's words are mended too, and listed where they were scanned" {
     `page 2, line 5: "trea-surer" was joined as "treasurer"`,
     `page 3, line 3: "boat-house" was joined as "boathouse"`,
   ]
+}
+
+// Checks that `after` has the characters of `before`, in order, and the same numbers. Only white
+// space may differ, and a hyphen that ends a line after a letter may be missing.
+fn expect_kept(before: Str, after: Str) {
+  var left = after.char_list().filter(c => not c.is_space()).reversed()
+  for line in before.lines() {
+    printed = line.char_list().filter(c => not c.is_space())
+    for at, c in printed {
+      if left.last() == c {
+        _ = left.pop()
+      } else {
+        expect c == '-' and at == printed.size - 1 and unicode.is_letter(printed[at - 1])
+      }
+    }
+  }
+
+  expect left == []
+  expect numbers_in(after) == numbers_in(before)
+}
+
+fn numbers_in(text: Str) -> List<Str> {
+  unicode.split_where(text, c => not c.is_digit()).filter(run => not run.is_empty())
+}
+
+test "whatever is scanned, no word, number or marker is lost in silence" (seed: u32) {
+  for scan in scans_from(seed) + [broken_book(seed)] {
+    pages = book.link([scan])
+    whole = join(pages)
+    titles = whole.remarks.filter_map(remark => {
+      if remark.guess is :dropped_title(title, _) { title } else { none }
+    })
+
+    var leaves = pages.map(page => Leaf.of(page)), prose = "", footers = List<Text>()
+    _ = margins.strip(edit leaves)
+    for position, page in pages {
+      kept = (leaves[position].prose + leaves[position].footer).map(line => line.number)
+      var printed = marked_prose(page, note => "⟦{note.id()}⟧").lines().map(line => "{line}")
+      printed.grow_to(page.footer_line - 1, "")
+      for index, line in printed + page.footer.lines().map(line => "{line}") {
+        if line.is_blank() { continue }
+        if not kept.has(index + 1) {
+          is_bare = unicode.split_where(
+            line,
+            c => unicode.is_letter(c) and c is not 'i' | 'v' | 'x',
+          ).size == 1
+          expect not line.contains("⟦") and (is_bare or titles.any(title => line.contains(title)))
+        } else if index < printed.size {
+          prose.add("{line}\n")
+        } else {
+          footers.push(unicode.trim(line))
+        }
+      }
+    }
+
+    var joined_prose = "", joined_footers = List<Text>()
+    for paragraph in whole.paragraphs {
+      text = marked_lines(pages, paragraph, note => "⟦{note.id()}⟧")
+      is_footer = paragraph[0].number >= pages[paragraph[0].page - 1].footer_line
+      if is_footer { joined_footers.push(text) } else { joined_prose.add("{text}\n") }
+    }
+
+    expect_kept(prose, joined_prose)
+    expect joined_footers == footers
+    footnotes = pages.flat_map(page => page.footnotes)
+    expect whole.notes.map(note => pages[note.page - 1].footnotes[note.footnote].id())
+      == footnotes.map(each => each.id())
+    for index, footnote in footnotes { expect_kept(footnote.note.text, whole.notes[index].text) }
+  }
 }
