@@ -45,8 +45,13 @@ const max_carried_bytes = 100
 
 // `broken` is a paragraph or a note.
 pub fn mend(broken: [Line], spellings: Spellings, edit guesses: List<GuessedWord>) -> List<Line> {
+  // Only white space and hyphens change, and each marker keeps its place among the letters.
+  claim lines.ink(result) == lines.ink(broken)
+
   var mended = List<Line>(), open: Half? = none
-  for line in broken {
+  for at, line in broken {
+    invariant lines.ink(mended) == lines.ink(broken[..at])
+
     var rest = copy line
     if open is some(first) and words.starts_lower(line.opening()) {
       second = words.next_word(line.opening())

@@ -75,10 +75,30 @@ pub fn join(pages: [Page]) -> Joined {
 pub fn Endnote.unattached_heading(self) -> Text { "Note without a marker (page {@page})" }
 
 fn flow(leaves: [Leaf]) -> List<Paragraph> {
+  // Every line of prose that isn't blank is in one paragraph, in order, and so is every footer
+  // line.
+  claim result.flat_map(each => each.lines)
+    == leaves.flat_map(leaf => leaf.prose.filter(line => not line.is_blank()))
+  claim result.flat_map(each => each.footers) == leaves.flat_map(leaf => leaf.footer)
+
   var paragraphs: List<Paragraph> = [Paragraph {}], is_mid_sentence = false
-  for leaf in leaves {
+  for position, leaf in leaves {
+    invariant paragraphs.size > 0
+    invariant paragraphs.flat_map(each => each.lines)
+      == leaves[..position].flat_map(done => done.prose.filter(line => not line.is_blank()))
+    invariant paragraphs.flat_map(each => each.footers)
+      == leaves[..position].flat_map(done => done.footer)
+
+    spec before = paragraphs
+    runs = leaf.prose.split_where(line => line.is_blank())
+    proof splitting_paragraphs(leaf.prose)
     var is_first = true
-    for run in leaf.prose.split_where(line => line.is_blank()) {
+    for index, run in runs {
+      invariant paragraphs.size > 0
+      invariant paragraphs.flat_map(each => each.lines)
+        == before.flat_map(each => each.lines) + runs[..index].flat_map(each => each)
+      invariant paragraphs.flat_map(each => each.footers) == before.flat_map(each => each.footers)
+
       if run.is_empty() { continue }
       if is_first and paragraphs.size > 1 and continues(run, is_mid_sentence) {
         paragraphs[paragraphs.size - 1].lines.extend(run)
@@ -99,4 +119,14 @@ fn flow(leaves: [Leaf]) -> List<Paragraph> {
 // Whether a page's first paragraph carries on from the page before. A line alone may be a heading.
 fn continues(paragraph: [Line], is_mid_sentence: Bool) -> Bool {
   words.starts_lower(paragraph[0].opening()) or paragraph.size >= 2 and is_mid_sentence
+}
+
+proof fn splitting_paragraphs(prose: [Line]) {
+  claim prose.split_where(line => line.is_blank()).flat_map(run => run)
+    == prose.filter(line => not line.is_blank())
+  decreases prose.size
+
+  if prose.find_where(line => line.is_blank()) is some(end) {
+    splitting_paragraphs(prose[end + 1..])
+  }
 }

@@ -1,7 +1,10 @@
 // The lines of a linked page, which remember where they were scanned and can be moved about with
 // their markers.
+part proofs/lines
+
 import unicode
-import ./book { Footnote, Page }
+import ./book { Footnote, Page, RunOn }
+import ./spacing { text_ink }
 import ./words
 
 // The marker of `pages[page - 1].footnotes[footnote]`.
@@ -14,8 +17,13 @@ pub type Span = words(Text) | marker(Marker)
 pub data Line { page: Int, number: Int, spans: List<Span> = [] }
 
 pub fn of_prose(page: Page) -> List<Line> {
+  claim ink(result) == page.pieces().flat_map(piece => piece_ink(piece, page.number))
+
   var lines: List<Line> = [Line { page: page.number, number: 1 }]
-  for piece in page.pieces() {
+  pieces = page.pieces()
+  for at, piece in pieces {
+    invariant ink(lines) == pieces[..at].flat_map(done => piece_ink(done, page.number))
+
     match piece {
       :words(text) => add_text(edit lines, text)
       :marker(scanned, footnote) =>
@@ -29,6 +37,8 @@ pub fn of_prose(page: Page) -> List<Line> {
 
 // The lines of a text with no markers, which starts on line `number` of `page`.
 pub fn of_text(text: Str, page: Int, number: Int) -> List<Line> {
+  claim ink(result) == text_ink(text)
+
   var lines: List<Line> = [Line { page, number }]
   add_text(edit lines, text)
   for edit line in lines { line.trim() }
@@ -37,32 +47,59 @@ pub fn of_text(text: Str, page: Int, number: Int) -> List<Line> {
 
 // The lines of a note that starts on `page`, and may have run on to later ones.
 pub fn of_note(footnote: Footnote, page: Int) -> List<Line> {
-  var parts = List<List<Line>>(), text: Str = footnote.note.text
-  for later in reverse footnote.continued_on {
-    parts.push(of_text(text[later.start..], later.page, later.line))
-    text = text[..later.start].trim_suffix("\n")
+  claim ink(result) == text_ink(footnote.note.text)
+
+  text = footnote.note.text
+  var lines = List<Line>(), part = RunOn { page, line: footnote.note.text_line, start: 0 }
+  for next in footnote.continued_on {
+    invariant part.start <= text.size
+      and text.is_boundary(part.start)
+      and ink(lines) == text_ink(text[..part.start])
+
+    proof if part.start <= next.start <= text.size and text.is_boundary(next.start) {
+      spacing.cutting_ink(text[..next.start], part.start)
+    }
+
+    lines += of_text(words.trim_end(text[part.start..next.start]), part.page, part.line)
+    part = next
   }
 
-  parts.push(of_text(text, page, footnote.note.text_line))
-  parts.reversed().flat_map(part => part)
+  proof spacing.cutting_ink(text, part.start)
+  lines + of_text(text[part.start..], part.page, part.line)
 }
 
 // Carries on the last of `lines`, and adds a line for each line break.
 fn add_text(edit lines: List<Line>, text: Str) {
-  for index, part in text.split('\n').list() {
+  claim ink(lines) == ink(old lines) + text_ink(text)
+
+  parts = text.split('\n').list()
+  proof spacing.splitting_ink(text)
+  proof flat_map_same(parts, each => text_ink(each), text.bytes.parts('\n'), each => text_ink(each))
+  for index, part in parts {
+    invariant ink(lines) == ink(old lines) + parts[..index].flat_map(each => text_ink(each))
+
     if index > 0 {
       above = lines[lines.size - 1]
       lines.push(Line { page: above.page, number: above.number + 1 })
     }
 
+    prove ink(lines) == ink(old lines) + parts[..index].flat_map(each => text_ink(each))
     if not part.is_empty() { lines[lines.size - 1].spans.push(:words(part)) }
   }
 }
 
 fn Line.trim(edit self) {
+  claim spans_ink(@spans) == spans_ink(old @spans)
+
   if @spans is [:words(text)] and text.is_blank() { @spans.clear() }
+  prove spans_ink(@spans) == spans_ink(old @spans)
   if @spans.first() is some(:words(text)) { @spans[0] = :words(words.trim_start(text)) }
+
+  prove spans_ink(@spans) == spans_ink(old @spans)
   if @spans.last() is some(:words(text)) { @spans[@spans.size - 1] = :words(words.trim_end(text)) }
+
+  prove spans_ink(@spans) == spans_ink(old @spans)
+  proof filter_flat_map(@spans, span => span is not :words(""), span => span_ink(span))
   @spans.retain(span => span is not :words(""))
 }
 
@@ -110,15 +147,30 @@ pub fn end_mid_sentence(lines: [Line]) -> Bool? {
 
 // Moves the start of `below` up to this line, which ends in a hyphen.
 pub fn Line.pull_up(edit self, edit below: Line, keeps_hyphen: Bool) {
-  if not keeps_hyphen {
-    :words(text) = edit @spans[@spans.size - 1] else panic("the line ends in a hyphen")
-    _ = text.pop()
-  }
+  claim spans_ink(@spans) + spans_ink(below.spans)
+    == spans_ink(old @spans) + spans_ink(old below.spans)
 
-  for span in below.take_start() { @add(span) }
+  if not keeps_hyphen { @drop_hyphen() }
+  start = below.take_start()
+  spec before = spans_ink(@spans)
+  for at, span in start {
+    invariant spans_ink(@spans) == before + spans_ink(start[..at])
+
+    @add(span)
+  }
+}
+
+fn Line.drop_hyphen(edit self) {
+  claim spans_ink(@spans) == spans_ink(old @spans)
+
+  :words(text) = edit @spans[@spans.size - 1] else panic("a broken line ends in words")
+  stem = words.without_hyphen(text) else panic("a broken line ends in a hyphen")
+  text.truncate(stem.size)
 }
 
 fn Line.add(edit self, span: Span) {
+  claim spans_ink(@spans) == spans_ink(old @spans) + span_ink(span)
+
   if span is :words(more) and edit @spans.last() is some(:words(text)) {
     text.add(more)
   } else {
@@ -129,12 +181,17 @@ fn Line.add(edit self, span: Span) {
 // Takes out what comes before its first space. A space before a marker doesn't count, so that no
 // marker is parted from its word.
 fn Line.take_start(edit self) -> List<Span> {
+  claim spans_ink(result) + spans_ink(@spans) == spans_ink(old @spans)
+
   for index, span in copy @spans {
     :words(text) = span else continue
     (start, spaced) = unicode.split_prefix_where(text, c => not c.is_space())
     rest = words.trim_start(spaced)
     if rest.is_empty() { continue }
 
+    proof spacing.cutting_ink(text, start.size)
+    prove span_ink(span) == text_ink(start) + text_ink(rest)
+    prove identical(@spans, @spans[..index] + [span] + @spans[index + 1..])
     var taken = copy @spans[..index]
     if not start.is_empty() { taken.push(:words(start)) }
     @spans = [Span.words(rest)] + @spans[index + 1..]

@@ -128,3 +128,29 @@ proof fn listing_lines(text: [u8]) {
     if end > 0 and text[end - 1] == '\r' { trimming_end([], text[..end], end - 1) }
   }
 }
+
+// Whether a code point is neither white space nor a hyphen.
+pub spec fn is_ink(code: Int) -> Bool {
+  not is_blank_char(code) and code is not 0x2d | 0xad | 0x2010 | 0x2011
+}
+
+pub spec fn text_ink(text: [u8]) -> List<Int> { utf8_chars(text).filter(code => is_ink(code)) }
+
+pub proof fn cutting_ink(text: [u8], at: Int) {
+  require is_utf8(text) and text.is_boundary(at)
+  claim text_ink(text) == text_ink(text[..at]) + text_ink(text[at..])
+
+  utf8_chars_cut(text, at)
+}
+
+pub proof fn splitting_ink(text: [u8]) {
+  require is_utf8(text)
+  claim text.parts('\n').flat_map(part => text_ink(part)) == text_ink(text)
+  decreases text.size
+
+  end = text.find_or_end('\n')
+  if end < text.size {
+    utf8_chars_around(text, end, code => is_ink(code))
+    splitting_ink(text[end + 1..])
+  }
+}

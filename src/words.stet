@@ -1,5 +1,6 @@
 // What the program knows about English words, and how it finds the words next to a number.
 import unicode
+import ./spacing { text_ink }
 
 // The letters that `text` ends with, which may be none.
 pub fn last_word(text: Str) -> Str { unicode.split_suffix_where(text, c => is_letter(c)).1 }
@@ -10,8 +11,20 @@ pub fn next_word(text: Str) -> Str {
 }
 
 // Str's own trimming leaves no-break, thin and em spaces, which are common next to numbers.
-pub fn trim_start(text: Str) -> Str { unicode.split_prefix_where(text, c => c.is_space()).1 }
-pub fn trim_end(text: Str) -> Str { unicode.split_suffix_where(text, c => c.is_space()).0 }
+pub fn trim_start(text: Str) -> Str {
+  claim text_ink(result) == text_ink(text)
+
+  unicode.split_prefix_where(text, c => c.is_space()).1
+}
+
+pub fn trim_end(text: Str) -> Str {
+  claim text_ink(result) == text_ink(text)
+
+  trimmed = unicode.split_suffix_where(text, c => c.is_space()).0
+  prove every code in utf8_chars(text[trimmed.size..]) { is_blank_char(code) }
+  proof spacing.cutting_ink(text, trimmed.size)
+  trimmed
+}
 
 // Any of those, or a plain space, but not a tab or a line break.
 pub fn is_word_space(c: Char) -> Bool { c is ' ' | '\u{a0}' | '\u{2000}'..='\u{200a}' | '\u{202f}' }
@@ -45,8 +58,13 @@ pub fn is_hyphen(c: Char) -> Bool { c is '-' | '\u{ad}' | '\u{2010}' | '\u{2011}
 
 // Returns none unless `text` ends with a hyphen.
 pub fn without_hyphen(text: Str) -> Str? {
+  claim if result is some(stem) { text.starts_with(stem) and text_ink(stem) == text_ink(text) }
+
   var rest = text
-  if is_hyphen(try rest.next_back()) { rest } else { none }
+  last = try rest.next_back()
+  proof spacing.cutting_ink(text, rest.size)
+  prove utf8_chars(text[rest.size..]) == [Int(last)]
+  if is_hyphen(last) { rest } else { none }
 }
 
 // Whether `text` ends in a comma, a hyphen or a word of small letters, which "Hale's" and "1920s"
