@@ -44,6 +44,8 @@ pub fn digit(c: Char) -> Int? {
 
 // Reads `text` as a note's number, which has no leading zero.
 pub fn read(text: Str) -> Numeral? {
+  claim if result is not none { text.size > 0 }
+
   if text is "\"" | "”" { return Numeral { number: 11, spelling: :lookalike } }
   chars = text.char_list()
   if chars.is_empty() or chars.size > max_digits or digit(chars[0]) == 0 { return none }
