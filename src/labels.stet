@@ -36,9 +36,6 @@ pub fn read(line: Str) -> Label? {
   note = without_stop(rest)
   if glyphs.read(figures) is some(numeral) and is_set_off(note, numeral.spelling) {
     scanned = text[..text.size - note.size]
-    spec lead = text.size - unbracketed.size
-    prove every at in 0..lead { not text[at].is_space() }
-    prove note.size == rest.size or note.size + 1 == rest.size and not rest[0].is_space()
     return Label { scanned, number: numeral.number, opening: opening_of(words.trim_start(note)) }
   }
 

@@ -64,7 +64,6 @@ pub fn of_note(footnote: Footnote, page: Int) -> List<Line> {
     part = next
   }
 
-  proof spacing.cutting_ink(text, part.start)
   lines + of_text(text[part.start..], part.page, part.line)
 }
 

@@ -109,11 +109,6 @@ pub proof fn splitting_lines(text: Str) {
   claim words_in(text.lines()) == without_bom(text).word_list()
 
   listing_lines(without_bom(text))
-  if text.starts_with("\u{feff}") and text.size > 3 {
-    end = text.bytes.find_or_end('\n')
-    prove end >= 3 and text.bytes[3..].find_or_end('\n') == end - 3
-    prove end == text.size or text.bytes[3..][end - 2..] == text.bytes[end + 1..]
-  }
 }
 
 proof fn listing_lines(text: [u8]) {
