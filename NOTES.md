@@ -73,7 +73,8 @@
 - Blank lines part paragraphs, and one is written between them. Lines lose the white space at their
   ends. A page with no prose left ends in the paragraph before it.
 - The halves of a broken word are the runs of letters on each side of the break. They, and the
-  joined word, are looked for as whole words, in any case. A line that ends in a marker isn't joined.
+  joined word, are looked for as whole words, in any case. A line that ends in a marker isn't
+  joined.
 - A soft hyphen, U+2010 and U+2011 are hyphens too. A dash isn't.
 - A word that's broken twice is joined twice, as `com-mit` and then `commit-tee`. Only the last 100
   bytes of a first half are carried on to the next break.

@@ -52,6 +52,57 @@ in digits, with or without a full stop, before a space and a letter:
 
 Before the book's first note, N is 0. These lines change neither the result nor the totals.
 
+## Joining the pages
+With `--join`, in either format, the result is one continuous text with all the notes after it. Each
+note has the same name, marker and doubts as without it, and one with no marker names its page. On
+the web page, paragraphs flow to the column's width, and each note shows its full name, such as
+`2-3`.
+
+    tmp/main sample/ashby.txt --join --out tmp/ashby.md
+
+**Page numbers and running titles** are looked for in a page's footer, in its first line of prose,
+and in its second if either of those two is a bare page number (`12`, `- 12 -`, `xii`). Two numbers
+keep pace if they differ just as their pages' positions do. These are dropped, unless they have a
+linked marker:
+- a title with a number at either end (`12 OUR CLUB`), if another page has that title with a number
+  that keeps pace;
+- a bare page number that keeps pace with another page's, bare or in such a title;
+- any other line, bare numbers aside, that three pages or more share. If the first is at a page's
+  top, it stays as a heading, unless the page before ends in mid-sentence.
+
+A footer line that stays becomes a paragraph, after the one in which its page ends.
+
+**A page's first paragraph** continues the last one before it if it starts with a small letter, or
+if it has two lines or more and the page before ends in mid-sentence: in a comma, a hyphen or a word
+of small letters, linked markers aside. Pages with no prose left are passed over.
+
+**A broken word** is mended where a line of a paragraph or a note ends in a letter and a hyphen, and
+the next starts with a small letter. The hyphen stays if the book has those halves with a hyphen
+between them. Otherwise it goes, which is a guess unless the book has the joined word.
+
+The list gains each dropped title, each guessed word and each footer line that stays, after the
+other lines for their page. Pages and lines are those of the scan.
+
+    page 2, line 1: the running title "OUR CLUB" was dropped from 3 pages
+    page 2, line 3: "boat-house" was joined as "boathouse"
+    page 2, line 9: "45" was kept from the foot of the page
+
+These are rules of thumb, with limits of their own:
+- A misread title or page number stays, and so does a title with no number on fewer than three
+  pages, or a title's second line. At a page's top it isn't listed, and it may cut a sentence in two
+  or be run into it.
+- Real text can look like a title. `CHAPTER 1` and `CHAPTER 2` at the tops of two pages in a row are
+  dropped, and so is a heading such as `Results` after the first of three. Both are listed. A bare
+  number that happens to keep pace, such as a year or a chapter's, is dropped and isn't listed.
+- A sentence stays cut if its page ends in a name, a figure or a semicolon and the next doesn't
+  start with a small letter, or if the rest is one line that doesn't. A paragraph that a page cuts
+  between two sentences stays cut too. A two-line heading after a page that ends in a small word is
+  run in.
+- `well-known` loses its hyphen if it's only ever broken there, which is listed. If the book has
+  both `re-form` and `reform`, the hyphen stays, which isn't. `Anglo-` and `French`, or `1921-` and
+  `22`, stay on two lines, and show with a space between them.
+- Only blank lines part paragraphs, so indented paragraphs, verse and tables flow together.
+
 ## Limits
 - Some numbers look just like markers, and may be linked as sure if the page has a note with that
   number and no other marker for it: `Played:3`, `Smith,3`, `League2`, `they had,3 or 4`,
@@ -74,24 +125,30 @@ Proved, for every input on which the command doesn't crash:
   before it. No two notes in a book have the same name.
 - **A note has at most one marker,** no two notes share one, and a page's markers are in the same
   order as its notes. Every attached marker reaches the program's own pass mark. The pieces that the
-  prose is cut into for writing add up to exactly that prose, with one marker for each attached note.
+  prose is cut into for writing add up to exactly that prose, with one marker for each attached
+  note.
 - Given a page's table of weights, the search finds an increasing sequence that no other outweighs.
-- **Every note is either judged sure or has a line on the list.** It's never judged sure if it has no
-  marker, if its score was marked down, or if its marker or its label was illegible or was read as a
-  different number than the note's.
+- **Every note is either judged sure or has a line on the list.** It's never judged sure if it has
+  no marker, if its score was marked down, or if its marker or its label was illegible or was read
+  as a different number than the note's.
+- **Three steps of joining keep the text.** Cutting prose, footers and notes into lines, gathering
+  lines into paragraphs, and mending broken words each keep every character and marker that they're
+  given, once and in order, apart from white space and hyphens. Footer lines keep their order
+  among themselves.
 - **Nothing is written until all the input has been read,** and `--out` and `--report` only if they
   were found to differ from every scan that it read by name. They're compared once, before each scan
   is read. This doesn't cover the shell's `>`, or another program that moves files meanwhile.
 
-The proofs about the text stop at the linked pages and the list's lines. They don't say that the
-page was divided in the right places, or that a marker is the one that the author meant. A program
-that found no notes, or linked none, would meet them too.
+The proofs about the text stop at the linked pages, those steps and the list's lines. They don't say
+that the page was divided in the right places, or that a marker is the one that the author meant. A
+program that found no notes, linked none or mended no word would meet them too.
 
 Only tested:
 - Finding the notes, their labels and the footers, and the scores and doubts themselves. These are
   rules of thumb for English prose. They were tried on made-up pages, not on real scans.
 - That the links follow the sequence that the search found, and that a match is listed if another
-  sequence is about as good. The rivals are compared with a search of every sequence, on small pages.
+  sequence is about as good. The rivals are compared with a search of every sequence, on small
+  pages.
 - That years and quantities aren't markers, on drawn years, sums of money, measures, times and
   references. The forms that can't be told apart are under Limits.
 - That a row of numbers is linked just where one number would be, on drawn rows.
@@ -102,6 +159,10 @@ Only tested:
   generated books, a match that's left off has to be the note's own number, clear of other figures.
 - That overlooked notes are listed, with their pages and lines. On generated books, the list is
   compared with a plain version of the rule.
+- Which lines and hyphens `--join` drops, where it joins, what it lists, and its steps taken
+  together. On generated books it's compared with a plain version of the rules, and checked to lose
+  nothing else and to run no numbers together. Both formats are read back, and the web page's links
+  and doubts are compared with those that it has without `--join`.
 - That an output never overwrites a file that's given as standard input.
-- Size: 5,000 full pages (15 MB) take under 3 seconds. Junk from a border or a picture, such as
-  100,000 quotation marks or 20,000 bullets, takes well under a second.
+- Size: 5,000 full pages (15 MB) take under 3 seconds, joined or not. Junk from a border or a
+  picture, such as 100,000 quotation marks or 20,000 bullets, takes well under a second.
