@@ -1,12 +1,13 @@
 # Notes
 
 ## Open questions
-- With `--join`, may a bare page number keep pace with a title that only one page has, as in `11`
-  and then `12 OUR CLUB`? For now both stay, since that line could as well be `12 men rowed`.
+- With `--stand-ins`, where does a stand-in go if a later note on its page has a marker? The end of
+  the prose, which the ticket asks for, would break rule 1 and SPEC.md's "in reading order". For now
+  it goes just before that marker: `It began. It grew.[^1][^2] It shut.`
 
 ## Rules that must always hold
 1. A note is attached to at most one marker, no two notes share a marker, and the markers come in
-   the same order as their notes.
+   the same order as their notes. That goes for stand-ins too.
 2. No note is lost, and no two have the same name. One with no convincing marker is still in the
    result, and is reported.
 3. Digits that aren't chosen as markers remain exactly as they were scanned, and so do the words
@@ -20,6 +21,9 @@
    character of the prose and of each note, white space aside, appears once and in order, and no two
    numbers run together. A line with a linked marker is never dropped.
 9. With or without `--join`, each note has the same name, the same marker and the same doubts.
+10. A stand-in takes the place of no scanned character, and every marker that's found without
+    `--stand-ins` stays where it is, with the same note.
+11. A note with a stand-in keeps its line on the list, and the totals count it as without a marker.
 
 ## Other rules
 - A numbered paragraph at the bottom of a page is taken as a note, and reported, if its number could
@@ -41,7 +45,7 @@
 - Of two equally good markers the earlier is taken. A match is listed as doubtful if any sequence
   that's about as good gives its note another marker, or its marker another note.
 - A note's own number may be corrected from its neighbors and the markers. The match is then
-  doubtful. A note with no marker keeps its number as scanned.
+  doubtful. A note with no marker keeps its number as scanned, unless it has a stand-in.
 - A note that runs on to the foot of the next page is moved back to its start, and that's listed.
   More than a paragraph is moved only from below a rule, and if the page cut a sentence before a
   small letter.
@@ -64,6 +68,8 @@
 ## Other rules for `--join`
 - `Page 12` is a bare page number too. A title has a letter in it. Its number may be stuck to it, or
   be a small Roman numeral, as in `xii PREFACE`. With a number at both ends, either may keep pace.
+- A bare page number doesn't keep pace with a title that only one page has, as in `11` and then
+  `12 OUR CLUB`. Both stay.
 - Lines are compared as they were scanned, apart from the white space at their ends. One with a
   linked marker counts toward dropping the others.
 - A title that's dropped for being shared is listed whole, even if it has a number in it. The list
@@ -80,3 +86,11 @@
   bytes of a first half are carried on to the next break.
 - On the joined web page, a marker still shows just its number, and the title is the first line that
   was kept.
+
+## Other rules for `--stand-ins`
+- A word is whatever stands between white space, unless it's invisible. So a stand-in follows `1921`
+  or `* * *`, and passes over `1921-` or a lone `-`. Hyphens are the same as for `--join`.
+- It never passes over a marker, even one in a word that ends in a hyphen: `It grew.[^1][^2]Then-`.
+- A comma that only stand-ins follow isn't part of a row of markers. So for `--join`, a page that
+  ends in `Ames[^1],[^2]` is still in mid-sentence.
+- On the web page, a stand-in shows its note's number, as a marker does.
