@@ -318,3 +318,13 @@ test "joined, a title with a marker stays" with scenarios {
     expect_joined(pages, result, `0 without a marker`)
   })
 }
+
+test "joined, a bare number doesn't keep pace with a title that one page has" with scenarios {
+  with_tool(() => {
+    expect_joined(
+      ["The club began.\n\n11\n", "12 OUR CLUB\n\nIt grew.\n"],
+      "The club began.\n\n11\n\n12 OUR CLUB\n\nIt grew.\n",
+      `page 1, line 3: "11" was kept from the foot of the page`,
+    )
+  })
+}
