@@ -8,13 +8,20 @@ import ./matching
 import ./quotes { OpenQuotes }
 import ./spacing
 import ./vocabulary { Vocabulary }
+import ./words
 
 pub data Footnote {
   note: Note,
   chapter: Int,  // Counts from 1, and goes up each time that the numbers start again.
   marker: Reading?,
+  stand_in: Size? = none,          // Where the prose leads to it, though it has no marker.
   candidates: List<Size>,          // The page's places that might really be its marker, in order.
   continued_on: List<RunOn> = [],  // The later pages that some of its text was moved from.
+}
+
+// The bytes of the prose that its marker or its stand-in takes the place of.
+fn Footnote.extent(self) -> (Size, Size)? {
+  if @marker is some(marker) { (marker.start, marker.end) } else { @stand_in.map(at => (at, at)) }
 }
 
 // A note's text from byte `start` on was moved from this page and line.
@@ -50,7 +57,8 @@ pub type Page {
     if footnote.marker is some(marker) { matching.suits(marker, footnote.note.number) }
   }
 
-// A stretch of a page's prose. `footnote` is an index into the page's footnotes.
+// A stretch of a page's prose. `footnote` is an index into the page's footnotes. A stand-in is a
+// marker with nothing scanned.
 pub type Piece = words(Str) | marker(scanned: Str, footnote: Size)
 
 spec fn footnote_words(footnotes: [Footnote]) -> List<List<u8>> {
@@ -184,6 +192,17 @@ fn Page.continue_last_note(edit self, text: Str, page: Int, line: Int) -> Footno
   footnote
 }
 
+// Gives each note with no marker a stand-in, if the prose has a word to put one after. It goes at
+// the end, or just before the next note's marker, since markers keep the order of their notes.
+pub fn Page.add_stand_ins(edit self) {
+  marked_end = @footnotes.last_where(each => each.marker is not none)?.marker?.end else 0
+  var at: Size = marked_end + words.through_last_whole_word(@prose[marked_end..]).size
+  if at == 0 { return }
+  for edit footnote in reverse @footnotes {
+    if footnote.marker is some(marker) { at = marker.start } else { footnote.stand_in = at }
+  }
+}
+
 const form_feed = '\u{c}'
 
 // The pages between the form feeds, with plain line endings. Blank text after the last isn't a
@@ -241,15 +260,15 @@ spec fn scanned_bytes(piece: Piece) -> [u8] {
   }
 }
 
-// Cuts the prose at its markers.
+// Cuts the prose at its markers and stand-ins.
 pub fn Page.pieces(self) -> List<Piece> {
   // Together the pieces are exactly the prose.
   claim result.flat_map(piece => scanned_bytes(piece)) == @prose.bytes
 
-  // An attached note has one marker among them, and any other has none.
+  // A note with a marker or a stand-in has one marker among them, and any other has none.
   claim every note in 0..@footnotes.size {
     result.count(piece => piece is :marker(_, of) and of == note)
-      == if @footnotes[note].marker is none { 0 } else { 1 }
+      == if @footnotes[note].extent() is none { 0 } else { 1 }
   }
 
   var pieces = List<Piece>(), done: Size = 0
@@ -258,13 +277,13 @@ pub fn Page.pieces(self) -> List<Piece> {
       and pieces.flat_map(piece => scanned_bytes(piece)) == @prose.bytes[..done]
     invariant every note in 0..@footnotes.size {
       pieces.count(piece => piece is :marker(_, of) and of == note)
-        == if note >= index or @footnotes[note].marker is none { 0 } else { 1 }
+        == if note >= index or @footnotes[note].extent() is none { 0 } else { 1 }
     }
 
-    marker = footnote.marker else continue
-    pieces.push(:words(@prose[done..marker.start]))
-    pieces.push(:marker(@prose[marker.start..marker.end], index))
-    done = marker.end
+    (start, end) = footnote.extent() else continue
+    pieces.push(:words(@prose[done..start]))
+    pieces.push(:marker(@prose[start..end], index))
+    done = end
   }
 
   pieces.push(:words(@prose[done..]))

@@ -140,11 +140,18 @@ pub fn damaged_book(seed: u32) -> Text {
 // Each generated test of a whole book tries both kinds.
 pub fn scans_from(seed: u32) -> List<Text> { [jumble(seed), damaged_book(seed)] }
 
-// The page's prose with `shown(footnote)` in place of each marker. It doesn't use `Page.pieces`,
-// since the writers do.
+pub fn with_stand_ins(scan: Str) -> List<Page> {
+  var pages = book.link([scan])
+  for edit page in pages { page.add_stand_ins() }
+  pages
+}
+
+// The page's prose with `shown(footnote)` for each marker and stand-in. It doesn't use
+// `Page.pieces`, since the writers do.
 pub fn marked_prose(page: Page, shown: fn(Footnote) -> Text) -> Text {
   var text = copy page.prose
   for footnote in reverse page.footnotes {
+    if footnote.stand_in is some(at) { text.insert(at, shown(footnote)) }
     marker = footnote.marker else continue
     text = text[..marker.start] + shown(footnote) + text[marker.end..]
   }

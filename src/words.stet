@@ -67,6 +67,18 @@ pub fn without_hyphen(text: Str) -> Str? {
   if is_hyphen(last) { rest } else { none }
 }
 
+// `text` as far as its last word that doesn't end in a hyphen. Only white space parts these words.
+pub fn through_last_whole_word(text: Str) -> Str {
+  var rest = text
+  loop {
+    rest = trim_end(rest)
+    (before, word) = unicode.split_suffix_where(rest, c => not c.is_space())
+    is_whole = not word.is_blank() and without_hyphen(word) is none
+    if is_whole or rest.is_empty() { return rest }
+    rest = before
+  }
+}
+
 // Whether `text` ends in a comma, a hyphen or a word of small letters, which "Hale's" and "1920s"
 // aren't.
 pub fn ends_mid_sentence(text: Str) -> Bool {
