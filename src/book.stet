@@ -203,6 +203,9 @@ pub fn Page.add_stand_ins(edit self) {
   }
 }
 
+// What opens a note that has a stand-in.
+pub fn Page.stand_in_warning(self) -> Text { "Marker not found (page {@number})" }
+
 const form_feed = '\u{c}'
 
 // The pages between the form feeds, with plain line endings. Blank text after the last isn't a

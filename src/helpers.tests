@@ -146,6 +146,11 @@ pub fn with_stand_ins(scan: Str) -> List<Page> {
   pages
 }
 
+// The books that the writers are tried on, each with and without stand-ins.
+pub fn books_from(seed: u32) -> List<List<Page>> {
+  scans_from(seed).flat_map(scan => [book.link([scan]), with_stand_ins(scan)])
+}
+
 // The page's prose with `shown(footnote)` for each marker and stand-in. It doesn't use
 // `Page.pieces`, since the writers do.
 pub fn marked_prose(page: Page, shown: fn(Footnote) -> Text) -> Text {

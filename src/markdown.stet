@@ -9,7 +9,7 @@ pub fn render(pages: [Page]) -> Text {
   for page in pages {
     blocks.push(escape_line_starts(prose(page)))
     for footnote in page.footnotes {
-      blocks.push(note(footnote, footnote.note.text, "Note without a marker"))
+      blocks.push(note(page, footnote, footnote.note.text, "Note without a marker"))
     }
 
     blocks.push(escape(page.footer))
@@ -24,7 +24,8 @@ pub fn render_joined(pages: [Page], whole: Joined) -> Text {
   })
 
   notes = whole.notes.map(each => {
-    note(pages[each.page - 1].footnotes[each.footnote], each.text, each.unattached_heading())
+    page = pages[each.page - 1]
+    note(page, page.footnotes[each.footnote], each.text, each.unattached_heading())
   })
 
   document(paragraphs + notes)
@@ -66,14 +67,16 @@ fn add_words(edit text: Text, words: Str) {
 
 fn reference(footnote: Footnote) -> Text { "[^{footnote.id()}]" }
 
-// A renderer drops a footnote that nothing refers to, so a note with no marker is a quotation.
-fn note(footnote: Footnote, text: Str, unattached_heading: Str) -> Text {
-  if footnote.marker is none {
+// A renderer drops a footnote that nothing refers to, so a note with neither a marker nor a
+// stand-in is a quotation.
+fn note(page: Page, footnote: Footnote, text: Str, unattached_heading: Str) -> Text {
+  if footnote.marker is none and footnote.stand_in is none {
     labeled = escape("{footnote.note.label.scanned} {text}")
     return "> **{unattached_heading}:** {prefix_later_lines(labeled, "> ")}"
   }
 
-  "{reference(footnote)}: {prefix_later_lines(escape(text), "    ")}"
+  warning: Text = if footnote.stand_in is none { "" } else { "**{page.stand_in_warning()}:** " }
+  "{reference(footnote)}: {prefix_later_lines(warning + escape(text), "    ")}"
 }
 
 fn prefix_later_lines(text: Str, prefix: Str) -> Text {

@@ -1,5 +1,5 @@
 import html
-import ./helpers { jumble, marked_lines, marked_prose, scans_from }
+import ./helpers { books_from, jumble, marked_lines, marked_prose, with_stand_ins }
 
 fn rendered(scan: Str) -> Text { render(book.link([scan])) }
 
@@ -11,6 +11,11 @@ test "a marker becomes a reference, and its note a definition" {
 test "a note with no marker stays visible, with its number as scanned" {
   expect rendered("It began.\n\n1. Ann,\nand Bob.")
     == "It began.\n\n> **Note without a marker:** 1\\. Ann,\n> and Bob.\n"
+}
+
+test "a note with a stand-in is a footnote that opens with a warning" {
+  expect render(with_stand_ins("Preface.\u{c}It began.\n\n1. Ann *Hale*,\nand Bob."))
+    == "Preface.\n\nIt began.[^1]\n\n[^1]: **Marker not found (page 2):** Ann \\*Hale\\*,\n    and Bob.\n"
 }
 
 test "an indented paragraph doesn't become code" {
@@ -103,8 +108,8 @@ test "whatever is scanned, only the markers and the labels of their notes change
   expect ink(text.replace("\\", "")) == ink(scan)
 }
 
-// A paragraph as a reader sees it. `home` is "page", a footnote's id, or "no marker" and any page
-// that the note names. A reference is shown as ⟦id⟧.
+// A paragraph as a reader sees it. `home` is "page", a footnote's id and any warning, or "no
+// marker" and any page that the note names. A reference is shown as ⟦id⟧.
 data Paragraph { home: Text, lines: List<Text> }
 
 const unattached_lead = "> **Note without a marker"
@@ -117,6 +122,9 @@ fn read_back(markdown: Str) -> List<Paragraph> {
     var content = line
     if line.strip_prefix("[^")?.cut_text("]: ") is some((id, some(rest))) {
       (home, content, opens_paragraph) = (id, rest, true)
+      if rest.strip_prefix("**")?.cut_text(":** ") is some((warning, some(after))) {
+        (home, content) = ("{id}, {warning}", after)
+      }
     } else if line.strip_prefix(unattached_lead)?.cut_text(":** ") is some((page, some(rest)))
         and opens_paragraph {
       (home, content) = ("no marker{page}", rest)
@@ -179,17 +187,21 @@ fn paragraphs_of(home: Str, text: Str) -> List<Paragraph> {
   runs.map(run => Paragraph { home, lines: run })
 }
 
+fn home_of(footnote: Footnote, page: Int) -> Text {
+  if footnote.stand_in is none { return footnote.id() }
+  "{footnote.id()}, Marker not found (page {page})"
+}
+
 test "a reader sees each line as it was, in its place, and each note by its name" (seed: u32) {
-  for scan in scans_from(seed) {
-    pages = book.link([scan])
+  for pages in books_from(seed) {
     var expected = List<Paragraph>()
     for page in pages {
       expected += paragraphs_of("page", marked_prose(page, footnote => "⟦{footnote.id()}⟧"))
       for footnote in page.footnotes {
-        expected += if footnote.marker is none {
+        expected += if footnote.marker is none and footnote.stand_in is none {
           paragraphs_of("no marker", "{footnote.note.label.scanned} {footnote.note.text}")
         } else {
-          paragraphs_of(footnote.id(), footnote.note.text)
+          paragraphs_of(home_of(footnote, page.number), footnote.note.text)
         }
       }
 
@@ -201,8 +213,7 @@ test "a reader sees each line as it was, in its place, and each note by its name
 }
 
 test "a reader sees each joined line in its place, and then each note by its name" (seed: u32) {
-  for scan in scans_from(seed) {
-    pages = book.link([scan])
+  for pages in books_from(seed) {
     whole = joined.join(pages)
     var expected = List<Paragraph>()
     for paragraph in whole.paragraphs {
@@ -211,11 +222,11 @@ test "a reader sees each joined line in its place, and then each note by its nam
 
     for endnote in whole.notes {
       footnote = pages[endnote.page - 1].footnotes[endnote.footnote]
-      expected += if footnote.marker is none {
+      expected += if footnote.marker is none and footnote.stand_in is none {
         text = "{footnote.note.label.scanned} {endnote.text}"
         paragraphs_of("no marker (page {endnote.page})", text)
       } else {
-        paragraphs_of(footnote.id(), endnote.text)
+        paragraphs_of(home_of(footnote, endnote.page), endnote.text)
       }
     }
 
