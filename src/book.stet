@@ -19,6 +19,9 @@ pub data Footnote {
   continued_on: List<RunOn> = [],  // The later pages that some of its text was moved from.
 }
 
+// Whether a marker or a stand-in leads to it.
+pub fn Footnote.is_linked(self) -> Bool { @extent() is not none }
+
 // The bytes of the prose that its marker or its stand-in takes the place of.
 fn Footnote.extent(self) -> (Size, Size)? {
   if @marker is some(marker) { (marker.start, marker.end) } else { @stand_in.map(at => (at, at)) }

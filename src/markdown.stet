@@ -70,7 +70,7 @@ fn reference(footnote: Footnote) -> Text { "[^{footnote.id()}]" }
 // A renderer drops a footnote that nothing refers to, so a note with neither a marker nor a
 // stand-in is a quotation.
 fn note(page: Page, footnote: Footnote, text: Str, unattached_heading: Str) -> Text {
-  if footnote.marker is none and footnote.stand_in is none {
+  if not footnote.is_linked() {
     labeled = escape("{footnote.note.label.scanned} {text}")
     return "> **{unattached_heading}:** {prefix_later_lines(labeled, "> ")}"
   }

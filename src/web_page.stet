@@ -91,14 +91,14 @@ fn marker_html(page: Page, index: Size) -> Html {
 fn note_html(page: Page, index: Size) -> Html {
   footnote = page.footnotes[index]
   (id, note) = (footnote.id(), footnote.note)
-  if footnote.marker is not none { return linked_note(page, index, "{note.number}", note.text) }
+  if footnote.is_linked() { return linked_note(page, index, "{note.number}", note.text) }
   "<p id='note-{id}'>{note.label.scanned} {note.text} <mark>No marker was found.</mark></p>"
 }
 
 fn endnote_html(page: Page, note: Endnote) -> Html {
   footnote = page.footnotes[note.footnote]
   id = footnote.id()
-  if footnote.marker is not none { return linked_note(page, note.footnote, id, note.text) }
+  if footnote.is_linked() { return linked_note(page, note.footnote, id, note.text) }
   remark: Html = "<mark>{note.unattached_heading()}:</mark>"
   "<p id='note-{id}'>{id} {remark} {footnote.note.label.scanned} {note.text}</p>"
 }
@@ -106,9 +106,11 @@ fn endnote_html(page: Page, note: Endnote) -> Html {
 fn linked_note(page: Page, index: Size, name: Str, text: Str) -> Html {
   id = page.footnotes[index].id()
   link: Html = "<a href='#marker-{id}'>{name}</a>"
-  :doubtful(concerns) =
-    review.verdict(page, index) else return "<p id='note-{id}'>{link} {text}</p>"
+  body: Html = match review.verdict(page, index) {
+    :sure => "{text}"
+    :doubtful(concerns) => "{text} <mark>Check the marker: {report.reasons(page, concerns)}.</mark>"
+    :no_marker => "<mark>{page.stand_in_warning()}:</mark> {text}"
+  }
 
-  reasons = report.reasons(page, concerns)
-  "<p id='note-{id}'>{link} {text} <mark>Check the marker: {reasons}.</mark></p>"
+  "<p id='note-{id}'>{link} {body}</p>"
 }

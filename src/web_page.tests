@@ -1,5 +1,5 @@
 import html
-import ./helpers { marked_lines, marked_prose, scans_from }
+import ./helpers { books_from, marked_lines, marked_prose, with_stand_ins }
 
 fn rendered(scan: Str) -> Text { render(book.link([scan])) }
 
@@ -14,6 +14,14 @@ test "a doubtful marker and a note with none stand out" {
   expect html.contains("It began.<sup class='doubtful'>")
   expect html.contains("Ann. <mark>Check the marker: it was scanned as something other than digits")
   expect html.contains("<p id='note-2'>2. Bob. <mark>No marker was found.</mark></p>")
+}
+
+test "a stand-in and its note link to each other, and it and the warning stand out" {
+  pages = with_stand_ins("Preface.\u{c}It began.\n\n1 Ann <b>.")
+  html = each(render(pages), render_joined(pages, joined.join(pages)))
+  expect html.contains("It began.<sup class='doubtful'><a id='marker-1' href='#note-1'>1</a></sup>")
+  warning = "<mark>Marker not found (page 2):</mark>"
+  expect html.contains("<p id='note-1'><a href='#marker-1'>1</a> {warning} Ann &lt;b&gt;.</p>")
 }
 
 test "scanned text can't add markup" {
@@ -68,14 +76,17 @@ fn read_back(document: Str) -> List<Section> {
 fn expected_note(page: Page, index: Size) -> Text {
   footnote = page.footnotes[index]
   (id, note) = (footnote.id(), footnote.note)
+  if footnote.stand_in is not none {
+    return "note-{id}: ⟦#marker-{id}|{note.number}⟧  {note.text}"
+  }
+
   lead = if footnote.marker is none { note.label.scanned } else { "⟦#marker-{id}|{note.number}⟧" }
   space_before_remark = if review.verdict(page, index) is :sure { "" } else { " " }
   "note-{id}: {lead} {note.text}{space_before_remark}"
 }
 
 test "a reader sees each page's prose, notes and footer exactly as they were" (seed: u32) {
-  for scan in scans_from(seed) {
-    pages = book.link([scan])
+  for pages in books_from(seed) {
     expected = pages.map(page => Section {
       prose: marked_prose(page, footnote => "⟦#note-{footnote.id()}|{footnote.note.number}⟧"),
       notes: List.filled_by(page.footnotes.size, index => expected_note(page, index)),
@@ -88,19 +99,21 @@ test "a reader sees each page's prose, notes and footer exactly as they were" (s
 
 // This one follows the links as a browser would, and doesn't look at how notes are named.
 test "each marker leads to its own note, which leads back to it" (seed: u32) {
-  for scan in scans_from(seed) {
-    pages = book.link([scan])
+  for pages in books_from(seed) {
     tags = tags_of(render(pages))
     ids = tags.filter_map(tag => tag.attribute("id"))
     expect Set.of(ids.map(id => "{id}")).size == ids.size
 
     markers = tags.filter(tag => tag.name() == "a" and tag.attribute("id") is not none)
-    attached = pages.flat_map(page => page.footnotes.filter(each => each.marker is not none))
+    footnotes = pages.flat_map(page => page.footnotes)
+    attached = footnotes.filter(each => each.marker is not none or each.stand_in is not none)
     expect markers.size == attached.size
     for index, marker in markers {
       back_link = tags[target_of(marker, tags) + 1]
       expect tags[target_of(back_link, tags)] == marker
-      expect tags[target_of(marker, tags) + 2].text.trim() == attached[index].note.text
+      warning_tags = if attached[index].stand_in is none { 0 } else { 2 }
+      expect tags[target_of(marker, tags) + 2 + warning_tags].text.trim()
+        == attached[index].note.text
     }
   }
 }
@@ -111,13 +124,14 @@ fn target_of(link: Tag, tags: [Tag]) -> Size {
 }
 
 test "just the matches that need checking stand out, at the marker and at the note" (seed: u32) {
-  pages = book.link([helpers.damaged_book(seed)])
+  scan = helpers.damaged_book(seed)
+  pages = if each(false, true) { with_stand_ins(scan) } else { book.link([scan]) }
   var classes = List<Text?>(), has_remarks = List<Bool>()
   for page in pages {
     for index in 0..page.footnotes.size {
       verdict = review.verdict(page, index)
       has_remarks.push(verdict is not :sure)
-      if verdict is not :no_marker {
+      if verdict is not :no_marker or page.footnotes[index].stand_in is not none {
         classes.push(if verdict is :sure { "sure" } else { "doubtful" })
       }
     }
@@ -167,8 +181,7 @@ fn read_paragraphs(document: Str) -> List<Text> {
 }
 
 test "a reader sees each joined paragraph, and then each note" (seed: u32) {
-  for scan in scans_from(seed) {
-    pages = book.link([scan])
+  for pages in books_from(seed) {
     whole = joined.join(pages)
     var expected = whole.paragraphs.map(paragraph => {
       "prose: " + marked_lines(pages, paragraph, each => "⟦#note-{each.id()}|{each.note.number}⟧")
@@ -181,6 +194,8 @@ test "a reader sees each joined paragraph, and then each note" (seed: u32) {
       expected.push(match review.verdict(page, endnote.footnote) {
         :sure => "note-{id}: ⟦#marker-{id}|{id}⟧ {endnote.text}"
         :doubtful(_) => "note-{id}: ⟦#marker-{id}|{id}⟧ {endnote.text} "
+        :no_marker if footnote.stand_in is not none =>
+          "note-{id}: ⟦#marker-{id}|{id}⟧  {endnote.text}"
         :no_marker => "note-{id}: {id}  {footnote.note.label.scanned} {endnote.text}"
       })
     }
@@ -199,7 +214,8 @@ fn links_and_doubts(document: Str) -> (List<Text>, List<Text>) {
     } else if id.starts_with("note-") or tag.name() == "a" {
       notes.push(tag.source)
     } else if tag.name() == "mark" {
-      notes.push(if tag.text.starts_with("Check") { tag.text } else { "no marker" })
+      is_linked = tag.text.starts_with("Check") or tag.text.starts_with("Marker not found")
+      notes.push(if is_linked { tag.text } else { "no marker" })
     }
   }
 
@@ -207,7 +223,8 @@ fn links_and_doubts(document: Str) -> (List<Text>, List<Text>) {
 }
 
 test "joining changes no link and no doubt" (seed: u32) {
-  for scan in scans_from(seed) {
-    expect links_and_doubts(rendered_joined(scan)) == links_and_doubts(rendered(scan))
+  for pages in books_from(seed) {
+    whole = joined.join(pages)
+    expect links_and_doubts(render_joined(pages, whole)) == links_and_doubts(render(pages))
   }
 }
