@@ -1,5 +1,5 @@
 import unicode
-import ./helpers { marked_lines, marked_prose, scans_from }
+import ./helpers { marked_lines, marked_prose, scans_from, with_stand_ins }
 import ./lines { Span }
 import ./plain_join { broken_book }
 import ./report
@@ -8,8 +8,13 @@ import ./report
 fn linked(scan: Str) -> List<Page> { book.link([scan.replace("|", "\u{c}")]) }
 
 // The paragraphs, with each marker shown as <scanned>.
-fn joined(scan: Str) -> Text {
-  paragraphs = join(linked(scan)).paragraphs
+fn joined(scan: Str) -> Text { outline(linked(scan)) }
+
+// The same, with <> for each stand-in.
+fn stood_in(scan: Str) -> Text { outline(with_stand_ins(scan.replace("|", "\u{c}"))) }
+
+fn outline(pages: [Page]) -> Text {
+  paragraphs = join(pages).paragraphs
   paragraphs.map(paragraph => paragraph.map(line => shown(line.spans)).join("\n")).join("\n\n")
 }
 
@@ -210,6 +215,23 @@ test "a note's words are mended too, and listed where they were scanned" {
   ]
 }
 
+test "a line with a stand-in is never dropped, and still counts toward dropping the others" {
+  expect stood_in("4 CLUB\n____\n1 Ann.|5 CLUB\nTwo.") == "4 CLUB<>\n\nTwo."
+}
+
+test "a stand-in moves up with the end of a broken word" {
+  expect stood_in("A boat-\nhouse.\n\n1 Ann.") == "A boathouse.<>"
+  expect stood_in("A boat-\nhouse com-\n\n1 Ann.|mittee.") == "A boathouse<>\ncommittee."
+}
+
+test "a stand-in doesn't change whether its page ends in mid-sentence" {
+  notes = "\n\n1 Ann.\n2 Bob.\n3 Cy.|Mr Ames\nrowed."
+  expect stood_in("It met{notes}") == "It met<><><>\nMr Ames\nrowed."
+  expect stood_in("It met.{notes}") == "It met.<><><>\n\nMr Ames\nrowed."
+  expect stood_in("It met Hale¹,{notes}") == "It met Hale<¹>,<><>\nMr Ames\nrowed."
+  expect stood_in("It met.¹,³{notes}") == "It met.<¹>,<><³>\n\nMr Ames\nrowed."
+}
+
 // Checks that `after` has the characters of `before`, in order, and the same numbers. Only white
 // space may differ, and a hyphen that ends a line after a letter may be missing.
 fn expect_kept(before: Str, after: Str) {
@@ -234,8 +256,9 @@ fn numbers_in(text: Str) -> List<Str> {
 }
 
 test "whatever is scanned, no word, number or marker is lost in silence" (seed: u32) {
+  has_stand_ins = each(false, true)
   for scan in scans_from(seed) + [broken_book(seed)] {
-    pages = book.link([scan])
+    pages = if has_stand_ins { with_stand_ins(scan) } else { book.link([scan]) }
     whole = join(pages)
     titles = whole.remarks.filter_map(remark => {
       if remark.guess is :dropped_title(title, _) { title } else { none }

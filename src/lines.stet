@@ -7,7 +7,7 @@ import ./book { Footnote, Page, RunOn }
 import ./spacing { text_ink }
 import ./words
 
-// The marker of `pages[page - 1].footnotes[footnote]`.
+// The marker of `pages[page - 1].footnotes[footnote]`, or its stand-in, which has nothing scanned.
 pub data Marker { page: Int, footnote: Size, scanned: Text }
 
 pub type Span = words(Text) | marker(Marker)
@@ -128,14 +128,17 @@ pub fn Line.closing(self) -> Str {
 }
 
 // The words that it ends with, or that come before the marker or the row of them at its end.
+// No comma was printed to part a stand-in from a marker, so one there is the sentence's own.
 fn Line.closing_before_markers(self) -> Str {
   for index, span in reverse @spans {
     :words(text) = span else continue
-    if text != "," or index == @spans.size - 1 { return text }
+    if text != "," or @spans[index + 1..].all(later => later.is_stand_in()) { return text }
   }
 
   ""
 }
+
+fn Span.is_stand_in(self) -> Bool { self is :marker(marker) and marker.scanned.is_empty() }
 
 // Whether the last of `lines` that isn't blank ends in mid-sentence. It's none if they're all
 // blank.

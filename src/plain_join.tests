@@ -1,21 +1,24 @@
 // Checks joining against a slow, plain version of its rules.
 import random
 import ./book { Page }
-import ./helpers { marked_lines, marked_prose }
+import ./helpers { marked_lines, marked_prose, with_stand_ins }
 import ./joined
 import ./report
 
 // In the parts of a made-up book, # is the page's number, % any number and @ the next note's.
+// A ~ is a marker that was lost.
 const tops: List<Text> = [
   "", "", "#\n", "- # -\n\n", "# OUR CLUB\n\n", "OUR CLUB #\n", "% OUR CLUB\n", "OUR CLUB\n\n",
   "#\n\nOUR CLUB\n", "\nOUR CLUB\n%\n", "The Season@\n\n", "ii\n", "iii OUR CLUB\n", "our club\n",
+  "# OUR CLUB~\n\n",
 ]
 
 const starts: List<Text> = ["It had", "  it had", "house", "house.@ It", "yard,", "% men", "Mr"]
 const middles: List<Text> = ["", "", " a boat.@", " a Boat-House", "  a boatyard", " 19%"]
 
 const ends: List<Text> = [
-  "", ".", ".@", ".@,@", ",", ",@", " Ames", " boat-", " boat- ", "-", " 1920s",
+  "", ".", ".@", ".@,@", ",", ",@", " Ames", " boat-", " boat- ", "-", " 1920s", "~", " Ames@,~",
+  "~ boat-",
 ]
 
 const feet: List<Text> = [
@@ -40,8 +43,9 @@ pub fn broken_book(seed: u32) -> Text {
       template += any_of(edit rng, ["\n", "\n", "\n\n"])
     }
 
-    if template.has('@') { template += any_of(edit rng, rules) }
-    for note in 0..template.count("@") {
+    note_count = template.count("@") + template.count("~")
+    if note_count > 0 { template += any_of(edit rng, rules) }
+    for note in 0..note_count {
       template += "{next_note + note} {any_of(edit rng, note_texts)}\n"
     }
 
@@ -51,6 +55,7 @@ pub fn broken_book(seed: u32) -> Text {
         '#' => page.add_int(position + 1)
         '%' => page.add_int(rng.below(12))
         '@' => page.add_int(replace(edit next_note, next_note + 1))
+        '~' => next_note += 1
         else => page.push_char(c)
       }
     }
@@ -63,14 +68,18 @@ pub fn broken_book(seed: u32) -> Text {
 
 fn any_of(edit rng: random.Rng, parts: [Text]) -> Text { parts[rng.below(parts.size)] }
 
-// `text` has ⟦name⟧ for each marker.
+fn shown(footnote: book.Footnote) -> Text {
+  if footnote.stand_in is none { "⟦{footnote.id()}⟧" } else { "⟪{footnote.id()}⟫" }
+}
+
+// `text` has ⟦name⟧ for each marker, and ⟪name⟫ for each stand-in.
 data Row { page: Int, line: Int, scanned: Text, text: Text, is_prose: Bool }
 
 data Entry { page: Int, line: Int, message: Text }
 
 fn rows_of(page: Page, scan: Str) -> List<Row> {
   scanned = scan.lines()
-  marked = marked_prose(page, footnote => "⟦{footnote.id()}⟧").lines()
+  marked = marked_prose(page, footnote => shown(footnote)).lines()
   footer_size = page.footer.lines().count(line => not line.is_blank())
   var rows = List<Row>()
   for at, line in scanned {
@@ -155,7 +164,8 @@ fn dropped_as(row: Row, all: [Row], is_mid_sentence: Bool) -> Text? {
 fn is_small(byte: u8?) -> Bool { byte is some('a'..='z') }
 
 fn is_cut_off(text: Str) -> Bool {
-  var rest = text
+  without_stand_ins = text.split_text("⟪").map(part => part.cut_text("⟫").1 else part).join("")
+  var rest: Str = without_stand_ins
   while rest.ends_with("⟧") and rest.cut_last_text("⟦") is (before, some(_)) {
     rest = before
     if rest.ends_with("⟧,") { rest = rest.trim_suffix(",") }
@@ -227,8 +237,7 @@ fn quoted(text: Str) -> Text { "\"{text.words().list().join(" ")}\"" }
 
 data Outcome { paragraphs: List<Text>, notes: List<Text>, new_lines: List<Text> }
 
-fn plainly_joined(scan: Str) -> Outcome {
-  pages = book.link([scan])
+fn plainly_joined(scan: Str, pages: [Page]) -> Outcome {
   sheets = pages.map(page => rows_of(page, scan.split('\u{c}').list()[page.number - 1]))
   all = sheets.flat_map(rows => looked_at(rows))
   var drops = List<(Text, Row)>(), blocks = List<List<Row>>(), entries = List<Entry>()
@@ -283,9 +292,10 @@ fn page_of(line: Str) -> Int {
 
 test "the text, the notes and the list are those of the plain version" (seed: u32) {
   scan = broken_book(seed)
-  (pages, plain) = (book.link([scan]), plainly_joined(scan))
+  pages = if each(false, true) { with_stand_ins(scan) } else { book.link([scan]) }
+  plain = plainly_joined(scan, pages)
   whole = joined.join(pages)
-  expect whole.paragraphs.map(each => marked_lines(pages, each, note => "⟦{note.id()}⟧"))
+  expect whole.paragraphs.map(each => marked_lines(pages, each, note => shown(note)))
     == plain.paragraphs
   expect whole.notes.map(note => note.text) == plain.notes
 
@@ -295,7 +305,11 @@ test "the text, the notes and the list are those of the plain version" (seed: u3
 }
 
 test "the made-up books have everything that joining deals with" {
-  outcomes = List.filled_by(40, seed => plainly_joined(broken_book(u32(seed))))
+  scans = List.filled_by(40, seed => broken_book(u32(seed)))
+  outcomes = scans.flat_map(scan => {
+    [plainly_joined(scan, book.link([scan])), plainly_joined(scan, with_stand_ins(scan))]
+  })
+
   text = outcomes.flat_map(each => each.paragraphs + each.notes + each.new_lines).join("\n")
   for part in [
     "boat-house",
@@ -307,6 +321,11 @@ test "the made-up books have everything that joining deals with" {
     "dropped from 3",
     "\"our club\" was dropped",
     "The Season⟦",
+    "OUR CLUB⟪",
+    "⟧,⟪",
+    "⟫⟦",
+    "⟫ boat-house",
+    "⟫ boatyard",
     "\"OUR CLUB\" was kept",
   ] {
     expect text.contains(part)
