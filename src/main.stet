@@ -15,6 +15,7 @@ data Options {
   files: List<cli.File>,
   format: Format = :markdown,  // how to write the result
   join: Bool,                  // write one continuous text, with all the notes after it
+  stand_ins: Bool,             // give a note with no marker a stand-in on its own page
   out: cli.File?,              // write the result here, and not to standard output
   report: cli.File?,           // write the list of doubtful matches here, and not to standard error
 }
@@ -79,7 +80,11 @@ fn check_distinct(outputs: [Path]) {
 fn run(options: Options) {
   outputs = [options.out, options.report].filter_map(file => file?.path())
   check_distinct(outputs)
-  pages = book.link(read_scans(options.files, outputs))
+  var pages = book.link(read_scans(options.files, outputs))
+  if options.stand_ins {
+    for edit page in pages { page.add_stand_ins() }
+  }
+
   whole = if options.join { joined.join(pages) } else { none }
   linked = match (options.format, whole) {
     (:markdown, none) => markdown.render(pages)

@@ -103,9 +103,13 @@ test "whatever fails, the output is whole or absent" with scenarios {
   with_tool(() => check_all_or_nothing("one -o out"))
 }
 
-// Runs `--join` on the pages, and checks the whole result and one part of the list.
 fn expect_joined(pages: [Str], result: Str, listed: Str) {
-  outcome = run_command("--join", input: pages.join("\u{c}"))
+  expect_run("--join", pages, result, listed)
+}
+
+// Runs the command on the pages, and checks the whole result and one part of the list.
+fn expect_run(options: Str, pages: [Str], result: Str, listed: Str) {
+  outcome = run_command(options, input: pages.join("\u{c}"))
   expect outcome.exit_code == 0 and outcome.stdout == result
   expect outcome.stderr.contains(listed)
 }
@@ -326,5 +330,155 @@ test "joined, a bare number doesn't keep pace with a title that one page has" wi
       "The club began.\n\n11\n\n12 OUR CLUB\n\nIt grew.\n",
       `page 1, line 3: "11" was kept from the foot of the page`,
     )
+  })
+}
+
+test "a note with no marker gets a stand-in on request" with scenarios {
+  with_tool(() => {
+    pages: List<Str> = ["The club began.1 It had two boats.\n\n1 Minutes.\n2 Accounts.\n"]
+    result = """
+      The club began.[^1] It had two boats.[^2]
+
+      [^1]: Minutes.
+
+      [^2]: **Marker not found (page 1):** Accounts.
+
+      """
+    listed = `page 1, line 4: note 2 has no convincing marker: "Accounts."`
+    expect_run("--stand-ins", pages, result, listed)
+  })
+}
+
+test "several stand-ins follow a marker, above the page number" with scenarios {
+  with_tool(() => {
+    pages: List<Str> = ["The club began.1\n\n1 Minutes.\n2 Accounts.\n3 Ibid.\n\n17\n"]
+    result = """
+      The club began.[^1][^2][^3]
+
+      [^1]: Minutes.
+
+      [^2]: **Marker not found (page 1):** Accounts.
+
+      [^3]: **Marker not found (page 1):** Ibid.
+
+      17
+
+      """
+    listed = `1 page, 3 notes: 1 linked, 0 linked with doubts, 2 without a marker`
+    expect_run("--stand-ins", pages, result, listed)
+  })
+}
+
+test "a stand-in takes no quantity or year" with scenarios {
+  with_tool(() => {
+    pages: List<Str> = [
+      "The club grew.1 Each oar cost £1.2 then.\n\nIt had 2 boats in 1921\n\n1 Minutes.\n2 Accounts, kept by\nthe treasurer.\n",
+    ]
+    result = """
+      The club grew.[^1] Each oar cost £1.2 then.
+
+      It had 2 boats in 1921[^2]
+
+      [^1]: Minutes.
+
+      [^2]: **Marker not found (page 1):** Accounts, kept by
+          the treasurer.
+
+      """
+    listed = `note 2 has no convincing marker`
+    expect_run("--stand-ins", pages, result, listed)
+  })
+}
+
+test "joined, a stand-in stays where its page ended" with scenarios {
+  with_tool(() => {
+    pages: List<Str> = [
+      "The club began.1\n\n1 Minutes.\n\n11\n",
+      "The shed fell.1 The debt was paid by\n\n1 Accounts.\n2 Told by Mrs Hale.\n\n12\n",
+      "Mr Ames, who had been the first\ncaptain.3\n\n3 Ibid.\n\n13\n",
+    ]
+    result = """
+      The club began.[^1]
+
+      The shed fell.[^2-1] The debt was paid by[^2-2]
+      Mr Ames, who had been the first
+      captain.[^2-3]
+
+      [^1]: Minutes.
+
+      [^2-1]: Accounts.
+
+      [^2-2]: **Marker not found (page 2):** Told by Mrs Hale.
+
+      [^2-3]: Ibid.
+
+      """
+    listed = `page 2, line 4: note 2-2 has no convincing marker`
+    expect_run("--stand-ins --join", pages, result, listed)
+  })
+}
+
+test "joined, a word is still mended after a stand-in" with scenarios {
+  with_tool(() => {
+    pages: List<Str> = [
+      "The club began.1 It built a boat-\n\n1 Minutes.\n2 Accounts.\n",
+      "house.3 It still stands.\n\n3 Ibid.\n",
+    ]
+    result = """
+      The club began.[^1] It built a[^2] boathouse.[^3]
+      It still stands.
+
+      [^1]: Minutes.
+
+      [^2]: **Marker not found (page 1):** Accounts.
+
+      [^3]: Ibid.
+
+      """
+    listed = `page 1, line 1: "boat-house" was joined as "boathouse"`
+    expect_run("--stand-ins --join", pages, result, listed)
+  })
+}
+
+test "a page with no prose has no stand-in" with scenarios {
+  with_tool(() => {
+    pages: List<Str> = ["The club began.1\n\n1 Minutes.\n", "__________\n2 Accounts.\n"]
+    result = """
+      The club began.[^1]
+
+      [^1]: Minutes.
+
+      > **Note without a marker:** 2 Accounts.
+
+      """
+    listed = `2 pages, 2 notes: 1 linked, 0 linked with doubts, 1 without a marker`
+    expect_run("--stand-ins", pages, result, listed)
+  })
+}
+
+test "a stand-in keeps the markers in the order of their notes" with scenarios {
+  with_tool(() => {
+    pages: List<Str> = ["The club began. It grew.2 It shut.\n\n1 Minutes.\n2 Accounts.\n"]
+    result = """
+      The club began. It grew.[^1][^2] It shut.
+
+      [^1]: **Marker not found (page 1):** Minutes.
+
+      [^2]: Accounts.
+
+      """
+    listed = `1 page, 2 notes: 1 linked, 0 linked with doubts, 1 without a marker`
+    expect_run("--stand-ins", pages, result, listed)
+  })
+}
+
+test "stand-ins leave the list as it is, in either format, joined or not" with scenarios {
+  options = "-f {each("markdown", "html")}{each("", " --join")}"
+  with_tool(() => {
+    plain = run_command(options, input: sample)
+    stood_in = run_command("{options} --stand-ins", input: sample)
+    expect stood_in.exit_code == 0 and stood_in.stderr == plain.stderr
+    expect stood_in.stdout.count("Marker not found (page 2):") == 1
+    expect not plain.stdout.contains("Marker not found")
   })
 }
