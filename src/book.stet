@@ -56,6 +56,15 @@ pub type Page {
       }
     }
   }
+  // That order holds with the stand-ins among them, and only a note with no marker has one.
+  claim every later in 0..@footnotes.size {
+    every earlier in 0..later {
+      if @footnotes[earlier].extent() is some(a) and @footnotes[later].extent() is some(b) {
+        a.1 <= b.0
+      }
+    }
+  }
+  claim every footnote in @footnotes { footnote.marker is none or footnote.stand_in is none }
   claim every footnote in @footnotes {
     if footnote.marker is some(marker) { matching.suits(marker, footnote.note.number) }
   }
@@ -159,7 +168,9 @@ fn Page.new(number: Int, layout: Layout, places: [Place], previous: Footnote?) -
   for index, note in layout.notes {
     invariant footnotes.size == index and count_up_from(previous, footnotes)
     invariant every done in 0..index {
-      footnotes[done].note == layout.notes[done] and footnotes[done].marker == chosen[done]
+      footnotes[done].note == layout.notes[done]
+        and footnotes[done].marker == chosen[done]
+        and footnotes[done].stand_in is none
     }
 
     chapter = chapter_of(note, if index > 0 { footnotes[index - 1] } else { previous })
@@ -195,13 +206,42 @@ fn Page.continue_last_note(edit self, text: Str, page: Int, line: Int) -> Footno
   footnote
 }
 
+spec fn are_same_but_for_stand_ins(after: [Footnote], before: [Footnote]) -> Bool {
+  after.size == before.size and every index, footnote in after {
+    identical(footnote, Footnote { ..before[index], stand_in: footnote.stand_in })
+  }
+}
+
 // Gives each note with no marker a stand-in, if the prose has a word to put one after. It goes at
 // the end, or just before the next note's marker, since markers keep the order of their notes.
 pub fn Page.add_stand_ins(edit self) {
+  // Nothing else changes, so each marker stays where it is, with the same note.
+  claim identical(self, Page { ..old self, footnotes: @footnotes })
+  claim are_same_but_for_stand_ins(@footnotes, old @footnotes)
+
+  // No note is left out, if the page has a marker or a word to put a stand-in after.
+  claim if @footnotes.any(each => each.marker is not none)
+      or words.through_last_whole_word(@prose).size > 0 {
+    every footnote in @footnotes { footnote.is_linked() }
+  }
+
   marked_end = @footnotes.last_where(each => each.marker is not none)?.marker?.end else 0
   var at: Size = marked_end + words.through_last_whole_word(@prose[marked_end..]).size
   if at == 0 { return }
-  for edit footnote in reverse @footnotes {
+  for index in reverse 0..@footnotes.size {
+    invariant are_same_but_for_stand_ins(@footnotes, old @footnotes)
+    invariant every footnote in @footnotes { footnote.marker is none or footnote.stand_in is none }
+    invariant every earlier in 0..index {
+      if @footnotes[earlier].marker is some(marker) { marker.end <= at }
+    }
+
+    invariant every later in index..@footnotes.size {
+      @footnotes[later].extent() is some(b)
+        and at <= b.0
+        and every earlier in index..later { @footnotes[earlier].extent() is some(a) and a.1 <= b.0 }
+    }
+
+    edit footnote = @footnotes[index]
     if footnote.marker is some(marker) { at = marker.start } else { footnote.stand_in = at }
   }
 }
