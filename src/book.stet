@@ -24,6 +24,14 @@ pub fn Footnote.is_linked(self) -> Bool { @extent() is not none }
 
 // The bytes of the prose that its marker or its stand-in takes the place of.
 fn Footnote.extent(self) -> (Size, Size)? {
+  claim (result is none) == (@marker is none and @stand_in is none)
+  claim if result is some((start, end)) {
+    match @marker {
+      some(marker) => start == marker.start and end == marker.end
+      none => start == end and @stand_in == start  // A stand-in replaces nothing.
+    }
+  }
+
   if @marker is some(marker) { (marker.start, marker.end) } else { @stand_in.map(at => (at, at)) }
 }
 
