@@ -63,7 +63,7 @@ the web page, paragraphs flow to the column's width, and each note shows its ful
 **Page numbers and running titles** are looked for in a page's footer, in its first line of prose,
 and in its second if either of those two is a bare page number (`12`, `- 12 -`, `xii`). Two numbers
 keep pace if they differ just as their pages' positions do. These are dropped, unless they have a
-linked marker:
+linked marker or a stand-in:
 - a title with a number at either end (`12 OUR CLUB`), if another page has that title with a number
   that keeps pace;
 - a bare page number that keeps pace with another page's, bare or in such a title;
@@ -103,11 +103,39 @@ These are rules of thumb, with limits of their own:
   `22`, stay on two lines, and show with a space between them.
 - Only blank lines part paragraphs, so indented paragraphs, verse and tables flow together.
 
+## Stand-ins
+A note with no convincing marker comes out as a quotation. With `--stand-ins`, in either format,
+joined or not, it gets a stand-in marker on its own page. It's then a footnote like any other, with
+the same name, and opens with a warning that counts pages as the list does.
+
+    $ printf 'The club began.1 It had two boats.\n\n1 Minutes.\n2 Accounts.\n' | tmp/main --stand-ins
+    The club began.[^1] It had two boats.[^2]
+
+    [^1]: Minutes.
+
+    [^2]: **Marker not found (page 1):** Accounts.
+    page 1, line 4: note 2 has no convincing marker: "Accounts."
+    1 page, 2 notes: 1 linked, 0 linked with doubts, 1 without a marker
+
+- A stand-in goes at the end of the prose, hard against the last word and any punctuation or marker
+  after it. Last words that end in a hyphen are passed over, so that `--join` can still mend them.
+- If a later note on the page has a marker, the stand-in goes just before that marker, so that the
+  markers stay in the order of their notes: `It grew.[^1][^2] It shut.`
+- Several stand-ins follow one another with nothing between them. If the page has no word to put one
+  after, the note is written as it is without the option.
+
+A stand-in replaces nothing and moves no marker. Its note keeps its line on the list, and the totals
+count it as without a marker. On the web page, the two link to each other, and the stand-in and the
+warning are highlighted. For joining, a stand-in counts as a linked marker, so a running title or a
+page number stays if it was the only place for one.
+
 ## Limits
 - Some numbers look just like markers, and may be linked as sure if the page has a note with that
   number and no other marker for it: `Played:3`, `Smith,3`, `League2`, `they had,3 or 4`,
   `raised199,200`, and `1760.5 (a mile)`, since 1500 to 2099 is taken for a year.
 - A marker has to be on its note's page. Otherwise the note is kept and reported.
+- A stand-in shows its note's page, and not the sentence that the note belongs to. Such a note goes
+  by its name, so if its own number was misread, neither the result nor the list shows how.
 - The rule for overlooked notes doesn't see a note whose own number is illegible.
 - Notes stop at 999, since four digits are a year. Note 1000 is listed by that rule, but not linked.
 - A number alone on a page's last line is its page number, even if it ends a note (`p.` and `45`).
@@ -125,12 +153,16 @@ Proved, for every input on which the command doesn't crash:
   before it. No two notes in a book have the same name.
 - **A note has at most one marker,** no two notes share one, and a page's markers are in the same
   order as its notes. Every attached marker reaches the program's own pass mark. The pieces that the
-  prose is cut into for writing add up to exactly that prose, with one marker for each attached
-  note.
+  prose is cut into for writing add up to exactly that prose, with one marker or stand-in for each
+  note that has one.
+- **Adding stand-ins changes nothing else on a page,** so every marker stays where it is, with the
+  same note. A stand-in replaces no character, only a note with no marker has one, and a page's
+  markers and stand-ins together are in the order of its notes. If the page has a marker, or a word
+  was found to put a stand-in after, no note is left out. Finding that word is only tested.
 - Given a page's table of weights, the search finds an increasing sequence that no other outweighs.
 - **Every note is either judged sure or has a line on the list.** It's never judged sure if it has
-  no marker, if its score was marked down, or if its marker or its label was illegible or was read
-  as a different number than the note's.
+  no marker, even with a stand-in, if its score was marked down, or if its marker or its label was
+  illegible or was read as a different number than the note's.
 - **Three steps of joining keep the text.** Cutting prose, footers and notes into lines, gathering
   lines into paragraphs, and mending broken words each keep every character and marker that they're
   given, once and in order, apart from white space and hyphens. Footer lines keep their order
@@ -163,6 +195,10 @@ Only tested:
   together. On generated books it's compared with a plain version of the rules, and checked to lose
   nothing else and to run no numbers together. Both formats are read back, and the web page's links
   and doubts are compared with those that it has without `--join`.
+- Just where a stand-in goes, and that the list and its totals stay the same. On generated books,
+  the places are compared with a plain version of the rule. Both formats are read back with
+  stand-ins too, and joining is compared with its plain version.
 - That an output never overwrites a file that's given as standard input.
-- Size: 5,000 full pages (15 MB) take under 3 seconds, joined or not. Junk from a border or a
-  picture, such as 100,000 quotation marks or 20,000 bullets, takes well under a second.
+- Size: 5,000 full pages (15 MB) take under 3 seconds, joined or not, and with stand-ins or
+  without. Junk from a border or a picture, such as 100,000 quotation marks or 20,000 bullets, takes
+  well under a second.
