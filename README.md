@@ -145,35 +145,37 @@ page number stays if it was the only place for one.
 
 ## What's proved, and what's only tested
 Proved, for every input on which the command doesn't crash:
-- **Linking keeps the text.** Each page's prose, printer's rule, run-on text, notes and footer, read
-  from the top down, have the words and numbers that were scanned, in order, with none run together.
-  Only the white space between them may differ. What's dropped is lines of dashes, underscores,
-  equals signs and blanks, a byte-order mark, and a blank end of a file.
-- **Every note that was found is kept,** with its label, and run-on text is added to the note just
+- **Dividing a page loses no word.** Its prose, notes and footer, with the rest of any note from the
+  page before, have the words and numbers that were scanned, in order, and none run together. Only
+  white space, a byte-order mark and lines of dashes, underscores or equals signs may go.
+- **Every note that was found is kept,** and text that's taken to run on goes to the note just
   before it. No two notes in a book have the same name.
 - **A note has at most one marker,** no two notes share one, and a page's markers are in the same
-  order as its notes. Every attached marker reaches the program's own pass mark. The pieces that the
-  prose is cut into for writing add up to exactly that prose, with one marker or stand-in for each
-  note that has one.
-- **Adding stand-ins changes nothing else on a page,** so every marker stays where it is, with the
-  same note. A stand-in replaces no character, only a note with no marker has one, and a page's
-  markers and stand-ins together are in the order of its notes. If the page has a marker, or a word
-  was found to put a stand-in after, no note is left out. Finding that word is only tested.
-- Given a page's table of weights, the search finds an increasing sequence that no other outweighs.
+  order as its notes. Every marker reaches the program's own pass mark.
+- **The search finds the best sequence:** for the scores that it's given, no other choice of markers
+  in reading order has a higher total.
 - **Every note is either judged sure or has a line on the list.** It's never judged sure if it has
-  no marker, even with a stand-in, if its score was marked down, or if its marker or its label was
-  illegible or was read as a different number than the note's.
-- **Three steps of joining keep the text.** Cutting prose, footers and notes into lines, gathering
-  lines into paragraphs, and mending broken words each keep every character and marker that they're
-  given, once and in order, apart from white space and hyphens. Footer lines keep their order
-  among themselves.
-- **Nothing is written until all the input has been read,** and `--out` and `--report` only if they
-  were found to differ from every scan that it read by name. They're compared once, before each scan
-  is read. This doesn't cover the shell's `>`, or another program that moves files meanwhile.
+  no marker, even with a stand-in, if its score was marked down, or if its marker or its own number
+  was illegible or had to be corrected.
+- **Adding stand-ins changes nothing else on a page,** so every marker stays where it is, with the
+  same note. Only a note with no marker gets one. It replaces no character of the prose, and keeps
+  to the order of the notes. If the page has a marker, or a word was found to put a stand-in after,
+  every such note gets one.
+- **Cutting the prose at its markers loses none of it,** and gives one marker or stand-in for each
+  note that has one. That the cuts fall just at the markers is only tested.
+- **Three steps of `--join` lose nothing but white space and hyphens.** They are cutting the text
+  into lines, gathering lines into paragraphs, and mending broken words. Each keeps every other
+  character and every marker, once and in order, except that footer lines may move. Dropping titles
+  and page numbers is a fourth step, which is only tested.
+- **`--out` and `--report` don't overwrite a scan that's read by name.** Both are compared with each
+  scan before it's read, and are only written after the step that reads the scans. This doesn't
+  cover a pipe, the shell's `>`, or another program that moves files meanwhile.
 
-The proofs about the text stop at the linked pages, those steps and the list's lines. They don't say
-that the page was divided in the right places, or that a marker is the one that the author meant. A
-program that found no notes, linked none or mended no word would meet them too.
+The proofs don't say that a page was divided in the right places, or that a marker is the one that
+the author meant. So prose can end up in a note, or part of a note in a footer that `--join` drops
+(REVIEWS.md has examples). A program that found no notes, linked none or mended no word would meet
+them too. Nor do they cover writing the result, where a footnote's name takes the place of its
+scanned number and its marker.
 
 Only tested:
 - Finding the notes, their labels and the footers, and the scores and doubts themselves. These are
@@ -198,7 +200,8 @@ Only tested:
 - Just where a stand-in goes, and that the list and its totals stay the same. On generated books,
   the places are compared with a plain version of the rule. Both formats are read back with
   stand-ins too, and joining is compared with its plain version.
-- That an output never overwrites a file that's given as standard input.
+- That every file that's named is read, and that an output never overwrites a file that's given as
+  standard input with `<`.
 - Size: 5,000 full pages (15 MB) take under 3 seconds, joined or not, and with stand-ins or
   without. Junk from a border or a picture, such as 100,000 quotation marks or 20,000 bullets, takes
   well under a second.
