@@ -73,3 +73,101 @@ Each was seen, with exit code 0. README.md names all but the last three, at leas
   unlisted: `'It began.1\n\n________\n1 Minutes, kept by\n\f\fIt grew.2\n\n________\nthe secretary.\n2 Ann.\n'`.
 - **If a form feed is lost,** the next page's prose can join the last note, unlisted:
   `'It began.1\n\n________\n1 Minutes.\n\nIt had a good year.\n\nIt sold the boat.\n'`.
+
+## 2027-01-09, second review, at e16685d
+The code hasn't changed since the review above, so this one looked elsewhere. Tried with the built
+program: styles of running title and page number, numbers that a line break puts at the start of a
+line, spaced quotation marks, tables, notes in two columns, corrections with raised digits, and 23
+ways of naming the files. Also 60-page books built from a known answer, in 40 layouts, with their
+notes compared with the real ones. Large books with no page breaks or blank lines, endnotes, and a
+note that runs on for 3,000 pages each took under 2 seconds. Nothing crashed. Again, no browser,
+Markdown renderer or real scan was to hand.
+
+### Bugs, worst first
+Each input is an argument for `printf`, to pipe into tmp/main. The numbers go on from those above.
+
+**4. With a running title such as `12 OUR CLUB`, whole notes are missed, and `--join` deletes them.**
+
+    '12 OUR CLUB\n\nIt won.1\n\n1 Club archive\n\fOUR CLUB 13\n\nIt lost.2\n\n2 Club archive\n'
+
+- Right: two linked notes, as there are if the two top lines are left out. NOTES.md says that such a
+  last line isn't a title if "it could be the next note on every one of them", and that no note is
+  lost. The page's heading is the one that README.md gives as its example.
+- Got: `0 notes`. With `--join`, the result is just `It won.1` and `It lost.2`, and the list says
+  `the running title "Club archive" was dropped from 2 pages`. It names the markers as unused, but
+  not if they were misread as `l` and `Z`.
+- The notes needn't be the same: `1 Annual Report, 1921` and `2 Annual Report, 1925` are missed too,
+  though `--join` keeps those as prose. Of 20 generated books with this heading, whose notes came
+  from eight sources and had no full stops, 6 had notes missed. Without the heading, none had.
+
+**5. A running title at the foot is taken for a note, and can take a real note's marker as sure.**
+
+    'It began.1\n\n1 Minutes.\n\n1 Ashby F.C.\n\fIt grew.2\n\n2 Accounts.\n\n2 Ashby F.C.\n\fIt shut.3\n\n3 Letter.\n\n3 Ashby F.C.\n'
+    'It began.24\n\n24 Ann.\n\n25 Years of Rowing\n\fIt grew.25\n\n25 Bob.\n\n25 Years of Rowing\n'
+    'It began.1\n\n1 Minutes.\n\nAshby F.C.\n\fIt grew.2\n\n2 Accounts.\n\nAshby F.C.\n\fIt shut.3\n\n3 Letter.\n\nAshby F.C.\n'
+
+- Right: each page's last line is its title, and each marker leads to the note above that line. The
+  first input's titles keep pace with the pages, as NOTES.md asks, and the first and third both come
+  out right with `Ashby FC`. In the second, the same line ends both pages, below their real notes.
+- Got, in the first: `It grew.[^2-2]` leads to `Ashby F.C.`, as a sure match. `2 Accounts.` stays in
+  the prose, and the list has no line for page 2. The other two titles become notes as well.
+- In the second: `It grew.[^2-25]` leads to `Years of Rowing`, as a sure match. `25 Bob.` stays in
+  the prose, and isn't listed.
+- In the third: every note ends in `Ashby F.C.`, even with `--join`, and nothing is listed.
+  `OUR CLUB.` does the same. README.md's limit is only for a title that one page has.
+- With the first kind of title and no rule above the notes, all of 20 generated books lost notes,
+  155 of 1,761 between them. With `Our Club` as the title, they lost none.
+
+**6. A page reference that's broken after `p.` becomes a note, and `--stand-ins` deletes its number.**
+
+    'It began.1\n\n1 Ashby Gazette, p.\n4. See also Hale.\n\fIt grew.2\n\n2 Accounts.\n'
+
+- Right: two notes, and the first is `Ashby Gazette, p. 4. See also Hale.` No note ends in `p.`, the
+  page has no marker 4, and note 2 comes next. It's like bug 3, but needs no misread and no
+  particular number. README.md's limit is only for a number that's alone on a page's last line.
+- Got: note 1 stops at `p.`, and `See also Hale.` is note 4, listed as having no marker. The real
+  note 2 starts a new chapter as `2-2`. With `--stand-ins`, the citation's page shows only as the
+  name `[^4]`.
+- It can be silent. Here marker 2 leads to `See also Hale.`, with the real note as its second line,
+  and the list has only `2 linked, 0 linked with doubts`:
+
+      'It began.1 It grew.2\n\n1 Ashby Gazette, p.\n2. See also Hale.\n2 de Vere, p. 9.\n'
+
+**7. A page's last paragraph becomes a note if it opens with a spaced quotation mark or a bullet.**
+
+    'It began.1 It won.2\n\n1 Minutes.\n2 Ann.\n\fIt grew.3\n\n" We shall win," said the captain.\n\n3 Accounts.\n'
+
+- Right: three notes in one chapter, and the captain's words stay in the prose. Older books often
+  have a space after an opening mark. NOTES.md takes a paragraph as a note if it could be the next
+  one, but there's no number left between 2 and 3.
+- Got: the paragraph is a second note 2, listed as having no marker, and note 3 is renamed `2-3`.
+  With `--join` the paragraph moves to the end of the book, and with `--stand-ins` it also loses its
+  opening mark. `* The shed was sold.` is taken as a note in the same way.
+
+**8. The line below a rule in the prose is moved into the note on the page before.**
+
+    'It began.1\n\n1 Minutes, p. 4\n\fIt spent:\n\nBoats £40\nOars £5\n---------\nTotal £45\n'
+
+- Right: the total stays in its table. It has a capital letter, and no blank line parts it or its
+  rule from the sums above. It's like bug 1, but at the foot of the page.
+- Got: note 1 is `Minutes, p. 4` and `Total £45`, and the table has no total. The list says that
+  note 1 "was taken to run on", and doesn't quote the text.
+
+### For the owner to decide
+Each was seen, with exit code 0.
+- **Other styles of page number aren't recognized.** `Page 12 of 40`, `12.` and `~ 12 ~` join the
+  last note of each page, unlisted, even with `--join`. `* 12 *` becomes a note on each page, and
+  each page then starts a new chapter.
+- **`--join` drops the ends of sentences as a title,** and lists it, if three pages begin alike:
+  `'It was won by\n\fthe club.\n\nIt grew, and so did\n\fthe club.\n\nIt was a blow to\n\fthe club.\n'`.
+  Should a line stay if it starts with a small letter, and the page before ends in mid-sentence?
+- **A numbered list or an address in a note becomes notes,** which are listed, and renames the later
+  ones: `'It began.1 It grew.2\n\n1 Letter from Mr Ames,\n2 High Street, Ashby.\n2 Accounts.\n'`.
+  A real `*` note among numbered ones also starts a new chapter.
+- **Notes in two columns aren't parted** if they're numbered downward. `3 Cy.` stays in note 1, and
+  the list only says that no note took marker 3.
+- **Some plain markers are missed,** and their notes listed: `began.1-3`, the second of `grew.4, 5`
+  or of `began.¹ ²`, `5/-.2`, `fell—4`, and `café.1` if its accent is a separate character.
+- **`--join` doesn't mend a word that's broken with `¬`,** as some recognizers write a line's hyphen.
+- **`tmp/main -o page*` overwrites the first scan,** since the shell makes it the output's name.
+  Should an output that's already there be refused?
