@@ -482,3 +482,51 @@ test "stand-ins leave the list as it is, in either format, joined or not" with s
     expect not plain.stdout.contains("Marker not found")
   })
 }
+
+test "joined, years at the tops of pages stay, and the page numbers go" with scenarios {
+  with_tool(() => {
+    expect_joined(
+      ["1921\n\nThe club won the cup.\n\n14\n", "1922\n\nThe club lost it.\n\n15\n"],
+      "1921\n\nThe club won the cup.\n\n1922\n\nThe club lost it.\n",
+      `2 pages, 0 notes`,
+    )
+  })
+}
+
+test "joined, a note's last line stays though it ends in a year" with scenarios {
+  with_tool(() => {
+    pages: List<Str> = [
+      "1921\n\nIt won.1\n\n1 See the Annual\nReport for 1921\n",
+      "1922\n\nIt lost.2\n\n2 Accounts, in the\nReport for 1922\n",
+      "1923\n\nIt drew.3\n\n3 Obituary in the\nReport for 1923\n",
+    ]
+    result = """
+      1921
+
+      It won.[^1]
+
+      1922
+
+      It lost.[^2]
+
+      1923
+
+      It drew.[^3]
+
+      [^1]: See the Annual
+          Report for 1921
+
+      [^2]: Accounts, in the
+          Report for 1922
+
+      [^3]: Obituary in the
+          Report for 1923
+
+      """
+    expect_joined(
+      pages,
+      result,
+      `3 pages, 3 notes: 3 linked, 0 linked with doubts, 0 without a marker`,
+    )
+  })
+}
