@@ -1,10 +1,5 @@
 # Notes
 
-## Open questions
-- With `--stand-ins`, where does a stand-in go if a later note on its page has a marker? The end of
-  the prose, which the ticket asks for, would break rule 1 and SPEC.md's "in reading order". For now
-  it goes just before that marker: `It began. It grew.[^1][^2] It shut.`
-
 ## Rules that must always hold
 1. A note is attached to at most one marker, no two notes share a marker, and the markers come in
    the same order as their notes. That goes for stand-ins too.
@@ -24,6 +19,7 @@
 10. A stand-in takes the place of no scanned character, and every marker that's found without
     `--stand-ins` stays where it is, with the same note.
 11. A note with a stand-in keeps its line on the list, and the totals count it as without a marker.
+12. No year is dropped as a page number. A number from 1500 to 2099 is a year.
 
 ## Other rules
 - A numbered paragraph at the bottom of a page is taken as a note, and reported, if its number could
@@ -63,11 +59,13 @@
 - A quotation stays open until it's closed, even on a later page, and its closing mark isn't taken
   as a marker. It can be, doubtfully, if an apostrophe seemed to close it early (`'Mr Cox' boat.'`),
   or if it holds a quotation of the same kind in a later paragraph or page.
-- If any input can't be read or isn't UTF-8, nothing is written.
+- If any input can't be read or isn't UTF-8, nothing is written. An output file that's already there
+  is overwritten, unless it's one of the scans.
 
 ## Other rules for `--join`
 - `Page 12` is a bare page number too. A title has a letter in it. Its number may be stuck to it, or
   be a small Roman numeral, as in `xii PREFACE`. With a number at both ends, either may keep pace.
+- A bare year stays however many pages share it. `Season 1921` is a title if three do.
 - A bare page number doesn't keep pace with a title that only one page has, as in `11` and then
   `12 OUR CLUB`. Both stay.
 - Lines are compared as they were scanned, apart from the white space at their ends. One with a

@@ -93,7 +93,7 @@ These are rules of thumb, with limits of their own:
   or be run into it.
 - Real text can look like a title. `CHAPTER 1` and `CHAPTER 2` at the tops of two pages in a row are
   dropped, and so is a heading such as `Results` after the first of three. Both are listed. A bare
-  number that happens to keep pace, such as a year or a chapter's, is dropped and isn't listed.
+  number that happens to keep pace, such as a chapter's, is dropped and isn't listed.
 - A sentence stays cut if its page ends in a name, a figure or a semicolon and the next doesn't
   start with a small letter, or if the rest is one line that doesn't. A paragraph that a page cuts
   between two sentences stays cut too. A two-line heading after a page that ends in a small word is
@@ -139,6 +139,8 @@ page number stays if it was the only place for one.
 - The rule for overlooked notes doesn't see a note whose own number is illegible.
 - Notes stop at 999, since four digits are a year. Note 1000 is listed by that rule, but not linked.
 - A number alone on a page's last line is its page number, even if it ends a note (`p.` and `45`).
+- A number from 1500 to 2099 is a year, and never a page number, alone or in a title. So pages that
+  really have those numbers keep them, in their prose or their last note.
 - A title or a caption below the notes that only one page has joins that page's last note.
 - The shell's redirections aren't checked. `scan >> scan` adds to the scan, and `-r list > list`
   loses the result, both with exit code 0.

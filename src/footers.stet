@@ -1,10 +1,11 @@
 // Recognizes the page number and the running title, which may be printed below the notes.
 import unicode
 import ./labels
+import ./titles { PageNumber, is_page_number }
 import ./words
 
 pub type Footers {
-  titles: Map<Text, Int>,  // How many of the book's pages end with each title, set apart.
+  counts: Map<Text, Int>,  // How many of the book's pages end with each title, set apart.
   numbered: Set<Text>,     // The endings, such as "2 Our Club", whose number is the page's.
 }
 
@@ -15,11 +16,11 @@ data Ending { start: Size, text: Text, stands_apart: Bool }
 data Series { endings: List<Ending> = [], could_all_be_notes: Bool = true }
 
 pub fn Footers.of(pages: [Text]) -> Footers {
-  var titles = Map<Text, Int>(), all_series = Map<(Text, Int), Series>()
+  var counts = Map<Text, Int>(), all_series = Map<(Text, Int), Series>()
   for position, page in pages {
     lines = page.lines()
     ending = ending_of(lines[..above_page_number(lines)]) else continue
-    if ending.stands_apart { titles.increment(ending.title()) }
+    if ending.stands_apart { counts.increment(ending.title()) }
 
     number = ending.number() else continue
     edit series = all_series.get_or_insert((ending.title(), number - position), Series {})
@@ -32,7 +33,7 @@ pub fn Footers.of(pages: [Text]) -> Footers {
     if series.is_footer() { numbered.extend(series.endings.map(ending => ending.text)) }
   }
 
-  Footers { titles, numbered }
+  Footers { counts, numbered }
 }
 
 // Notes keep pace too, if each page has one. So may two notes' last lines, as "p. 4" and "p. 5" do.
@@ -49,7 +50,7 @@ pub fn Footers.start(self, lines: [Str], is_note: fn(Str) -> Bool) -> Size {
   ending = ending_of(lines[..end]) else return end
   if @numbered.has(ending.text) { return ending.start }
 
-  is_running = ending.stands_apart and @titles.get(ending.title()) is some(count) and count > 1
+  is_running = ending.stands_apart and @counts.get(ending.title()) is some(count) and count > 1
   follows_note = ending.number() is some(number) and ending.note_above(lines) == number - 1
   is_next_note = follows_note and labels.read(ending.text) is not none
   if is_running and not is_next_note and not is_note(ending.text) { ending.start } else { end }
@@ -61,48 +62,35 @@ fn above_page_number(lines: [Str]) -> Size {
   if last_line(lines) is some(last) and is_page_number(lines[last]) { last } else { lines.size }
 }
 
-fn is_page_number(line: Str) -> Bool { page_number(line) is not none }
-
-// Reads a line such as "12", "- 12 -", "Page 12" or "xii".
-pub fn page_number(line: Str) -> Int? {
-  core = undecorated(line)
-  core.lower_ascii().trim_prefix("page ").parse_digits(10) else read_roman(core)
-}
-
-fn undecorated(line: Str) -> Str {
-  unicode.trim_where(line, c => c.is_space() or c is '-' | '–' | '—' | '[' | ']' | '(' | ')')
-}
-
-const roman_units: List<Text> = ["", "i", "ii", "iii", "iv", "v", "vi", "vii", "viii", "ix"]
-
-pub fn read_roman(text: Str) -> Int? {
-  if text.is_empty() { return none }
-  units = text.trim_start_chars("x")
-  10 * (text.size - units.size) + try roman_units.find_where(each => each == units)
-}
-
-// Returns none if the last line is a sentence, or is all that the page has.
+// Returns none if the last line is a sentence or a year, or is all that the page has.
 fn ending_of(lines: [Str]) -> Ending? {
   claim if result is some(ending) { ending.start < lines.size }
 
   last = try last_line(lines)
   if last == 0 or words.ends_sentence(lines[last]) { return none }
   text = lines[last].trim()
+  if titles.bare_number(text) is some(year) and words.is_year(year) { return none }
   if last > 1 and is_page_number(lines[last - 1]) and lines[last - 2].is_blank() {
-    number = undecorated(lines[last - 1])
+    number = titles.undecorated(lines[last - 1])
     return Ending { start: last - 1, text: "{number} {text}", stands_apart: true }
   }
 
   Ending { start: last, text, stands_apart: lines[last - 1].is_blank() }
 }
 
-// The text without a page number at either end.
-fn Ending.title(self) -> Text { unicode.trim_where(@text, c => c.is_space() or c.is_digit()) }
+// The text without the figures at its ends, if it has a page number. "Season 1921" has none.
+fn Ending.title(self) -> Text {
+  if @number() is none {
+    @text
+  } else {
+    unicode.trim_where(@text, c => c.is_space() or c.is_digit())
+  }
+}
 
-// The number that it starts with, or else the one that it ends with.
-fn Ending.number(self) -> Int? {
-  unicode.split_prefix_where(@text, c => c.is_digit()).0.to_int()
-    else unicode.split_suffix_where(@text, c => c.is_digit()).1.to_int()
+// The page number that it starts with, or else the one that it ends with.
+fn Ending.number(self) -> PageNumber? {
+  titles.read_number(unicode.split_prefix_where(@text, c => c.is_digit()).0)
+    else titles.read_number(unicode.split_suffix_where(@text, c => c.is_digit()).1)
 }
 
 // The number on the nearest of the page's `lines` above it that reads like a note.

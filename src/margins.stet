@@ -1,8 +1,8 @@
 // Drops the page numbers and running titles from the tops and the feet of the pages.
 import unicode
 import ./book { Page }
-import ./footers
 import ./lines { Line }
+import ./titles
 import ./words
 
 // A page without its notes. The footer has no blank lines.
@@ -38,7 +38,7 @@ const min_sharing_pages = 3
 pub fn strip(edit leaves: [Leaf]) -> List<Title> {
   all_candidates = leaves.map(leaf => leaf.candidates())
   sightings = Sightings.of(all_candidates.flat_map(each => each))
-  var titles = Map<Text, Title>(), met = Set<Text>(), is_mid_sentence = false
+  var found = Map<Text, Title>(), met = Set<Text>(), is_mid_sentence = false
   for position, candidates in all_candidates {
     var dropped = Set<Int>()
     for candidate in candidates {
@@ -55,7 +55,7 @@ pub fn strip(edit leaves: [Leaf]) -> List<Title> {
       }
 
       first = Title { text, page: candidate.page, line: candidate.line }
-      titles.get_or_insert(text, first).dropped_from.add(candidate.page)
+      found.get_or_insert(text, first).dropped_from.add(candidate.page)
     }
 
     edit leaf = leaves[position]
@@ -64,7 +64,7 @@ pub fn strip(edit leaves: [Leaf]) -> List<Title> {
     is_mid_sentence = lines.end_mid_sentence(leaf.prose) else is_mid_sentence
   }
 
-  titles.values()
+  found.values()
 }
 
 fn Leaf.candidates(self) -> List<Candidate> {
@@ -84,7 +84,7 @@ fn Candidate.of(line: Line, is_at_top: Bool) -> Candidate {
 }
 
 // It's none unless the line is a bare page number.
-fn Candidate.bare_lead(self) -> Int? { footers.page_number(@text).map(number => number - @page) }
+fn Candidate.bare_lead(self) -> Int? { titles.page_number(@text).map(number => number - @page) }
 
 // The ways to read it as a title with a number at one end.
 fn Candidate.series(self) -> List<Series> {
@@ -102,7 +102,7 @@ fn Candidate.series(self) -> List<Series> {
   }
 
   [(first, after), (last, before)].filter_map(((figures, title)) => {
-    number = try (figures.parse_digits(10) else footers.read_roman(figures))
+    number = try titles.read_number(figures)
     if not title.char_list().any(c => words.is_letter(c)) { return none }
     Series { title: unicode.trim(title), lead: number - @page }
   })
@@ -133,5 +133,10 @@ fn Sightings.role(self, candidate: Candidate) -> Role? {
     if @series[series].size > 1 { return :numbered_title(series.title) }
   }
 
-  if @texts[candidate.text].size >= min_sharing_pages { :shared_title } else { none }
+  is_year = titles.bare_number(candidate.text) is not none
+  if @texts[candidate.text].size >= min_sharing_pages and not is_year {
+    :shared_title
+  } else {
+    none
+  }
 }

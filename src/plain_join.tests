@@ -34,7 +34,7 @@ const note_texts: List<Text> = [
 
 const rules: List<Text> = ["\n\n", "\n____\n", "\n____\nhouse and boat-\nshed.\n"]
 
-pub fn broken_book(seed: u32) -> Text {
+pub fn broken_book(seed: u32, first_page: Int = 1) -> Text {
   var rng = random.new(seed), pages = List<Text>(), next_note = 1
   for position in 0..9 {
     var template = any_of(edit rng, tops)
@@ -52,7 +52,7 @@ pub fn broken_book(seed: u32) -> Text {
     var page = ""
     for c in (template + any_of(edit rng, feet)).chars {
       match c {
-        '#' => page.add_int(position + 1)
+        '#' => page.add_int(first_page + position)
         '%' => page.add_int(rng.below(12))
         '@' => page.add_int(replace(edit next_note, next_note + 1))
         '~' => next_note += 1
@@ -98,7 +98,10 @@ fn number_in(text: Str) -> Int? {
   match text {
     "ii" => 2
     "iii" => 3
-    else => text.trim_chars(ascii_set("- ")).parse_digits(10)
+    else => {
+      number = try text.trim_chars(ascii_set("- ")).parse_digits(10)
+      if 1500 <= number <= 2099 { none } else { number }
+    }
   }
 }
 
@@ -291,7 +294,7 @@ fn page_of(line: Str) -> Int {
 }
 
 test "the text, the notes and the list are those of the plain version" (seed: u32) {
-  scan = broken_book(seed)
+  scan = broken_book(seed, first_page: each(1, 1496, 2095))
   pages = if each(false, true) { with_stand_ins(scan) } else { book.link([scan]) }
   plain = plainly_joined(scan, pages)
   whole = joined.join(pages)

@@ -263,7 +263,7 @@ fn ends_with_year(text: Str) -> Bool {
   (lead, figures) = unicode.split_suffix_where(text, c => c.is_digit() or c is '-' | '–' | '/')
   if lead.ends_with(".") or ends_with_currency(words.trim_end(lead)) { return false }
   year = leading_number(figures) else return false
-  1500 <= year <= 2099
+  words.is_year(year)
 }
 
 // The range is Unicode's block of currency signs, which has € and ₹.

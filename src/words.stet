@@ -45,6 +45,8 @@ pub fn starts_lower(text: Str) -> Bool { first_char(text) is some(c) and unicode
 pub fn starts_upper(text: Str) -> Bool { first_char(text) is some(c) and unicode.is_upper(c) }
 pub fn starts_digit(text: Str) -> Bool { first_char(text) is some(c) and c.is_digit() }
 
+pub fn is_year(number: Int) -> Bool { 1500 <= number <= 2099 }
+
 // A quotation mark or a bracket that can close a phrase.
 pub fn is_closer(c: Char) -> Bool { c is '"' | '\'' | '”' | '’' | '»' | ')' | ']' }
 

@@ -14,11 +14,12 @@ expect_count() {
   [ "$count" = "$3" ] || { echo "expected '$2' on $3 lines of $1, but got $count"; exit 1; }
 }
 
-# 5,000 full pages that are all one paragraph, with a word broken at every line's end.
+# 5,000 full pages that are all one paragraph, with a word broken at every line's end. They're
+# numbered from 2100, since 1500 to 2099 would be years.
 awk 'BEGIN {
   for (page = 0; page < 5000; page++) {
     first = page % 25 * 4
-    printf "%d OUR CLUB\n\n", page + 7
+    printf "%d OUR CLUB\n\n", page + 2100
     for (line = 1; line <= 40; line++) {
       printf "house. In 1921 the club had 14 boats, and they cost 2.5 times as much."
       if (line % 10 == 0) printf "%d", first + line / 10
@@ -26,7 +27,7 @@ awk 'BEGIN {
     }
     printf "\n"
     for (note = 1; note <= 4; note++) printf "%d Minutes, 3 May 1921.\n", first + note
-    printf "\n%d\n\f", page + 7
+    printf "\n%d\n\f", page + 2100
   }
 }' > in
 for format in markdown html; do
