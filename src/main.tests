@@ -530,3 +530,37 @@ test "joined, a note's last line stays though it ends in a year" with scenarios 
     )
   })
 }
+
+test "a page reference that's broken after p. or pp. stays in its note" with scenarios {
+  with_tool(() => {
+    expect_run(
+      "",
+      ["It began.1\n\n1 Ashby Gazette, p.\n4. See also Hale.\n", "It grew.2\n\n2 Accounts.\n"],
+      "It began.[^1]\n\n[^1]: Ashby Gazette, p.\n    4. See also Hale.\n\nIt grew.[^2]\n\n[^2]: Accounts.\n",
+      `2 pages, 2 notes: 2 linked, 0 linked with doubts, 0 without a marker`,
+    )
+
+    pages: List<Str> = [
+      "It began.1 It grew.2\n\n1 Ashby Gazette, p.\n2. See also Hale.\n2 de Vere, p. 9.\n",
+      "It won.3 It shut.4\n\n3 A seat cost 50p.\n4 Accounts, pp.\n14. See also Ames.\n",
+    ]
+    result = """
+      It began.[^1] It grew.[^2]
+
+      [^1]: Ashby Gazette, p.
+          2. See also Hale.
+
+      [^2]: de Vere, p. 9.
+
+      It won.[^3] It shut.[^4]
+
+      [^3]: A seat cost 50p.
+
+      [^4]: Accounts, pp.
+          14. See also Ames.
+
+      """
+    listed = `2 pages, 4 notes: 4 linked, 0 linked with doubts, 0 without a marker`
+    expect_run("--stand-ins", pages, result, listed)
+  })
+}
