@@ -52,3 +52,45 @@ test "a line with a year stays where it is, with or without page numbers" (first
     expect pages.all(page => page.footer.size <= 2)
   }
 }
+
+// Each note's name, its text on one line, and its marker.
+fn summary(scans: [Text]) -> List<Text> {
+  book.link(scans).flat_map(page => page.footnotes.map(footnote => {
+    marker = footnote.marker.map(found => "{page.prose[found.start..found.end]}") else "none"
+    "{footnote.id()} {footnote.note.text.replace("\n", " ")} <{marker}>"
+  }))
+}
+
+// ~ is a space or a line break, and # is the page that's cited.
+const references: List<Text> = [
+  "Gazette, p.~#. See also Hale.",
+  "Gazette, pp.~# Hale agrees.",
+  "Gazette (p.~#) Ibid.",
+  "Gazette, p.~#~Hale agrees.",
+]
+
+// Two pages, where @ is a reference.
+const citing_books: List<Text> = [
+  "One.1 Two.2\n\n1 @\n2 de Vere.|Three.3\n\n3 Cy.",
+  "One.1 Two.2\n\n1 Ann.\n2 @|Three.3\n\n3 Cy.",
+  "One. Two.\n\n1 @\n2 Bob.|Three.\n\n3 Cy.",
+  "One.1 Two.2\n\n* @\n2 Bob.|Three.3\n\n3 Cy.",
+  "One.1\n\n1 Ann.|One. Two.2\n\n1 @\n2 Bob.",
+  "One.1\n\n1 Ann, in the|Two.2\n____\n@\n2 Bob.",
+  "One.1\n\n1 Ann, in the|Two.\n____\n@",
+]
+
+type CitedPage = Int where 1 <= it <= 12
+
+test "a line break in a page reference changes no note, name or marker" (cited: CitedPage) {
+  printed = each(citing_books).replace("@", each(references)).replace("#", "{cited}")
+  scans = printed.split('|').map(page => "{page}")
+  expect summary(scans.map(page => page.replace("~", "\n")))
+    == summary(scans.map(page => page.replace("~", " ")))
+}
+
+test "a note may follow any other p., or one in the prose" {
+  ending = each("50p.", "£1.50p.", "2½p.", "n.p.", "J. P.", "the cup.")
+  expect summary(["One.1 Two.2\n\n1 See {ending}\n2 Bob."]) == ["1 See {ending} <1>", "2 Bob. <2>"]
+  expect summary(["One.1 It's on p.\n1 Ann."]) == ["1 Ann. <1>"]
+}
