@@ -42,6 +42,8 @@
   that's about as good gives its note another marker, or its marker another note.
 - A note's own number may be corrected from its neighbors and the markers. The match is then
   doubtful. A note with no marker keeps its number as scanned, unless it has a stand-in.
+- A number starts no note if the line just above it is part of a note and ends in the word `p.` or
+  `pp.` Its line carries on that note. `50p.`, `n.p.` and `P.` aren't such words.
 - A note that runs on to the foot of the next page is moved back to its start, and that's listed.
   More than a paragraph is moved only from below a rule, and if the page cut a sentence before a
   small letter.

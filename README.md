@@ -139,6 +139,8 @@ page number stays if it was the only place for one.
 - The rule for overlooked notes doesn't see a note whose own number is illegible.
 - Notes stop at 999, since four digits are a year. Note 1000 is listed by that rule, but not linked.
 - A number alone on a page's last line is its page number, even if it ends a note (`p.` and `45`).
+- Any other number on the line after a note's `p.` or `pp.` is a page reference. So a note that
+  really ends that way (`Annals, 45 pp.`) takes in the next, which is listed as overlooked.
 - A number from 1500 to 2099 is a year, and never a page number, alone or in a title. So pages that
   really have those numbers keep them, in their prose or their last note.
 - A title or a caption below the notes that only one page has joins that page's last note.

@@ -94,3 +94,9 @@ test "a note may follow any other p., or one in the prose" {
   expect summary(["One.1 Two.2\n\n1 See {ending}\n2 Bob."]) == ["1 See {ending} <1>", "2 Bob. <2>"]
   expect summary(["One.1 It's on p.\n1 Ann."]) == ["1 Ann. <1>"]
 }
+
+test "page references that keep pace aren't a running title" {
+  scans = List.filled_by(3, at => "One.{at + 1}\n\n{at + 1} Gazette, p.\n{at + 14} and after")
+  expect summary(scans)
+    == List.filled_by(3, at => "{at + 1} Gazette, p. {at + 14} and after <{at + 1}>")
+}

@@ -78,6 +78,8 @@ data Line { text: Str, label: Label? }
 // A page without its footer, and what's known that helps to recognize its notes.
 data Sheet {
   lines: List<Line>,
+  // For each line, the number on the next label below it, if there is one and it's legible.
+  next_numbers: List<Int?>,
   // The first line with a possible marker for each number, or for none.
   marker_lines: Map<Int?, Int>,
   previous: Note?,  // The last note on an earlier page.
@@ -163,17 +165,14 @@ pub fn split(
       or label.number == number_after(previous)
   })
 
-  sheet = Sheet {
-    lines: List.filled_by(end, line => Line {
-      text: texts[line],
-      label: labels.read_at(texts[..end], line),
-    }),
-    marker_lines: first_markers,
-    previous,
-  }
+  lines = List.filled_by(end, line => Line {
+    text: texts[line],
+    label: labels.read_at(texts[..end], line),
+  })
 
+  sheet = Sheet { lines, next_numbers: next_numbers(lines), marker_lines: first_markers, previous }
   footer = texts[end..].join("\n")
-  entries = sheet.best_entries()
+  entries = sheet.best_entries(may_overflow)
   notes_start = entries.first()?.line else end
   foot_start =
     (if may_overflow { sheet.overflow_start(notes_start) } else { none }) else notes_start
@@ -224,6 +223,23 @@ fn marker_lines(places: [Place]) -> Map<Int?, Int> {
   first_lines
 }
 
+// Whether `line` starts with a number that a "p." just above it leads to.
+fn is_cited_page(lines: [Line], line: Size) -> Bool {
+  lines[line].label?.number is not none
+    and line > 0
+    and words.ends_with_page_word(lines[line - 1].text)
+}
+
+fn next_numbers(lines: [Line]) -> List<Int?> {
+  var numbers = List<Int?>(), next: Int? = none
+  for line in reverse 0..lines.size {
+    numbers.push(next)
+    if lines[line].label is some(label) and not is_cited_page(lines, line) { next = label.number }
+  }
+
+  numbers.reversed()
+}
+
 fn Sheet.has_marker(self, number: Int?, above: Size) -> Bool {
   @marker_lines.get(number) is some(line) and line < above
 }
@@ -244,11 +260,18 @@ fn Sheet.prose_end(self, foot_start: Size) -> Size {
   }
 }
 
-fn Sheet.best_entries(self) -> List<Entry> {
+fn Sheet.best_entries(self, may_overflow: Bool) -> List<Entry> {
   claim are_entries_of(result, @lines)
 
-  var best = Block { entries: [], points: min_points - 1 }
+  var best = Block { entries: [], points: min_points - 1 }, is_in_foot = false
   for (start, points) in @likely_starts() {
+    // The first note may follow a "p." in the prose, but not one in a note.
+    if is_cited_page(@lines, start) {
+      is_in_foot = is_in_foot or may_overflow and @overflow_start(start) is not none
+      if is_in_foot { continue }
+    }
+
+    is_in_foot = true
     if points > best.points + best.hold_on(start) {
       best = Block { entries: @entries_from(start), points }
     }
@@ -389,7 +412,7 @@ fn Sheet.legibility_points(self, first: Entry) -> Int {
     return if first.label.is_misread { -2 } else { 0 }
   }
 
-  if @has_marker(none, first.line) or @next_number(first.line) is not none { -1 } else { -3 }
+  if @has_marker(none, first.line) or @next_numbers[first.line] is not none { -1 } else { -3 }
 }
 
 // How well the first note carries on from the pages before.
@@ -406,12 +429,13 @@ fn Sheet.entry_at(self, line: Size, last: Int, start: Size) -> Entry? {
   claim if result is some(entry) { entry.line == line and @lines[line].label == entry.label }
 
   label = try @lines[line].label
+  if is_cited_page(@lines, line) { return none }
   above = @lines[line - 1].text
   number = @number_at(line, label, last + 1, start)
   is_marked = @has_marker(number, start)
   is_supported = is_marked or above.is_blank() or words.ends_sentence(above)
   follows_shared_line = above.contains("{wide_gap}{number - 1}")
-  next = @next_number(line)
+  next = @next_numbers[line]
   is_only_claimant = next != number
   reads_well = label.opening != :mid_prose
   is_note = if words.breaks_off(above) and label.opening != :citation {
@@ -431,7 +455,7 @@ fn Sheet.entry_at(self, line: Size, last: Int, start: Size) -> Entry? {
 
 // The number of a note that starts on `line`. Its neighbors and the markers can overrule its label.
 fn Sheet.number_at(self, line: Size, label: Label, expected: Int, start: Size) -> Int {
-  next = @next_number(line)
+  next = @next_numbers[line]
   scanned = label.number else {
     return if line == start and next is some(second) and second > 1 { second - 1 } else { expected }
   }
@@ -440,12 +464,6 @@ fn Sheet.number_at(self, line: Size, label: Label, expected: Int, start: Size) -
   is_wrong =
     fits_better and glyphs.look_alike(scanned, expected) and not @has_marker(scanned, start)
   if is_wrong { expected } else { scanned }
-}
-
-// The number on the next label below `line`, if there is one and it's legible.
-fn Sheet.next_number(self, line: Size) -> Int? {
-  label = try @lines[line + 1..].first_where(each => each.label is not none)?.label
-  label.number
 }
 
 // Where the text just above the notes starts, if it's the rest of the previous note.

@@ -201,7 +201,7 @@ fn Sheet.plain_points(self, start: Size) -> Int? {
 // # is any number.
 const foot_lines: List<Text> = [
   "", "____", "It met.#", "It won.*", "* Ann.", "* Ann.", "* Ann", "# Ann.", "# Ann.#", "# oars.",
-  "Z Ibid.", "See vol.",
+  "Z Ibid.", "See vol.", "# See p.",
 ]
 
 test "sharing stretches of lines changes no guess's points" (seed: u32) {
@@ -212,11 +212,11 @@ test "sharing stretches of lines changes no guess's points" (seed: u32) {
     })
     .join("\n")
   texts = page.split('\n').list()
+  lines =
+    List.filled_by(texts.size, at => Line { text: texts[at], label: labels.read_at(texts, at) })
   sheet = Sheet {
-    lines: List.filled_by(texts.size, at => Line {
-      text: texts[at],
-      label: labels.read_at(texts, at),
-    }),
+    lines,
+    next_numbers: next_numbers(lines),
     marker_lines: marker_lines(markers.find(page, Vocabulary.of([page]), edit open)),
     previous: note_numbered(each(1, 4, 20)),
   }

@@ -62,13 +62,15 @@ fn above_page_number(lines: [Str]) -> Size {
   if last_line(lines) is some(last) and is_page_number(lines[last]) { last } else { lines.size }
 }
 
-// Returns none if the last line is a sentence or a year, or is all that the page has.
+// Returns none if the last line is a sentence, a year or the rest of a page reference, or is all
+// that the page has.
 fn ending_of(lines: [Str]) -> Ending? {
   claim if result is some(ending) { ending.start < lines.size }
 
   last = try last_line(lines)
   if last == 0 or words.ends_sentence(lines[last]) { return none }
   text = lines[last].trim()
+  if words.ends_with_page_word(lines[last - 1]) { return none }
   if titles.bare_number(text) is some(year) and words.is_year(year) { return none }
   if last > 1 and is_page_number(lines[last - 1]) and lines[last - 2].is_blank() {
     number = titles.undecorated(lines[last - 1])

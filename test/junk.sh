@@ -51,7 +51,8 @@ for first in a ' ' '11--' '"'; do
 done
 
 # Lines that could each be the first note, with different evidence above and below them.
-for line in '* A member.\n' '* A member\n' '* A member.\n\n' '2 boats sank.\n' '1 A member.\n'; do
+for line in '* A member.\n' '* A member\n' '* A member.\n\n' '2 boats sank.\n' '1 A member.\n' \
+  '1 See p.\n'; do
   for ending in '' '\nThe end.' '1 Minutes.'; do
     { printf 'The club.* It met.1 It won.3 It shut.4\n\n'; repeat "$line" 20000; } > in
     repeat "$ending" 1 >> in
