@@ -564,3 +564,38 @@ test "a page reference that's broken after p. or pp. stays in its note" with sce
     expect_run("--stand-ins", pages, result, listed)
   })
 }
+
+test "text with only the page's heading above it stays in the prose" with scenarios {
+  with_tool(() => {
+    pages: List<Str> = [
+      "It began.1 It had only\n\n1 Minutes, p. 4\n",
+      "2\n\nOUR CLUB\n\nfourteen men.\n",
+      "It grew.2 It bought\n\n2 Accounts, p. 9\n",
+      "4 OUR CLUB\n________\na boat.\n\nIt sank.\n",
+    ]
+    result = """
+      It began.[^1] It had only
+
+      [^1]: Minutes, p. 4
+
+      2
+
+      OUR CLUB
+
+      fourteen men.
+
+      It grew.[^2] It bought
+
+      [^2]: Accounts, p. 9
+
+      4 OUR CLUB
+      \\_\\_\\_\\_\\_\\_\\_\\_
+      a boat.
+
+      It sank.
+
+      """
+    listed = `4 pages, 2 notes: 2 linked, 0 linked with doubts, 0 without a marker`
+    expect_run("", pages, result, listed)
+  })
+}
