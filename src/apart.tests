@@ -1,4 +1,5 @@
 // Checks that titles, notes and prose are kept apart, on books whose right answer is known.
+import random
 import ./book { Page }
 import ./joined
 
@@ -99,4 +100,86 @@ test "page references that keep pace aren't a running title" {
   scans = List.filled_by(3, at => "One.{at + 1}\n\n{at + 1} Gazette, p.\n{at + 14} and after")
   expect summary(scans)
     == List.filled_by(3, at => "{at + 1} Gazette, p. {at + 14} and after <{at + 1}>")
+}
+
+// # is the page's number.
+const page_numbers: List<Text> = ["#", "- # -", "Page #"]
+
+fn headings_with(title: Str) -> List<Text> {
+  ["@", "# @", "@ #", "#\n\n@", "#\n@", "@\n#", "@\n\n#"].map(form => form.replace("@", title))
+}
+
+const running_titles: List<Text> = [
+  "OUR CLUB", "OUR CLUB.", "Ashby F.C.", "25 Years of Rowing", "A short history",
+]
+
+// Pages whose tops could be taken for their feet. # is the next note's number.
+const page_shapes: List<Text> = [
+  "It began.# It had only\n\n# Minutes, p. 4",
+  "It grew.\n\n# Accounts.",
+  "fourteen men.",
+  "a boat.\n\nIt sank.",
+  "It sank.\nIt was raised.",
+  "# Boats were bought.",
+  "It grew.\n\nthe secretary.",
+  "It won.#\n____\nthe treasurer.\n# Letter from",
+  "CHAPTER TWO\n____\nIt moved.",
+  "It met.#\n# Ann\nand\nBob\nand\nCy\nand\nDi\nand\nEd.",
+]
+
+type PageNumber = Int where 1 <= it <= 30
+
+// Draws a book of six pages from `shapes`.
+fn drawn_book(seed: u32, shapes: [Text]) -> List<Text> {
+  var rng = random.new(seed), scans = List<Text>(), number = 1
+  for _ in 0..6 {
+    shape = shapes[rng.below(shapes.size)]
+    scans.push(shape.replace("#", "{number}"))
+    if shape.contains("\n#") { number += 1 }
+  }
+
+  scans
+}
+
+// Puts each page in the place of the @ in `frame`, and its number in the place of any #.
+fn framed(scans: [Text], frame: Str, first_page: Int) -> List<Text> {
+  List.filled_by(scans.size, at => frame.replace("#", "{first_page + at}").replace("@", scans[at]))
+}
+
+test "a heading on each page changes no note, name or marker" (seed: u32, first_page: PageNumber) {
+  scans = drawn_book(seed, page_shapes)
+  expected = summary(scans)
+  title = running_titles[Int(seed) % running_titles.size]
+  for heading in page_numbers + headings_with(title) {
+    for gap in ["\n", "\n\n", "\n____\n", "\n\n____\n\n"] {
+      expect (heading + gap, summary(framed(scans, "{heading}{gap}@", first_page)))
+        == (heading + gap, expected)
+    }
+  }
+}
+
+test "a heading on one page keeps the text below it out of the note before" {
+  heading = each(page_numbers + running_titles.flat_map(title => headings_with(title)) + ["1922"])
+  for gap in ["\n\n", "\n____\n", "\n____\n\n"] {
+    for text in ["fourteen men.", "a boat.\n\nIt sank.", "Mr Ames."] {
+      page = heading.replace("#", "2") + gap + text
+      pages = book.link(["It began.1 It had\n\n1 Minutes, p. 4", page])
+      expect note_texts(pages) == ["Minutes, p. 4"] and pages[1].prose == page
+    }
+  }
+}
+
+test "a note still runs on below a heading and any prose" {
+  heading = each("", "2\n\n", "2\n\nOUR CLUB\n\n", "2 OUR CLUB\n____\n")
+  prose =
+    each("It grew.", "It bought", "The club grew and", "a boat", "The shed2 fell", "Two\nmore")
+  gap = each("\n\n", "\n____\n", "\n\n____\n")
+  pages = book.link(["It began.1\n\n1 Minutes, kept by", "{heading}{prose}{gap}the secretary."])
+  expect note_texts(pages) == ["Minutes, kept by\nthe secretary."]
+}
+
+test "a note may fill a page below a rule, unless the book's headings are ruled off like that" {
+  scans: List<Text> = ["It began.1\n\n1 Minutes, kept by", "____\nthe secretary.", "It grew."]
+  expect summary(framed(scans, "# OUR CLUB\n\n@", 1)) == summary(scans)
+  expect summary(scans) == ["1 Minutes, kept by the secretary. <1>"]
 }
