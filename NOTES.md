@@ -47,6 +47,9 @@
 - A note that runs on to the foot of the next page is moved back to its start, and that's listed.
   More than a paragraph is moved only from below a rule, and if the page cut a sentence before a
   small letter.
+- Text with only the page's heading above it is prose. Below a page number or a running title, it
+  isn't a note either, unless the title has a marker or a rule sets the note off.
+- The page number in a heading such as `OUR CLUB. 13` isn't a marker.
 - In the search for overlooked notes, the digits may be raised, any white space counts as a space,
   and a note's first line starts after its own number. No sentence ends at the stop in `1.2`, or at
   that of a listed abbreviation such as `No.`, `pp.`, `St.` or `Dec.` These lines come last for

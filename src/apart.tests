@@ -160,7 +160,7 @@ test "a heading on each page changes no note, name or marker" (seed: u32, first_
 
 test "a heading on one page keeps the text below it out of the note before" {
   heading = each(page_numbers + running_titles.flat_map(title => headings_with(title)) + ["1922"])
-  for gap in ["\n\n", "\n____\n", "\n____\n\n"] {
+  for gap in ["\n\n", "\n____\n", "\n____\n\n", "\n\n____\n"] {
     for text in ["fourteen men.", "a boat.\n\nIt sank.", "Mr Ames."] {
       page = heading.replace("#", "2") + gap + text
       pages = book.link(["It began.1 It had\n\n1 Minutes, p. 4", page])
@@ -178,7 +178,7 @@ test "a note still runs on below a heading and any prose" {
   expect note_texts(pages) == ["Minutes, kept by\nthe secretary."]
 }
 
-test "a note may fill a page below a rule, unless the book's headings are ruled off like that" {
+test "a note may fill a page, below a heading and a rule" {
   scans: List<Text> = ["It began.1\n\n1 Minutes, kept by", "____\nthe secretary.", "It grew."]
   expect summary(framed(scans, "# OUR CLUB\n\n@", 1)) == summary(scans)
   expect summary(scans) == ["1 Minutes, kept by the secretary. <1>"]

@@ -3,6 +3,7 @@ part proofs/book
 
 import ./foot { Layout, Note }
 import ./footers { Footers }
+import ./headings { Headings }
 import ./markers { Place, Reading }
 import ./matching
 import ./quotes { OpenQuotes }
@@ -121,6 +122,7 @@ pub fn link(scans: [Text]) -> List<Page> {
 
   texts = scans.flat_map(scan => page_texts(scan))
   vocabulary = Vocabulary.of(texts)
+  headings = Headings.of(texts)
   footers = Footers.of(texts)
   var pages = List<Page>(), previous: Footnote? = none, open = OpenQuotes {}
   var open_note_page: Size? = none  // The page whose last note may run on to the next one.
@@ -135,8 +137,11 @@ pub fn link(scans: [Text]) -> List<Page> {
 
     // This first search only helps to find the notes, whose own quotations mustn't affect `open`.
     var open_in_notes = copy open
-    hints = markers.find(text, vocabulary, edit open_in_notes)
-    layout = foot.split(text, hints, previous?.note, open_note_page is not none, footers)
+    heading_end = headings.end(text.lines())
+    hints = markers.find(text, vocabulary, edit open_in_notes, heading_end)
+    may_overflow = open_note_page is not none
+    is_prose_due = words.ends_mid_sentence(pages.last()?.prose else "")
+    layout = foot.split(text, hints, previous?.note, may_overflow, is_prose_due, headings, footers)
     if layout.overflow.is_empty() {
       open_note_page = none
     } else {
@@ -148,7 +153,7 @@ pub fn link(scans: [Text]) -> List<Page> {
     }
 
     if not layout.notes.is_empty() { open_note_page = position }
-    places = markers.find(layout.prose, vocabulary, edit open)
+    places = markers.find(layout.prose, vocabulary, edit open, heading_end)
     page = Page(position + 1, layout, places, previous)
     if page.footnotes.last() is some(last) { previous = last }
     pages.push(page)

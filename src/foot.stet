@@ -1,7 +1,9 @@
 // Finds the notes at the foot of a page. Each line with a label is tried as the first note, and the
 // one with the most evidence wins, so that a date or a numbered list stays in the prose.
+import ./dashes { has_only_dashes, is_rule }
 import ./footers { Footers }
 import ./glyphs
+import ./headings { Headings }
 import ./labels { Label }
 import ./markers { Place }
 import ./spacing { words_in }
@@ -66,13 +68,6 @@ pub spec fn foot_words(layout: Layout) -> List<List<u8>> {
   layout.overflow.bytes.word_list() + layout.notes.flat_map(note => note_words(note))
 }
 
-// Whether `line` has only dashes, underscores, equals signs and blanks.
-pub spec fn has_only_dashes(line: [u8]) -> Bool {
-  every code in utf8_chars(line) {
-    is_blank_char(code) or code is 0x2d | 0x3d | 0x5f | 0x2013 | 0x2014 | 0x2500
-  }
-}
-
 data Line { text: Str, label: Label? }
 
 // A page without its footer, and what's known that helps to recognize its notes.
@@ -83,6 +78,11 @@ data Sheet {
   // The first line with a possible marker for each number, or for none.
   marker_lines: Map<Int?, Int>,
   previous: Note?,  // The last note on an earlier page.
+  // The lines from `top` up to `bottom` are read as they would be with no page number or running
+  // title. They have no blank line at either end.
+  top: Size,
+  bottom: Size,
+  prose_start: Size,  // It's below `top` if the page may open with a title of its own.
 }
 
 spec fn has_true_labels(lines: [Line]) -> Bool {
@@ -145,12 +145,15 @@ const marker_points = 3
 const wide_gap = "   "
 
 // `places` are the possible markers anywhere on the page, and `previous` is the last note before
-// it. `may_overflow` says that this note ran to the bottom of the page just before.
+// it. `may_overflow` says that this note ran to the bottom of the page just before, and
+// `is_prose_due` that the prose of that page ends in mid-sentence.
 pub fn split(
   page: Str,
   places: [Place],
   previous: Note?,
   may_overflow: Bool,
+  is_prose_due: Bool,
+  headings: Headings,
   footers: Footers,
 ) -> Layout {
   claim is_layout_of(result, page)
@@ -165,12 +168,7 @@ pub fn split(
       or label.number == number_after(previous)
   })
 
-  lines = List.filled_by(end, line => Line {
-    text: texts[line],
-    label: labels.read_at(texts[..end], line),
-  })
-
-  sheet = Sheet { lines, next_numbers: next_numbers(lines), marker_lines: first_markers, previous }
+  sheet = Sheet(texts[..end], first_markers, previous, is_prose_due, headings)
   footer = texts[end..].join("\n")
   entries = sheet.best_entries(may_overflow)
   notes_start = entries.first()?.line else end
@@ -202,15 +200,40 @@ pub fn split(
   }
 }
 
-fn number_after(previous: Note?) -> Int { (previous?.number else 0) + 1 }
+fn Sheet.new(
+  texts: [Str],
+  marker_lines: Map<Int?, Int>,
+  previous: Note?,
+  is_prose_due: Bool,
+  headings: Headings,
+) -> Sheet {
+  claim result.lines.size == texts.size and has_true_labels(result.lines)
+  claim every at in 0..texts.size { result.lines[at].text == texts[at] }
 
-// The line that a printer draws above the notes.
-fn is_rule(line: Str) -> Bool {
-  claim if result { has_only_dashes(line) }
+  lines =
+    List.filled_by(texts.size, at => Line { text: texts[at], label: labels.read_at(texts, at) })
 
-  marks = line.char_list().filter(c => not c.is_space())
-  marks.size >= 3 and marks.all(c => c is '-' | '_' | '=' | '–' | '—' | '─')
+  // A title with a marker in it has a note, as a line of prose would.
+  heading_end = headings.end(texts)
+  start = if marker_lines.any((_, line) => line < heading_end) { 0 } else { heading_end }
+  top = start + (texts[start..].find_where(text => not text.is_blank()) else 0)
+  Sheet {
+    lines,
+    next_numbers: next_numbers(lines),
+    marker_lines,
+    previous,
+    top,
+    bottom: texts.find_last_where(text => not text.is_blank()).map(last => last + 1) else 0,
+    prose_start: headings.prose_start(
+      texts,
+      top,
+      is_prose_due,
+      at => marker_lines.any((_, line) => line == at),
+    ),
+  }
 }
+
+fn number_after(previous: Note?) -> Int { (previous?.number else 0) + 1 }
 
 fn marker_lines(places: [Place]) -> Map<Int?, Int> {
   var first_lines = Map<Int?, Int>()
@@ -244,9 +267,10 @@ fn Sheet.has_marker(self, number: Int?, above: Size) -> Bool {
   @marker_lines.get(number) is some(line) and line < above
 }
 
-// The nearest line above `line` that isn't blank.
+// The nearest line above `line` that isn't blank, or part of the page's heading.
 fn Sheet.line_above(self, line: Size) -> Size? {
-  @lines[..line].find_last_where(each => not each.text.is_blank())
+  above = try @lines[..line].find_last_where(each => not each.text.is_blank())
+  if above < @top { none } else { above }
 }
 
 fn Sheet.prose_end(self, foot_start: Size) -> Size {
@@ -359,7 +383,7 @@ fn Sheet.points_from(self, start: Size, edit stretches: Stretches) -> Int? {
 
   points += marker_points * numbers.count(each => @has_marker(each, start))
   if first.number > 1 and numbers.has(first.number + 1) { points += 1 }
-  if @lines.size - start > start + note_count + 8 { points -= 2 }  // It's most of the page.
+  if @bottom - start > start - @top + note_count + 8 { points -= 2 }  // It's most of the page.
   points
 }
 
@@ -384,8 +408,9 @@ fn Sheet.stretch(self, first: Size, end: Size, last: Int, start: Size, highest: 
 fn Sheet.opening_points(self, first: Entry) -> Int? {
   above = try @line_above(first.line)
   text = @lines[above].text.trim_end()
+  may_be_underline = above == @top and above > 0 and not @lines[above - 1].text.is_blank()
   separation = if is_rule(text) {
-    4
+    if may_be_underline { 2 } else { 4 }
   } else if text.ends_with(":") {
     -2  // It introduces a list.
   } else if above + 1 < first.line {
@@ -482,11 +507,11 @@ fn Sheet.overflow_start(self, notes_start: Size) -> Size? {
 
   starts_mid_sentence = words.starts_lower(@lines[start].text.trim_start())
   above = try @line_above(start)
+  if above < @prose_start { return none }  // Below nothing but a heading, it's the prose.
   is_overflow = if is_rule(@lines[above].text) {
     is_cut_off or starts_mid_sentence or last + 1 == notes_start and notes_start < @lines.size
   } else {
-    // Below nothing but a running title, it's the prose that starts in mid-sentence.
-    is_cut_off and starts_mid_sentence and @line_above(above) is not none
+    is_cut_off and starts_mid_sentence
   }
 
   if is_overflow { start } else { none }
@@ -498,6 +523,7 @@ fn Sheet.sentence_below_rule(self, last: Size) -> Size? {
   claim if result is some(start) { start <= last }
 
   below = 1 + try @lines[..last].find_last_where(line => is_rule(line.text))
+  if below <= @prose_start { return none }  // It's a heading's underline.
   start = below + try @lines[below..=last].find_where(line => not line.text.is_blank())
   starts_mid_sentence = words.starts_lower(@lines[start].text.trim_start())
   if starts_mid_sentence and not @has_markers_in(start, last) { start } else { none }

@@ -9,9 +9,8 @@ fn note_numbered(number: Int) -> Note {
 
 fn layout_of(page: Str, previous: Note?) -> Layout {
   var open = OpenQuotes {}
-  split(page, markers.find(page, Vocabulary.of([page]), edit open), previous, false, Footers.of([
-    page,
-  ]))
+  places = markers.find(page, Vocabulary.of([page]), edit open)
+  split(page, places, previous, false, false, Headings.of([page]), Footers.of([page]))
 }
 
 // The page's notes as "number=text". `previous` is the last number before it, or 0.
@@ -194,7 +193,7 @@ fn Sheet.plain_points(self, start: Size) -> Int? {
   numbers = Set.of(entries.map(entry => entry.number))
   points += marker_points * numbers.count(each => @has_marker(each, start))
   if first.number > 1 and numbers.has(first.number + 1) { points += 1 }
-  if @lines.size - start > start + entries.size + 8 { points -= 2 }
+  if @bottom - start > start - @top + entries.size + 8 { points -= 2 }
   points
 }
 
@@ -212,15 +211,8 @@ test "sharing stretches of lines changes no guess's points" (seed: u32) {
     })
     .join("\n")
   texts = page.split('\n').list()
-  lines =
-    List.filled_by(texts.size, at => Line { text: texts[at], label: labels.read_at(texts, at) })
-  sheet = Sheet {
-    lines,
-    next_numbers: next_numbers(lines),
-    marker_lines: marker_lines(markers.find(page, Vocabulary.of([page]), edit open)),
-    previous: note_numbered(each(1, 4, 20)),
-  }
-
+  first_markers = marker_lines(markers.find(page, Vocabulary.of([page]), edit open))
+  sheet = Sheet(texts, first_markers, note_numbered(each(1, 4, 20)), false, Headings.of([page]))
   var expected = List<(Size, Int)>()
   for start in 0..texts.size {
     if sheet.plain_points(start) is some(points) and points >= min_points {

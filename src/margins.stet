@@ -103,7 +103,7 @@ fn Candidate.series(self) -> List<Series> {
 
   [(first, after), (last, before)].filter_map(((figures, title)) => {
     number = try titles.read_number(figures)
-    if not title.char_list().any(c => words.is_letter(c)) { return none }
+    if not titles.has_letter(title) { return none }
     Series { title: unicode.trim(title), lead: number - @page }
   })
 }

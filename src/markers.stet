@@ -44,8 +44,14 @@ pub spec fn admits_if_illegible(reading: Reading) -> Bool {
 pub fn is_convincing(reading: Reading) -> Bool { reading.evidence.score() >= scoring.min_score }
 
 // Returns the places with a convincing reading, in reading order. `open` holds the quotations that
-// are under way before the prose, and then those that are after it.
-pub fn find(prose: Str, vocabulary: Vocabulary, edit open: OpenQuotes) -> List<Place> {
+// are under way before the prose, and then those that are after it. The first `heading_lines`
+// are the page's heading.
+pub fn find(
+  prose: Str,
+  vocabulary: Vocabulary,
+  edit open: OpenQuotes,
+  heading_lines: Size = 0,
+) -> List<Place> {
   claim are_sound(result)
 
   strays = open.strays(prose)
@@ -79,7 +85,13 @@ pub fn find(prose: Str, vocabulary: Vocabulary, edit open: OpenQuotes) -> List<P
     marks = marks.then(first)
   }
 
-  group(readings.filter(reading => is_convincing(reading)).sorted_by(reading => reading.start))
+  kept = readings.filter(each => is_convincing(each) and not each.is_page_number(heading_lines))
+  group(kept.sorted_by(reading => reading.start))
+}
+
+// As in "OUR CLUB. 13".
+fn Reading.is_page_number(self, heading_lines: Size) -> Bool {
+  @line <= heading_lines and @evidence.doubts.has(:detached)
 }
 
 fn read_numeral(alone: Spot, line: Int, vocabulary: Vocabulary, edit rows: Rows) -> Reading? {

@@ -1,4 +1,4 @@
-// Reads page numbers, alone or in a running title.
+// Reads page numbers and titles, wherever on the page they are.
 import unicode
 import ./words
 
@@ -20,6 +20,41 @@ pub fn read_number(figures: Str) -> PageNumber? {
   PageNumber.of(try (figures.parse_digits(10) else read_roman(figures)))
 }
 
+// `line` without a page number that a space sets off at either end.
+pub fn without_number(line: Str) -> Str {
+  var title = unicode.trim(line)
+  (first, after) = unicode.split_prefix_where(title, c => not c.is_space())
+  if read_number(first) is not none { title = words.trim_start(after) }
+  (before, last) = unicode.split_suffix_where(title, c => not c.is_space())
+  if read_number(last) is none { title } else { words.trim_end(before) }
+}
+
+// Whether `text` is written like "OUR CLUB." or "History of the Club", and not like "It won."
+pub fn is_capitalized(text: Str) -> Bool {
+  parts = unicode.split_where(text, c => c.is_space()).filter(part => has_letter(part))
+  for index, part in parts {
+    is_last = index == parts.size - 1
+    if words.starts_lower(part) and (index == 0 or is_last or not words.title_links.has(part)) {
+      return false
+    }
+
+    // A full stop after small letters ends a sentence, unless it ends a title of several words.
+    (stem, after_stop) = part.cut('.')
+    is_word = words.last_char(stem) is some(c) and unicode.is_lower(c)
+    is_title_stop = is_last and index > 0 and after_stop == ""
+    if after_stop is not none
+        and is_word
+        and not is_title_stop
+        and not words.abbreviations.has(stem) {
+      return false
+    }
+  }
+
+  not parts.is_empty()
+}
+
+pub fn has_letter(text: Str) -> Bool { text.char_list().any(c => words.is_letter(c)) }
+
 pub fn undecorated(line: Str) -> Str {
   unicode.trim_where(line, c => c.is_space() or c is '-' | '–' | '—' | '[' | ']' | '(' | ')')
 }
@@ -38,4 +73,18 @@ test page_number {
   "Page 2099" => none
   "- 2100 -"  => 2100
   "xii"       => 12
+}
+
+test is_capitalized {
+  "OUR CLUB."              => true
+  "Ashby F.C."             => true
+  "25 Years of Rowing"     => true
+  "History of St. Mary's." => true
+  "It won."                => false
+  "Told by Mrs Hale."      => false
+  "Minutes."               => false
+  "One. Two."              => false
+  "Mr Ames.3"              => false
+  "History of"             => false
+  "1921"                   => false
 }

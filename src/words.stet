@@ -152,6 +152,12 @@ const number_abbreviations = WordList.of("nos vol ch chap fig para")
 
 const connectives = WordList.of("of at to in on by for from with and or the was were had")
 
+// These have no capital letter in a title such as "History of the Club".
+pub const title_links = WordList.of("a an the and of in on at for")
+
+// A line that starts with one of these is a sentence, and not a title.
+pub const subjects = WordList.of("it he she they we there")
+
 // A number that's stuck to one of these has only lost its space, as in "about12" or "page3".
 pub const number_leaders = WordList.of("""
   the and but for from with about some only just nearly almost over under than least were was had

@@ -1,0 +1,111 @@
+// Recognizes a page's heading: its number, a title or both, underlined or not.
+import ./dashes { is_rule }
+import ./titles { is_page_number }
+import ./words
+
+pub type Headings {
+  counts: Map<Text, Int>,  // How many of the book's pages start with each line, page numbers aside.
+  are_ruled_off: Bool,     // Whether a rule below one is its own, and not the one above the notes.
+}
+
+pub fn Headings.of(pages: [Text]) -> Headings {
+  var headings = Headings { counts: Map(), are_ruled_off: false }
+  for page in pages {
+    lines = page.lines()
+    if top_lines(lines).first_where(at => not is_page_number(lines[at])) is some(at) {
+      headings.counts.increment(titles.without_number(lines[at]))
+    }
+  }
+
+  var headed = 0, ruled = 0
+  for page in pages {
+    lines = page.lines()
+    end = headings.end(lines)
+    if end > 0 { headed += 1 }
+    if end > 0 and next_line(lines, end) is some(at) and is_rule(lines[at]) { ruled += 1 }
+  }
+
+  headings.are_ruled_off = ruled > 1 and 4 * ruled > 3 * headed
+  headings
+}
+
+// How many lines the page's number and running title take up.
+pub fn Headings.end(self, lines: [Str]) -> Size {
+  top = top_lines(lines)
+  has_number = top.any(at => is_page_number(lines[at]))
+  var end: Size = 0
+  for at in top {
+    if not is_page_number(lines[at]) and not @is_running(lines[at], has_number) { break }
+    end = at + 1
+  }
+
+  if end > 0 and @are_ruled_off and next_line(lines, end) is some(at) and is_rule(lines[at]) {
+    return at + 1
+  }
+
+  end
+}
+
+fn Headings.is_running(self, line: Str, is_beside_number: Bool) -> Bool {
+  title = titles.without_number(line)
+  is_numbered = is_beside_number or title != words.trim_start(words.trim_end(line))
+  if titles.is_capitalized(title) { return is_numbered or @is_repeated(title) }
+  @is_repeated(title) and not words.ends_sentence(title) and not reads_as_prose(title)
+}
+
+fn Headings.is_repeated(self, title: Str) -> Bool {
+  @counts.get(title) is some(count) and count > 1
+}
+
+// The first line from `start` on that's surely no part of a heading. A chapter's title, or any line
+// that may be one, is passed over with its underline. A rule below a blank line is only taken for
+// that if `is_prose_due`, when the page before has cut a sentence of its prose.
+pub fn Headings.prose_start(
+  self,
+  lines: [Str],
+  start: Size,
+  is_prose_due: Bool,
+  has_marker: fn(Size) -> Bool,
+) -> Size {
+  var has_title = false
+  for at in start..lines.size {
+    line = lines[at]
+    if line.is_blank() or is_page_number(line) { continue }
+    if is_rule(line) {
+      above = lines[..at].find_last_where(each => not each.is_blank()) else return at
+      if is_rule(lines[above]) or above + 1 < at and not is_prose_due { return at }
+    } else {
+      if has_title or not @may_be_title(titles.without_number(line), has_marker(at)) { return at }
+      has_title = true
+    }
+  }
+
+  lines.size
+}
+
+fn Headings.may_be_title(self, text: Str, has_marker: Bool) -> Bool {
+  if titles.is_capitalized(text) { return true }
+  if has_marker or words.starts_lower(text) or reads_as_prose(text) { return false }
+
+  @is_repeated(text) or not words.ends_sentence(text)
+}
+
+// As in "It had" or "The club met at".
+fn reads_as_prose(text: Str) -> Bool {
+  words.subjects.has(words.next_word(text))
+    or words.breaks_off(text)
+    or words.last_char(text) is some(c) and (c == ',' or words.is_hyphen(c))
+}
+
+fn next_line(lines: [Str], start: Size) -> Size? {
+  start + try lines[start..].find_where(line => not line.is_blank())
+}
+
+// The first line, and the second if just one of the two is a page number. A rule ends them.
+fn top_lines(lines: [Str]) -> List<Size> {
+  first = next_line(lines, 0) else return []
+  if is_rule(lines[first]) { return [] }
+  second = next_line(lines, first + 1) else return [first]
+  is_pair = is_page_number(lines[first]) != is_page_number(lines[second])
+  if is_pair and not is_rule(lines[second]) { [first, second] } else { [first] }
+}
