@@ -599,3 +599,15 @@ test "text with only the page's heading above it stays in the prose" with scenar
     expect_run("", pages, result, listed)
   })
 }
+
+test "joined, notes from one source are kept below a running title" with scenarios {
+  (first, second) =
+    each(("Club archive", "Club archive"), ("Annual Report, 1921", "Annual Report, 1925"))
+  with_tool(() => {
+    expect_joined(
+      ["12 OUR CLUB\n\nIt won.1\n\n1 {first}\n", "OUR CLUB 13\n\nIt lost.2\n\n2 {second}\n"],
+      "It won.[^1]\n\nIt lost.[^2]\n\n[^1]: {first}\n\n[^2]: {second}\n",
+      `2 pages, 2 notes: 2 linked, 0 linked with doubts, 0 without a marker`,
+    )
+  })
+}
