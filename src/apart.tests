@@ -183,3 +183,86 @@ test "a note may fill a page, below a heading and a rule" {
   expect summary(framed(scans, "# OUR CLUB\n\n@", 1)) == summary(scans)
   expect summary(scans) == ["1 Minutes, kept by the secretary. <1>"]
 }
+
+// A made-up book, and the text of each note that's printed in it.
+data Printed {
+  scans: List<Text> = [],
+  notes: List<Text> = [],
+  // A note with no marker, whose number isn't the next, may be left in the prose.
+  may_be_overlooked: Bool = false,
+}
+
+const sources: List<Text> = [
+  "Club archive",
+  "Club Archive.",
+  "Accounts.",
+  "Ibid.",
+  "Annual Report, 1921",
+  "Told by Ann.",
+]
+
+// Each has a line that starts with a number, but is no note.
+const numbered_prose: List<Text> = [
+  "It moved.\n\n27 Acacia Road was bought.\nIt stood.",
+  "The rules were:\n\n7. No dogs.\n8. No hats.\n\nThey were kept.\n\nAll agreed.",
+]
+
+// Its notes come from one source or two, and their numbers may start again on each page. One note
+// may be lost, and one marker.
+fn book_of_sources(seed: u32) -> Printed {
+  var rng = random.new(seed), printed = Printed {}, number = 1, count = 0
+  cited = List.filled_by(1 + rng.below(2), _ => sources[rng.below(sources.size)])
+  (restarts, lost_note, lost_marker) = (rng.below(3) == 0, rng.below(8), rng.below(8))
+  printed.may_be_overlooked = lost_marker == lost_note + 1
+  for _ in 0..3 + rng.below(4) {
+    if restarts { number = 1 }
+    var prose: Text = if rng.below(4) == 0 { numbered_prose[rng.below(2)] } else { "It met." }
+    var foot = ""
+    for _ in 0..1 + rng.below(2) {
+      prose += if count == lost_marker { " It won." } else { " It won.{number}" }
+      if count != lost_note {
+        source = cited[rng.below(cited.size)]
+        foot += "\n\n{number} {source}"
+        printed.notes.push(source)
+      }
+
+      (number, count) = (number + 1, count + 1)
+    }
+
+    printed.scans.push(prose + foot)
+  }
+
+  printed
+}
+
+test "no note is taken for a title, however often it repeats" (seed: u32, first_page: PageNumber) {
+  printed = book_of_sources(seed)
+  for frame in ["@", "# OUR CLUB\n\n@", "#\nOUR CLUB\n\n@", "@\n\n#"] {
+    pages = book.link(framed(printed.scans, frame, first_page))
+    expect pages.map(page => page.footer.trim_chars(ascii_set("0123456789"))).join("") == ""
+    if not printed.may_be_overlooked { expect note_texts(pages) == printed.notes }
+  }
+}
+
+test "notes that repeat need no markers, if their numbers count on" {
+  (source, frame) = (each(sources), each("@", "# OUR CLUB\n\n@"))
+  numbers = each([1, 2, 3, 4], [1, 1, 1, 1], [1, 2, 1, 2])
+  scans = numbers.map(number => "It met.\n\n{number} {source}")
+  expect note_texts(book.link(framed(scans, frame, 12))) == List.filled(4, "{source}")
+}
+
+test "a note's last line isn't a title for citing one page after another" {
+  cited = each("p.", "vol.", "No.")
+  notes = List.filled_by(3, at => "See the\nGazette, {cited} {at + 4}")
+  scans = List.filled_by(3, at => "One.{at + 1}\n\n{at + 1} {notes[at]}")
+  expect note_texts(book.link(scans)) == notes
+}
+
+test "a numbered list in the prose doesn't make a title of the notes below it" {
+  scans: List<Text> = [
+    "It met.6 It won.\n\n6 Ibid.\n\n7 Club archive",
+    "The rules were:\n\n7. No dogs.\n8. No hats.\n\nThey were kept.8\n\n8 Club archive",
+    "It moved.\n\n27 Acacia Road was bought.9\n\n9 Club archive",
+  ]
+  expect note_texts(book.link(scans)) == ["Ibid.", "Club archive", "Club archive", "Club archive"]
+}
