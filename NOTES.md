@@ -19,7 +19,8 @@
 10. A stand-in takes the place of no scanned character, and every marker that's found without
     `--stand-ins` stays where it is, with the same note.
 11. A note with a stand-in keeps its line on the list, and the totals count it as without a marker.
-12. No year is dropped as a page number. A number from 1500 to 2099 is a year.
+12. No year is dropped as a page number, and no note as a title. A number from 1500 to 2099 is a
+    year.
 
 ## Other rules
 - A numbered paragraph at the bottom of a page is taken as a note, and reported, if its number could
@@ -54,8 +55,9 @@
   and a note's first line starts after its own number. No sentence ends at the stop in `1.2`, or at
   that of a listed abbreviation such as `No.`, `pp.`, `St.` or `Dec.` These lines come last for
   their page, but for those that `--join` adds.
-- A last line such as `2 Our Club` is a running title if its number keeps pace with the pages,
-  unless it could be the next note on every one of them.
+- A last line that's shaped like a note, such as `2 Our Club`, is judged together with all those
+  that have the same words. They're a running title only if the notes' numbers count on worse with
+  them than without, by more than their markers make up for.
 - Without `--join`, page numbers and running titles stay where they were. The line drawn above the
   notes is always dropped, and so are carriage returns at the ends of lines, a byte-order mark, and
   a space before a marker.

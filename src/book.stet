@@ -2,7 +2,7 @@
 part proofs/book
 
 import ./foot { Layout, Note }
-import ./footers { Footers }
+import ./footers
 import ./headings { Headings }
 import ./markers { Place, Reading }
 import ./matching
@@ -123,7 +123,7 @@ pub fn link(scans: [Text]) -> List<Page> {
   texts = scans.flat_map(scan => page_texts(scan))
   vocabulary = Vocabulary.of(texts)
   headings = Headings.of(texts)
-  footers = Footers.of(texts)
+  footer_starts = footers.starts(texts, headings, vocabulary)
   var pages = List<Page>(), previous: Footnote? = none, open = OpenQuotes {}
   var open_note_page: Size? = none  // The page whose last note may run on to the next one.
   for position, text in texts {
@@ -141,7 +141,15 @@ pub fn link(scans: [Text]) -> List<Page> {
     hints = markers.find(text, vocabulary, edit open_in_notes, heading_end)
     may_overflow = open_note_page is not none
     is_prose_due = words.ends_mid_sentence(pages.last()?.prose else "")
-    layout = foot.split(text, hints, previous?.note, may_overflow, is_prose_due, headings, footers)
+    layout = foot.split(
+      text,
+      hints,
+      previous?.note,
+      may_overflow,
+      is_prose_due,
+      headings,
+      footer_starts[position],
+    )
     if layout.overflow.is_empty() {
       open_note_page = none
     } else {

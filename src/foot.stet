@@ -1,7 +1,6 @@
 // Finds the notes at the foot of a page. Each line with a label is tried as the first note, and the
 // one with the most evidence wins, so that a date or a numbered list stays in the prose.
 import ./dashes { has_only_dashes, is_rule }
-import ./footers { Footers }
 import ./glyphs
 import ./headings { Headings }
 import ./labels { Label }
@@ -154,39 +153,31 @@ pub fn split(
   may_overflow: Bool,
   is_prose_due: Bool,
   headings: Headings,
-  footers: Footers,
+  footer_start: Size,
 ) -> Layout {
   claim is_layout_of(result, page)
   claim may_overflow or result.overflow.is_empty()
 
   texts = page.split('\n').list()
-  first_markers = marker_lines(places)
-  end = footers.start(texts, line => {
-    label = labels.read(line) else return false
-    label.opening == :citation
-      or first_markers.has(label.number)
-      or label.number == number_after(previous)
-  })
-
-  sheet = Sheet(texts[..end], first_markers, previous, is_prose_due, headings)
-  footer = texts[end..].join("\n")
+  sheet = Sheet(texts[..footer_start], marker_lines(places), previous, is_prose_due, headings)
+  footer = texts[footer_start..].join("\n")
   entries = sheet.best_entries(may_overflow)
-  notes_start = entries.first()?.line else end
+  notes_start = entries.first()?.line else footer_start
   foot_start =
     (if may_overflow { sheet.overflow_start(notes_start) } else { none }) else notes_start
-  prose_end = if foot_start < end { sheet.prose_end(foot_start) } else { end }
+  prose_end = if foot_start < footer_start { sheet.prose_end(foot_start) } else { footer_start }
   prose = texts[..prose_end].join("\n")
   proof {
     parts_rejoin(page, texts, "\n")
     spacing.joining(texts)
     spacing.joining(texts[..prose_end])
-    spacing.joining(texts[end..])
+    spacing.joining(texts[footer_start..])
     spacing.joining_first(texts, prose_end)
     spacing.trimming_end([], prose, prose.trim_end().size)
     spacing.trimming(footer)
     same_words(sheet.lines[foot_start..notes_start], texts[foot_start..notes_start])
-    same_words(sheet.lines[notes_start..], texts[notes_start..end])
-    spacing.cut_lines(texts, prose_end, foot_start, notes_start, end)
+    same_words(sheet.lines[notes_start..], texts[notes_start..footer_start])
+    spacing.cut_lines(texts, prose_end, foot_start, notes_start, footer_start)
   }
 
   Layout {
@@ -195,7 +186,7 @@ pub fn split(
     overflow_line: foot_start + 1,
     notes: sheet.notes(entries),
     footer: footer.trim(),
-    footer_line: end + 1,
+    footer_line: footer_start + 1,
     dropped: proof_only(texts[prose_end..foot_start].map(line => line.bytes)),
   }
 }

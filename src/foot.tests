@@ -1,4 +1,5 @@
 import random
+import ./footers
 import ./quotes { OpenQuotes }
 import ./vocabulary { Vocabulary }
 
@@ -9,8 +10,17 @@ fn note_numbered(number: Int) -> Note {
 
 fn layout_of(page: Str, previous: Note?) -> Layout {
   var open = OpenQuotes {}
-  places = markers.find(page, Vocabulary.of([page]), edit open)
-  split(page, places, previous, false, false, Headings.of([page]), Footers.of([page]))
+  (vocabulary, headings) = (Vocabulary.of([page]), Headings.of([page]))
+  footer_start = footers.starts([page], headings, vocabulary)[0]
+  split(
+    page,
+    markers.find(page, vocabulary, edit open),
+    previous,
+    false,
+    false,
+    headings,
+    footer_start,
+  )
 }
 
 // The page's notes as "number=text". `previous` is the last number before it, or 0.

@@ -1,59 +1,88 @@
 // Recognizes the page number and the running title, which may be printed below the notes.
 import unicode
-import ./labels
+import ./headings { Headings }
+import ./labels { Label }
+import ./markers
+import ./numbering { Numbered, break_cost }
+import ./quotes { OpenQuotes }
 import ./titles { PageNumber, is_page_number }
+import ./vocabulary { Vocabulary }
 import ./words
 
-pub type Footers {
-  counts: Map<Text, Int>,  // How many of the book's pages end with each title, set apart.
-  numbered: Set<Text>,     // The endings, such as "2 Our Club", whose number is the page's.
-}
-
 // The last line of a page, with the page number if that's just above it.
-data Ending { start: Size, text: Text, stands_apart: Bool }
+data Ending {
+  position: Size,  // Of its page.
+  start: Size,
+  text: Text,
+  stands_apart: Bool,
+  label: Label?,             // If it's shaped like a note.
+  follows_on: Bool = false,  // Its number is the next note's.
+  rival: Size? = none,       // The nearest line above it that may be the note with that number.
+}
 
-// The pages that end with one title, and with a number that keeps pace with the pages.
-data Series { endings: List<Ending> = [], could_all_be_notes: Bool = true }
-
-pub fn Footers.of(pages: [Text]) -> Footers {
-  var counts = Map<Text, Int>(), all_series = Map<(Text, Int), Series>()
+// For each page, the index of its first line of footer, or the number of lines if it has none.
+pub fn starts(pages: [Text], headings: Headings, vocabulary: Vocabulary) -> List<Size> {
+  var found = List<Size>(), endings = List<Ending>(), numbered = List<Numbered>()
   for position, page in pages {
-    lines = page.lines()
-    ending = ending_of(lines[..above_page_number(lines)]) else continue
-    if ending.stands_apart { counts.increment(ending.title()) }
+    all_lines = page.split('\n').list()
+    lines = all_lines[..above_page_number(all_lines)]
+    found.push(lines.size)
+    last = ending_of(lines, position)
+    numbers = note_numbers(lines[..(last?.start else lines.size)], headings)
+    numbered += numbers.map(((_, number)) => Numbered { number, position })
+    var ending = last else continue
+    if ending.label?.number is some(number) {
+      line = Numbered { number, position, title: ending.title() }
+      ending.follows_on = numbering.step_cost(numbered.last(), line) == 0
+      ending.rival = numbers.last_where(each => each.1 == number)?.0
+      numbered.push(line)
+    }
 
-    number = ending.number() else continue
-    edit series = all_series.get_or_insert((ending.title(), number - position), Series {})
-    if not ending.could_be_note(lines) { series.could_all_be_notes = false }
-    series.endings.push(ending)
+    if ending.label?.opening != :citation { endings.push(ending) }
   }
 
-  var numbered = Set<Text>()
-  for _, series in all_series {
-    if series.is_footer() { numbered.extend(series.endings.map(ending => ending.text)) }
+  groups = endings.group_by(ending => ending.title())
+  upsets = numbering.upsets(numbered, title => groups.get(title) is some(group) and group.size > 1)
+  for title, group in groups {
+    upset = upsets.get(title) else 0
+    for ending in running_titles(group, upset, each => each.has_marker(pages, vocabulary)) {
+      found[ending.position] = ending.start
+    }
   }
 
-  Footers { counts, numbered }
+  found
 }
 
-// Notes keep pace too, if each page has one. So may two notes' last lines, as "p. 4" and "p. 5" do.
-fn Series.is_footer(self) -> Bool {
-  not @could_all_be_notes and (@endings.size > 2 or @endings.count(each => each.stands_apart) > 1)
+// Picks out those that are a running title, from all the endings with the same words. `upset` is
+// what their numbers do to those of the notes.
+fn running_titles(group: [Ending], upset: Int, has_marker: fn(Ending) -> Bool) -> List<Ending> {
+  if group.size < 2 or not is_title(group, upset, has_marker) { return [] }
+  is_running = group.count(ending => ending.stands_apart) > 1
+  var found = List<Ending>()
+  for lead, series in group.group_by(ending => ending.lead()) {
+    // Two notes' last lines may keep pace by chance.
+    if lead is not none and (series.size > 2 or series.count(each => each.stands_apart) > 1) {
+      found += series
+    } else if is_running {
+      found += series.filter(
+        each => each.stands_apart and not each.follows_on and not has_marker(each)
+      )
+    }
+  }
+
+  found
 }
 
-// The index of the page's first line of footer, or the number of lines if it has none.
-// `is_note` picks out a line such as "2 Club archive", which may well end several pages.
-pub fn Footers.start(self, lines: [Str], is_note: fn(Str) -> Bool) -> Size {
-  claim result <= lines.size
+// Whether there's more against these endings being notes than for it.
+fn is_title(group: [Ending], upset: Int, has_marker: fn(Ending) -> Bool) -> Bool {
+  keeps_pace = group.all(ending => ending.lead() is not none and ending.lead() == group[0].lead())
+  lost_notes = if keeps_pace { 0 } else { group.size / 2 }
+  against = upset + break_cost * group.count(ending => ending.label?.number is none) - lost_notes
 
-  end = above_page_number(lines)
-  ending = ending_of(lines[..end]) else return end
-  if @numbered.has(ending.text) { return ending.start }
-
-  is_running = ending.stands_apart and @counts.get(ending.title()) is some(count) and count > 1
-  follows_note = ending.number() is some(number) and ending.note_above(lines) == number - 1
-  is_next_note = follows_note and labels.read(ending.text) is not none
-  if is_running and not is_next_note and not is_note(ending.text) { ending.start } else { end }
+  // Looking for markers is slow, and a book's own title is usually wedged between its notes.
+  if against <= 0 or against > break_cost * group.size { return against > 0 }
+  marked = group.count(has_marker)
+  2 * marked < group.size and against > break_cost * marked
 }
 
 fn last_line(lines: [Str]) -> Size? { lines.find_last_where(line => not line.is_blank()) }
@@ -62,22 +91,51 @@ fn above_page_number(lines: [Str]) -> Size {
   if last_line(lines) is some(last) and is_page_number(lines[last]) { last } else { lines.size }
 }
 
-// Returns none if the last line is a sentence, a year or the rest of a page reference, or is all
-// that the page has.
-fn ending_of(lines: [Str]) -> Ending? {
-  claim if result is some(ending) { ending.start < lines.size }
+// The lines that read like notes, with their numbers. The first below the heading can't be one.
+fn note_numbers(lines: [Str], headings: Headings) -> List<(Size, Int)> {
+  var numbers = List<(Size, Int)>(), is_below_text = false
+  for line in headings.end(lines)..lines.size {
+    if is_below_text
+        and labels.read_at(lines, line) is some(label)
+        and label.opening != :mid_prose
+        and label.number is some(number)
+        and not words.ends_with_page_word(lines[line - 1]) {
+      numbers.push((line, number))
+    }
 
-  last = try last_line(lines)
-  if last == 0 or words.ends_sentence(lines[last]) { return none }
-  text = lines[last].trim()
-  if words.ends_with_page_word(lines[last - 1]) { return none }
-  if titles.bare_number(text) is some(year) and words.is_year(year) { return none }
-  if last > 1 and is_page_number(lines[last - 1]) and lines[last - 2].is_blank() {
-    number = titles.undecorated(lines[last - 1])
-    return Ending { start: last - 1, text: "{number} {text}", stands_apart: true }
+    if not lines[line].is_blank() { is_below_text = true }
   }
 
-  Ending { start: last, text, stands_apart: lines[last - 1].is_blank() }
+  numbers
+}
+
+// Returns none if the last line is a sentence, a year or the rest of a page reference, or is all
+// that the page has.
+fn ending_of(lines: [Str], position: Size) -> Ending? {
+  last = try last_line(lines)
+  if last == 0 or words.ends_sentence(lines[last]) { return none }
+  line = lines[last].trim()
+  if words.ends_with_page_word(lines[last - 1]) { return none }
+  if titles.bare_number(line) is some(year) and words.is_year(year) { return none }
+
+  has_number_above = last > 1 and is_page_number(lines[last - 1]) and lines[last - 2].is_blank()
+  start = if has_number_above { last - 1 } else { last }
+  ending = Ending {
+    position,
+    start,
+    text: if has_number_above { "{titles.undecorated(lines[start])} {line}" } else { line },
+    stands_apart: lines[start - 1].is_blank(),
+    label: labels.read_at(lines, start),
+  }
+
+  // Just below other text, it's only a title by its page number, which "Gazette, p. 4" hasn't.
+  is_reference =
+    ending.title().strip_suffix(".") is some(stem) and words.ends_with_abbreviation(stem)
+  if ending.stands_apart or ending.number() is not none and not is_reference {
+    ending
+  } else {
+    none
+  }
 }
 
 // The text without the figures at its ends, if it has a page number. "Season 1921" has none.
@@ -95,18 +153,17 @@ fn Ending.number(self) -> PageNumber? {
     else titles.read_number(unicode.split_suffix_where(@text, c => c.is_digit()).1)
 }
 
-// The number on the nearest of the page's `lines` above it that reads like a note.
-fn Ending.note_above(self, lines: [Str]) -> Int? {
-  for line in reverse 0..@start {
-    label = labels.read_at(lines, line) else continue
-    if label.opening != :mid_prose { return label.number }
-  }
+// How far its number is ahead of its page's position. Numbers that keep pace have the same lead.
+fn Ending.lead(self) -> Int? { @number().map(number => number - @position) }
 
-  none
-}
-
-fn Ending.could_be_note(self, lines: [Str]) -> Bool {
-  label = labels.read(@text) else return false
-  above = @note_above(lines) else return true
-  label.opening == :citation or label.number == above + 1
+// Whether the page above it has a marker for it, which no other note would take.
+fn Ending.has_marker(self, pages: [Text], vocabulary: Vocabulary) -> Bool {
+  label = @label else return false
+  var open = OpenQuotes {}
+  markers.find(pages[@position], vocabulary, edit open).any(place => {
+    place.readings.any(reading => {
+      line = reading.line - 1
+      reading.number == label.number and (@rival else 0) <= line < @start
+    })
+  })
 }
