@@ -611,3 +611,67 @@ test "joined, notes from one source are kept below a running title" with scenari
     )
   })
 }
+
+const three_linked = "3 pages, 3 notes: 3 linked, 0 linked with doubts, 0 without a marker"
+
+test "a title at the foot that ends in a full stop isn't a note" with scenarios {
+  with_tool(() => {
+    pages: List<Str> = [
+      "It began.1\n\n1 Minutes.\n\n1 Ashby F.C.\n",
+      "It grew.2\n\n2 Accounts.\n\n2 Ashby F.C.\n",
+      "It shut.3\n\n3 Letter.\n\n3 Ashby F.C.\n",
+    ]
+    result = [
+      "It began.[^1]\n\n[^1]: Minutes.\n\n1 Ashby F.C.\n",
+      "It grew.[^2]\n\n[^2]: Accounts.\n\n2 Ashby F.C.\n",
+      "It shut.[^3]\n\n[^3]: Letter.\n\n3 Ashby F.C.\n",
+    ]
+    expect_run("", pages, result.join("\n"), three_linked)
+  })
+}
+
+test "joined, a title with a full stop and no number is dropped from the foot" with scenarios {
+  with_tool(() => {
+    pages: List<Str> = [
+      "It began.1\n\n1 Minutes.\n\nAshby F.C.\n",
+      "It grew.2\n\n2 Accounts.\n\nAshby F.C.\n",
+      "It shut.3\n\n3 Letter.\n\nAshby F.C.\n",
+    ]
+    result = "It began.[^1]\n\nIt grew.[^2]\n\nIt shut.[^3]\n\n"
+      + "[^1]: Minutes.\n\n[^2]: Accounts.\n\n[^3]: Letter.\n"
+    listed = `page 1, line 5: the running title "Ashby F.C." was dropped from 3 pages`
+    expect_joined(pages, result, listed)
+  })
+}
+
+test "joined, a title that starts with a note's number doesn't take its marker" with scenarios {
+  with_tool(() => {
+    pages: List<Str> = [
+      "It began.24\n\n24 Ann.\n\n25 Years of Rowing\n",
+      "It grew.25\n\n25 Bob.\n\n25 Years of Rowing\n",
+      "It shut.26\n\n26 Cy.\n\n25 Years of Rowing\n",
+    ]
+    result = "It began.[^24]\n\nIt grew.[^25]\n\nIt shut.[^26]\n\n"
+      + "[^24]: Ann.\n\n[^25]: Bob.\n\n[^26]: Cy.\n"
+    listed = `page 1, line 5: the running title "25 Years of Rowing" was dropped from 3 pages`
+    expect_joined(pages, result, listed)
+  })
+}
+
+test "joined, notes that repeat stay notes, though a page has lost one" with scenarios {
+  source = each("Ibid.", "Club Archive.", "Club archive")
+  with_tool(() => {
+    pages: List<Str> = [
+      "It began.1 It met.2\n\n1 Minutes.\n\n2 {source}\n",
+      "It grew.1 It won.2\n\n1 Accounts.\n\n2 {source}\n",
+      "It lost.1 It fell.2\n\n1 Letter.\n\n2 {source}\n",
+      "It shut.2\n\n2 {source}\n",
+    ]
+    result = "It began.[^1] It met.[^2]\n\nIt grew.[^2-1] It won.[^2-2]\n\n"
+      + "It lost.[^3-1] It fell.[^3-2]\n\nIt shut.[^4-2]\n\n"
+      + "[^1]: Minutes.\n\n[^2]: {source}\n\n[^2-1]: Accounts.\n\n[^2-2]: {source}\n\n"
+      + "[^3-1]: Letter.\n\n[^3-2]: {source}\n\n[^4-2]: {source}\n"
+    listed = `4 pages, 7 notes: 7 linked, 0 linked with doubts, 0 without a marker`
+    expect_joined(pages, result, listed)
+  })
+}
