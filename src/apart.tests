@@ -251,9 +251,9 @@ test "notes that repeat need no markers, if their numbers count on" {
   expect note_texts(book.link(framed(scans, frame, 12))) == List.filled(4, "{source}")
 }
 
-test "a note's last line isn't a title for citing one page after another" {
-  cited = each("p.", "vol.", "No.")
-  notes = List.filled_by(3, at => "See the\nGazette, {cited} {at + 4}")
+test "a note's last line isn't a title for citing one page or day after another" {
+  cited = each("Gazette, p. #", "Gazette, vol. #", "Gazette, No. #", "# May 1921")
+  notes = List.filled_by(3, at => "See the\n" + cited.replace("#", "{at + 14}"))
   scans = List.filled_by(3, at => "One.{at + 1}\n\n{at + 1} {notes[at]}")
   expect note_texts(book.link(scans)) == notes
 }
@@ -265,4 +265,62 @@ test "a numbered list in the prose doesn't make a title of the notes below it" {
     "It moved.\n\n27 Acacia Road was bought.9\n\n9 Club archive",
   ]
   expect note_texts(book.link(scans)) == ["Ibid.", "Club archive", "Club archive", "Club archive"]
+}
+
+const foot_titles: List<Text> = [
+  "Our Club",
+  "OUR CLUB.",
+  "Ashby F.C.",
+  "History of the Club.",
+  "2 Centuries Afloat",
+  "5 Years of Rowing.",
+  "Ashby F.C. 1887-1987",
+]
+
+// A title that could be the next note on nearly every page is read as one. On these it couldn't be.
+const settling_pages: List<Text> = ["It fell.50\n\n50 Ann.", "It shut.51\n\n51 Bob."]
+
+test "a title at each page's foot changes no note, name or marker" (
+  seed: u32,
+  first_page: PageNumber,
+) {
+  scans = book_of_sources(seed).scans + drawn_book(seed, page_shapes) + settling_pages
+  expected = summary(scans)
+  title = foot_titles[Int(seed) % foot_titles.size]
+  for footer in page_numbers + headings_with(title) + ["# A short history."] {
+    pages = framed(scans, "@\n\n{footer}", first_page)
+    expect (footer, summary(pages)) == (footer, expected)
+    expect book.link(pages).map(page => page.footer) == framed(scans, footer, first_page)
+  }
+}
+
+test "a title at the foot may have a Roman numeral, or differ on facing pages" {
+  footers = each(
+    ["viii PREFACE", "PREFACE ix", "x PREFACE", "PREFACE xi"],
+    ["2 Ashby F.C.", "3 THE WAR.", "4 Ashby F.C.", "5 THE WAR."],
+    ["2 Season 1921", "3 Season 1922", "4 Season 1923", "5 Season 1924"],
+  )
+  scans: List<Text> = ["It met.1\n\n1 Ann.", "It won.", "It lost.", "It shut.2\n\n2 Bob."]
+  pages = book.link(List.filled_by(4, at => "{scans[at]}\n\n{footers[at]}"))
+  expect note_texts(pages) == ["Ann.", "Bob."]
+  expect pages.map(page => page.footer) == footers.map(footer => "{footer}")
+}
+
+test "a sentence that ends several pages stays in its note or its prose" {
+  sentence = each("It was agreed.", "Told by Mrs Hale.", "See Hale.", "Agreed.", "14 men came.")
+  expect note_texts(
+    book.link(List.filled_by(3, at => "One.{at + 1}\n\n{at + 1} Ann.\n\n{sentence}"))
+  ) == List.filled(3, "Ann.\n\n{sentence}")
+  expect book.link(List.filled(3, "It met.\n\n{sentence}")).all(page => page.footer == "")
+}
+
+test "a heading doesn't make the line below it count as a note, against real ones" {
+  scans: List<Text> = [
+    "It met.1\n\n1 Ann.",
+    "2 Boats were bought.",
+    "It won.\n\n2 Club archive",
+    "It lost.\n\n3 Club archive",
+  ]
+  expect note_texts(book.link(framed(scans, "#\n\n@", 7)))
+    == ["Ann.", "Club archive", "Club archive"]
 }
