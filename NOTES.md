@@ -21,6 +21,8 @@
 11. A note with a stand-in keeps its line on the list, and the totals count it as without a marker.
 12. No year is dropped as a page number, and no note as a title. A number from 1500 to 2099 is a
     year.
+13. Giving a book's pages a running title or page numbers, at the top or the foot, changes none of
+    its notes, their names or their markers, within README.md's limits.
 
 ## Other rules
 - A numbered paragraph at the bottom of a page is taken as a note, and reported, if its number could
@@ -58,6 +60,8 @@
 - A last line that's shaped like a note, such as `2 Our Club`, is judged together with all those
   that have the same words. They're a running title only if the notes' numbers count on worse with
   them than without, by more than their markers make up for.
+- A last line that ends a sentence is a title only below a blank line, and only if it's capitalized
+  like `History of the Club.` or has a page number that keeps pace. `Minutes.` and `See Hale.` aren't.
 - Without `--join`, page numbers and running titles stay where they were. The line drawn above the
   notes is always dropped, and so are carriage returns at the ends of lines, a byte-order mark, and
   a space before a marker.

@@ -13,6 +13,7 @@ import ./words
 data Ending {
   position: Size,  // Of its page.
   start: Size,
+  footer_start: Size,  // It's above `start` if a blank line parts it from the page number.
   text: Text,
   stands_apart: Bool,
   label: Label?,             // If it's shaped like a note.
@@ -28,10 +29,11 @@ pub fn starts(pages: [Text], headings: Headings, vocabulary: Vocabulary) -> List
     lines = all_lines[..above_page_number(all_lines)]
     found.push(lines.size)
     last = ending_of(lines, position)
-    numbers = note_numbers(lines[..(last?.start else lines.size)], headings)
+    first = first_possible_note(lines, headings)
+    numbers = note_numbers(lines[..(last?.start else lines.size)], first)
     numbered += numbers.map(((_, number)) => Numbered { number, position })
     var ending = last else continue
-    if ending.label?.number is some(number) {
+    if ending.start >= first and ending.label?.number is some(number) {
       line = Numbered { number, position, title: ending.title() }
       ending.follows_on = numbering.step_cost(numbered.last(), line) == 0
       ending.rival = numbers.last_where(each => each.1 == number)?.0
@@ -46,7 +48,7 @@ pub fn starts(pages: [Text], headings: Headings, vocabulary: Vocabulary) -> List
   for title, group in groups {
     upset = upsets.get(title) else 0
     for ending in running_titles(group, upset, each => each.has_marker(pages, vocabulary)) {
-      found[ending.position] = ending.start
+      found[ending.position] = ending.footer_start
     }
   }
 
@@ -57,16 +59,19 @@ pub fn starts(pages: [Text], headings: Headings, vocabulary: Vocabulary) -> List
 // what their numbers do to those of the notes.
 fn running_titles(group: [Ending], upset: Int, has_marker: fn(Ending) -> Bool) -> List<Ending> {
   if group.size < 2 or not is_title(group, upset, has_marker) { return [] }
-  is_running = group.count(ending => ending.stands_apart) > 1
+  like_titles = group.filter(ending => ending.is_like_title())
+  by_number = like_titles.group_by(ending => ending.number())
   var found = List<Ending>()
   for lead, series in group.group_by(ending => ending.lead()) {
     // Two notes' last lines may keep pace by chance.
     if lead is not none and (series.size > 2 or series.count(each => each.stands_apart) > 1) {
       found += series
-    } else if is_running {
-      found += series.filter(
-        each => each.stands_apart and not each.follows_on and not has_marker(each)
-      )
+    } else if like_titles.size > 1 {
+      // One whose number no other has may be a note that cites the book.
+      found += series.filter(each => {
+        is_shared = by_number.get(each.number()) is some(same) and same.size > 1
+        each.is_like_title() and (is_shared or not each.follows_on and not has_marker(each))
+      })
     }
   }
 
@@ -75,14 +80,26 @@ fn running_titles(group: [Ending], upset: Int, has_marker: fn(Ending) -> Bool) -
 
 // Whether there's more against these endings being notes than for it.
 fn is_title(group: [Ending], upset: Int, has_marker: fn(Ending) -> Bool) -> Bool {
-  keeps_pace = group.all(ending => ending.lead() is not none and ending.lead() == group[0].lead())
-  lost_notes = if keeps_pace { 0 } else { group.size / 2 }
-  against = upset + break_cost * group.count(ending => ending.label?.number is none) - lost_notes
+  against = upset + break_cost * group.count(ending => ending.label?.number is none) - leeway(group)
 
   // Looking for markers is slow, and a book's own title is usually wedged between its notes.
   if against <= 0 or against > break_cost * group.size { return against > 0 }
   marked = group.count(has_marker)
   2 * marked < group.size and against > break_cost * marked
+}
+
+// How much these endings may upset the numbers, and still be notes. It's counted in lost notes.
+fn leeway(group: [Ending]) -> Int {
+  keeps_pace = group.all(ending => ending.lead() is not none and ending.lead() == group[0].lead())
+  wording = if group.all(ending => ending.is_sentence()) {
+    2
+  } else if group.all(ending => words.ends_sentence(ending.text)) {
+    1
+  } else {
+    0
+  }
+
+  wording + if keeps_pace { 0 } else { group.size.ceil_div(4) }
 }
 
 fn last_line(lines: [Str]) -> Size? { lines.find_last_where(line => not line.is_blank()) }
@@ -91,66 +108,88 @@ fn above_page_number(lines: [Str]) -> Size {
   if last_line(lines) is some(last) and is_page_number(lines[last]) { last } else { lines.size }
 }
 
-// The lines that read like notes, with their numbers. The first below the heading can't be one.
-fn note_numbers(lines: [Str], headings: Headings) -> List<(Size, Int)> {
-  var numbers = List<(Size, Int)>(), is_below_text = false
-  for line in headings.end(lines)..lines.size {
-    if is_below_text
-        and labels.read_at(lines, line) is some(label)
-        and label.opening != :mid_prose
-        and label.number is some(number)
-        and not words.ends_with_page_word(lines[line - 1]) {
-      numbers.push((line, number))
-    }
+// No note starts in the page's heading, or on the first line of text below it.
+fn first_possible_note(lines: [Str], headings: Headings) -> Size {
+  top = headings.end(lines)
+  lines[top..].find_where(line => not line.is_blank()).map(at => top + at + 1) else lines.size
+}
 
-    if not lines[line].is_blank() { is_below_text = true }
+// The lines from `first` on that read like notes, with their numbers.
+fn note_numbers(lines: [Str], first: Size) -> List<(Size, Int)> {
+  var numbers = List<(Size, Int)>()
+  for line in first..lines.size {
+    label = labels.read_at(lines, line) else continue
+    if label.opening == :mid_prose or words.ends_with_page_word(lines[line - 1]) { continue }
+    if label.number is some(number) { numbers.push((line, number)) }
   }
 
   numbers
 }
 
-// Returns none if the last line is a sentence, a year or the rest of a page reference, or is all
-// that the page has.
+// Returns none if the last line can't be a title.
 fn ending_of(lines: [Str], position: Size) -> Ending? {
   last = try last_line(lines)
-  if last == 0 or words.ends_sentence(lines[last]) { return none }
   line = lines[last].trim()
-  if words.ends_with_page_word(lines[last - 1]) { return none }
+  if last == 0 or words.ends_with_page_word(lines[last - 1]) { return none }
   if titles.bare_number(line) is some(year) and words.is_year(year) { return none }
 
-  has_number_above = last > 1 and is_page_number(lines[last - 1]) and lines[last - 2].is_blank()
-  start = if has_number_above { last - 1 } else { last }
+  footer_start = page_number_above(lines, last) else last
+  has_number_above = footer_start == last - 1
+  start = if has_number_above { footer_start } else { last }
   ending = Ending {
     position,
     start,
+    footer_start,
     text: if has_number_above { "{titles.undecorated(lines[start])} {line}" } else { line },
     stands_apart: lines[start - 1].is_blank(),
     label: labels.read_at(lines, start),
   }
 
-  // Just below other text, it's only a title by its page number, which "Gazette, p. 4" hasn't.
-  is_reference =
-    ending.title().strip_suffix(".") is some(stem) and words.ends_with_abbreviation(stem)
-  if ending.stands_apart or ending.number() is not none and not is_reference {
-    ending
+  if ending.may_be_title() { ending } else { none }
+}
+
+// The nearest line above `line`, if that's a page number below a blank line.
+fn page_number_above(lines: [Str], line: Size) -> Size? {
+  above = try last_line(lines[..line])
+  if above > 0 and is_page_number(lines[above]) and lines[above - 1].is_blank() {
+    above
   } else {
     none
   }
 }
 
+// Only its page number can show that it's a title, if it's a sentence or just below other text.
+fn Ending.may_be_title(self) -> Bool {
+  title = @title()
+  if not @stands_apart {
+    // As in "Gazette, p. 4" or "4 May 1921".
+    is_reference = title.strip_suffix(".") is some(stem) and words.ends_with_abbreviation(stem)
+      or words.months.has(title)
+    return @number() is not none and not is_reference and not words.ends_sentence(@text)
+  }
+
+  not @is_sentence() or @number() is not none and words.starts_upper(title)
+}
+
+fn Ending.is_like_title(self) -> Bool { @stands_apart and not @is_sentence() }
+
+// As "It won." and "See Hale." are, but not "Ashby F.C."
+fn Ending.is_sentence(self) -> Bool {
+  title = @title()
+  words.ends_sentence(@text)
+    and (not titles.is_capitalized(title) or words.citation_openers.has(words.next_word(title)))
+}
+
 // The text without the figures at its ends, if it has a page number. "Season 1921" has none.
 fn Ending.title(self) -> Text {
-  if @number() is none {
-    @text
-  } else {
-    unicode.trim_where(@text, c => c.is_space() or c.is_digit())
-  }
+  if @number() is none { return @text }
+  unicode.trim_where(titles.without_number(@text), c => c.is_space() or c.is_digit())
 }
 
 // The page number that it starts with, or else the one that it ends with.
 fn Ending.number(self) -> PageNumber? {
-  titles.read_number(unicode.split_prefix_where(@text, c => c.is_digit()).0)
-    else titles.read_number(unicode.split_suffix_where(@text, c => c.is_digit()).1)
+  [(first, _), (last, _)] = titles.number_cuts(@text)
+  titles.read_number(first) else titles.read_number(last)
 }
 
 // How far its number is ahead of its page's position. Numbers that keep pace have the same lead.

@@ -89,19 +89,7 @@ fn Candidate.bare_lead(self) -> Int? { titles.page_number(@text).map(number => n
 // The ways to read it as a title with a number at one end.
 fn Candidate.series(self) -> List<Series> {
   if @bare_lead() is not none { return [] }
-  (first, after) = if words.starts_digit(@text) {
-    unicode.split_prefix_where(@text, c => c.is_digit())
-  } else {
-    unicode.split_prefix_where(@text, c => not c.is_space())
-  }
-
-  (before, last) = if words.last_char(@text) is some('0'..='9') {
-    unicode.split_suffix_where(@text, c => c.is_digit())
-  } else {
-    unicode.split_suffix_where(@text, c => not c.is_space())
-  }
-
-  [(first, after), (last, before)].filter_map(((figures, title)) => {
+  titles.number_cuts(@text).filter_map(((figures, title)) => {
     number = try titles.read_number(figures)
     if not titles.has_letter(title) { return none }
     Series { title: unicode.trim(title), lead: number - @page }

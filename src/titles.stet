@@ -20,6 +20,23 @@ pub fn read_number(figures: Str) -> PageNumber? {
   PageNumber.of(try (figures.parse_digits(10) else read_roman(figures)))
 }
 
+// The two ways to cut a page number from `line`, each with the rest. Digits may be stuck to a word.
+pub fn number_cuts(line: Str) -> [(Str, Str); 2] {
+  (first, after) = if words.starts_digit(line) {
+    unicode.split_prefix_where(line, c => c.is_digit())
+  } else {
+    unicode.split_prefix_where(line, c => not c.is_space())
+  }
+
+  (before, last) = if words.last_char(line) is some('0'..='9') {
+    unicode.split_suffix_where(line, c => c.is_digit())
+  } else {
+    unicode.split_suffix_where(line, c => not c.is_space())
+  }
+
+  [(first, after), (last, before)]
+}
+
 // `line` without a page number that a space sets off at either end.
 pub fn without_number(line: Str) -> Str {
   var title = unicode.trim(line)
