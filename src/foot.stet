@@ -6,6 +6,7 @@ import ./headings { Headings }
 import ./labels { Label }
 import ./markers { Place }
 import ./spacing { words_in }
+import ./titles
 import ./words
 
 pub data Note {
@@ -388,7 +389,9 @@ fn Sheet.stretch(self, first: Size, end: Size, last: Int, start: Size, highest: 
       stretch.note_count += 1
       stretch.last = min(entry.number, highest)
     } else if @lines[line - 1].text.is_blank() and not @lines[line].text.is_blank() {
-      stretch.paragraphs += 1
+      // A year on the last line says no more against the notes than a page number would.
+      is_last_year = line + 1 == @bottom and titles.is_bare_year(@lines[line].text)
+      if not is_last_year { stretch.paragraphs += 1 }
     }
   }
 

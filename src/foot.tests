@@ -195,7 +195,8 @@ fn Sheet.plain_points(self, start: Size) -> Int? {
   is_below_rule = @line_above(start) is some(above) and is_rule(@lines[above].text)
   for line in start + 1..@lines.size {
     opens_paragraph = @lines[line - 1].text.is_blank() and not @lines[line].text.is_blank()
-    if opens_paragraph and not entries.any(entry => entry.line == line) {
+    is_last_year = line == @bottom - 1 and @lines[line].text == "1921"
+    if opens_paragraph and not is_last_year and not entries.any(entry => entry.line == line) {
       points -= if is_below_rule and @has_marker(first.number, start) { 1 } else { 4 }
     }
   }
@@ -210,7 +211,7 @@ fn Sheet.plain_points(self, start: Size) -> Int? {
 // # is any number.
 const foot_lines: List<Text> = [
   "", "____", "It met.#", "It won.*", "* Ann.", "* Ann.", "* Ann", "# Ann.", "# Ann.#", "# oars.",
-  "Z Ibid.", "See vol.", "# See p.",
+  "Z Ibid.", "See vol.", "# See p.", "1921",
 ]
 
 test "sharing stretches of lines changes no guess's points" (seed: u32) {
@@ -231,4 +232,8 @@ test "sharing stretches of lines changes no guess's points" (seed: u32) {
   }
 
   for size in [1, 4, 128] { expect sheet.likely_starts(size) == expected }
+}
+
+test "a year on the last line doesn't hide a note that has no marker" {
+  expect notes_of(0, "It won.\n\n1 Ann.\n\n1921") == "1=Ann.\n\n1921"
 }

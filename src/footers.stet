@@ -131,7 +131,7 @@ fn ending_of(lines: [Str], position: Size) -> Ending? {
   last = try last_line(lines)
   line = lines[last].trim()
   if last == 0 or words.ends_with_page_word(lines[last - 1]) { return none }
-  if titles.bare_number(line) is some(year) and words.is_year(year) { return none }
+  if titles.is_bare_year(line) { return none }
 
   footer_start = page_number_above(lines, last) else last
   has_number_above = footer_start == last - 1

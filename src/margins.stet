@@ -121,10 +121,6 @@ fn Sightings.role(self, candidate: Candidate) -> Role? {
     if @series[series].size > 1 { return :numbered_title(series.title) }
   }
 
-  is_year = titles.bare_number(candidate.text) is not none
-  if @texts[candidate.text].size >= min_sharing_pages and not is_year {
-    :shared_title
-  } else {
-    none
-  }
+  is_shared = @texts[candidate.text].size >= min_sharing_pages
+  if is_shared and not titles.is_bare_year(candidate.text) { :shared_title } else { none }
 }

@@ -6,7 +6,7 @@ import ./words
 pub type PageNumber = Int where not words.is_year(it)
 
 // Reads a line such as "12", "- 12 -", "Page 12" or "xii", though it may be a year.
-pub fn bare_number(line: Str) -> Int? {
+fn bare_number(line: Str) -> Int? {
   core = undecorated(line)
   core.lower_ascii().trim_prefix("page ").parse_digits(10) else read_roman(core)
 }
@@ -14,6 +14,10 @@ pub fn bare_number(line: Str) -> Int? {
 pub fn page_number(line: Str) -> PageNumber? { PageNumber.of(try bare_number(line)) }
 
 pub fn is_page_number(line: Str) -> Bool { page_number(line) is not none }
+
+pub fn is_bare_year(line: Str) -> Bool {
+  bare_number(line) is some(number) and words.is_year(number)
+}
 
 // Reads the "12" or the "xii" at one end of a title.
 pub fn read_number(figures: Str) -> PageNumber? {
