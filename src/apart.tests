@@ -159,7 +159,11 @@ test "a heading on each page changes no note, name or marker" (seed: u32, first_
 }
 
 test "a heading on one page keeps the text below it out of the note before" {
-  heading = each(page_numbers + running_titles.flat_map(title => headings_with(title)) + ["1922"])
+  heading = each(
+    page_numbers
+      + running_titles.flat_map(title => headings_with(title))
+      + ["1922", "# A short history."]
+  )
   for gap in ["\n\n", "\n____\n", "\n____\n\n", "\n\n____\n"] {
     for text in ["fourteen men.", "a boat.\n\nIt sank.", "Mr Ames."] {
       page = heading.replace("#", "2") + gap + text
@@ -323,4 +327,9 @@ test "a heading doesn't make the line below it count as a note, against real one
   ]
   expect note_texts(book.link(framed(scans, "#\n\n@", 7)))
     == ["Ann.", "Club archive", "Club archive"]
+}
+
+test "a title doesn't become a note by having a lost note's number" {
+  scans: List<Text> = ["It began.1\n\n1 Ann.", "It grew.2", "It won.3\n\n3 Cy."]
+  expect summary(framed(scans, "@\n\n# Ashby F.C.", 1)) == ["1 Ann. <1>", "3 Cy. <3>"]
 }

@@ -21,6 +21,8 @@ data Ending {
   rival: Size? = none,       // The nearest line above it that may be the note with that number.
 }
 
+const many_pages = 20
+
 // For each page, the index of its first line of footer, or the number of lines if it has none.
 pub fn starts(pages: [Text], headings: Headings, vocabulary: Vocabulary) -> List<Size> {
   var found = List<Size>(), endings = List<Ending>(), numbered = List<Numbered>()
@@ -80,10 +82,13 @@ fn running_titles(group: [Ending], upset: Int, has_marker: fn(Ending) -> Bool) -
 
 // Whether there's more against these endings being notes than for it.
 fn is_title(group: [Ending], upset: Int, has_marker: fn(Ending) -> Bool) -> Bool {
-  against = upset + break_cost * group.count(ending => ending.label?.number is none) - leeway(group)
+  unlabeled = group.count(ending => ending.label?.number is none)
+  doubled = group.count(ending => ending.rival is not none)
+  against = upset + break_cost * unlabeled + doubled - leeway(group)
+  if against <= 0 { return false }
 
-  // Looking for markers is slow, and a book's own title is usually wedged between its notes.
-  if against <= 0 or against > break_cost * group.size { return against > 0 }
+  // Looking for markers is slow, and no notes would upset the numbers so often.
+  if group.size > many_pages and against > break_cost * group.size { return true }
   marked = group.count(has_marker)
   2 * marked < group.size and against > break_cost * marked
 }

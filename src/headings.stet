@@ -1,4 +1,5 @@
 // Recognizes a page's heading: its number, a title or both, underlined or not.
+import unicode
 import ./dashes { is_rule }
 import ./titles { is_page_number }
 import ./words
@@ -48,8 +49,10 @@ pub fn Headings.end(self, lines: [Str]) -> Size {
 
 fn Headings.is_running(self, line: Str, is_beside_number: Bool) -> Bool {
   title = titles.without_number(line)
-  is_numbered = is_beside_number or title != words.trim_start(words.trim_end(line))
-  if titles.is_capitalized(title) { return is_numbered or @is_repeated(title) }
+  if titles.is_capitalized(title) {
+    return is_beside_number or is_numbered(line) or @is_repeated(title)
+  }
+
   @is_repeated(title) and not words.ends_sentence(title) and not reads_as_prose(title)
 }
 
@@ -75,7 +78,7 @@ pub fn Headings.prose_start(
       above = lines[..at].find_last_where(each => not each.is_blank()) else return at
       if is_rule(lines[above]) or above + 1 < at and not is_prose_due { return at }
     } else {
-      if has_title or not @may_be_title(titles.without_number(line), has_marker(at)) { return at }
+      if has_title or not @may_be_title(line, has_marker(at)) { return at }
       has_title = true
     }
   }
@@ -83,12 +86,14 @@ pub fn Headings.prose_start(
   lines.size
 }
 
-fn Headings.may_be_title(self, text: Str, has_marker: Bool) -> Bool {
-  if titles.is_capitalized(text) { return true }
-  if has_marker or words.starts_lower(text) or reads_as_prose(text) { return false }
-
-  @is_repeated(text) or not words.ends_sentence(text)
+fn Headings.may_be_title(self, line: Str, has_marker: Bool) -> Bool {
+  title = titles.without_number(line)
+  if titles.is_capitalized(title) { return true }
+  if has_marker or words.starts_lower(title) or reads_as_prose(title) { return false }
+  is_numbered(line) or @is_repeated(title) or not words.ends_sentence(title)
 }
+
+fn is_numbered(line: Str) -> Bool { titles.without_number(line) != unicode.trim(line) }
 
 // As in "It had" or "The club met at".
 fn reads_as_prose(text: Str) -> Bool {
