@@ -25,6 +25,22 @@ awk 'BEGIN {
 }' > in
 expect_total '5,000 pages, 20,000 notes: 20,000 linked, 0 linked with doubts, 0 without a marker'
 
+# The same, with a title at each foot that starts like a note, and one source for all the notes.
+awk 'BEGIN {
+  for (page = 0; page < 5000; page++) {
+    first = page % 25 * 4
+    for (line = 1; line <= 40; line++) {
+      printf "In 1921 the club had 14 boats, and they cost 2.5 times as much as before."
+      if (line % 10 == 0) printf "%d", first + line / 10
+      printf "\n"
+    }
+    for (note = 1; note <= 4; note++) printf "\n%d Club archive\n", first + note
+    printf "\n%d Ashby F.C.\n\f", page % 500 + 1
+  }
+}' > in
+expect_total '5,000 pages, 20,000 notes: 20,000 linked, 0 linked with doubts, 0 without a marker'
+[ "$(grep -c '^[0-9]* Ashby F.C.$' out)" = 5000 ] || { echo "a title was taken into a note"; exit 1; }
+
 # One page with every number that a note can have.
 awk 'BEGIN {
   for (note = 1; note <= 999; note++) printf "The club bought a boat.%d\n", note
