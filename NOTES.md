@@ -45,8 +45,8 @@
   that's about as good gives its note another marker, or its marker another note.
 - A note's own number may be corrected from its neighbors and the markers. The match is then
   doubtful. A note with no marker keeps its number as scanned, unless it has a stand-in.
-- A number starts no note if the line just above it is part of a note and ends in the word `p.` or
-  `pp.` Its line carries on that note. `50p.`, `n.p.` and `P.` aren't such words.
+- `50p.`, `n.p.` and `P.` aren't the word `p.`, so a note may start on the next line. It may after a
+  `p.` in the prose too.
 - A note that runs on to the foot of the next page is moved back to its start, and that's listed.
   More than a paragraph is moved only from below a rule, and if the page cut a sentence before a
   small letter.
@@ -61,7 +61,8 @@
   that have the same words. They're a running title only if the notes' numbers count on worse with
   them than without, by more than their markers make up for.
 - A last line that ends a sentence is a title only below a blank line, and only if it's capitalized
-  like `History of the Club.` or has a page number that keeps pace. `Minutes.` and `See Hale.` aren't.
+  like `History of the Club.` or has a page number that keeps pace. `Minutes.` and `See Hale.`
+  aren't.
 - Without `--join`, page numbers and running titles stay where they were. The line drawn above the
   notes is always dropped, and so are carriage returns at the ends of lines, a byte-order mark, and
   a space before a marker.

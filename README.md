@@ -52,6 +52,47 @@ in digits, with or without a full stop, before a space and a letter:
 
 Before the book's first note, N is 0. These lines change neither the result nor the totals.
 
+## Titles, notes and prose
+A running title or a page number, at the top or the foot, changes no note, name or marker.
+
+- **A page number** is a line such as `12`, `- 12 -`, `Page 12` or `xii`, or a number at either end
+  of a title. A number from 1500 to 2099 is a year, and never a page number.
+- **A heading** is a page number, a title or both, underlined or not. Text with only the heading
+  above it is prose. A page's first line may be a title unless it reads as prose: it has a marker,
+  starts with a small letter or a word such as "It", breaks off at a word such as "of", or ends a
+  sentence. One that's capitalized, like `Ashby F.C.`, always may be.
+- **A title at the foot** is a last line that two pages have below a blank line, numbers aside, or
+  that three have with numbers that keep pace. If it starts like a note, as `2 Ashby F.C.` does,
+  it's a title only if the book's notes count on worse with those lines than without, and few of
+  them have markers. `2 Ibid.` and `2 Minutes` are always notes.
+- **A number on the line after a note's `p.` or `pp.`** carries on that note.
+
+The pages can't always settle these, so there are limits:
+- A title at the foot is read as notes if it could be the next note on nearly every page, such as
+  `1 Our Club`, `2 Our Club` in a book with no notes. So is one whose number starts the line and
+  whose first word is like "Minutes" or "Letter".
+- Notes with the same words are read as a title if they don't count on from the others and most have
+  no marker. So is a note's last paragraph that two pages share, unless it's a sentence, and a last
+  line such as `item 4` that keeps pace over three pages. `--join` lists what it drops of these.
+- These join the page's last note, unlisted: a title or a caption that only one page has, a title's
+  first line of two, a rule above the footer, and a title with no blank line above it, unless it has
+  a page number that keeps pace and no final full stop. So does a title that reads as a sentence
+  (`A short history.`, `Ashby.`), unless its page number starts the line.
+- `Page 12 of 40`, `12.` and `~ 12 ~` aren't page numbers, and join the last note too. `* 12 *`
+  becomes a note on each page. Pages that are really numbered 1500 to 2099 keep their numbers, in
+  their prose or their last note.
+- A number alone on a page's last line is its page number, even if it ends a note (`p.` and `45`).
+  `--join` drops it, unlisted, if it keeps pace with another page's.
+- A note that really ends in `p.` or `pp.` (`Annals, 45 pp.`) takes in a note on the very next line.
+  The rule for overlooked notes lists that.
+- The rest of a note stays in the prose, unlisted, below a single line of prose that could be a
+  title. Below a title that reads as prose, a page's text may move into the note before, which is
+  listed.
+- On a page with no prose, a rule below the heading may be taken for its underline, and then the
+  notes, or the rest of one, can stay in the prose. With no rule, the first note always does.
+- A title at the top is still read with the prose. A number that's stuck to it (`OUR CLUB13`) can be
+  taken for a marker, and its quotation marks and words count in judging a misread one.
+
 ## Joining the pages
 With `--join`, in either format, the result is one continuous text with all the notes after it. Each
 note has the same name, marker and doubts as without it, and one with no marker names its page. On
@@ -92,8 +133,9 @@ These are rules of thumb, with limits of their own:
   pages, or a title's second line. At a page's top it isn't listed, and it may cut a sentence in two
   or be run into it.
 - Real text can look like a title. `CHAPTER 1` and `CHAPTER 2` at the tops of two pages in a row are
-  dropped, and so is a heading such as `Results` after the first of three. Both are listed. A bare
-  number that happens to keep pace, such as a chapter's, is dropped and isn't listed.
+  dropped, and so is a heading such as `Results` after the first of three, `President: J. Ames` at
+  the foot of three, or `the club.` if it ends a sentence at the top of three. All are listed. A
+  bare number that happens to keep pace, such as a chapter's, is dropped and isn't listed.
 - A sentence stays cut if its page ends in a name, a figure or a semicolon and the next doesn't
   start with a small letter, or if the rest is one line that doesn't. A paragraph that a page cuts
   between two sentences stays cut too. A two-line heading after a page that ends in a small word is
@@ -101,6 +143,8 @@ These are rules of thumb, with limits of their own:
 - `well-known` loses its hyphen if it's only ever broken there, which is listed. If the book has
   both `re-form` and `reform`, the hyphen stays, which isn't. `Anglo-` and `French`, or `1921-` and
   `22`, stay on two lines, and show with a space between them.
+- A hyphen that belongs can go too, which is listed: `pre-` and `and post-war` give `preand`, and a
+  broken web address changes. A word that's broken with `¬` isn't mended.
 - Only blank lines part paragraphs, so indented paragraphs, verse and tables flow together.
 
 ## Stand-ins
@@ -131,21 +175,31 @@ page number stays if it was the only place for one.
 
 ## Limits
 - Some numbers look just like markers, and may be linked as sure if the page has a note with that
-  number and no other marker for it: `Played:3`, `Smith,3`, `League2`, `they had,3 or 4`,
-  `raised199,200`, and `1760.5 (a mile)`, since 1500 to 2099 is taken for a year.
+  number and no other marker for it: `Played:3`, `Smith,3`, `League2`, `they had,3 or 4`, `Sect.1`,
+  `Smith (1921):1`, `raised199,200`, and `1760.5 (a mile)`, since 1500 to 2099 is taken for a year.
+  One such as `lost1` also wins over a real marker that was misread, which isn't listed.
+- Some plain markers are missed, and their notes listed: `began.1-3`, the second of `grew.4, 5` or
+  of `began.¹ ²`, `5/-.2`, `fell—4`, and `café.1` if its accent is a separate character.
 - A marker has to be on its note's page. Otherwise the note is kept and reported.
 - A stand-in shows its note's page, and not the sentence that the note belongs to. Such a note goes
   by its name, so if its own number was misread, neither the result nor the list shows how.
-- The rule for overlooked notes doesn't see a note whose own number is illegible.
+- The rule for overlooked notes doesn't see a note whose own number is illegible. If its marker is
+  lost too, a page's last note (`~ Accounts.`) can join the one above with nothing listed.
 - Notes stop at 999, since four digits are a year. Note 1000 is listed by that rule, but not linked.
-- A number alone on a page's last line is its page number, even if it ends a note (`p.` and `45`).
-- Any other number on the line after a note's `p.` or `pp.` is a page reference. So a note that
-  really ends that way (`Annals, 45 pp.`) takes in the next, which is listed as overlooked.
-- A number from 1500 to 2099 is a year, and never a page number, alone or in a title. So pages that
-  really have those numbers keep them, in their prose or their last note.
-- A title or a caption below the notes that only one page has joins that page's last note.
-- The shell's redirections aren't checked. `scan >> scan` adds to the scan, and `-r list > list`
-  loses the result, both with exit code 0.
+- A line of a note can become a note of its own, if it starts with a number (`2 High Street`), or
+  with an initial that looks like the next one (`S. Jones` after note 4). So can a page's last
+  paragraph, if it opens with a bullet or a spaced quotation mark. The false note is listed, but it
+  renames the later ones, as a real `*` note among numbered ones does. With `--stand-ins` it loses
+  the number, the initial or the mark.
+- Notes in two columns aren't parted if they're numbered downward.
+- A table's total, or other text below a rule at the end of a page's prose, can be moved into the
+  last note of the page before. The list says that the note ran on.
+- A note that runs on past a blank page stays cut, and the rest of it stays in the prose. If a form
+  feed is lost, the next page's prose can join the last note. Neither is listed.
+- An output file that's already there is overwritten, unless it's named as a scan too. So
+  `-o page*` overwrites the first scan, and `cat scan | tmp/main -o scan` the piped one.
+- The shell's redirections aren't checked. `scan > scan` empties the scan, `scan >> scan` adds to
+  it, and `-r list > list` loses the result, all with exit code 0.
 
 ## What's proved, and what's only tested
 Proved, for every input on which the command doesn't crash:
@@ -177,13 +231,16 @@ Proved, for every input on which the command doesn't crash:
 
 The proofs don't say that a page was divided in the right places, or that a marker is the one that
 the author meant. So prose can end up in a note, or part of a note in a footer that `--join` drops
-(REVIEWS.md has examples). A program that found no notes, linked none or mended no word would meet
+(the limits above have examples). A program that found no notes, linked none or mended no word would meet
 them too. Nor do they cover writing the result, where a footnote's name takes the place of its
 scanned number and its marker.
 
 Only tested:
 - Finding the notes, their labels and the footers, and the scores and doubts themselves. These are
   rules of thumb for English prose. They were tried on made-up pages, not on real scans.
+- That titles, notes and prose are kept apart. Generated books are given each kind of heading and
+  footer, and have to keep the same notes, names and markers. Drawn years have to stay where they
+  are, repeated notes out of the footers, and broken page references in their notes.
 - That the links follow the sequence that the search found, and that a match is listed if another
   sequence is about as good. The rivals are compared with a search of every sequence, on small
   pages.
