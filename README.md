@@ -231,8 +231,8 @@ Proved, for every input on which the command doesn't crash:
 
 The proofs don't say that a page was divided in the right places, or that a marker is the one that
 the author meant. So prose can end up in a note, or part of a note in a footer that `--join` drops
-(the limits above have examples). A program that found no notes, linked none or mended no word would meet
-them too. Nor do they cover writing the result, where a footnote's name takes the place of its
+(the limits above have examples). A program that found no notes, linked none or mended no word would
+meet them too. Nor do they cover writing the result, where a footnote's name takes the place of its
 scanned number and its marker.
 
 Only tested:

@@ -23,10 +23,19 @@ data Ending {
 
 const many_pages = 20
 
+spec fn are_on_pages(starts: [Size], pages: [Text]) -> Bool {
+  starts.size <= pages.size
+    and every at, start in starts { start <= pages[at].bytes.parts('\n').size }
+}
+
 // For each page, the index of its first line of footer, or the number of lines if it has none.
 pub fn starts(pages: [Text], headings: Headings, vocabulary: Vocabulary) -> List<Size> {
+  claim result.size == pages.size and are_on_pages(result, pages)
+
   var found = List<Size>(), endings = List<Ending>(), numbered = List<Numbered>()
   for position, page in pages {
+    invariant found.size == position and are_on_pages(found, pages)
+
     all_lines = page.split('\n').list()
     lines = all_lines[..above_page_number(all_lines)]
     found.push(lines.size)
@@ -48,9 +57,14 @@ pub fn starts(pages: [Text], headings: Headings, vocabulary: Vocabulary) -> List
   groups = endings.group_by(ending => ending.title())
   upsets = numbering.upsets(numbered, title => groups.get(title) is some(group) and group.size > 1)
   for title, group in groups {
+    invariant found.size == pages.size and are_on_pages(found, pages)
+
     upset = upsets.get(title) else 0
     for ending in running_titles(group, upset, each => each.has_marker(pages, vocabulary)) {
-      found[ending.position] = ending.footer_start
+      invariant found.size == pages.size and are_on_pages(found, pages)
+
+      // The footer starts at its title or its page number, whichever is higher.
+      found[ending.position] = min(found[ending.position], ending.footer_start)
     }
   }
 
@@ -133,6 +147,10 @@ fn note_numbers(lines: [Str], first: Size) -> List<(Size, Int)> {
 
 // Returns none if the last line can't be a title.
 fn ending_of(lines: [Str], position: Size) -> Ending? {
+  claim if result is some(ending) {
+    ending.position == position and ending.footer_start <= ending.start < lines.size
+  }
+
   last = try last_line(lines)
   line = lines[last].trim()
   if last == 0 or words.ends_with_page_word(lines[last - 1]) { return none }
@@ -155,6 +173,8 @@ fn ending_of(lines: [Str], position: Size) -> Ending? {
 
 // The nearest line above `line`, if that's a page number below a blank line.
 fn page_number_above(lines: [Str], line: Size) -> Size? {
+  claim if result is some(above) { above < line }
+
   above = try last_line(lines[..line])
   if above > 0 and is_page_number(lines[above]) and lines[above - 1].is_blank() {
     above
