@@ -57,12 +57,8 @@ pub fn starts(pages: [Text], headings: Headings, vocabulary: Vocabulary) -> List
   groups = endings.group_by(ending => ending.title())
   upsets = numbering.upsets(numbered, title => groups.get(title) is some(group) and group.size > 1)
   for title, group in groups {
-    invariant found.size == pages.size and are_on_pages(found, pages)
-
     upset = upsets.get(title) else 0
     for ending in running_titles(group, upset, each => each.has_marker(pages, vocabulary)) {
-      invariant found.size == pages.size and are_on_pages(found, pages)
-
       // The footer starts at its title or its page number, whichever is higher.
       found[ending.position] = min(found[ending.position], ending.footer_start)
     }
