@@ -3,26 +3,22 @@
 ## Rules that must always hold
 1. A note is attached to at most one marker, no two notes share a marker, and the markers come in
    the same order as their notes. That goes for stand-ins too.
-2. No note is lost, and no two have the same name. One with no convincing marker is still in the
-   result, and is reported.
-3. Digits that aren't chosen as markers remain exactly as they were scanned, and so do the words
-   around them, apart from what rule 8 lets `--join` drop.
+2. No note is lost, even if it has no convincing marker, and no two have the same name.
+3. The scanned text is kept. Digits that aren't chosen as markers remain exactly as they were
+   scanned, and so do the words around them. A stand-in takes the place of no character. `--join`
+   loses only the page numbers, titles and hyphens that README.md's rules drop, and never a line
+   with a linked marker. Every other character of the prose and of each note, white space aside,
+   appears once and in order, and no two numbers run together.
 4. A year or a quantity isn't turned into a footnote just because a note needs a marker.
-5. A guess is never silent: every doubtful match is on the list.
+5. A guess is never silent. The list has every doubtful match, every note with no convincing marker,
+   and every note that README.md's rule for overlooked notes points to. A note with a stand-in is
+   still listed, and counted in the totals, as one without a marker.
 6. The scanned pages are never overwritten.
-7. A note that was passed over is on the list whenever README.md's rule for overlooked notes points
-   to it.
-8. Joining loses only the page numbers, titles and hyphens that README.md's rules drop. Every other
-   character of the prose and of each note, white space aside, appears once and in order, and no two
-   numbers run together. A line with a linked marker is never dropped.
-9. With or without `--join`, each note has the same name, the same marker and the same doubts.
-10. A stand-in takes the place of no scanned character, and every marker that's found without
-    `--stand-ins` stays where it is, with the same note.
-11. A note with a stand-in keeps its line on the list, and the totals count it as without a marker.
-12. No year is dropped as a page number, and no note as a title. A number from 1500 to 2099 is a
-    year.
-13. Giving a book's pages a running title or page numbers, at the top or the foot, changes none of
-    its notes, their names or their markers, within README.md's limits.
+7. With or without `--join` and `--stand-ins`, each note has the same name, the same marker in the
+   same place, and the same doubts.
+8. Running titles and page numbers are kept apart from the text. No year is dropped as a page
+   number, and no note as a title. Giving a book's pages a title or numbers, at the top or the foot,
+   changes none of its notes, their names or their markers, within README.md's limits.
 
 ## Other rules
 - A numbered paragraph at the bottom of a page is taken as a note, and reported, if its number could
@@ -50,8 +46,8 @@
 - A note that runs on to the foot of the next page is moved back to its start, and that's listed.
   More than a paragraph is moved only from below a rule, and if the page cut a sentence before a
   small letter.
-- Text with only the page's heading above it is prose. Below a page number or a running title, it
-  isn't a note either, unless the title has a marker or a rule sets the note off.
+- Text with only a page number or a running title above it can be a note only if the title has a
+  marker or a rule sets the note off.
 - The page number in a heading such as `OUR CLUB. 13` isn't a marker.
 - In the search for overlooked notes, the digits may be raised, any white space counts as a space,
   and a note's first line starts after its own number. No sentence ends at the stop in `1.2`, or at
@@ -63,23 +59,19 @@
 - A last line that ends a sentence is a title only below a blank line, and only if it's capitalized
   like `History of the Club.` or has a page number that keeps pace. `Minutes.` and `See Hale.`
   aren't.
-- Without `--join`, page numbers and running titles stay where they were. The line drawn above the
-  notes is always dropped, and so are carriage returns at the ends of lines, a byte-order mark, and
-  a space before a marker.
+- The line drawn above the notes is always dropped, and so are carriage returns at the ends of
+  lines, a byte-order mark, and a space before a marker.
 - In Markdown, indents are dropped and characters that would be read as markup get a backslash, so
   that the text shows as it was scanned.
 - A quotation stays open until it's closed, even on a later page, and its closing mark isn't taken
   as a marker. It can be, doubtfully, if an apostrophe seemed to close it early (`'Mr Cox' boat.'`),
   or if it holds a quotation of the same kind in a later paragraph or page.
-- If any input can't be read or isn't UTF-8, nothing is written. An output file that's already there
-  is overwritten, unless it's one of the scans.
+- If any input can't be read or isn't UTF-8, nothing is written.
 
 ## Other rules for `--join`
-- `Page 12` is a bare page number too. A title has a letter in it. Its number may be stuck to it, or
-  be a small Roman numeral, as in `xii PREFACE`. With a number at both ends, either may keep pace.
+- A title has a letter in it. Its number may be stuck to it, or be a small Roman numeral, as in
+  `xii PREFACE`. With a number at both ends, either may keep pace.
 - A bare year stays however many pages share it. `Season 1921` is a title if three do.
-- A bare page number doesn't keep pace with a title that only one page has, as in `11` and then
-  `12 OUR CLUB`. Both stay.
 - Lines are compared as they were scanned, apart from the white space at their ends. One with a
   linked marker counts toward dropping the others.
 - A title that's dropped for being shared is listed whole, even if it has a number in it. The list
