@@ -1,5 +1,5 @@
 // These tests run the real main on a simulated machine.
-import server/scenarios { CommandResult, check_all_or_nothing, read_file, run_command }
+import server/scenarios { CommandResult, check_all_or_nothing, read_file, run_command, write_file }
 
 const first_page = "It began.1\n\n1 Ann.\n"
 const first_linked = "It began.[^1]\n\n[^1]: Ann.\n"
@@ -19,6 +19,20 @@ test "reads standard input, or a page from each file" with scenarios {
     expect run_command("one two").stdout
       == "{first_linked}\nIt grew.\n\n> **Note without a marker:** 2 Bob.\n"
     expect run_command("", input: "").stdout == ""
+  })
+}
+
+test "a file may have several pages, or Windows line endings, and is never overwritten"
+    with scenarios {
+  with_tool(() => {
+    write_file("a.txt", "\u{feff}It began.1\r\n\r\n1 Minutes.\r\n")
+    write_file("b.txt", "It grew.2\n\n2 Accounts.\n\u{c}It shut.1\n\n1 Ibid.\n")
+    result = "It began.[^1]\n\n[^1]: Minutes.\n\nIt grew.[^2]\n\n[^2]: Accounts.\n\n"
+      + "It shut.[^2-1]\n\n[^2-1]: Ibid.\n"
+    listed = `3 pages, 3 notes: 3 linked, 0 linked with doubts, 0 without a marker`
+    expect_run("a.txt b.txt", [], result, listed)
+    expect run_command("a.txt b.txt -o ./b.txt")
+      == refused("an output would overwrite the scanned pages")
   })
 }
 
@@ -46,6 +60,70 @@ test "joins the pages on request, in either format" with scenarios {
       == "It began.[^1]\n\nIt grew.\n\n[^1]: Ann.\n\n> **Note without a marker (page 2):** 2 Bob.\n"
     expect run_command("one two --join -f html").stdout.contains("<p>It grew.</p>")
     expect run_command("--join", input: "").stdout == ""
+  })
+}
+
+// The web page with this title and body.
+fn web_page_of(title: Str, body: Str) -> Text {
+  """
+    <!doctype html>
+    <meta charset="utf-8">
+    <meta name="viewport" content="width=device-width">
+    <title>{title}</title>
+    <style>
+    body \{ max-width: 42em; margin: 0 auto; padding: 0 1em; font: 18px/1.5 Georgia, serif; }
+    section \{ padding: 2em 0; border-bottom: 3px double #bbb; }
+    .prose, footer \{ white-space: pre-wrap; }
+    aside \{ margin-top: 1.5em; font-size: 0.85em; }
+    aside:not(:empty) \{ border-top: 1px solid #bbb; }
+    aside p \{ margin: 0.5em 0; }
+    footer \{ color: #666; text-align: center; }
+    sup \{ line-height: 0; }
+    a \{ text-decoration: none; }
+    mark, .doubtful \{ padding: 0 0.2em; background: #ffe9a8; }
+    mark \{ font: 0.85em sans-serif; }
+    :target \{ outline: 2px solid #69c; }
+    </style>
+    {body}
+
+    """
+}
+
+test "the whole web page, with a doubt, a note with no marker and a footer" with scenarios {
+  with_tool(() => {
+    pages: List<Str> = [
+      "OUR CLUB\n\nIt began.l It had 2 boats & a <shed>.\n\n1 Minutes.\n2. Accounts.\n\n7\n",
+    ]
+    body = """
+      <section id="page-1">
+      <div class="prose">OUR CLUB
+
+      It began.<sup class='doubtful'><a id='marker-1' href='#note-1'>1</a></sup> It had 2 boats &amp; a &lt;shed&gt;.</div>
+      <aside><p id='note-1'><a href='#marker-1'>1</a> Minutes. <mark>Check the marker: it was scanned as something other than digits; the marker could also be for note 2.</mark></p><p id='note-2'>2. Accounts. <mark>No marker was found.</mark></p></aside>
+      <footer>7</footer>
+      </section>
+      """
+    listed = `1 page, 2 notes: 0 linked, 1 linked with doubts, 1 without a marker`
+    expect_run("--format html", pages, web_page_of("OUR CLUB", body), listed)
+  })
+}
+
+test "the whole web page, joined and with a stand-in" with scenarios {
+  with_tool(() => {
+    pages: List<Str> = [
+      "OUR CLUB\n\nIt began.1 It had\n\n1 Minutes.\n",
+      "a shed.1 It fell.\n\n1 Accounts.\n2 Ibid.\n",
+    ]
+    body = """
+      <main>
+      <p>OUR CLUB</p>
+      <p>It began.<sup class='sure'><a id='marker-1' href='#note-1'>1</a></sup> It had
+      a shed.<sup class='sure'><a id='marker-2-1' href='#note-2-1'>1</a></sup> It fell.<sup class='doubtful'><a id='marker-2-2' href='#note-2-2'>2</a></sup></p>
+      </main>
+      <aside><p id='note-1'><a href='#marker-1'>1</a> Minutes.</p><p id='note-2-1'><a href='#marker-2-1'>2-1</a> Accounts.</p><p id='note-2-2'><a href='#marker-2-2'>2-2</a> <mark>Marker not found (page 2):</mark> Ibid.</p></aside>
+      """
+    listed = `page 2, line 4: note 2-2 has no convincing marker: "Ibid."`
+    expect_run("-f html --join --stand-ins", pages, web_page_of("OUR CLUB", body), listed)
   })
 }
 
@@ -673,5 +751,55 @@ test "joined, notes that repeat stay notes, though a page has lost one" with sce
       + "[^3-1]: Letter.\n\n[^3-2]: {source}\n\n[^4-2]: {source}\n"
     listed = `4 pages, 7 notes: 7 linked, 0 linked with doubts, 0 without a marker`
     expect_joined(pages, result, listed)
+  })
+}
+
+test "misread markers are linked with doubts, and a sum of money isn't" with scenarios {
+  with_tool(() => {
+    pages: List<Str> = [
+      "It began.l It grew.\" It won.8 It cost £1.4 a year.\n\n1 Minutes.\n2 Accounts.\n3 Ibid.\n4 Hale.\n",
+    ]
+    result = "It began.[^1] It grew.[^2] It won.[^3] It cost £1.4 a year.\n\n"
+      + "[^1]: Minutes.\n\n[^2]: Accounts.\n\n[^3]: Ibid.\n\n> **Note without a marker:** 4 Hale.\n"
+    listed = `1 page, 4 notes: 0 linked, 3 linked with doubts, 1 without a marker`
+    expect_run("", pages, result, listed)
+  })
+}
+
+test "joined, a title with a Roman page number is dropped from the foot" with scenarios {
+  with_tool(() => {
+    pages: List<Str> = [
+      "It met.1\n\n1 Ann.\n\nviii PREFACE\n",
+      "It won.\n\nPREFACE ix\n",
+      "It shut.2\n\n2 Bob.\n\nx PREFACE\n",
+    ]
+    result = "It met.[^1]\n\nIt won.\n\nIt shut.[^2]\n\n[^1]: Ann.\n\n[^2]: Bob.\n"
+    listed = `page 1, line 5: the running title "PREFACE" was dropped from 3 pages`
+    expect_run("--join", pages, result, listed)
+  })
+}
+
+test "notes that share a line are parted, but not at a volume's number" with scenarios {
+  with_tool(() => {
+    pages: List<Str> = [
+      "It began.1 It grew.2 It won.3\n\n1 Annals, vol. 2 London. 2 Ibid.    3 Hale.\n",
+    ]
+    result = "It began.[^1] It grew.[^2] It won.[^3]\n\n"
+      + "[^1]: Annals, vol. 2 London.\n\n[^2]: Ibid.\n\n[^3]: Hale.\n"
+    listed = `1 page, 3 notes: 3 linked, 0 linked with doubts, 0 without a marker`
+    expect_run("", pages, result, listed)
+  })
+}
+
+test "a note runs on below a heading whose number isn't a marker" with scenarios {
+  with_tool(() => {
+    pages: List<Str> = [
+      "It began.1\n\n1 Minutes, kept by\n",
+      "OUR CLUB. 2\n\nIt grew.\n\nthe secretary.\n2 Accounts.\n",
+    ]
+    result = "It began.[^1]\n\n[^1]: Minutes, kept by\n    the secretary.\n\n"
+      + "OUR CLUB. 2\n\nIt grew.\n\n> **Note without a marker:** 2 Accounts.\n"
+    listed = `page 1, line 3: note 1 was taken to run on at the foot of page 2`
+    expect_run("", pages, result, listed)
   })
 }
