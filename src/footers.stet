@@ -1,5 +1,4 @@
 // Recognizes the page number and the running title, which may be printed below the notes.
-import unicode
 import ./headings { Headings }
 import ./labels { Label }
 import ./markers
@@ -201,20 +200,12 @@ fn Ending.is_sentence(self) -> Bool {
     and (not titles.is_capitalized(title) or words.citation_openers.has(words.next_word(title)))
 }
 
-// The text without the figures at its ends, if it has a page number. "Season 1921" has none.
-fn Ending.title(self) -> Text {
-  if @number() is none { return @text }
-  unicode.trim_where(titles.without_number(@text), c => c.is_space() or c.is_digit())
-}
+fn Ending.title(self) -> Text { titles.without_figures(@text) }
 
 // The page number that it starts with, or else the one that it ends with.
-fn Ending.number(self) -> PageNumber? {
-  [(first, _), (last, _)] = titles.number_cuts(@text)
-  titles.read_number(first) else titles.read_number(last)
-}
+fn Ending.number(self) -> PageNumber? { titles.cuts(@text).first()?.number }
 
-// How far its number is ahead of its page's position. Numbers that keep pace have the same lead.
-fn Ending.lead(self) -> Int? { @number().map(number => number - @position) }
+fn Ending.lead(self) -> Int? { titles.lead(try @number(), @position) }
 
 // Whether the page above it has a marker for it, which no other note would take.
 fn Ending.has_marker(self, pages: [Text], vocabulary: Vocabulary) -> Bool {

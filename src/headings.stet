@@ -13,8 +13,8 @@ pub fn Headings.of(pages: [Text]) -> Headings {
   var headings = Headings { counts: Map(), are_ruled_off: false }
   for page in pages {
     lines = page.lines()
-    if top_lines(lines).first_where(at => not is_page_number(lines[at])) is some(at) {
-      headings.counts.increment(titles.without_number(lines[at]))
+    if heading_lines(lines).first_where(at => not is_page_number(lines[at])) is some(at) {
+      headings.counts.increment(titles.without_spaced_numbers(lines[at]))
     }
   }
 
@@ -32,7 +32,7 @@ pub fn Headings.of(pages: [Text]) -> Headings {
 
 // How many lines the page's number and running title take up.
 pub fn Headings.end(self, lines: [Str]) -> Size {
-  top = top_lines(lines)
+  top = heading_lines(lines)
   has_number = top.any(at => is_page_number(lines[at]))
   var end: Size = 0
   for at in top {
@@ -48,7 +48,7 @@ pub fn Headings.end(self, lines: [Str]) -> Size {
 }
 
 fn Headings.is_running(self, line: Str, is_beside_number: Bool) -> Bool {
-  title = titles.without_number(line)
+  title = titles.without_spaced_numbers(line)
   if titles.is_capitalized(title) {
     return is_beside_number or is_numbered(line) or @is_repeated(title)
   }
@@ -87,13 +87,13 @@ pub fn Headings.prose_start(
 }
 
 fn Headings.may_be_title(self, line: Str, has_marker: Bool) -> Bool {
-  title = titles.without_number(line)
+  title = titles.without_spaced_numbers(line)
   if titles.is_capitalized(title) { return true }
   if has_marker or words.starts_lower(title) or reads_as_prose(title) { return false }
   is_numbered(line) or @is_repeated(title) or not words.ends_sentence(title)
 }
 
-fn is_numbered(line: Str) -> Bool { titles.without_number(line) != unicode.trim(line) }
+fn is_numbered(line: Str) -> Bool { titles.without_spaced_numbers(line) != unicode.trim(line) }
 
 // As in "It had" or "The club met at".
 fn reads_as_prose(text: Str) -> Bool {
@@ -106,11 +106,11 @@ fn next_line(lines: [Str], start: Size) -> Size? {
   start + try lines[start..].find_where(line => not line.is_blank())
 }
 
-// The first line, and the second if just one of the two is a page number. A rule ends them.
-fn top_lines(lines: [Str]) -> List<Size> {
-  first = next_line(lines, 0) else return []
-  if is_rule(lines[first]) { return [] }
-  second = next_line(lines, first + 1) else return [first]
-  is_pair = is_page_number(lines[first]) != is_page_number(lines[second])
-  if is_pair and not is_rule(lines[second]) { [first, second] } else { [first] }
+// The top lines that a heading may take up. The notes haven't been found yet, so these are fewer
+// than `--join` looks at: a rule may be the one above them, and a second number may be a note's.
+fn heading_lines(lines: [Str]) -> List<Size> {
+  var top = titles.top_lines(lines, line => line)
+  if top.all(at => is_page_number(lines[at])) { top.truncate(1) }
+  if top.find_where(at => is_rule(lines[at])) is some(rule) { top.truncate(rule) }
+  top
 }

@@ -1,9 +1,7 @@
 // Drops the page numbers and running titles from the tops and the feet of the pages.
-import unicode
 import ./book { Page }
 import ./lines { Line }
 import ./titles
-import ./words
 
 // A page without its notes. The footer has no blank lines.
 pub data Leaf { prose: List<Line>, footer: List<Line> }
@@ -19,8 +17,7 @@ pub data Title { text: Text, page: Int, line: Int, dropped_from: Set<Int> = Set(
 // A line that's where a page number or a running title could be.
 data Candidate { page: Int, line: Int, text: Text, is_at_top: Bool, has_marker: Bool }
 
-// A title and how far its number is ahead of its page's position. Numbers that keep pace have the
-// same lead.
+// The same title with numbers that keep pace.
 data Series { title: Text, lead: Int }
 
 // The pages on which each thing was seen.
@@ -68,13 +65,9 @@ pub fn strip(edit leaves: [Leaf]) -> List<Title> {
 }
 
 fn Leaf.candidates(self) -> List<Candidate> {
-  var top = List<Candidate>()
-  for line in @prose {
-    if top.size == 2 { break }
-    if not line.is_blank() { top.push(Candidate.of(line, is_at_top: true)) }
-  }
-
-  if top.all(each => each.bare_lead() is none) { top.truncate(1) }
+  top = titles
+    .top_lines(@prose, line => line.scanned())
+    .map(at => Candidate.of(@prose[at], is_at_top: true))
   top + @footer.map(line => Candidate.of(line, is_at_top: false))
 }
 
@@ -84,16 +77,14 @@ fn Candidate.of(line: Line, is_at_top: Bool) -> Candidate {
 }
 
 // It's none unless the line is a bare page number.
-fn Candidate.bare_lead(self) -> Int? { titles.page_number(@text).map(number => number - @page) }
+fn Candidate.bare_lead(self) -> Int? { titles.lead(try titles.page_number(@text), @page) }
 
 // The ways to read it as a title with a number at one end.
 fn Candidate.series(self) -> List<Series> {
   if @bare_lead() is not none { return [] }
-  titles.number_cuts(@text).filter_map(((figures, title)) => {
-    number = try titles.read_number(figures)
-    if not titles.has_letter(title) { return none }
-    Series { title: unicode.trim(title), lead: number - @page }
-  })
+  titles.cuts(@text)
+    .filter(cut => titles.has_letter(cut.title))
+    .map(cut => Series { title: cut.title, lead: titles.lead(cut.number, @page) })
 }
 
 fn Sightings.of(candidates: [Candidate]) -> Sightings {

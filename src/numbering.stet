@@ -1,8 +1,13 @@
 // Weighs a book's note numbers, which count on by one. A running title such as "12 Our Club" upsets
 // them if it's read as a note, where a real note is needed to fill its place.
+import ./titles
 
 // A line that could start a note. `title` is what follows the number, if the line ends its page.
 pub data Numbered { number: Int, position: Int, title: Text? = none }
+
+// It's none unless the line ends its page. What's weighed here is the harm of reading it as a note,
+// so the number is the one that the note would have, and never one at the end of the line.
+fn Numbered.lead(self) -> Int? { @title.map(_ => titles.lead(@number, @position)) }
 
 // What's counted for a number that doesn't follow on. It's half that if one lost note explains it.
 pub const break_cost = 2
@@ -22,7 +27,7 @@ pub fn upsets(lines: [Numbered], is_repeated: fn(Str) -> Bool) -> Map<Text, Int>
   var totals = Map<Text, Int>(), done = 0
 
   // Titles that keep pace follow on from one another, so they're left out together.
-  for run in lines.chunks_by(line => line.title.map(_ => line.number - line.position)) {
+  for run in lines.chunks_by(line => line.lead()) {
     start = replace(edit done, done + run.size)
     suspects = run.map(line => line.title is some(title) and is_repeated(title))
     first = suspects.find(true) else continue

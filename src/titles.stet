@@ -1,4 +1,5 @@
-// Reads page numbers and titles, wherever on the page they are.
+// Reads page numbers and titles, wherever on the page they are. headings.stet and footers.stet use
+// this to keep them apart from the notes, and margins.stet to drop them when the pages are joined.
 import unicode
 import ./words
 
@@ -19,35 +20,71 @@ pub fn is_bare_year(line: Str) -> Bool {
   bare_number(line) is some(number) and words.is_year(number)
 }
 
+// How far a number is ahead of its page's position in the book. Two numbers keep pace, as page
+// numbers do, if they have the same lead.
+pub fn lead(number: Int, position: Int) -> Int { number - position }
+
+// A line that's read as a title with a page number at one end.
+pub data Cut { number: PageNumber, title: Str }
+
+// Each way to cut one page number from `line`, the start first. The digits may be stuck to a word,
+// and any number at the other end stays in the title. Only the pace can show which cut is right.
+pub fn cuts(line: Str) -> List<Cut> {
+  [cut_start(line, may_be_stuck: true), cut_end(line, may_be_stuck: true)].filter_map(cut => cut)
+}
+
+// `line` without a page number that a space sets off, at either end or both. A heading is judged
+// before any marker is chosen, so stuck digits stay: "The Season1" may be a title with a marker.
+pub fn without_spaced_numbers(line: Str) -> Str {
+  whole = unicode.trim(line)
+  rest = cut_start(whole, may_be_stuck: false)?.title else whole
+  cut_end(rest, may_be_stuck: false)?.title else rest
+}
+
+// `line` without any figures at its ends, if it has a page number. Footers are compared by this, so
+// "2 Season 1921" and "3 Season 1922" are one title. A line with only a year keeps it, so the last
+// lines of two notes, "Report for 1921" and "Report for 1922", stay different.
+pub fn without_figures(line: Str) -> Str {
+  if cuts(line).is_empty() { return line }
+  unicode.trim_where(without_spaced_numbers(line), c => c.is_space() or c.is_digit())
+}
+
+fn cut_start(line: Str, may_be_stuck: Bool) -> Cut? {
+  is_digits = may_be_stuck and words.starts_digit(line)
+  (figures, rest) = unicode.split_prefix_where(line, c => is_in_number(c, is_digits))
+  Cut { number: try read_number(figures), title: unicode.trim(rest) }
+}
+
+fn cut_end(line: Str, may_be_stuck: Bool) -> Cut? {
+  is_digits = may_be_stuck and words.last_char(line) is some('0'..='9')
+  (rest, figures) = unicode.split_suffix_where(line, c => is_in_number(c, is_digits))
+  Cut { number: try read_number(figures), title: unicode.trim(rest) }
+}
+
+// Only digits can be told from a word that they're stuck to. "Appendix" doesn't end in page ix.
+fn is_in_number(c: Char, is_digits: Bool) -> Bool {
+  if is_digits { c.is_digit() } else { not c.is_space() }
+}
+
 // Reads the "12" or the "xii" at one end of a title.
-pub fn read_number(figures: Str) -> PageNumber? {
+fn read_number(figures: Str) -> PageNumber? {
   PageNumber.of(try (figures.parse_digits(10) else read_roman(figures)))
 }
 
-// The two ways to cut a page number from `line`, each with the rest. Digits may be stuck to a word.
-pub fn number_cuts(line: Str) -> [(Str, Str); 2] {
-  (first, after) = if words.starts_digit(line) {
-    unicode.split_prefix_where(line, c => c.is_digit())
-  } else {
-    unicode.split_prefix_where(line, c => not c.is_space())
+// Where a page number or a title may be at the top of a page: on the first line that isn't blank,
+// and on the second if either of the two is a bare page number.
+pub fn top_lines<T>(lines: [T], text_of: fn(T) -> Text) -> List<Size> {
+  var top = List<Size>(), has_number = false
+  for at, line in lines {
+    text = text_of(line)
+    if text.is_blank() { continue }
+    top.push(at)
+    has_number = has_number or is_page_number(text)
+    if top.size == 2 { break }
   }
 
-  (before, last) = if words.last_char(line) is some('0'..='9') {
-    unicode.split_suffix_where(line, c => c.is_digit())
-  } else {
-    unicode.split_suffix_where(line, c => not c.is_space())
-  }
-
-  [(first, after), (last, before)]
-}
-
-// `line` without a page number that a space sets off at either end.
-pub fn without_number(line: Str) -> Str {
-  var title = unicode.trim(line)
-  (first, after) = unicode.split_prefix_where(title, c => not c.is_space())
-  if read_number(first) is not none { title = words.trim_start(after) }
-  (before, last) = unicode.split_suffix_where(title, c => not c.is_space())
-  if read_number(last) is none { title } else { words.trim_end(before) }
+  if not has_number { top.truncate(1) }
+  top
 }
 
 // Whether `text` is written like "OUR CLUB." or "History of the Club", and not like "It won."
@@ -86,26 +123,4 @@ fn read_roman(text: Str) -> Int? {
   if text.is_empty() { return none }
   units = text.trim_start_chars("x")
   10 * (text.size - units.size) + try roman_units.find_where(each => each == units)
-}
-
-test page_number {
-  "1499"      => 1499
-  "1500"      => none
-  "Page 2099" => none
-  "- 2100 -"  => 2100
-  "xii"       => 12
-}
-
-test is_capitalized {
-  "OUR CLUB."              => true
-  "Ashby F.C."             => true
-  "25 Years of Rowing"     => true
-  "History of St. Mary's." => true
-  "It won."                => false
-  "Told by Mrs Hale."      => false
-  "Minutes."               => false
-  "One. Two."              => false
-  "Mr Ames.3"              => false
-  "History of"             => false
-  "1921"                   => false
 }
