@@ -68,11 +68,20 @@ pub spec fn foot_words(layout: Layout) -> List<List<u8>> {
   layout.overflow.bytes.word_list() + layout.notes.flat_map(note => note_words(note))
 }
 
-data Line { text: Str, label: Label? }
+// A line of the page, and the label that it starts with. That may only be a page that's cited.
+data LabeledLine { text: Str, label: Label?, is_cited_page: Bool }
+
+fn LabeledLine.new(texts: [Str], at: Size) -> LabeledLine {
+  claim result.text == texts[at]
+  claim if result.label is some(label) { labels.opens(label, result.text) }
+
+  label = labels.read_at(texts, at)
+  LabeledLine { text: texts[at], label, is_cited_page: label?.is_cited_page(texts, at) else false }
+}
 
 // A page without its footer, and what's known that helps to recognize its notes.
 data Sheet {
-  lines: List<Line>,
+  lines: List<LabeledLine>,
   // For each line, the number on the next label below it, if there is one and it's legible.
   next_numbers: List<Int?>,
   // The first line with a possible marker for each number, or for none.
@@ -85,17 +94,17 @@ data Sheet {
   prose_start: Size,  // It's below `top` if the page may open with a title of its own.
 }
 
-spec fn has_true_labels(lines: [Line]) -> Bool {
+spec fn has_true_labels(lines: [LabeledLine]) -> Bool {
   every line in lines {
     if line.label is some(label) { labels.opens(label, line.text) }
   }
 }
 
-spec fn line_words(lines: [Line]) -> List<List<u8>> {
+spec fn line_words(lines: [LabeledLine]) -> List<List<u8>> {
   lines.flat_map(line => line.text.bytes.word_list())
 }
 
-proof fn same_words(lines: [Line], texts: [[u8]]) {
+proof fn same_words(lines: [LabeledLine], texts: [[u8]]) {
   require lines.size == texts.size and every at in 0..lines.size { lines[at].text == texts[at] }
   claim line_words(lines) == words_in(texts)
 }
@@ -104,7 +113,7 @@ proof fn same_words(lines: [Line], texts: [[u8]]) {
 data Entry { line: Size, number: Int, label: Label }
 
 // Whether the entries go down the page, each with the label of its line.
-spec fn are_entries_of(entries: [Entry], lines: [Line]) -> Bool {
+spec fn are_entries_of(entries: [Entry], lines: [LabeledLine]) -> Bool {
   every index, entry in entries {
     entry.line < lines.size
       and lines[entry.line].label == entry.label
@@ -202,8 +211,7 @@ fn Sheet.new(
   claim result.lines.size == texts.size and has_true_labels(result.lines)
   claim every at in 0..texts.size { result.lines[at].text == texts[at] }
 
-  lines =
-    List.filled_by(texts.size, at => Line { text: texts[at], label: labels.read_at(texts, at) })
+  lines = List.filled_by(texts.size, at => LabeledLine(texts, at))
 
   // A title with a marker in it has a note, as a line of prose would.
   heading_end = headings.end(texts)
@@ -238,18 +246,11 @@ fn marker_lines(places: [Place]) -> Map<Int?, Int> {
   first_lines
 }
 
-// Whether `line` starts with a number that a "p." just above it leads to.
-fn is_cited_page(lines: [Line], line: Size) -> Bool {
-  lines[line].label?.number is not none
-    and line > 0
-    and words.ends_with_page_word(lines[line - 1].text)
-}
-
-fn next_numbers(lines: [Line]) -> List<Int?> {
+fn next_numbers(lines: [LabeledLine]) -> List<Int?> {
   var numbers = List<Int?>(), next: Int? = none
   for line in reverse 0..lines.size {
     numbers.push(next)
-    if lines[line].label is some(label) and not is_cited_page(lines, line) { next = label.number }
+    if lines[line].label is some(label) and not lines[line].is_cited_page { next = label.number }
   }
 
   numbers.reversed()
@@ -263,6 +264,15 @@ fn Sheet.has_marker(self, number: Int?, above: Size) -> Bool {
 fn Sheet.line_above(self, line: Size) -> Size? {
   above = try @lines[..line].find_last_where(each => not each.text.is_blank())
   if above < @top { none } else { above }
+}
+
+// Whether `line` is text below a blank line. A bare year that ends the page is no more a paragraph
+// than a page number would be, though it's never taken for one.
+fn Sheet.opens_paragraph(self, line: Size) -> Bool {
+  text = @lines[line].text
+  @lines[line - 1].text.is_blank()
+    and not text.is_blank()
+    and not (line + 1 == @bottom and titles.is_bare_year(text))
 }
 
 fn Sheet.prose_end(self, foot_start: Size) -> Size {
@@ -279,21 +289,24 @@ fn Sheet.prose_end(self, foot_start: Size) -> Size {
 fn Sheet.best_entries(self, may_overflow: Bool) -> List<Entry> {
   claim are_entries_of(result, @lines)
 
-  var best = Block { entries: [], points: min_points - 1 }, is_in_foot = false
-  for (start, points) in @likely_starts() {
-    // The first note may follow a "p." in the prose, but not one in a note.
-    if is_cited_page(@lines, start) {
-      is_in_foot = is_in_foot or may_overflow and @overflow_start(start) is not none
-      if is_in_foot { continue }
+  var best = Block { entries: [], points: min_points - 1 }
+  for index, (start, points) in @likely_starts() {
+    if @lines[start].is_cited_page and not @has_only_prose_above(start, index, may_overflow) {
+      continue
     }
 
-    is_in_foot = true
     if points > best.points + best.hold_on(start) {
       best = Block { entries: @entries_from(start), points }
     }
   }
 
   best.entries
+}
+
+// The first note may follow a "p." in the prose, but not one in a note. `line` is below a note if
+// any likely start comes before it, or the rest of the last page's note does.
+fn Sheet.has_only_prose_above(self, line: Size, earlier_starts: Size, may_overflow: Bool) -> Bool {
+  earlier_starts == 0 and not (may_overflow and @overflow_start(line) is not none)
 }
 
 // How much more evidence it takes to cut this block in two above `line`. Notes that count up in one
@@ -388,10 +401,8 @@ fn Sheet.stretch(self, first: Size, end: Size, last: Int, start: Size, highest: 
       if stretch.numbers.last() != entry.number { stretch.numbers.push(entry.number) }
       stretch.note_count += 1
       stretch.last = min(entry.number, highest)
-    } else if @lines[line - 1].text.is_blank() and not @lines[line].text.is_blank() {
-      // A year on the last line says no more against the notes than a page number would.
-      is_last_year = line + 1 == @bottom and titles.is_bare_year(@lines[line].text)
-      if not is_last_year { stretch.paragraphs += 1 }
+    } else if @opens_paragraph(line) {
+      stretch.paragraphs += 1
     }
   }
 
@@ -448,7 +459,7 @@ fn Sheet.entry_at(self, line: Size, last: Int, start: Size) -> Entry? {
   claim if result is some(entry) { entry.line == line and @lines[line].label == entry.label }
 
   label = try @lines[line].label
-  if is_cited_page(@lines, line) { return none }
+  if @lines[line].is_cited_page { return none }
   above = @lines[line - 1].text
   number = @number_at(line, label, last + 1, start)
   is_marked = @has_marker(number, start)

@@ -133,7 +133,7 @@ fn note_numbers(lines: [Str], first: Size) -> List<(Size, Int)> {
   var numbers = List<(Size, Int)>()
   for line in first..lines.size {
     label = labels.read_at(lines, line) else continue
-    if label.opening == :mid_prose or words.ends_with_page_word(lines[line - 1]) { continue }
+    if label.opening == :mid_prose or label.is_cited_page(lines, line) { continue }
     if label.number is some(number) { numbers.push((line, number)) }
   }
 
@@ -148,7 +148,7 @@ fn ending_of(lines: [Str], position: Size) -> Ending? {
 
   last = try last_line(lines)
   line = lines[last].trim()
-  if last == 0 or words.ends_with_page_word(lines[last - 1]) { return none }
+  if last == 0 or labels.carries_on_reference(lines, last) { return none }
   if titles.is_bare_year(line) { return none }
 
   footer_start = page_number_above(lines, last) else last

@@ -52,6 +52,20 @@ pub fn read_at(lines: [Str], line: Size) -> Label? {
   read("{lines[line]} {below}")
 }
 
+// Whether `line` carries on a page reference, because the line above it ends with the word "p." or
+// "pp." The end of "50p." or "n.p." isn't that word. Such a line is neither a note nor a title.
+pub fn carries_on_reference(lines: [Str], line: Size) -> Bool {
+  above = lines.get(line - 1) else return false
+  lead = words.trim_end(above).strip_suffix("p.") else return false
+  before = words.last_char(lead.trim_suffix("p")) else return true
+  before.is_space() or before is '(' | '[' | ',' | ';' | ':' | '—'
+}
+
+// Whether `label`, which starts `line`, is really the page that's cited. An illegible one isn't.
+pub fn Label.is_cited_page(self, lines: [Str], line: Size) -> Bool {
+  @number is not none and carries_on_reference(lines, line)
+}
+
 fn split_figures(text: Str) -> (Str, Str) {
   claim text == result.0 + result.1
   claim every byte in result.0.bytes { not byte.is_space() }

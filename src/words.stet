@@ -111,13 +111,6 @@ pub fn breaks_off(line: Str) -> Bool {
   starts_lower(word) and connectives.has(word)
 }
 
-// Whether `line` ends with the word "p." or "pp.", which the end of "50p." or "n.p." isn't.
-pub fn ends_with_page_word(line: Str) -> Bool {
-  lead = trim_end(line).strip_suffix("p.") else return false
-  before = last_char(lead.trim_suffix("p")) else return true
-  before.is_space() or before is '(' | '[' | ',' | ';' | ':' | '—'
-}
-
 // Whether `word` looks like "oars" or "ladies". It takes verbs such as "stands" too.
 pub fn is_lower_plural(word: Str) -> Bool {
   starts_lower(word)
