@@ -173,6 +173,12 @@ test "a heading on one page keeps the text below it out of the note before" {
   }
 }
 
+test "a second byte-order mark hides a page number from the notes, but not from the markers" {
+  marks = "\u{feff}\u{feff}"
+  expect summary(["{marks}12\n\n1 Ann."]) == ["1 Ann. <none>"]
+  expect summary(["{marks}12\nOUR CLUB. 1\n\nIt began.\n\n1 Ann."]) == ["1 Ann. <none>"]
+}
+
 test "a note still runs on below a heading and any prose" {
   heading = each("", "2\n\n", "2\n\nOUR CLUB\n\n", "2 OUR CLUB\n____\n")
   prose =

@@ -1,9 +1,9 @@
 // Turns recognized text into pages whose notes are attached to their markers.
 part proofs/book
 
-import ./foot { Layout, Note }
+import ./foot { Clues, Earlier, Layout, Note }
 import ./footers
-import ./headings { Headings }
+import ./headings
 import ./markers { Place, Reading }
 import ./matching
 import ./quotes { OpenQuotes }
@@ -122,8 +122,8 @@ pub fn link(scans: [Text]) -> List<Page> {
 
   texts = scans.flat_map(scan => page_texts(scan))
   vocabulary = Vocabulary.of(texts)
-  headings = Headings.of(texts)
-  footer_starts = footers.starts(texts, headings, vocabulary)
+  page_headings = headings.of_pages(texts)
+  footer_starts = footers.starts(texts, page_headings, vocabulary)
   var pages = List<Page>(), previous: Footnote? = none, open = OpenQuotes {}
   var open_note_page: Size? = none  // The page whose last note may run on to the next one.
   for position, text in texts {
@@ -137,19 +137,20 @@ pub fn link(scans: [Text]) -> List<Page> {
 
     // This first search only helps to find the notes, whose own quotations mustn't affect `open`.
     var open_in_notes = copy open
-    heading_end = headings.end(text.lines())
-    hints = markers.find(text, vocabulary, edit open_in_notes, heading_end)
-    may_overflow = open_note_page is not none
-    is_prose_due = words.ends_mid_sentence(pages.last()?.prose else "")
-    layout = foot.split(
-      text,
-      hints,
-      previous?.note,
-      may_overflow,
-      is_prose_due,
-      headings,
-      footer_starts[position],
-    )
+    heading = page_headings[position]
+    clues = Clues {
+      heading,
+      footer_start: footer_starts[position],
+      places: markers.find(text, vocabulary, edit open_in_notes, heading.end_for_markers),
+    }
+
+    earlier = Earlier {
+      last_note: previous?.note,
+      may_overflow: open_note_page is not none,
+      is_prose_due: words.ends_mid_sentence(pages.last()?.prose else ""),
+    }
+
+    layout = foot.split(text, clues, earlier)
     if layout.overflow.is_empty() {
       open_note_page = none
     } else {
@@ -161,7 +162,7 @@ pub fn link(scans: [Text]) -> List<Page> {
     }
 
     if not layout.notes.is_empty() { open_note_page = position }
-    places = markers.find(layout.prose, vocabulary, edit open, heading_end)
+    places = markers.find(layout.prose, vocabulary, edit open, heading.end_for_markers)
     page = Page(position + 1, layout, places, previous)
     if page.footnotes.last() is some(last) { previous = last }
     pages.push(page)

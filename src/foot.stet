@@ -2,7 +2,7 @@
 // one with the most evidence wins, so that a date or a numbered list stays in the prose.
 import ./dashes { has_only_dashes, is_rule }
 import ./glyphs
-import ./headings { Headings }
+import ./headings { Heading }
 import ./labels { Label }
 import ./markers { Place }
 import ./spacing { words_in }
@@ -86,7 +86,7 @@ data Sheet {
   next_numbers: List<Int?>,
   // The first line with a possible marker for each number, or for none.
   marker_lines: Map<Int?, Int>,
-  previous: Note?,  // The last note on an earlier page.
+  earlier: Earlier,
   // The lines from `top` up to `bottom` are read as they would be with no page number or running
   // title. They have no blank line at either end.
   top: Size,
@@ -153,28 +153,31 @@ const marker_points = 3
 // More than a typist leaves between sentences.
 const wide_gap = "   "
 
-// `places` are the possible markers anywhere on the page, and `previous` is the last note before
-// it. `may_overflow` says that this note ran to the bottom of the page just before, and
-// `is_prose_due` that the prose of that page ends in mid-sentence.
-pub fn split(
-  page: Str,
-  places: [Place],
-  previous: Note?,
-  may_overflow: Bool,
-  is_prose_due: Bool,
-  headings: Headings,
-  footer_start: Size,
-) -> Layout {
+// What's known about a page before it's divided.
+pub data Clues {
+  heading: Heading,
+  footer_start: Size,   // The first line of its footer, or the number of lines if it has none.
+  places: List<Place>,  // The possible markers anywhere on it.
+}
+
+// What the pages before this one leave unfinished.
+pub data Earlier {
+  last_note: Note? = none,
+  may_overflow: Bool = false,  // That note ran to the bottom of the page just before.
+  is_prose_due: Bool = false,  // The prose of that page ends in mid-sentence.
+}
+
+pub fn split(page: Str, clues: Clues, earlier: Earlier) -> Layout {
   claim is_layout_of(result, page)
-  claim may_overflow or result.overflow.is_empty()
+  claim earlier.may_overflow or result.overflow.is_empty()
 
   texts = page.split('\n').list()
-  sheet = Sheet(texts[..footer_start], marker_lines(places), previous, is_prose_due, headings)
+  footer_start = clues.footer_start
+  sheet = Sheet(texts[..footer_start], clues, earlier)
   footer = texts[footer_start..].join("\n")
-  entries = sheet.best_entries(may_overflow)
+  entries = sheet.best_entries()
   notes_start = entries.first()?.line else footer_start
-  foot_start =
-    (if may_overflow { sheet.overflow_start(notes_start) } else { none }) else notes_start
+  foot_start = sheet.overflow_start(notes_start) else notes_start
   prose_end = if foot_start < footer_start { sheet.prose_end(foot_start) } else { footer_start }
   prose = texts[..prose_end].join("\n")
   proof {
@@ -201,41 +204,38 @@ pub fn split(
   }
 }
 
-fn Sheet.new(
-  texts: [Str],
-  marker_lines: Map<Int?, Int>,
-  previous: Note?,
-  is_prose_due: Bool,
-  headings: Headings,
-) -> Sheet {
+fn Sheet.new(texts: [Str], clues: Clues, earlier: Earlier) -> Sheet {
   claim result.lines.size == texts.size and has_true_labels(result.lines)
   claim every at in 0..texts.size { result.lines[at].text == texts[at] }
+  claim result.earlier.may_overflow == earlier.may_overflow
 
   lines = List.filled_by(texts.size, at => LabeledLine(texts, at))
+  marker_lines = first_marker_lines(clues.places)
 
   // A title with a marker in it has a note, as a line of prose would.
-  heading_end = headings.end(texts)
+  heading_end = clues.heading.end_in(texts)
   start = if marker_lines.any((_, line) => line < heading_end) { 0 } else { heading_end }
   top = start + (texts[start..].find_where(text => not text.is_blank()) else 0)
   Sheet {
     lines,
     next_numbers: next_numbers(lines),
     marker_lines,
-    previous,
+    earlier,
     top,
     bottom: texts.find_last_where(text => not text.is_blank()).map(last => last + 1) else 0,
-    prose_start: headings.prose_start(
+    prose_start: clues.heading.prose_start(
       texts,
       top,
-      is_prose_due,
+      earlier.is_prose_due,
       at => marker_lines.any((_, line) => line == at),
     ),
   }
 }
 
-fn number_after(previous: Note?) -> Int { (previous?.number else 0) + 1 }
+// The number that would follow on from the pages before.
+fn Sheet.number_due(self) -> Int { (@earlier.last_note?.number else 0) + 1 }
 
-fn marker_lines(places: [Place]) -> Map<Int?, Int> {
+fn first_marker_lines(places: [Place]) -> Map<Int?, Int> {
   var first_lines = Map<Int?, Int>()
   for place in places {
     for reading in place.readings {
@@ -286,14 +286,12 @@ fn Sheet.prose_end(self, foot_start: Size) -> Size {
   }
 }
 
-fn Sheet.best_entries(self, may_overflow: Bool) -> List<Entry> {
+fn Sheet.best_entries(self) -> List<Entry> {
   claim are_entries_of(result, @lines)
 
   var best = Block { entries: [], points: min_points - 1 }
   for index, (start, points) in @likely_starts() {
-    if @lines[start].is_cited_page and not @has_only_prose_above(start, index, may_overflow) {
-      continue
-    }
+    if @lines[start].is_cited_page and not @has_only_prose_above(start, index) { continue }
 
     if points > best.points + best.hold_on(start) {
       best = Block { entries: @entries_from(start), points }
@@ -305,8 +303,8 @@ fn Sheet.best_entries(self, may_overflow: Bool) -> List<Entry> {
 
 // The first note may follow a "p." in the prose, but not one in a note. `line` is below a note if
 // any likely start comes before it, or the rest of the last page's note does.
-fn Sheet.has_only_prose_above(self, line: Size, earlier_starts: Size, may_overflow: Bool) -> Bool {
-  earlier_starts == 0 and not (may_overflow and @overflow_start(line) is not none)
+fn Sheet.has_only_prose_above(self, line: Size, earlier_starts: Size) -> Bool {
+  earlier_starts == 0 and @overflow_start(line) is none
 }
 
 // How much more evidence it takes to cut this block in two above `line`. Notes that count up in one
@@ -322,7 +320,7 @@ fn Block.hold_on(self, line: Size) -> Int {
 // The page's first note, if that's on line `start`.
 fn Sheet.first_entry(self, start: Size) -> Entry? {
   label = try @lines[start].label
-  Entry { line: start, number: @number_at(start, label, number_after(@previous), start), label }
+  Entry { line: start, number: @number_at(start, label, @number_due(), start), label }
 }
 
 // Reads the rest of the page as notes.
@@ -348,7 +346,7 @@ fn Sheet.entries_from(self, start: Size) -> List<Entry> {
 fn Sheet.likely_starts(self, stretch_size: Size = 128) -> List<(Size, Int)> {
   numbers =
     @lines.filter_map(line => line.label?.number) + @marker_lines.keys().filter_map(key => key)
-  highest = max(numbers.max() else 0, number_after(@previous))
+  highest = max(numbers.max() else 0, @number_due())
   lines_with_markers = Set.of(@marker_lines.values())
   var stretches = Stretches { size: stretch_size, highest }, starts = List<(Size, Int)>()
   for start in 0..@lines.size {
@@ -447,7 +445,7 @@ fn Sheet.legibility_points(self, first: Entry) -> Int {
 
 // How well the first note carries on from the pages before.
 fn Sheet.numbering_points(self, first: Entry) -> Int {
-  previous = @previous else return if first.number == 1 { 3 } else { 1 }
+  previous = @earlier.last_note else return if first.number == 1 { 3 } else { 1 }
   style = if first.label.is_punctuated() == previous.label.is_punctuated() { 0 } else { -1 }
   step = first.number - previous.number
   order = if step == 1 { 3 } else if first.number == 1 or 2 <= step <= 3 { 2 } else { 0 }
@@ -498,9 +496,10 @@ fn Sheet.number_at(self, line: Size, label: Label, expected: Int, start: Size) -
 
 // Where the text just above the notes starts, if it's the rest of the previous note.
 fn Sheet.overflow_start(self, notes_start: Size) -> Size? {
-  claim if result is some(start) { start < notes_start }
+  claim if result is some(start) { @earlier.may_overflow and start < notes_start }
 
-  previous = try @previous
+  if not @earlier.may_overflow { return none }
+  previous = try @earlier.last_note
   last = try @line_above(notes_start)
   is_cut_off = not words.ends_sentence(previous.text)
   if is_cut_off and @sentence_below_rule(last) is some(first) { return first }

@@ -8,19 +8,19 @@ fn note_numbered(number: Int) -> Note {
   Note { number, label, text: "Ibid.", line: 1, text_line: 1 }
 }
 
-fn layout_of(page: Str, previous: Note?) -> Layout {
+// What's known about a page that's the whole book.
+fn clues_of(page: Str) -> Clues {
   var open = OpenQuotes {}
-  (vocabulary, headings) = (Vocabulary.of([page]), Headings.of([page]))
-  footer_start = footers.starts([page], headings, vocabulary)[0]
-  split(
-    page,
-    markers.find(page, vocabulary, edit open),
-    previous,
-    false,
-    false,
-    headings,
-    footer_start,
-  )
+  (vocabulary, heading) = (Vocabulary.of([page]), headings.of_pages([page])[0])
+  Clues {
+    heading,
+    footer_start: footers.starts([page], [heading], vocabulary)[0],
+    places: markers.find(page, vocabulary, edit open),
+  }
+}
+
+fn layout_of(page: Str, last_note: Note?) -> Layout {
+  split(page, clues_of(page), Earlier { last_note })
 }
 
 // The page's notes as "number=text". `previous` is the last number before it, or 0.
@@ -215,15 +215,14 @@ const foot_lines: List<Text> = [
 ]
 
 test "sharing stretches of lines changes no guess's points" (seed: u32) {
-  var rng = random.new(seed), open = OpenQuotes {}
+  var rng = random.new(seed)
   page = List
     .filled_by(30, _ => {
       foot_lines[rng.below(foot_lines.size)].replace("#", "{1 + rng.below(8)}")
     })
     .join("\n")
   texts = page.split('\n').list()
-  first_markers = marker_lines(markers.find(page, Vocabulary.of([page]), edit open))
-  sheet = Sheet(texts, first_markers, note_numbered(each(1, 4, 20)), false, Headings.of([page]))
+  sheet = Sheet(texts, clues_of(page), Earlier { last_note: note_numbered(each(1, 4, 20)) })
   var expected = List<(Size, Int)>()
   for start in 0..texts.size {
     if sheet.plain_points(start) is some(points) and points >= min_points {

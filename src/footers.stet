@@ -1,5 +1,5 @@
 // Recognizes the page number and the running title, which may be printed below the notes.
-import ./headings { Headings }
+import ./headings { Heading }
 import ./labels { Label }
 import ./markers
 import ./numbering { Numbered, break_cost }
@@ -28,7 +28,7 @@ spec fn are_on_pages(starts: [Size], pages: [Text]) -> Bool {
 }
 
 // For each page, the index of its first line of footer, or the number of lines if it has none.
-pub fn starts(pages: [Text], headings: Headings, vocabulary: Vocabulary) -> List<Size> {
+pub fn starts(pages: [Text], headings: [Heading], vocabulary: Vocabulary) -> List<Size> {
   claim result.size == pages.size and are_on_pages(result, pages)
 
   var found = List<Size>(), endings = List<Ending>(), numbered = List<Numbered>()
@@ -39,7 +39,7 @@ pub fn starts(pages: [Text], headings: Headings, vocabulary: Vocabulary) -> List
     lines = all_lines[..above_page_number(all_lines)]
     found.push(lines.size)
     last = ending_of(lines, position)
-    first = first_possible_note(lines, headings)
+    first = first_possible_note(lines, headings[position])
     numbers = note_numbers(lines[..(last?.start else lines.size)], first)
     numbered += numbers.map(((_, number)) => Numbered { number, position })
     var ending = last else continue
@@ -123,8 +123,8 @@ fn above_page_number(lines: [Str]) -> Size {
 }
 
 // No note starts in the page's heading, or on the first line of text below it.
-fn first_possible_note(lines: [Str], headings: Headings) -> Size {
-  top = headings.end(lines)
+fn first_possible_note(lines: [Str], heading: Heading) -> Size {
+  top = heading.end_in(lines)
   lines[top..].find_where(line => not line.is_blank()).map(at => top + at + 1) else lines.size
 }
 
