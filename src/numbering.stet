@@ -9,7 +9,8 @@ pub data Numbered { number: Int, position: Int, title: Text? = none }
 // so the number is the one that the note would have, and never one at the end of the line.
 fn Numbered.lead(self) -> Int? { @title.map(_ => titles.lead(@number, @position)) }
 
-// What's counted for a number that doesn't follow on. It's half that if one lost note explains it.
+// What's counted for a number that doesn't follow on, if one lost note explains it and if not.
+pub const lost_note_cost = 1
 pub const break_cost = 2
 
 // `before` is none at the start of the book.
@@ -18,7 +19,7 @@ pub fn step_cost(before: Numbered?, next: Numbered) -> Int {
   may_restart = before?.position != next.position
   if step == 1 or may_restart and next.number == 1 { return 0 }
   has_lost_first = may_restart and next.number == 2 and next.title is not none
-  if step == 2 or has_lost_first { break_cost / 2 } else { break_cost }
+  if step == 2 or has_lost_first { lost_note_cost } else { break_cost }
 }
 
 // For each title that `is_repeated`, how much worse the numbers count on with its lines than
