@@ -1,11 +1,12 @@
 // Turns recognized text into pages whose notes are attached to their markers.
 part proofs/book
 
-import ./foot { Clues, Earlier, Layout, Note }
+import ./layouts { Clues, Earlier, Layout }
 import ./footers
 import ./headings
 import ./markers { Place, Reading }
 import ./matching
+import ./notes { Note, as_scanned, note_words }
 import ./quotes { OpenQuotes }
 import ./spacing
 import ./vocabulary { Vocabulary }
@@ -83,7 +84,7 @@ pub type Page {
 pub type Piece = words(Str) | marker(scanned: Str, footnote: Size)
 
 spec fn footnote_words(footnotes: [Footnote]) -> List<List<u8>> {
-  footnotes.flat_map(footnote => foot.note_words(footnote.note))
+  footnotes.flat_map(footnote => note_words(footnote.note))
 }
 
 // All the words of the book's notes, with their labels.
@@ -93,12 +94,12 @@ spec fn kept_words(pages: [Page]) -> List<List<u8>> {
 
 // All the words that were found at the feet of its pages.
 spec fn found_words(pages: [Page]) -> List<List<u8>> {
-  pages.flat_map(page => foot.foot_words(page.layout))
+  pages.flat_map(page => layouts.foot_words(page.layout))
 }
 
 spec fn are_pages_of(pages: [Page], texts: [Text]) -> Bool {
   pages.size == texts.size and every index, page in pages {
-    page.number == index + 1 and foot.is_layout_of(page.layout, texts[index])
+    page.number == index + 1 and layouts.is_layout_of(page.layout, texts[index])
   }
 }
 
@@ -150,7 +151,7 @@ pub fn link(scans: [Text]) -> List<Page> {
       is_prose_due: words.ends_mid_sentence(pages.last()?.prose else ""),
     }
 
-    layout = foot.split(text, clues, earlier)
+    layout = layouts.split(text, clues, earlier)
     if layout.overflow.is_empty() {
       open_note_page = none
     } else {
@@ -181,7 +182,7 @@ fn Page.new(number: Int, layout: Layout, places: [Place], previous: Footnote?) -
   // Every note is kept, with or without a marker, and the prose isn't touched.
   claim result.footnotes.map(footnote => footnote.note) == layout.notes
   claim result.number == number and identical(result.layout, layout)
-  claim footnote_words(result.footnotes) == layout.notes.flat_map(note => foot.note_words(note))
+  claim footnote_words(result.footnotes) == layout.notes.flat_map(note => note_words(note))
 
   numbers = layout.notes.map(note => note.number)
   chosen = matching.attach(numbers, places)
@@ -218,9 +219,9 @@ fn Page.continue_last_note(edit self, text: Str, page: Int, line: Int) -> Footno
   claim every index, footnote in @footnotes { is_numbered_alike(footnote, (old @footnotes)[index]) }
 
   edit footnote = @footnotes[@footnotes.size - 1]
-  spec scanned = foot.as_scanned(footnote.note)
+  spec scanned = as_scanned(footnote.note)
   footnote.note.text.add("\n{text}")
-  prove foot.as_scanned(footnote.note) == scanned + ['\n'] + text.bytes
+  prove as_scanned(footnote.note) == scanned + ['\n'] + text.bytes
 
   // The line break keeps the note's last word apart from the first that's added.
   proof spacing.parted_by(scanned, '\n', text)

@@ -85,12 +85,13 @@ pub fn find(
     marks = marks.then(first)
   }
 
-  kept = readings.filter(each => is_convincing(each) and not each.is_page_number(heading_lines))
+  kept =
+    readings.filter(each => is_convincing(each) and not each.is_loose_in_heading(heading_lines))
   group(kept.sorted_by(reading => reading.start))
 }
 
-// As in "OUR CLUB. 13".
-fn Reading.is_page_number(self, heading_lines: Size) -> Bool {
+// A number that a space parts from a heading's words is the page's, as in "OUR CLUB. 13".
+fn Reading.is_loose_in_heading(self, heading_lines: Size) -> Bool {
   @line <= heading_lines and @evidence.doubts.has(:detached)
 }
 

@@ -3,6 +3,7 @@
 import unicode
 import ./book { Footnote, Page }
 import ./glyphs
+import ./notes
 import ./words
 
 // A number that may begin the note called `id`. `text` runs from it to the end of its line.
@@ -51,7 +52,7 @@ fn Due.suspects(self, text: Str, page: Int, first_line: Int, is_note: Bool) -> L
     line = words.trim_start(words.trim_end(untrimmed))
     for (at, _) in unicode.char_indices(line) {
       if at > 0 and not is_note { break }
-      if opens_note(line[at..], @number) and (at == 0 or ends_sentence(line[..at])) {
+      if opens_note(line[at..], @number) and (at == 0 or notes.may_end_note(line[..at])) {
         found.push(Suspect { page, line: first_line + index, id: @id, text: line[at..] })
       }
     }
@@ -66,11 +67,4 @@ fn opens_note(text: Str, number: Int) -> Bool {
   spaced = after.trim_prefix(".")
   word = words.trim_start(spaced)
   word.size < spaced.size and words.first_char(word) is some(c) and words.is_letter(c)
-}
-
-// The stop in "p. 2" or "1.2" ends none.
-fn ends_sentence(before: Str) -> Bool {
-  if words.last_char(before.strip_suffix(".") else "") is some('0'..='9') { return false }
-  stem = words.trim_end(before).strip_suffix(".") else return words.ends_sentence(before)
-  not words.ends_with_abbreviation(stem)
 }

@@ -1,5 +1,8 @@
-// Lemmas on what leaves a text's words alone. A word here is any run of bytes between ASCII
-// whitespace, so two texts with the same `word_list` differ only in how much space parts the words.
+// Lemmas on what leaves a text's words alone, for dividing a page, and its ink, for joining pages.
+//
+// A word here is any run of bytes between ASCII whitespace, so two texts with the same `word_list`
+// differ only in how much space parts the words. Ink is every character but white space and
+// hyphens, so two texts with the same `text_ink` may also differ in where their words are broken.
 
 pub spec fn words_in(lines: [[u8]]) -> List<List<u8>> { lines.flat_map(line => line.word_list()) }
 
