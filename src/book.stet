@@ -1,9 +1,10 @@
 // Turns recognized text into pages whose notes are attached to their markers.
 part proofs/book
 
-import ./layouts { Clues, Earlier, Layout }
 import ./footers
 import ./headings
+import ./layouts { Layout }
+import ./layouts/sheets { Clues, Earlier }
 import ./markers { Place, Reading }
 import ./matching
 import ./notes { Note, as_scanned, note_words }

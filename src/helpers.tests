@@ -1,8 +1,16 @@
 // Input that several modules' tests share.
 import random
 import ./book { Footnote, Page }
+import ./footers
+import ./headings
+import ./labels { Label }
+import ./layouts/sheets { Clues }
 import ./lines { Line }
+import ./markers
+import ./notes { Note }
+import ./quotes { OpenQuotes }
 import ./scoring { Anchor, Doubt }
+import ./vocabulary { Vocabulary }
 
 // Pieces that between them trigger every rule about markers, notes and footers.
 const scraps: List<Text> = [
@@ -79,7 +87,7 @@ const endings: List<Text> = [
 const note_openings: List<Text> = ["# Ibid. ", "#. ", "(#) ", "#Minutes. ", "#\n", "l ", "% "]
 const note_gaps: List<Text> = ["\n", "\n", "\n\n", "    "]
 const foot_gaps: List<Text> = ["\n\n", "\n____\n", "\n\n— — —\n\n", "\n____\nand so on, % %\n"]
-const footers: List<Text> = ["", "\n\n%", "\n- % -\n", "\n\n% Our <Club>", "\n\nOur Club\n%"]
+const footer_forms: List<Text> = ["", "\n\n%", "\n- % -\n", "\n\n% Our <Club>", "\n\nOur Club\n%"]
 
 // What Markdown or HTML would read as markup, and a few other things that could upset a writer.
 const noise: List<Text> = [
@@ -131,7 +139,7 @@ pub fn damaged_book(seed: u32) -> Text {
       number += 1
     }
 
-    pages.push(prose + "The end." + foot + pick(edit rng, footers, 0))
+    pages.push(prose + "The end." + foot + pick(edit rng, footer_forms, 0))
   }
 
   pages.join("\u{c}")
@@ -178,6 +186,22 @@ pub fn marked_lines(pages: [Page], paragraph: [Line], shown: fn(Footnote) -> Tex
   }
 
   text
+}
+
+pub fn note_numbered(number: Int) -> Note {
+  label = Label { scanned: "{number}", number, opening: :sentence }
+  Note { number, label, text: "Ibid.", line: 1, text_line: 1 }
+}
+
+// What's known about a page that's the whole book.
+pub fn clues_of(page: Str) -> Clues {
+  var open = OpenQuotes {}
+  (vocabulary, heading) = (Vocabulary.of([page]), headings.of_pages([page])[0])
+  Clues {
+    heading,
+    footer_start: footers.starts([page], [heading], vocabulary)[0],
+    places: markers.find(page, vocabulary, edit open),
+  }
 }
 
 test "the damaged books have everything that the tests on them are meant to try" {

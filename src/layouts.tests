@@ -1,23 +1,4 @@
-import random
-import ./footers
-import ./quotes { OpenQuotes }
-import ./vocabulary { Vocabulary }
-
-fn note_numbered(number: Int) -> Note {
-  label = Label { scanned: "{number}", number, opening: :sentence }
-  Note { number, label, text: "Ibid.", line: 1, text_line: 1 }
-}
-
-// What's known about a page that's the whole book.
-fn clues_of(page: Str) -> Clues {
-  var open = OpenQuotes {}
-  (vocabulary, heading) = (Vocabulary.of([page]), headings.of_pages([page])[0])
-  Clues {
-    heading,
-    footer_start: footers.starts([page], [heading], vocabulary)[0],
-    places: markers.find(page, vocabulary, edit open),
-  }
-}
+import ./helpers { clues_of, note_numbered }
 
 fn layout_of(page: Str, last_note: Note?) -> Layout {
   split(page, clues_of(page), Earlier { last_note })
@@ -181,56 +162,6 @@ test "two notes are found however they're printed, with or without markers" {
 
 test "a no-break space or an em space may follow a label" {
   expect notes_of(0, "One. Two.\n\n1\u{a0}Ann\n2\u{2003}Bob") == "1=\u{a0}Ann | 2=\u{2003}Bob"
-}
-
-// Weighs the notes from `start` on in one go, and never gives up.
-fn Sheet.plain_points(self, start: Size) -> Int? {
-  entries = @entries_from(start)
-  first = try entries.first()
-  var points = try @opening_points(first)
-  for at in 1..entries.size {
-    if entries[at].number != entries[at - 1].number + 1 { points -= 1 }
-  }
-
-  is_below_rule = @line_above(start) is some(above) and is_rule(@lines[above].text)
-  for line in start + 1..@lines.size {
-    opens_paragraph = @lines[line - 1].text.is_blank() and not @lines[line].text.is_blank()
-    is_last_year = line == @bottom - 1 and @lines[line].text == "1921"
-    if opens_paragraph and not is_last_year and not entries.any(entry => entry.line == line) {
-      points -= if is_below_rule and @has_marker(first.number, start) { 1 } else { 4 }
-    }
-  }
-
-  numbers = Set.of(entries.map(entry => entry.number))
-  points += marker_points * numbers.count(each => @has_marker(each, start))
-  if first.number > 1 and numbers.has(first.number + 1) { points += 1 }
-  if @bottom - start > start - @top + entries.size + 8 { points -= 2 }
-  points
-}
-
-// # is any number.
-const foot_lines: List<Text> = [
-  "", "____", "It met.#", "It won.*", "* Ann.", "* Ann.", "* Ann", "# Ann.", "# Ann.#", "# oars.",
-  "Z Ibid.", "See vol.", "# See p.", "1921",
-]
-
-test "sharing stretches of lines changes no guess's points" (seed: u32) {
-  var rng = random.new(seed)
-  page = List
-    .filled_by(30, _ => {
-      foot_lines[rng.below(foot_lines.size)].replace("#", "{1 + rng.below(8)}")
-    })
-    .join("\n")
-  texts = page.split('\n').list()
-  sheet = Sheet(texts, clues_of(page), Earlier { last_note: note_numbered(each(1, 4, 20)) })
-  var expected = List<(Size, Int)>()
-  for start in 0..texts.size {
-    if sheet.plain_points(start) is some(points) and points >= min_points {
-      expected.push((start, points))
-    }
-  }
-
-  for size in [1, 4, 128] { expect sheet.likely_starts(size) == expected }
 }
 
 test "a year on the last line doesn't hide a note that has no marker" {
