@@ -80,9 +80,13 @@ pub type Page {
     if footnote.marker is some(marker) { matching.suits(marker, footnote.note.number) }
   }
 
-// A stretch of a page's prose. `footnote` is an index into the page's footnotes. A stand-in is a
-// marker with nothing scanned.
-pub type Piece = words(Str) | marker(scanned: Str, footnote: Size)
+// The marker of `pages[page - 1].footnotes[footnote]`, or its stand-in, which has nothing scanned.
+pub data Marker { page: Int, footnote: Size, scanned: Text }
+
+// A part of the prose, whether that's a whole page or a line of the joined text.
+pub type Span = words(Text) | marker(Marker)
+
+pub fn Span.is_stand_in(self) -> Bool { self is :marker(marker) and marker.scanned.is_empty() }
 
 spec fn footnote_words(footnotes: [Footnote]) -> List<List<u8>> {
   footnotes.flat_map(footnote => note_words(footnote.note))
@@ -270,9 +274,6 @@ pub fn Page.add_stand_ins(edit self) {
   }
 }
 
-// What opens a note that has a stand-in.
-pub fn Page.stand_in_warning(self) -> Text { "Marker not found (page {@number})" }
-
 const form_feed = '\u{c}'
 
 // The pages between the form feeds, with plain line endings. Blank text after the last isn't a
@@ -324,38 +325,47 @@ pub spec fn name(footnote: Footnote) -> [u8] {
   if footnote.chapter == 1 { number } else { signed_decimal(footnote.chapter) + ['-'] + number }
 }
 
-spec fn scanned_bytes(piece: Piece) -> [u8] {
-  match piece {
-    :words(text) | :marker(text, _) => text.bytes
+spec fn scanned_bytes(span: Span) -> [u8] {
+  match span {
+    :words(text) => text.bytes
+    :marker(marker) => marker.scanned.bytes
   }
 }
 
 // Cuts the prose at its markers and stand-ins.
-pub fn Page.pieces(self) -> List<Piece> {
-  // Together the pieces are exactly the prose.
-  claim result.flat_map(piece => scanned_bytes(piece)) == @prose.bytes
+pub fn Page.spans(self) -> List<Span> {
+  // Together the spans are exactly the prose.
+  claim result.flat_map(span => scanned_bytes(span)) == @prose.bytes
 
   // A note with a marker or a stand-in has one marker among them, and any other has none.
   claim every note in 0..@footnotes.size {
-    result.count(piece => piece is :marker(_, of) and of == note)
+    result.count(span => span is :marker(marker) and marker.footnote == note)
       == if @footnotes[note].extent() is none { 0 } else { 1 }
   }
 
-  var pieces = List<Piece>(), done: Size = 0
+  claim every span in result {
+    if span is :marker(marker) { marker.page == @number }
+  }
+
+  var spans = List<Span>(), done: Size = 0
   for index, footnote in @footnotes {
     invariant done <= @prose.size
-      and pieces.flat_map(piece => scanned_bytes(piece)) == @prose.bytes[..done]
+      and spans.flat_map(span => scanned_bytes(span)) == @prose.bytes[..done]
     invariant every note in 0..@footnotes.size {
-      pieces.count(piece => piece is :marker(_, of) and of == note)
+      spans.count(span => span is :marker(marker) and marker.footnote == note)
         == if note >= index or @footnotes[note].extent() is none { 0 } else { 1 }
     }
 
+    invariant every span in spans {
+      if span is :marker(marker) { marker.page == @number }
+    }
+
     (start, end) = footnote.extent() else continue
-    pieces.push(:words(@prose[done..start]))
-    pieces.push(:marker(@prose[start..end], index))
+    spans.push(:words(@prose[done..start]))
+    spans.push(:marker(Marker { page: @number, footnote: index, scanned: @prose[start..end] }))
     done = end
   }
 
-  pieces.push(:words(@prose[done..]))
-  pieces
+  spans.push(:words(@prose[done..]))
+  spans
 }

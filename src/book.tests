@@ -11,10 +11,10 @@ fn outline(pages: [Page]) -> Text {
   var shown = List<Text>()
   for page in pages {
     var text = ""
-    for piece in page.pieces() {
-      match piece {
+    for span in page.spans() {
+      match span {
         :words(words) => text.add(words)
-        :marker(scanned, index) => text.add("<{page.footnotes[index].id()}:{scanned}>")
+        :marker(marker) => text.add("<{page.footnotes[marker.footnote].id()}:{marker.scanned}>")
       }
     }
 
@@ -274,7 +274,7 @@ test "stand-ins go where the plain version puts them, and change nothing else" (
 test "a reader meets the markers and the stand-ins in the order of their notes" (seed: u32) {
   for scan in scans_from(seed) + [broken_book(seed)] {
     for page in with_stand_ins(scan) {
-      met = page.pieces().filter_map(piece => if piece is :marker(_, note) { note } else { none })
+      met = page.spans().filter_map(span => if span is :marker(at) { at.footnote } else { none })
       expect met == List.filled_by(page.footnotes.size, index => index)
         or met.is_empty() and page.prose.words().all(word => word.ends_with("-") or word.is_blank())
     }

@@ -160,7 +160,7 @@ pub fn books_from(seed: u32) -> List<List<Page>> {
 }
 
 // The page's prose with `shown(footnote)` for each marker and stand-in. It doesn't use
-// `Page.pieces`, since the writers do.
+// `Page.spans`, since the writers do.
 pub fn marked_prose(page: Page, shown: fn(Footnote) -> Text) -> Text {
   var text = copy page.prose
   for footnote in reverse page.footnotes {

@@ -71,9 +71,6 @@ pub fn join(pages: [Page]) -> Joined {
   Joined { paragraphs, notes, remarks }
 }
 
-// What introduces a note that has no marker to show where it belongs.
-pub fn Endnote.unattached_heading(self) -> Text { "Note without a marker (page {@page})" }
-
 fn flow(leaves: [Leaf]) -> List<Paragraph> {
   // Every line of prose that isn't blank is in one paragraph, in order, and so is every footer
   // line.

@@ -1,6 +1,6 @@
 import unicode
+import ./book { Span }
 import ./helpers { marked_lines, marked_prose, scans_from, with_stand_ins }
-import ./lines { Span }
 import ./plain_join { broken_book }
 import ./report
 

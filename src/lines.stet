@@ -3,31 +3,25 @@
 part proofs/lines
 
 import unicode
-import ./book { Footnote, Page, RunOn }
+import ./book { Footnote, Page, RunOn, Span }
 import ./spacing { text_ink }
 import ./words
-
-// The marker of `pages[page - 1].footnotes[footnote]`, or its stand-in, which has nothing scanned.
-pub data Marker { page: Int, footnote: Size, scanned: Text }
-
-pub type Span = words(Text) | marker(Marker)
 
 // A line has no white space at its ends, and never two spans of words in a row. A blank one has no
 // spans.
 pub data Line { page: Int, number: Int, spans: List<Span> = [] }
 
 pub fn of_prose(page: Page) -> List<Line> {
-  claim ink(result) == page.pieces().flat_map(piece => piece_ink(piece, page.number))
+  claim ink(result) == spans_ink(page.spans())
 
   var lines: List<Line> = [Line { page: page.number, number: 1 }]
-  pieces = page.pieces()
-  for at, piece in pieces {
-    invariant ink(lines) == pieces[..at].flat_map(done => piece_ink(done, page.number))
+  spans = page.spans()
+  for at, span in spans {
+    invariant ink(lines) == spans_ink(spans[..at])
 
-    match piece {
+    match span {
       :words(text) => add_text(edit lines, text)
-      :marker(scanned, footnote) =>
-        lines[lines.size - 1].spans.push(:marker(Marker { page: page.number, footnote, scanned }))
+      :marker(_) => lines[lines.size - 1].spans.push(span)
     }
   }
 
@@ -137,8 +131,6 @@ fn Line.closing_before_markers(self) -> Str {
 
   ""
 }
-
-fn Span.is_stand_in(self) -> Bool { self is :marker(marker) and marker.scanned.is_empty() }
 
 // Whether the last of `lines` that isn't blank ends in mid-sentence. It's none if they're all
 // blank.

@@ -1,15 +1,15 @@
 // Writes the book as Markdown, with footnotes as GitHub and Pandoc read them.
 import unicode
-import ./book { Footnote, Page }
+import ./book { Footnote, Page, Span }
 import ./joined { Joined }
-import ./lines { Line }
+import ./unmarked
 
 pub fn render(pages: [Page]) -> Text {
   var blocks = List<Text>()
   for page in pages {
-    blocks.push(escape_line_starts(prose(page)))
+    blocks.push(escape_line_starts(prose(pages, page.spans())))
     for footnote in page.footnotes {
-      blocks.push(note(page, footnote, footnote.note.text, "Note without a marker"))
+      blocks.push(note(page, footnote, footnote.note.text, unmarked.heading))
     }
 
     blocks.push(escape(page.footer))
@@ -20,12 +20,12 @@ pub fn render(pages: [Page]) -> Text {
 
 pub fn render_joined(pages: [Page], whole: Joined) -> Text {
   paragraphs = whole.paragraphs.map(paragraph => {
-    escape_line_starts(paragraph.map(line => prose_line(pages, line)).join("\n"))
+    escape_line_starts(paragraph.map(line => prose(pages, line.spans)).join("\n"))
   })
 
   notes = whole.notes.map(each => {
     page = pages[each.page - 1]
-    note(page, page.footnotes[each.footnote], each.text, each.unattached_heading())
+    note(page, page.footnotes[each.footnote], each.text, unmarked.heading_with_page(page.number))
   })
 
   document(paragraphs + notes)
@@ -35,21 +35,9 @@ fn document(blocks: [Text]) -> Text {
   blocks.filter(block => not block.is_blank()).map(block => "{block}\n").join("\n")
 }
 
-fn prose(page: Page) -> Text {
+fn prose(pages: [Page], spans: [Span]) -> Text {
   var text = ""
-  for piece in page.pieces() {
-    match piece {
-      :words(words) => add_words(edit text, words)
-      :marker(_, index) => text.add(reference(page.footnotes[index]))
-    }
-  }
-
-  text
-}
-
-fn prose_line(pages: [Page], line: Line) -> Text {
-  var text = ""
-  for span in line.spans {
+  for span in spans {
     match span {
       :words(words) => add_words(edit text, words)
       :marker(marker) => text.add(reference(pages[marker.page - 1].footnotes[marker.footnote]))
@@ -69,13 +57,18 @@ fn reference(footnote: Footnote) -> Text { "[^{footnote.id()}]" }
 
 // A renderer drops a footnote that nothing refers to, so a note with neither a marker nor a
 // stand-in is a quotation.
-fn note(page: Page, footnote: Footnote, text: Str, unattached_heading: Str) -> Text {
+fn note(page: Page, footnote: Footnote, text: Str, unmarked_heading: Str) -> Text {
   if not footnote.is_linked() {
     labeled = escape("{footnote.note.label.scanned} {text}")
-    return "> **{unattached_heading}:** {prefix_later_lines(labeled, "> ")}"
+    return "> **{unmarked_heading}:** {prefix_later_lines(labeled, "> ")}"
   }
 
-  warning: Text = if footnote.stand_in is none { "" } else { "**{page.stand_in_warning()}:** " }
+  warning: Text = if footnote.stand_in is none {
+    ""
+  } else {
+    "**{unmarked.stand_in_warning(page.number)}:** "
+  }
+
   "{reference(footnote)}: {prefix_later_lines(warning + escape(text), "    ")}"
 }
 

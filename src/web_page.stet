@@ -1,17 +1,20 @@
 // Writes the book as one HTML file, in which markers and notes link to each other, and those that
 // need checking stand out.
 import markup
-import ./book { Page }
+import ./book { Page, Span }
 import ./joined { Endnote, Joined }
 import ./lines { Line }
 import ./report
 import ./review
+import ./unmarked
 
 const style: Html = embed "style.html"
 
 const untitled = "Scanned pages"
 
-pub fn render(pages: [Page]) -> Text { document(title(pages), pages.map(page => section(page))) }
+pub fn render(pages: [Page]) -> Text {
+  document(title(pages), pages.map(page => section(pages, page)))
+}
 
 pub fn render_joined(pages: [Page], whole: Joined) -> Text {
   paragraphs = whole.paragraphs.map(paragraph => paragraph_html(pages, paragraph))
@@ -45,8 +48,8 @@ fn title(pages: [Page]) -> Str {
   page.prose.trim_start().cut('\n').0
 }
 
-fn section(page: Page) -> Html {
-  prose = page.pieces().map(piece => piece_html(page, piece))
+fn section(pages: [Page], page: Page) -> Html {
+  prose = page.spans().map(span => span_html(pages, span))
   notes = List.filled_by(page.footnotes.size, index => note_html(page, index))
   """
     <section id="page-{page.number}">
@@ -58,10 +61,10 @@ fn section(page: Page) -> Html {
     """
 }
 
-fn piece_html(page: Page, piece: book.Piece) -> Html {
-  match piece {
+fn span_html(pages: [Page], span: Span) -> Html {
+  match span {
     :words(words) => "{words}"
-    :marker(_, index) => marker_html(page, index)
+    :marker(marker) => marker_html(pages[marker.page - 1], marker.footnote)
   }
 }
 
@@ -70,12 +73,7 @@ fn paragraph_html(pages: [Page], paragraph: [Line]) -> Html {
   var parts = List<Html>()
   for index, line in paragraph {
     if index > 0 { parts.push("\n") }
-    for span in line.spans {
-      match span {
-        :words(words) => parts.push("{words}")
-        :marker(marker) => parts.push(marker_html(pages[marker.page - 1], marker.footnote))
-      }
-    }
+    for span in line.spans { parts.push(span_html(pages, span)) }
   }
 
   "<p>{parts}</p>\n"
@@ -92,14 +90,14 @@ fn note_html(page: Page, index: Size) -> Html {
   footnote = page.footnotes[index]
   (id, note) = (footnote.id(), footnote.note)
   if footnote.is_linked() { return linked_note(page, index, "{note.number}", note.text) }
-  "<p id='note-{id}'>{note.label.scanned} {note.text} <mark>No marker was found.</mark></p>"
+  "<p id='note-{id}'>{note.label.scanned} {note.text} <mark>{unmarked.remark}</mark></p>"
 }
 
 fn endnote_html(page: Page, note: Endnote) -> Html {
   footnote = page.footnotes[note.footnote]
   id = footnote.id()
   if footnote.is_linked() { return linked_note(page, note.footnote, id, note.text) }
-  remark: Html = "<mark>{note.unattached_heading()}:</mark>"
+  remark: Html = "<mark>{unmarked.heading_with_page(page.number)}:</mark>"
   "<p id='note-{id}'>{id} {remark} {footnote.note.label.scanned} {note.text}</p>"
 }
 
@@ -109,7 +107,7 @@ fn linked_note(page: Page, index: Size, name: Str, text: Str) -> Html {
   body: Html = match review.verdict(page, index) {
     :sure => "{text}"
     :doubtful(concerns) => "{text} <mark>Check the marker: {report.reasons(page, concerns)}.</mark>"
-    :no_marker => "<mark>{page.stand_in_warning()}:</mark> {text}"
+    :no_marker => "<mark>{unmarked.stand_in_warning(page.number)}:</mark> {text}"
   }
 
   "<p id='note-{id}'>{link} {body}</p>"

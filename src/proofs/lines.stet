@@ -13,10 +13,3 @@ pub spec fn spans_ink(spans: [Span]) -> List<Int> { spans.flat_map(span => span_
 
 // The characters and markers of the lines, in order, apart from white space and hyphens.
 pub spec fn ink(lines: [Line]) -> List<Int> { lines.flat_map(line => spans_ink(line.spans)) }
-
-spec fn piece_ink(piece: book.Piece, page: Int) -> List<Int> {
-  match piece {
-    :words(text) => text_ink(text)
-    :marker(_, footnote) => [-1, page, footnote]
-  }
-}
