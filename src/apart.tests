@@ -1,11 +1,8 @@
 // Checks that titles, notes and prose are kept apart, on books whose right answer is known.
 import random
 import ./book { Page }
+import ./helpers { note_texts, summary }
 import ./joined
-
-fn note_texts(pages: [Page]) -> List<Text> {
-  pages.flat_map(page => page.footnotes.map(footnote => footnote.note.text))
-}
 
 // The lines of the joined text, without its notes.
 fn joined_lines(pages: [Page]) -> List<Text> {
@@ -52,14 +49,6 @@ test "a line with a year stays where it is, with or without page numbers" (first
     expect joined_lines(pages) == printed_lines(all_prose)
     expect pages.all(page => page.footer.size <= 2)
   }
-}
-
-// Each note's name, its text on one line, and its marker.
-fn summary(scans: [Text]) -> List<Text> {
-  book.link(scans).flat_map(page => page.footnotes.map(footnote => {
-    marker = footnote.marker.map(found => "{page.prose[found.start..found.end]}") else "none"
-    "{footnote.id()} {footnote.note.text.replace("\n", " ")} <{marker}>"
-  }))
 }
 
 // ~ is a space or a line break, and # is the page that's cited.

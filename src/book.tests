@@ -1,73 +1,48 @@
 import unicode
-import ./helpers { scans_from, with_stand_ins }
-import ./plain_join { broken_book }
+import ./helpers { linked, note_texts, outline, with_stand_ins }
+import ./made_up { broken_book, scans_from }
 import ./report
 
-fn linked(scan: Str) -> Text { outline(link([scan])) }
-
-// The prose with each marker shown as <id:scanned>, and then the ids of the notes that have neither
-// a marker nor a stand-in.
-fn outline(pages: [Page]) -> Text {
-  var shown = List<Text>()
-  for page in pages {
-    var text = ""
-    for span in page.spans() {
-      match span {
-        :words(words) => text.add(words)
-        :marker(marker) => text.add("<{page.footnotes[marker.footnote].id()}:{marker.scanned}>")
-      }
-    }
-
-    for footnote in page.footnotes {
-      if footnote.extent() is none { text.add(" (no {footnote.id()})") }
-    }
-
-    shown.push(text)
-  }
-
-  shown.join(" / ")
-}
-
 test "markers are told from years and quantities" {
-  expect linked("In 1921 it had 2 boats.1 They cost £1.2 each.2\n\n1 Ann.\n2 Bob.")
+  expect outline(linked("In 1921 it had 2 boats.1 They cost £1.2 each.2\n\n1 Ann.\n2 Bob."))
     == "In 1921 it had 2 boats.<1:1> They cost £1.2 each.<2:2>"
 }
 
 test "a note with no marker doesn't take a quantity, or upset the others" {
-  expect linked("It began.1 It had 2 boats. It grew.3\n\n1 Ann.\n2 Bob.\n3 Cy.")
+  expect outline(linked("It began.1 It had 2 boats. It grew.3\n\n1 Ann.\n2 Bob.\n3 Cy."))
     == "It began.<1:1> It had 2 boats. It grew.<3:3> (no 2)"
 }
 
 test "a number that's out of order stays as it was" {
-  expect linked("It began.3 It grew.1 It won.2 It shut.3\n\n1 Ann.\n2 Bob.\n3 Cy.")
+  expect outline(linked("It began.3 It grew.1 It won.2 It shut.3\n\n1 Ann.\n2 Bob.\n3 Cy."))
     == "It began.3 It grew.<1:1> It won.<2:2> It shut.<3:3>"
 }
 
 test "a note takes the better of two markers, and only that one" {
-  expect linked("The boat1 sank.1\n\n1 Ann.") == "The boat1 sank.<1:1>"
+  expect outline(linked("The boat1 sank.1\n\n1 Ann.")) == "The boat1 sank.<1:1>"
 }
 
 test "a chapter starts the numbers again, between pages or within one" {
-  expect linked("One.1\n\n1 Ann.\u{c}Two.1 More.2\n\nIII\n\nThree.1\n\n1 Bob.\n2 Cy.\n1 Di.\u{c}")
+  expect outline(linked("One.1\n\n1 Ann.|Two.1 More.2\n\nIII\n\nThree.1\n\n1 Bob.\n2 Cy.\n1 Di.|"))
     == "One.<1:1> / Two.<2-1:1> More.<2-2:2>\n\nIII\n\nThree.<3-1:1>"
 }
 
 test "a marker isn't taken from another page" {
-  expect linked("It began.1\u{c}It grew.\n\n1 Ann.") == "It began.1 / It grew. (no 1)"
+  expect outline(linked("It began.1|It grew.\n\n1 Ann.")) == "It began.1 / It grew. (no 1)"
 }
 
 test "blank pages count, and Windows line endings and a byte-order mark are dropped" {
-  expect linked("\u{feff}One\r\ntwo.1\r\n\r\n1 Ann.\r\n\u{c}\u{c}End.")
+  expect outline(linked("\u{feff}One\r\ntwo.1\r\n\r\n1 Ann.\r\n||End."))
     == "One\ntwo.<1:1> /  / End."
 }
 
 test "an illegible marker goes to the note that's missing at that point" {
-  expect linked("It began.1 It grew.\" It won.3 It shut.*\n\n1 Ann.\n2 Bob.\n3 Cy.")
+  expect outline(linked("It began.1 It grew.\" It won.3 It shut.*\n\n1 Ann.\n2 Bob.\n3 Cy."))
     == "It began.<1:1> It grew.<2:\"> It won.<3:3> It shut.*"
 }
 
 test "a quotation that began on the page before keeps its closing mark" {
-  expect linked("He said \"we will\u{c}never move.\" They did.\n\n1 Ann.")
+  expect outline(linked("He said \"we will|never move.\" They did.\n\n1 Ann."))
     == "He said \"we will / never move.\" They did. (no 1)"
 }
 
@@ -78,47 +53,43 @@ test "a running title below the notes is neither a note nor part of one" {
 }
 
 test "a note that ends several pages isn't a running title" {
-  expect linked("It began.1\n\n1 Club archive\u{c}It grew.\n\n2 Club archive")
+  expect outline(linked("It began.1\n\n1 Club archive|It grew.\n\n2 Club archive"))
     == "It began.<1:1> / It grew. (no 2)"
 }
 
 test "a page number that's also a note's doesn't make a running title a note" {
-  scan = "One.1\n\n1 Ann.\n\n1 Our Club\u{c}Two.2 More.3\n\n2 Bob.\n3 Cy.\n\n2 Our Club"
-  expect note_texts(scan) == ["Ann.", "Bob.", "Cy."]
-  expect linked(scan) == "One.<1:1> / Two.<2:2> More.<3:3>"
+  scan = "One.1\n\n1 Ann.\n\n1 Our Club|Two.2 More.3\n\n2 Bob.\n3 Cy.\n\n2 Our Club"
+  expect note_texts(linked(scan)) == ["Ann.", "Bob.", "Cy."]
+  expect outline(linked(scan)) == "One.<1:1> / Two.<2:2> More.<3:3>"
 }
 
 test "a page number may be above the title, or in Roman numerals" {
-  expect note_texts("One.1\n\n1 Ann.\n\n12\nOur Club\u{c}Two.2\n\n2 Bob.\n\n13\nOur Club")
+  expect note_texts(linked("One.1\n\n1 Ann.\n\n12\nOur Club|Two.2\n\n2 Bob.\n\n13\nOur Club"))
     == ["Ann.", "Bob."]
-  expect note_texts("One.1\n\n1 Ann.\n\niv") == ["Ann."]
+  expect note_texts(linked("One.1\n\n1 Ann.\n\niv")) == ["Ann."]
 }
 
 test "a page's second note may end as another page's did, and have no marker" {
-  expect linked("One.1\n\n1 Mercury, 1921\u{c}Two.2 Three.\n\n2 Ann.\n\n3 Mercury, 1922")
+  expect outline(linked("One.1\n\n1 Mercury, 1921|Two.2 Three.\n\n2 Ann.\n\n3 Mercury, 1922"))
     == "One.<1:1> / Two.<2:2> Three. (no 3)"
-  expect linked("One.1\n\n1\nMercury, 1921\u{c}Two.2 Three.\n\n2\nAnn.\n\n3\nMercury, 1922")
+  expect outline(linked("One.1\n\n1\nMercury, 1921|Two.2 Three.\n\n2\nAnn.\n\n3\nMercury, 1922"))
     == "One.<1:1> / Two.<2:2> Three. (no 3)"
-}
-
-fn note_texts(scan: Str) -> List<Text> {
-  link([scan]).flat_map(page => page.footnotes.map(footnote => footnote.note.text))
 }
 
 test "a note that runs on to later pages is put back together" {
-  scan = "One.1\n\n1 Ann\u{c}Two.\n____\nSmith and\u{c}Three.2\n____\nher son.\n2 Bob."
-  expect note_texts(scan) == ["Ann\nSmith and\nher son.", "Bob."]
-  expect linked(scan) == "One.<1:1> / Two. / Three.<2:2>"
-  expect note_texts("One.1\n\n1 Ann and\u{c}Two\nmore.2\n\nher son.\n2 Bob.")
+  scan = "One.1\n\n1 Ann|Two.\n____\nSmith and|Three.2\n____\nher son.\n2 Bob."
+  expect note_texts(linked(scan)) == ["Ann\nSmith and\nher son.", "Bob."]
+  expect outline(linked(scan)) == "One.<1:1> / Two. / Three.<2:2>"
+  expect note_texts(linked("One.1\n\n1 Ann and|Two\nmore.2\n\nher son.\n2 Bob."))
     == ["Ann and\nher son.", "Bob."]
 }
 
 test "prose isn't mistaken for the rest of a note" {
-  expect note_texts("One.1\n\n1 Ann\u{c}Two\nmore.\n\nThree.") == ["Ann"]
-  expect note_texts("One.1\n\n1 Ann\u{c}OUR CLUB\n\nand so on.") == ["Ann"]
-  expect note_texts("One.1\n\n1 Ann.\u{c}Two.\n-----\nThree.") == ["Ann."]
-  expect note_texts("One.1\n\n1 Ann\u{c}Two.\n-----\nThree.2\n\n2 Bob.") == ["Ann", "Bob."]
-  expect note_texts("One.1\n\n1 Ann\u{c}Two.\u{c}Three.\n-----\nand so on.") == ["Ann"]
+  expect note_texts(linked("One.1\n\n1 Ann|Two\nmore.\n\nThree.")) == ["Ann"]
+  expect note_texts(linked("One.1\n\n1 Ann|OUR CLUB\n\nand so on.")) == ["Ann"]
+  expect note_texts(linked("One.1\n\n1 Ann.|Two.\n-----\nThree.")) == ["Ann."]
+  expect note_texts(linked("One.1\n\n1 Ann|Two.\n-----\nThree.2\n\n2 Bob.")) == ["Ann", "Bob."]
+  expect note_texts(linked("One.1\n\n1 Ann|Two.|Three.\n-----\nand so on.")) == ["Ann"]
 }
 
 // What's printed at the bottom of each page of a made-up book. # is the page's number.
@@ -167,7 +138,7 @@ test "whatever the footer, the notes are just those that were printed" (
 }
 
 test "all of a note's paragraphs that run on are put back" {
-  expect note_texts("One.1\n\n1 Ann and\u{c}Two.2\n____\nher son.\n\nShe came back.\n2 Bob.")
+  expect note_texts(linked("One.1\n\n1 Ann and|Two.2\n____\nher son.\n\nShe came back.\n2 Bob."))
     == ["Ann and\nher son.\n\nShe came back.", "Bob."]
 }
 
@@ -178,18 +149,21 @@ test "a note is whole wherever a page cuts one of its sentences" (count: Paragra
   (rule, below) = (each("\n____\n", "\n\n____\n\n"), each("", "\n2 Bob.", "\n\n2 Bob."))
   for at in 0..note.size {
     if note[at] != ' ' { continue }
-    scan = "One.1{rule}1 {note[..at]}\u{c}Two.2{rule}{note[at + 1..]}{below}"
-    expect note_texts(scan)[0] == "{note[..at]}\n{note[at + 1..]}"
+    scan = "One.1{rule}1 {note[..at]}|Two.2{rule}{note[at + 1..]}{below}"
+    expect note_texts(linked(scan))[0] == "{note[..at]}\n{note[at + 1..]}"
   }
 }
 
 test "every marker in a row is linked, and the commas stay" {
-  expect linked(
-    "The club began.1,2,3,4 Boats 5,6,7 were sold, as pp.5,6,7 show.\n\n1 Ann.\n2 Bob.\n3 Cy.\n4 Di.\n5 Ed.\n"
+  expect outline(
+    linked(
+      "The club began.1,2,3,4 Boats 5,6,7 were sold, as pp.5,6,7 show.\n\n1 Ann.\n2 Bob.\n3 Cy.\n4 Di.\n5 Ed.\n"
+    )
   ) == "The club began.<1:1>,<2:2>,<3:3>,<4:4> Boats 5,6,7 were sold, as pp.5,6,7 show. (no 5)"
-  expect linked("It opened in 1921.1,2,3 It grew.\n\n1 Ann.\n2 Bob.\n3 Cy.\n")
+  expect outline(linked("It opened in 1921.1,2,3 It grew.\n\n1 Ann.\n2 Bob.\n3 Cy.\n"))
     == "It opened in 1921.<1:1>,<2:2>,<3:3> It grew."
-  expect linked("It opened. 1,2 It grew.\n\n1 Ann.\n2 Bob.") == "It opened.<1: 1>,<2:2> It grew."
+  expect outline(linked("It opened. 1,2 It grew.\n\n1 Ann.\n2 Bob."))
+    == "It opened.<1: 1>,<2:2> It grew."
 }
 
 test "figures in a row that make a quantity or a reference stay as they were" {
@@ -202,40 +176,43 @@ test "figures in a row that make a quantity or a reference stay as they were" {
     "It ran 1921.1,2 and stopped.",
     "They raised1,002 in all.",
   )
-  expect linked("{prose}\n\n1 Ann.\n2 Bob.\n3 Cy.") == "{prose} (no 1) (no 2) (no 3)"
+  expect outline(linked("{prose}\n\n1 Ann.\n2 Bob.\n3 Cy.")) == "{prose} (no 1) (no 2) (no 3)"
 }
 
-fn stood_in(prose: Str) -> Text {
-  outline(with_stand_ins("{prose}\n____\n1 Ann.\n2 Bob.\n3 Cy."))
+// Where the stand-ins go in `prose`, if notes 1 to 3 are below it.
+fn above_three_notes(prose: Str) -> Text {
+  outline(with_stand_ins(linked("{prose}\n____\n1 Ann.\n2 Bob.\n3 Cy.")))
 }
 
 test "stand-ins follow the last word, with its punctuation and its marker" {
-  expect stood_in("It began.1 It grew.2 It won (twice).")
+  expect above_three_notes("It began.1 It grew.2 It won (twice).")
     == "It began.<1:1> It grew.<2:2> It won (twice).<3:>"
-  expect stood_in("It began.1") == "It began.<1:1><2:><3:>"
-  expect stood_in("It met Ames¹,") == "It met Ames<1:¹>,<2:><3:>"
-  expect stood_in("It began.\n\nIn 1921") == "It began.\n\nIn 1921<1:><2:><3:>"
-  expect stood_in("It began.\n* * *") == "It began.\n* * *<1:><2:><3:>"
-  expect stood_in("Café\u{a0} \u{200b}").starts_with("Café<1:><2:><3:>\u{a0}")
+  expect above_three_notes("It began.1") == "It began.<1:1><2:><3:>"
+  expect above_three_notes("It met Ames¹,") == "It met Ames<1:¹>,<2:><3:>"
+  expect above_three_notes("It began.\n\nIn 1921") == "It began.\n\nIn 1921<1:><2:><3:>"
+  expect above_three_notes("It began.\n* * *") == "It began.\n* * *<1:><2:><3:>"
+  expect above_three_notes("Café\u{a0} \u{200b}").starts_with("Café<1:><2:><3:>\u{a0}")
 }
 
 test "stand-ins pass over the last words that end in a hyphen, but never over a marker" {
   hyphen = each("-", "\u{ad}", "\u{2010}", "\u{2011}")
-  expect stood_in("A com{hyphen}\nmit{hyphen}") == "A<1:><2:><3:> com{hyphen}\nmit{hyphen}"
-  expect stood_in("It met.\n\n1921{hyphen}") == "It met.<1:><2:><3:>\n\n1921{hyphen}"
-  expect stood_in("A boat{hyphen}\nhouse—") == "A boat{hyphen}\nhouse—<1:><2:><3:>"
-  expect stood_in("It grew.1Then{hyphen}") == "It grew.<1:1><2:><3:>Then{hyphen}"
+  expect above_three_notes("A com{hyphen}\nmit{hyphen}") == "A<1:><2:><3:> com{hyphen}\nmit{hyphen}"
+  expect above_three_notes("It met.\n\n1921{hyphen}") == "It met.<1:><2:><3:>\n\n1921{hyphen}"
+  expect above_three_notes("A boat{hyphen}\nhouse—") == "A boat{hyphen}\nhouse—<1:><2:><3:>"
+  expect above_three_notes("It grew.1Then{hyphen}") == "It grew.<1:1><2:><3:>Then{hyphen}"
 }
 
 test "a stand-in comes before the marker of a later note" {
-  expect stood_in("It began. It grew.3 It shut.") == "It began. It grew.<1:><2:><3:3> It shut."
-  expect stood_in("It began.1 It grew.3 It shut.") == "It began.<1:1> It grew.<2:><3:3> It shut."
-  expect stood_in("It grew. 2 It shut.") == "It grew.<1:><2: 2> It shut.<3:>"
+  expect above_three_notes("It began. It grew.3 It shut.")
+    == "It began. It grew.<1:><2:><3:3> It shut."
+  expect above_three_notes("It began.1 It grew.3 It shut.")
+    == "It began.<1:1> It grew.<2:><3:3> It shut."
+  expect above_three_notes("It grew. 2 It shut.") == "It grew.<1:><2: 2> It shut.<3:>"
 }
 
 test "a page with no word to follow has no stand-in" {
   prose = each("", "boat-", "com-\nmit-")
-  expect stood_in(prose) == "{prose} (no 1) (no 2) (no 3)"
+  expect above_three_notes(prose) == "{prose} (no 1) (no 2) (no 3)"
 }
 
 // A plain version of the rule, which tries every position in the prose.
@@ -258,7 +235,7 @@ fn plain_stand_in(page: Page, index: Size) -> Size? {
 
 test "stand-ins go where the plain version puts them, and change nothing else" (seed: u32) {
   for scan in scans_from(seed) + [broken_book(seed)] {
-    (before, after) = (link([scan]), with_stand_ins(scan))
+    (before, after) = (link([scan]), with_stand_ins(link([scan])))
     for position, page in before {
       expect after[position].prose == page.prose
       expect after[position].footnotes.map(each => (each.id(), each.marker))
@@ -273,7 +250,7 @@ test "stand-ins go where the plain version puts them, and change nothing else" (
 
 test "a reader meets the markers and the stand-ins in the order of their notes" (seed: u32) {
   for scan in scans_from(seed) + [broken_book(seed)] {
-    for page in with_stand_ins(scan) {
+    for page in with_stand_ins(link([scan])) {
       met = page.spans().filter_map(span => if span is :marker(at) { at.footnote } else { none })
       expect met == List.filled_by(page.footnotes.size, index => index)
         or met.is_empty() and page.prose.words().all(word => word.ends_with("-") or word.is_blank())

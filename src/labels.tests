@@ -1,4 +1,4 @@
-import ./helpers
+import ./made_up { damaged_book }
 
 fn summary(line: Str) -> Text {
   label = read(line) else return "none"
@@ -34,7 +34,7 @@ test summary {
 
 test "a label is the same whatever kind of space parts the words" (seed: u32) {
   space = each("\u{a0}", "\u{2003}", "\u{2009}")
-  for line in helpers.damaged_book(seed).lines() + ["3 May Smith told me.", "3 May 1921."] {
+  for line in damaged_book(seed).lines() + ["3 May Smith told me.", "3 May 1921."] {
     expect summary(line.trim().replace(" ", space)) == summary(line)
   }
 }

@@ -148,13 +148,13 @@ test "a note is found though its number has lost its space, or it shares a line"
   expect notes_of(0, "One.\n\n1 £5 in today's money.") == "1=£5 in today's money."
 }
 
-const note_texts: List<Text> = [
+const note_wordings: List<Text> = [
   "Ibid.", "Told by Ann.", "A. Smith, Oars.", "\"Oars\", 1921.", "“Oars”, 1921.", "£5 today.",
   "1921 accounts.",
 ]
 
 test "two notes are found however they're printed, with or without markers" {
-  (text, prose) = (each(note_texts), each("One. Two.", "One.1 Two.", "One.1 Two.2"))
+  (text, prose) = (each(note_wordings), each("One. Two.", "One.1 Two.", "One.1 Two.2"))
   (first, second) = each(("1 ", "2 "), ("1. ", "2. "), ("(1) ", "(2) "), ("1\t", "2\t"), ("¹", "²"))
   gap = each("\n", "\n\n", "    ", "\t")
   expect notes_of(0, "{prose}\n\n{first}{text}{gap}{second}{text}") == "1={text} | 2={text}"

@@ -1,5 +1,6 @@
 // These tests run the real main on a simulated machine.
 import server/scenarios { CommandResult, check_all_or_nothing, read_file, run_command, write_file }
+import ./helpers { expect_run }
 
 const first_page = "It began.1\n\n1 Ann.\n"
 const first_linked = "It began.[^1]\n\n[^1]: Ann.\n"
@@ -30,7 +31,7 @@ test "a file may have several pages, or Windows line endings, and is never overw
     result = "It began.[^1]\n\n[^1]: Minutes.\n\nIt grew.[^2]\n\n[^2]: Accounts.\n\n"
       + "It shut.[^2-1]\n\n[^2-1]: Ibid.\n"
     listed = `3 pages, 3 notes: 3 linked, 0 linked with doubts, 0 without a marker`
-    expect_run("a.txt b.txt", [], result, listed)
+    expect run_command("a.txt b.txt") == CommandResult { stdout: result, stderr: "{listed}\n" }
     expect run_command("a.txt b.txt -o ./b.txt")
       == refused("an output would overwrite the scanned pages")
   })
@@ -90,41 +91,37 @@ fn web_page_of(title: Str, body: Str) -> Text {
 }
 
 test "the whole web page, with a doubt, a note with no marker and a footer" with scenarios {
-  with_tool(() => {
-    pages: List<Str> = [
-      "OUR CLUB\n\nIt began.l It had 2 boats & a <shed>.\n\n1 Minutes.\n2. Accounts.\n\n7\n",
-    ]
-    body = """
-      <section id="page-1">
-      <div class="prose">OUR CLUB
+  pages: List<Str> = [
+    "OUR CLUB\n\nIt began.l It had 2 boats & a <shed>.\n\n1 Minutes.\n2. Accounts.\n\n7\n",
+  ]
+  body = """
+    <section id="page-1">
+    <div class="prose">OUR CLUB
 
-      It began.<sup class='doubtful'><a id='marker-1' href='#note-1'>1</a></sup> It had 2 boats &amp; a &lt;shed&gt;.</div>
-      <aside><p id='note-1'><a href='#marker-1'>1</a> Minutes. <mark>Check the marker: it was scanned as something other than digits; the marker could also be for note 2.</mark></p><p id='note-2'>2. Accounts. <mark>No marker was found.</mark></p></aside>
-      <footer>7</footer>
-      </section>
-      """
-    listed = `1 page, 2 notes: 0 linked, 1 linked with doubts, 1 without a marker`
-    expect_run("--format html", pages, web_page_of("OUR CLUB", body), listed)
-  })
+    It began.<sup class='doubtful'><a id='marker-1' href='#note-1'>1</a></sup> It had 2 boats &amp; a &lt;shed&gt;.</div>
+    <aside><p id='note-1'><a href='#marker-1'>1</a> Minutes. <mark>Check the marker: it was scanned as something other than digits; the marker could also be for note 2.</mark></p><p id='note-2'>2. Accounts. <mark>No marker was found.</mark></p></aside>
+    <footer>7</footer>
+    </section>
+    """
+  listed = `1 page, 2 notes: 0 linked, 1 linked with doubts, 1 without a marker`
+  expect_run("--format html", pages, web_page_of("OUR CLUB", body), listed)
 }
 
 test "the whole web page, joined and with a stand-in" with scenarios {
-  with_tool(() => {
-    pages: List<Str> = [
-      "OUR CLUB\n\nIt began.1 It had\n\n1 Minutes.\n",
-      "a shed.1 It fell.\n\n1 Accounts.\n2 Ibid.\n",
-    ]
-    body = """
-      <main>
-      <p>OUR CLUB</p>
-      <p>It began.<sup class='sure'><a id='marker-1' href='#note-1'>1</a></sup> It had
-      a shed.<sup class='sure'><a id='marker-2-1' href='#note-2-1'>1</a></sup> It fell.<sup class='doubtful'><a id='marker-2-2' href='#note-2-2'>2</a></sup></p>
-      </main>
-      <aside><p id='note-1'><a href='#marker-1'>1</a> Minutes.</p><p id='note-2-1'><a href='#marker-2-1'>2-1</a> Accounts.</p><p id='note-2-2'><a href='#marker-2-2'>2-2</a> <mark>Marker not found (page 2):</mark> Ibid.</p></aside>
-      """
-    listed = `page 2, line 4: note 2-2 has no convincing marker: "Ibid."`
-    expect_run("-f html --join --stand-ins", pages, web_page_of("OUR CLUB", body), listed)
-  })
+  pages: List<Str> = [
+    "OUR CLUB\n\nIt began.1 It had\n\n1 Minutes.\n",
+    "a shed.1 It fell.\n\n1 Accounts.\n2 Ibid.\n",
+  ]
+  body = """
+    <main>
+    <p>OUR CLUB</p>
+    <p>It began.<sup class='sure'><a id='marker-1' href='#note-1'>1</a></sup> It had
+    a shed.<sup class='sure'><a id='marker-2-1' href='#note-2-1'>1</a></sup> It fell.<sup class='doubtful'><a id='marker-2-2' href='#note-2-2'>2</a></sup></p>
+    </main>
+    <aside><p id='note-1'><a href='#marker-1'>1</a> Minutes.</p><p id='note-2-1'><a href='#marker-2-1'>2-1</a> Accounts.</p><p id='note-2-2'><a href='#marker-2-2'>2-2</a> <mark>Marker not found (page 2):</mark> Ibid.</p></aside>
+    """
+  listed = `page 2, line 4: note 2-2 has no convincing marker: "Ibid."`
+  expect_run("-f html --join --stand-ins", pages, web_page_of("OUR CLUB", body), listed)
 }
 
 test "writes to a file" with scenarios {
@@ -181,373 +178,335 @@ test "whatever fails, the output is whole or absent" with scenarios {
   with_tool(() => check_all_or_nothing("one -o out"))
 }
 
-fn expect_joined(pages: [Str], result: Str, listed: Str) {
-  expect_run("--join", pages, result, listed)
-}
-
-// Runs the command on the pages, and checks the whole result and one part of the list.
-fn expect_run(options: Str, pages: [Str], result: Str, listed: Str) {
-  outcome = run_command(options, input: pages.join("\u{c}"))
-  expect outcome.exit_code == 0 and outcome.stdout == result
-  expect outcome.stderr.contains(listed)
-}
-
 test "joined, sentences run on past notes and page numbers" with scenarios {
-  with_tool(() => {
-    pages: List<Str> = [
-      "The club began.1 It soon found that it\n\n1 Minutes.\n\n- 11 -\n",
-      "owed money.2 The debt was paid by\n\n2 Accounts.\n\n- 12 -\n",
-      "Mr Ames, who had been the first\ncaptain.\n\n- 13 -\n",
-      "A new shed was built.\n\n- 14 -\n",
-    ]
-    result = """
-      The club began.[^1] It soon found that it
-      owed money.[^2] The debt was paid by
-      Mr Ames, who had been the first
-      captain.
+  pages: List<Str> = [
+    "The club began.1 It soon found that it\n\n1 Minutes.\n\n- 11 -\n",
+    "owed money.2 The debt was paid by\n\n2 Accounts.\n\n- 12 -\n",
+    "Mr Ames, who had been the first\ncaptain.\n\n- 13 -\n",
+    "A new shed was built.\n\n- 14 -\n",
+  ]
+  result = """
+    The club began.[^1] It soon found that it
+    owed money.[^2] The debt was paid by
+    Mr Ames, who had been the first
+    captain.
 
-      A new shed was built.
+    A new shed was built.
 
-      [^1]: Minutes.
+    [^1]: Minutes.
 
-      [^2]: Accounts.
+    [^2]: Accounts.
 
-      """
-    expect_joined(
-      pages,
-      result,
-      `4 pages, 2 notes: 2 linked, 0 linked with doubts, 0 without a marker`,
-    )
-  })
+    """
+  expect_run(
+    "--join",
+    pages,
+    result,
+    `4 pages, 2 notes: 2 linked, 0 linked with doubts, 0 without a marker`,
+  )
 }
 
 test "joined, a numbered title goes, and a note with no marker names its page" with scenarios {
-  with_tool(() => {
-    pages: List<Str> = [
-      "CHAPTER 1\n\nThe club began.1 It had\n\n1 Minutes.\n\n11\n",
-      "12 OUR CLUB\n\ntwo boats and\n",
-      "OUR CLUB 13\n\na shed.\n",
-      "CHAPTER 2\n\nThe shed fell.1\n\n1 Accounts.\n2 Told by Mrs Hale.\n",
-    ]
-    result = """
-      CHAPTER 1
+  pages: List<Str> = [
+    "CHAPTER 1\n\nThe club began.1 It had\n\n1 Minutes.\n\n11\n",
+    "12 OUR CLUB\n\ntwo boats and\n",
+    "OUR CLUB 13\n\na shed.\n",
+    "CHAPTER 2\n\nThe shed fell.1\n\n1 Accounts.\n2 Told by Mrs Hale.\n",
+  ]
+  result = """
+    CHAPTER 1
 
-      The club began.[^1] It had
-      two boats and
-      a shed.
+    The club began.[^1] It had
+    two boats and
+    a shed.
 
-      CHAPTER 2
+    CHAPTER 2
 
-      The shed fell.[^2-1]
+    The shed fell.[^2-1]
 
-      [^1]: Minutes.
+    [^1]: Minutes.
 
-      [^2-1]: Accounts.
+    [^2-1]: Accounts.
 
-      > **Note without a marker (page 4):** 2 Told by Mrs Hale.
+    > **Note without a marker (page 4):** 2 Told by Mrs Hale.
 
-      """
-    expect_joined(
-      pages,
-      result,
-      `page 2, line 1: the running title "OUR CLUB" was dropped from 2 pages`,
-    )
-  })
+    """
+  expect_run(
+    "--join",
+    pages,
+    result,
+    `page 2, line 1: the running title "OUR CLUB" was dropped from 2 pages`,
+  )
 }
 
 test "joined, broken words are mended" with scenarios {
-  with_tool(() => {
-    pages: List<Str> = [
-      "The Committee chose a Vice-President in 1921-\n22. The com-\nmittee and the vice-\npresident\nthen built a boat-\n",
-      "house.1 It still stands.\n\n1 Minutes.\n",
-    ]
-    result = """
-      The Committee chose a Vice-President in 1921-
-      22. The committee
-      and the vice-president
-      then built a boathouse.[^1]
-      It still stands.
+  pages: List<Str> = [
+    "The Committee chose a Vice-President in 1921-\n22. The com-\nmittee and the vice-\npresident\nthen built a boat-\n",
+    "house.1 It still stands.\n\n1 Minutes.\n",
+  ]
+  result = """
+    The Committee chose a Vice-President in 1921-
+    22. The committee
+    and the vice-president
+    then built a boathouse.[^1]
+    It still stands.
 
-      [^1]: Minutes.
+    [^1]: Minutes.
 
-      """
-    expect_joined(pages, result, `page 1, line 5: "boat-house" was joined as "boathouse"`)
-  })
+    """
+  expect_run("--join", pages, result, `page 1, line 5: "boat-house" was joined as "boathouse"`)
 }
 
 test "joined, a footer line that stays follows its paragraph" with scenarios {
-  with_tool(() => {
-    pages: List<Str> = [
-      "The club began.\n\n7\n",
-      "It grew.1 By then it had\n\n1 Minutes, p.\n45\n",
-      "nine boats.\n\nIt sold them.\n\n9\n",
-    ]
-    result = """
-      The club began.
+  pages: List<Str> = [
+    "The club began.\n\n7\n",
+    "It grew.1 By then it had\n\n1 Minutes, p.\n45\n",
+    "nine boats.\n\nIt sold them.\n\n9\n",
+  ]
+  result = """
+    The club began.
 
-      It grew.[^1] By then it had
-      nine boats.
+    It grew.[^1] By then it had
+    nine boats.
 
-      45
+    45
 
-      It sold them.
+    It sold them.
 
-      [^1]: Minutes, p.
+    [^1]: Minutes, p.
 
-      """
-    expect_joined(pages, result, `page 2, line 4: "45" was kept from the foot of the page`)
-  })
+    """
+  expect_run("--join", pages, result, `page 2, line 4: "45" was kept from the foot of the page`)
 }
 
 test "joined, the first of a shared title stays as a heading" with scenarios {
-  with_tool(() => {
-    pages: List<Str> = [
-      "The Early Years\n\nThe club began with\n",
-      "2\n\nThe Early Years\n\nfourteen men.\n",
-      "The Early Years\n3\n\nThey had no boat.\n",
-    ]
-    result = """
-      The Early Years
+  pages: List<Str> = [
+    "The Early Years\n\nThe club began with\n",
+    "2\n\nThe Early Years\n\nfourteen men.\n",
+    "The Early Years\n3\n\nThey had no boat.\n",
+  ]
+  result = """
+    The Early Years
 
-      The club began with
-      fourteen men.
+    The club began with
+    fourteen men.
 
-      They had no boat.
+    They had no boat.
 
-      """
-    expect_joined(
-      pages,
-      result,
-      `page 2, line 3: the running title "The Early Years" was dropped from 2 pages`,
-    )
-  })
+    """
+  expect_run(
+    "--join",
+    pages,
+    result,
+    `page 2, line 3: the running title "The Early Years" was dropped from 2 pages`,
+  )
 }
 
 test "joined, a misread title stays" with scenarios {
-  with_tool(() => {
-    pages: List<Str> = [
-      "A History\nby Ann Hale\n",
-      "The club was founded by men from\nthe tannery, who\n",
-      "\n",
-      "4 OUR CLUB\n\nrowed on Sundays. They bought\n",
-      "5 OUR CLUD\n\na boat.\n",
-      "6 OUR CLUB\n\nIt sank.\n",
-    ]
-    result = """
-      A History
-      by Ann Hale
+  pages: List<Str> = [
+    "A History\nby Ann Hale\n",
+    "The club was founded by men from\nthe tannery, who\n",
+    "\n",
+    "4 OUR CLUB\n\nrowed on Sundays. They bought\n",
+    "5 OUR CLUD\n\na boat.\n",
+    "6 OUR CLUB\n\nIt sank.\n",
+  ]
+  result = """
+    A History
+    by Ann Hale
 
-      The club was founded by men from
-      the tannery, who
-      rowed on Sundays. They bought
+    The club was founded by men from
+    the tannery, who
+    rowed on Sundays. They bought
 
-      5 OUR CLUD
+    5 OUR CLUD
 
-      a boat.
+    a boat.
 
-      It sank.
+    It sank.
 
-      """
-    expect_joined(
-      pages,
-      result,
-      `page 4, line 1: the running title "OUR CLUB" was dropped from 2 pages`,
-    )
-  })
+    """
+  expect_run(
+    "--join",
+    pages,
+    result,
+    `page 4, line 1: the running title "OUR CLUB" was dropped from 2 pages`,
+  )
 }
 
 test "joined, a note's words are mended across pages" with scenarios {
-  with_tool(() => {
-    pages: List<Str> = [
-      "The club began.1 It had\n\n__________\n1 Minutes, kept by the first sec-\n",
-      "a shed.2\n\n__________\nretary and later by the trea-\nsurer of the club.\n2 Accounts.\n",
-    ]
-    result = """
-      The club began.[^1] It had
-      a shed.[^2]
+  pages: List<Str> = [
+    "The club began.1 It had\n\n__________\n1 Minutes, kept by the first sec-\n",
+    "a shed.2\n\n__________\nretary and later by the trea-\nsurer of the club.\n2 Accounts.\n",
+  ]
+  result = """
+    The club began.[^1] It had
+    a shed.[^2]
 
-      [^1]: Minutes, kept by the first secretary
-          and later by the treasurer
-          of the club.
+    [^1]: Minutes, kept by the first secretary
+        and later by the treasurer
+        of the club.
 
-      [^2]: Accounts.
+    [^2]: Accounts.
 
-      """
-    expect_joined(pages, result, `page 2, line 4: "trea-surer" was joined as "treasurer"`)
-  })
+    """
+  expect_run("--join", pages, result, `page 2, line 4: "trea-surer" was joined as "treasurer"`)
 }
 
 test "joined, a title with a marker stays" with scenarios {
-  with_tool(() => {
-    pages: List<Str> = [
-      "The Season1\n\nThe club won.\n\n1 Minutes.\n",
-      "The Season2\n\nThe club lost.\n\n2 Accounts.\n",
-    ]
-    result = """
-      The Season[^1]
+  pages: List<Str> = [
+    "The Season1\n\nThe club won.\n\n1 Minutes.\n",
+    "The Season2\n\nThe club lost.\n\n2 Accounts.\n",
+  ]
+  result = """
+    The Season[^1]
 
-      The club won.
+    The club won.
 
-      The Season[^2]
+    The Season[^2]
 
-      The club lost.
+    The club lost.
 
-      [^1]: Minutes.
+    [^1]: Minutes.
 
-      [^2]: Accounts.
+    [^2]: Accounts.
 
-      """
-    expect_joined(pages, result, `0 without a marker`)
-  })
+    """
+  expect_run("--join", pages, result, `0 without a marker`)
 }
 
 test "joined, a bare number doesn't keep pace with a title that one page has" with scenarios {
-  with_tool(() => {
-    expect_joined(
-      ["The club began.\n\n11\n", "12 OUR CLUB\n\nIt grew.\n"],
-      "The club began.\n\n11\n\n12 OUR CLUB\n\nIt grew.\n",
-      `page 1, line 3: "11" was kept from the foot of the page`,
-    )
-  })
+  expect_run(
+    "--join",
+    ["The club began.\n\n11\n", "12 OUR CLUB\n\nIt grew.\n"],
+    "The club began.\n\n11\n\n12 OUR CLUB\n\nIt grew.\n",
+    `page 1, line 3: "11" was kept from the foot of the page`,
+  )
 }
 
 test "a note with no marker gets a stand-in on request" with scenarios {
-  with_tool(() => {
-    pages: List<Str> = ["The club began.1 It had two boats.\n\n1 Minutes.\n2 Accounts.\n"]
-    result = """
-      The club began.[^1] It had two boats.[^2]
+  pages: List<Str> = ["The club began.1 It had two boats.\n\n1 Minutes.\n2 Accounts.\n"]
+  result = """
+    The club began.[^1] It had two boats.[^2]
 
-      [^1]: Minutes.
+    [^1]: Minutes.
 
-      [^2]: **Marker not found (page 1):** Accounts.
+    [^2]: **Marker not found (page 1):** Accounts.
 
-      """
-    listed = `page 1, line 4: note 2 has no convincing marker: "Accounts."`
-    expect_run("--stand-ins", pages, result, listed)
-  })
+    """
+  listed = `page 1, line 4: note 2 has no convincing marker: "Accounts."`
+  expect_run("--stand-ins", pages, result, listed)
 }
 
 test "several stand-ins follow a marker, above the page number" with scenarios {
-  with_tool(() => {
-    pages: List<Str> = ["The club began.1\n\n1 Minutes.\n2 Accounts.\n3 Ibid.\n\n17\n"]
-    result = """
-      The club began.[^1][^2][^3]
+  pages: List<Str> = ["The club began.1\n\n1 Minutes.\n2 Accounts.\n3 Ibid.\n\n17\n"]
+  result = """
+    The club began.[^1][^2][^3]
 
-      [^1]: Minutes.
+    [^1]: Minutes.
 
-      [^2]: **Marker not found (page 1):** Accounts.
+    [^2]: **Marker not found (page 1):** Accounts.
 
-      [^3]: **Marker not found (page 1):** Ibid.
+    [^3]: **Marker not found (page 1):** Ibid.
 
-      17
+    17
 
-      """
-    listed = `1 page, 3 notes: 1 linked, 0 linked with doubts, 2 without a marker`
-    expect_run("--stand-ins", pages, result, listed)
-  })
+    """
+  listed = `1 page, 3 notes: 1 linked, 0 linked with doubts, 2 without a marker`
+  expect_run("--stand-ins", pages, result, listed)
 }
 
 test "a stand-in takes no quantity or year" with scenarios {
-  with_tool(() => {
-    pages: List<Str> = [
-      "The club grew.1 Each oar cost £1.2 then.\n\nIt had 2 boats in 1921\n\n1 Minutes.\n2 Accounts, kept by\nthe treasurer.\n",
-    ]
-    result = """
-      The club grew.[^1] Each oar cost £1.2 then.
+  pages: List<Str> = [
+    "The club grew.1 Each oar cost £1.2 then.\n\nIt had 2 boats in 1921\n\n1 Minutes.\n2 Accounts, kept by\nthe treasurer.\n",
+  ]
+  result = """
+    The club grew.[^1] Each oar cost £1.2 then.
 
-      It had 2 boats in 1921[^2]
+    It had 2 boats in 1921[^2]
 
-      [^1]: Minutes.
+    [^1]: Minutes.
 
-      [^2]: **Marker not found (page 1):** Accounts, kept by
-          the treasurer.
+    [^2]: **Marker not found (page 1):** Accounts, kept by
+        the treasurer.
 
-      """
-    listed = `note 2 has no convincing marker`
-    expect_run("--stand-ins", pages, result, listed)
-  })
+    """
+  listed = `note 2 has no convincing marker`
+  expect_run("--stand-ins", pages, result, listed)
 }
 
 test "joined, a stand-in stays where its page ended" with scenarios {
-  with_tool(() => {
-    pages: List<Str> = [
-      "The club began.1\n\n1 Minutes.\n\n11\n",
-      "The shed fell.1 The debt was paid by\n\n1 Accounts.\n2 Told by Mrs Hale.\n\n12\n",
-      "Mr Ames, who had been the first\ncaptain.3\n\n3 Ibid.\n\n13\n",
-    ]
-    result = """
-      The club began.[^1]
+  pages: List<Str> = [
+    "The club began.1\n\n1 Minutes.\n\n11\n",
+    "The shed fell.1 The debt was paid by\n\n1 Accounts.\n2 Told by Mrs Hale.\n\n12\n",
+    "Mr Ames, who had been the first\ncaptain.3\n\n3 Ibid.\n\n13\n",
+  ]
+  result = """
+    The club began.[^1]
 
-      The shed fell.[^2-1] The debt was paid by[^2-2]
-      Mr Ames, who had been the first
-      captain.[^2-3]
+    The shed fell.[^2-1] The debt was paid by[^2-2]
+    Mr Ames, who had been the first
+    captain.[^2-3]
 
-      [^1]: Minutes.
+    [^1]: Minutes.
 
-      [^2-1]: Accounts.
+    [^2-1]: Accounts.
 
-      [^2-2]: **Marker not found (page 2):** Told by Mrs Hale.
+    [^2-2]: **Marker not found (page 2):** Told by Mrs Hale.
 
-      [^2-3]: Ibid.
+    [^2-3]: Ibid.
 
-      """
-    listed = `page 2, line 4: note 2-2 has no convincing marker`
-    expect_run("--stand-ins --join", pages, result, listed)
-  })
+    """
+  listed = `page 2, line 4: note 2-2 has no convincing marker`
+  expect_run("--stand-ins --join", pages, result, listed)
 }
 
 test "joined, a word is still mended after a stand-in" with scenarios {
-  with_tool(() => {
-    pages: List<Str> = [
-      "The club began.1 It built a boat-\n\n1 Minutes.\n2 Accounts.\n",
-      "house.3 It still stands.\n\n3 Ibid.\n",
-    ]
-    result = """
-      The club began.[^1] It built a[^2] boathouse.[^3]
-      It still stands.
+  pages: List<Str> = [
+    "The club began.1 It built a boat-\n\n1 Minutes.\n2 Accounts.\n",
+    "house.3 It still stands.\n\n3 Ibid.\n",
+  ]
+  result = """
+    The club began.[^1] It built a[^2] boathouse.[^3]
+    It still stands.
 
-      [^1]: Minutes.
+    [^1]: Minutes.
 
-      [^2]: **Marker not found (page 1):** Accounts.
+    [^2]: **Marker not found (page 1):** Accounts.
 
-      [^3]: Ibid.
+    [^3]: Ibid.
 
-      """
-    listed = `page 1, line 1: "boat-house" was joined as "boathouse"`
-    expect_run("--stand-ins --join", pages, result, listed)
-  })
+    """
+  listed = `page 1, line 1: "boat-house" was joined as "boathouse"`
+  expect_run("--stand-ins --join", pages, result, listed)
 }
 
 test "a page with no prose has no stand-in" with scenarios {
-  with_tool(() => {
-    pages: List<Str> = ["The club began.1\n\n1 Minutes.\n", "__________\n2 Accounts.\n"]
-    result = """
-      The club began.[^1]
+  pages: List<Str> = ["The club began.1\n\n1 Minutes.\n", "__________\n2 Accounts.\n"]
+  result = """
+    The club began.[^1]
 
-      [^1]: Minutes.
+    [^1]: Minutes.
 
-      > **Note without a marker:** 2 Accounts.
+    > **Note without a marker:** 2 Accounts.
 
-      """
-    listed = `2 pages, 2 notes: 1 linked, 0 linked with doubts, 1 without a marker`
-    expect_run("--stand-ins", pages, result, listed)
-  })
+    """
+  listed = `2 pages, 2 notes: 1 linked, 0 linked with doubts, 1 without a marker`
+  expect_run("--stand-ins", pages, result, listed)
 }
 
 test "a stand-in keeps the markers in the order of their notes" with scenarios {
-  with_tool(() => {
-    pages: List<Str> = ["The club began. It grew.2 It shut.\n\n1 Minutes.\n2 Accounts.\n"]
-    result = """
-      The club began. It grew.[^1][^2] It shut.
+  pages: List<Str> = ["The club began. It grew.2 It shut.\n\n1 Minutes.\n2 Accounts.\n"]
+  result = """
+    The club began. It grew.[^1][^2] It shut.
 
-      [^1]: **Marker not found (page 1):** Minutes.
+    [^1]: **Marker not found (page 1):** Minutes.
 
-      [^2]: Accounts.
+    [^2]: Accounts.
 
-      """
-    listed = `1 page, 2 notes: 1 linked, 0 linked with doubts, 1 without a marker`
-    expect_run("--stand-ins", pages, result, listed)
-  })
+    """
+  listed = `1 page, 2 notes: 1 linked, 0 linked with doubts, 1 without a marker`
+  expect_run("--stand-ins", pages, result, listed)
 }
 
 test "stand-ins leave the list as it is, in either format, joined or not" with scenarios {
@@ -562,244 +521,221 @@ test "stand-ins leave the list as it is, in either format, joined or not" with s
 }
 
 test "joined, years at the tops of pages stay, and the page numbers go" with scenarios {
-  with_tool(() => {
-    expect_joined(
-      ["1921\n\nThe club won the cup.\n\n14\n", "1922\n\nThe club lost it.\n\n15\n"],
-      "1921\n\nThe club won the cup.\n\n1922\n\nThe club lost it.\n",
-      `2 pages, 0 notes`,
-    )
-  })
+  expect_run(
+    "--join",
+    ["1921\n\nThe club won the cup.\n\n14\n", "1922\n\nThe club lost it.\n\n15\n"],
+    "1921\n\nThe club won the cup.\n\n1922\n\nThe club lost it.\n",
+    `2 pages, 0 notes`,
+  )
 }
 
 test "joined, a note's last line stays though it ends in a year" with scenarios {
-  with_tool(() => {
-    pages: List<Str> = [
-      "1921\n\nIt won.1\n\n1 See the Annual\nReport for 1921\n",
-      "1922\n\nIt lost.2\n\n2 Accounts, in the\nReport for 1922\n",
-      "1923\n\nIt drew.3\n\n3 Obituary in the\nReport for 1923\n",
-    ]
-    result = """
-      1921
+  pages: List<Str> = [
+    "1921\n\nIt won.1\n\n1 See the Annual\nReport for 1921\n",
+    "1922\n\nIt lost.2\n\n2 Accounts, in the\nReport for 1922\n",
+    "1923\n\nIt drew.3\n\n3 Obituary in the\nReport for 1923\n",
+  ]
+  result = """
+    1921
 
-      It won.[^1]
+    It won.[^1]
 
-      1922
+    1922
 
-      It lost.[^2]
+    It lost.[^2]
 
-      1923
+    1923
 
-      It drew.[^3]
+    It drew.[^3]
 
-      [^1]: See the Annual
-          Report for 1921
+    [^1]: See the Annual
+        Report for 1921
 
-      [^2]: Accounts, in the
-          Report for 1922
+    [^2]: Accounts, in the
+        Report for 1922
 
-      [^3]: Obituary in the
-          Report for 1923
+    [^3]: Obituary in the
+        Report for 1923
 
-      """
-    expect_joined(
-      pages,
-      result,
-      `3 pages, 3 notes: 3 linked, 0 linked with doubts, 0 without a marker`,
-    )
-  })
+    """
+  expect_run(
+    "--join",
+    pages,
+    result,
+    `3 pages, 3 notes: 3 linked, 0 linked with doubts, 0 without a marker`,
+  )
 }
 
 test "a page reference that's broken after p. or pp. stays in its note" with scenarios {
-  with_tool(() => {
-    expect_run(
-      "",
-      ["It began.1\n\n1 Ashby Gazette, p.\n4. See also Hale.\n", "It grew.2\n\n2 Accounts.\n"],
-      "It began.[^1]\n\n[^1]: Ashby Gazette, p.\n    4. See also Hale.\n\nIt grew.[^2]\n\n[^2]: Accounts.\n",
-      `2 pages, 2 notes: 2 linked, 0 linked with doubts, 0 without a marker`,
-    )
+  expect_run(
+    "",
+    ["It began.1\n\n1 Ashby Gazette, p.\n4. See also Hale.\n", "It grew.2\n\n2 Accounts.\n"],
+    "It began.[^1]\n\n[^1]: Ashby Gazette, p.\n    4. See also Hale.\n\nIt grew.[^2]\n\n[^2]: Accounts.\n",
+    `2 pages, 2 notes: 2 linked, 0 linked with doubts, 0 without a marker`,
+  )
 
-    pages: List<Str> = [
-      "It began.1 It grew.2\n\n1 Ashby Gazette, p.\n2. See also Hale.\n2 de Vere, p. 9.\n",
-      "It won.3 It shut.4\n\n3 A seat cost 50p.\n4 Accounts, pp.\n14. See also Ames.\n",
-    ]
-    result = """
-      It began.[^1] It grew.[^2]
+  pages: List<Str> = [
+    "It began.1 It grew.2\n\n1 Ashby Gazette, p.\n2. See also Hale.\n2 de Vere, p. 9.\n",
+    "It won.3 It shut.4\n\n3 A seat cost 50p.\n4 Accounts, pp.\n14. See also Ames.\n",
+  ]
+  result = """
+    It began.[^1] It grew.[^2]
 
-      [^1]: Ashby Gazette, p.
-          2. See also Hale.
+    [^1]: Ashby Gazette, p.
+        2. See also Hale.
 
-      [^2]: de Vere, p. 9.
+    [^2]: de Vere, p. 9.
 
-      It won.[^3] It shut.[^4]
+    It won.[^3] It shut.[^4]
 
-      [^3]: A seat cost 50p.
+    [^3]: A seat cost 50p.
 
-      [^4]: Accounts, pp.
-          14. See also Ames.
+    [^4]: Accounts, pp.
+        14. See also Ames.
 
-      """
-    listed = `2 pages, 4 notes: 4 linked, 0 linked with doubts, 0 without a marker`
-    expect_run("--stand-ins", pages, result, listed)
-  })
+    """
+  listed = `2 pages, 4 notes: 4 linked, 0 linked with doubts, 0 without a marker`
+  expect_run("--stand-ins", pages, result, listed)
 }
 
 test "text with only the page's heading above it stays in the prose" with scenarios {
-  with_tool(() => {
-    pages: List<Str> = [
-      "It began.1 It had only\n\n1 Minutes, p. 4\n",
-      "2\n\nOUR CLUB\n\nfourteen men.\n",
-      "It grew.2 It bought\n\n2 Accounts, p. 9\n",
-      "4 OUR CLUB\n________\na boat.\n\nIt sank.\n",
-    ]
-    result = """
-      It began.[^1] It had only
+  pages: List<Str> = [
+    "It began.1 It had only\n\n1 Minutes, p. 4\n",
+    "2\n\nOUR CLUB\n\nfourteen men.\n",
+    "It grew.2 It bought\n\n2 Accounts, p. 9\n",
+    "4 OUR CLUB\n________\na boat.\n\nIt sank.\n",
+  ]
+  result = """
+    It began.[^1] It had only
 
-      [^1]: Minutes, p. 4
+    [^1]: Minutes, p. 4
 
-      2
+    2
 
-      OUR CLUB
+    OUR CLUB
 
-      fourteen men.
+    fourteen men.
 
-      It grew.[^2] It bought
+    It grew.[^2] It bought
 
-      [^2]: Accounts, p. 9
+    [^2]: Accounts, p. 9
 
-      4 OUR CLUB
-      \\_\\_\\_\\_\\_\\_\\_\\_
-      a boat.
+    4 OUR CLUB
+    \\_\\_\\_\\_\\_\\_\\_\\_
+    a boat.
 
-      It sank.
+    It sank.
 
-      """
-    listed = `4 pages, 2 notes: 2 linked, 0 linked with doubts, 0 without a marker`
-    expect_run("", pages, result, listed)
-  })
+    """
+  listed = `4 pages, 2 notes: 2 linked, 0 linked with doubts, 0 without a marker`
+  expect_run("", pages, result, listed)
 }
 
 test "joined, notes from one source are kept below a running title" with scenarios {
   (first, second) =
     each(("Club archive", "Club archive"), ("Annual Report, 1921", "Annual Report, 1925"))
-  with_tool(() => {
-    expect_joined(
-      ["12 OUR CLUB\n\nIt won.1\n\n1 {first}\n", "OUR CLUB 13\n\nIt lost.2\n\n2 {second}\n"],
-      "It won.[^1]\n\nIt lost.[^2]\n\n[^1]: {first}\n\n[^2]: {second}\n",
-      `2 pages, 2 notes: 2 linked, 0 linked with doubts, 0 without a marker`,
-    )
-  })
+  expect_run(
+    "--join",
+    ["12 OUR CLUB\n\nIt won.1\n\n1 {first}\n", "OUR CLUB 13\n\nIt lost.2\n\n2 {second}\n"],
+    "It won.[^1]\n\nIt lost.[^2]\n\n[^1]: {first}\n\n[^2]: {second}\n",
+    `2 pages, 2 notes: 2 linked, 0 linked with doubts, 0 without a marker`,
+  )
 }
 
 const three_linked = "3 pages, 3 notes: 3 linked, 0 linked with doubts, 0 without a marker"
 
 test "a title at the foot that ends in a full stop isn't a note" with scenarios {
-  with_tool(() => {
-    pages: List<Str> = [
-      "It began.1\n\n1 Minutes.\n\n1 Ashby F.C.\n",
-      "It grew.2\n\n2 Accounts.\n\n2 Ashby F.C.\n",
-      "It shut.3\n\n3 Letter.\n\n3 Ashby F.C.\n",
-    ]
-    result = [
-      "It began.[^1]\n\n[^1]: Minutes.\n\n1 Ashby F.C.\n",
-      "It grew.[^2]\n\n[^2]: Accounts.\n\n2 Ashby F.C.\n",
-      "It shut.[^3]\n\n[^3]: Letter.\n\n3 Ashby F.C.\n",
-    ]
-    expect_run("", pages, result.join("\n"), three_linked)
-  })
+  pages: List<Str> = [
+    "It began.1\n\n1 Minutes.\n\n1 Ashby F.C.\n",
+    "It grew.2\n\n2 Accounts.\n\n2 Ashby F.C.\n",
+    "It shut.3\n\n3 Letter.\n\n3 Ashby F.C.\n",
+  ]
+  result = [
+    "It began.[^1]\n\n[^1]: Minutes.\n\n1 Ashby F.C.\n",
+    "It grew.[^2]\n\n[^2]: Accounts.\n\n2 Ashby F.C.\n",
+    "It shut.[^3]\n\n[^3]: Letter.\n\n3 Ashby F.C.\n",
+  ]
+  expect_run("", pages, result.join("\n"), three_linked)
 }
 
 test "joined, a title with a full stop and no number is dropped from the foot" with scenarios {
-  with_tool(() => {
-    pages: List<Str> = [
-      "It began.1\n\n1 Minutes.\n\nAshby F.C.\n",
-      "It grew.2\n\n2 Accounts.\n\nAshby F.C.\n",
-      "It shut.3\n\n3 Letter.\n\nAshby F.C.\n",
-    ]
-    result = "It began.[^1]\n\nIt grew.[^2]\n\nIt shut.[^3]\n\n"
-      + "[^1]: Minutes.\n\n[^2]: Accounts.\n\n[^3]: Letter.\n"
-    listed = `page 1, line 5: the running title "Ashby F.C." was dropped from 3 pages`
-    expect_joined(pages, result, listed)
-  })
+  pages: List<Str> = [
+    "It began.1\n\n1 Minutes.\n\nAshby F.C.\n",
+    "It grew.2\n\n2 Accounts.\n\nAshby F.C.\n",
+    "It shut.3\n\n3 Letter.\n\nAshby F.C.\n",
+  ]
+  result = "It began.[^1]\n\nIt grew.[^2]\n\nIt shut.[^3]\n\n"
+    + "[^1]: Minutes.\n\n[^2]: Accounts.\n\n[^3]: Letter.\n"
+  listed = `page 1, line 5: the running title "Ashby F.C." was dropped from 3 pages`
+  expect_run("--join", pages, result, listed)
 }
 
 test "joined, a title that starts with a note's number doesn't take its marker" with scenarios {
-  with_tool(() => {
-    pages: List<Str> = [
-      "It began.24\n\n24 Ann.\n\n25 Years of Rowing\n",
-      "It grew.25\n\n25 Bob.\n\n25 Years of Rowing\n",
-      "It shut.26\n\n26 Cy.\n\n25 Years of Rowing\n",
-    ]
-    result = "It began.[^24]\n\nIt grew.[^25]\n\nIt shut.[^26]\n\n"
-      + "[^24]: Ann.\n\n[^25]: Bob.\n\n[^26]: Cy.\n"
-    listed = `page 1, line 5: the running title "25 Years of Rowing" was dropped from 3 pages`
-    expect_joined(pages, result, listed)
-  })
+  pages: List<Str> = [
+    "It began.24\n\n24 Ann.\n\n25 Years of Rowing\n",
+    "It grew.25\n\n25 Bob.\n\n25 Years of Rowing\n",
+    "It shut.26\n\n26 Cy.\n\n25 Years of Rowing\n",
+  ]
+  result = "It began.[^24]\n\nIt grew.[^25]\n\nIt shut.[^26]\n\n"
+    + "[^24]: Ann.\n\n[^25]: Bob.\n\n[^26]: Cy.\n"
+  listed = `page 1, line 5: the running title "25 Years of Rowing" was dropped from 3 pages`
+  expect_run("--join", pages, result, listed)
 }
 
 test "joined, notes that repeat stay notes, though a page has lost one" with scenarios {
   source = each("Ibid.", "Club Archive.", "Club archive")
-  with_tool(() => {
-    pages: List<Str> = [
-      "It began.1 It met.2\n\n1 Minutes.\n\n2 {source}\n",
-      "It grew.1 It won.2\n\n1 Accounts.\n\n2 {source}\n",
-      "It lost.1 It fell.2\n\n1 Letter.\n\n2 {source}\n",
-      "It shut.2\n\n2 {source}\n",
-    ]
-    result = "It began.[^1] It met.[^2]\n\nIt grew.[^2-1] It won.[^2-2]\n\n"
-      + "It lost.[^3-1] It fell.[^3-2]\n\nIt shut.[^4-2]\n\n"
-      + "[^1]: Minutes.\n\n[^2]: {source}\n\n[^2-1]: Accounts.\n\n[^2-2]: {source}\n\n"
-      + "[^3-1]: Letter.\n\n[^3-2]: {source}\n\n[^4-2]: {source}\n"
-    listed = `4 pages, 7 notes: 7 linked, 0 linked with doubts, 0 without a marker`
-    expect_joined(pages, result, listed)
-  })
+  pages: List<Str> = [
+    "It began.1 It met.2\n\n1 Minutes.\n\n2 {source}\n",
+    "It grew.1 It won.2\n\n1 Accounts.\n\n2 {source}\n",
+    "It lost.1 It fell.2\n\n1 Letter.\n\n2 {source}\n",
+    "It shut.2\n\n2 {source}\n",
+  ]
+  result = "It began.[^1] It met.[^2]\n\nIt grew.[^2-1] It won.[^2-2]\n\n"
+    + "It lost.[^3-1] It fell.[^3-2]\n\nIt shut.[^4-2]\n\n"
+    + "[^1]: Minutes.\n\n[^2]: {source}\n\n[^2-1]: Accounts.\n\n[^2-2]: {source}\n\n"
+    + "[^3-1]: Letter.\n\n[^3-2]: {source}\n\n[^4-2]: {source}\n"
+  listed = `4 pages, 7 notes: 7 linked, 0 linked with doubts, 0 without a marker`
+  expect_run("--join", pages, result, listed)
 }
 
 test "misread markers are linked with doubts, and a sum of money isn't" with scenarios {
-  with_tool(() => {
-    pages: List<Str> = [
-      "It began.l It grew.\" It won.8 It cost £1.4 a year.\n\n1 Minutes.\n2 Accounts.\n3 Ibid.\n4 Hale.\n",
-    ]
-    result = "It began.[^1] It grew.[^2] It won.[^3] It cost £1.4 a year.\n\n"
-      + "[^1]: Minutes.\n\n[^2]: Accounts.\n\n[^3]: Ibid.\n\n> **Note without a marker:** 4 Hale.\n"
-    listed = `1 page, 4 notes: 0 linked, 3 linked with doubts, 1 without a marker`
-    expect_run("", pages, result, listed)
-  })
+  pages: List<Str> = [
+    "It began.l It grew.\" It won.8 It cost £1.4 a year.\n\n1 Minutes.\n2 Accounts.\n3 Ibid.\n4 Hale.\n",
+  ]
+  result = "It began.[^1] It grew.[^2] It won.[^3] It cost £1.4 a year.\n\n"
+    + "[^1]: Minutes.\n\n[^2]: Accounts.\n\n[^3]: Ibid.\n\n> **Note without a marker:** 4 Hale.\n"
+  listed = `1 page, 4 notes: 0 linked, 3 linked with doubts, 1 without a marker`
+  expect_run("", pages, result, listed)
 }
 
 test "joined, a title with a Roman page number is dropped from the foot" with scenarios {
-  with_tool(() => {
-    pages: List<Str> = [
-      "It met.1\n\n1 Ann.\n\nviii PREFACE\n",
-      "It won.\n\nPREFACE ix\n",
-      "It shut.2\n\n2 Bob.\n\nx PREFACE\n",
-    ]
-    result = "It met.[^1]\n\nIt won.\n\nIt shut.[^2]\n\n[^1]: Ann.\n\n[^2]: Bob.\n"
-    listed = `page 1, line 5: the running title "PREFACE" was dropped from 3 pages`
-    expect_run("--join", pages, result, listed)
-  })
+  pages: List<Str> = [
+    "It met.1\n\n1 Ann.\n\nviii PREFACE\n",
+    "It won.\n\nPREFACE ix\n",
+    "It shut.2\n\n2 Bob.\n\nx PREFACE\n",
+  ]
+  result = "It met.[^1]\n\nIt won.\n\nIt shut.[^2]\n\n[^1]: Ann.\n\n[^2]: Bob.\n"
+  listed = `page 1, line 5: the running title "PREFACE" was dropped from 3 pages`
+  expect_run("--join", pages, result, listed)
 }
 
 test "notes that share a line are parted, but not at a volume's number" with scenarios {
-  with_tool(() => {
-    pages: List<Str> = [
-      "It began.1 It grew.2 It won.3\n\n1 Annals, vol. 2 London. 2 Ibid.    3 Hale.\n",
-    ]
-    result = "It began.[^1] It grew.[^2] It won.[^3]\n\n"
-      + "[^1]: Annals, vol. 2 London.\n\n[^2]: Ibid.\n\n[^3]: Hale.\n"
-    listed = `1 page, 3 notes: 3 linked, 0 linked with doubts, 0 without a marker`
-    expect_run("", pages, result, listed)
-  })
+  pages: List<Str> = [
+    "It began.1 It grew.2 It won.3\n\n1 Annals, vol. 2 London. 2 Ibid.    3 Hale.\n",
+  ]
+  result = "It began.[^1] It grew.[^2] It won.[^3]\n\n"
+    + "[^1]: Annals, vol. 2 London.\n\n[^2]: Ibid.\n\n[^3]: Hale.\n"
+  listed = `1 page, 3 notes: 3 linked, 0 linked with doubts, 0 without a marker`
+  expect_run("", pages, result, listed)
 }
 
 test "a note runs on below a heading whose number isn't a marker" with scenarios {
-  with_tool(() => {
-    pages: List<Str> = [
-      "It began.1\n\n1 Minutes, kept by\n",
-      "OUR CLUB. 2\n\nIt grew.\n\nthe secretary.\n2 Accounts.\n",
-    ]
-    result = "It began.[^1]\n\n[^1]: Minutes, kept by\n    the secretary.\n\n"
-      + "OUR CLUB. 2\n\nIt grew.\n\n> **Note without a marker:** 2 Accounts.\n"
-    listed = `page 1, line 3: note 1 was taken to run on at the foot of page 2`
-    expect_run("", pages, result, listed)
-  })
+  pages: List<Str> = [
+    "It began.1\n\n1 Minutes, kept by\n",
+    "OUR CLUB. 2\n\nIt grew.\n\nthe secretary.\n2 Accounts.\n",
+  ]
+  result = "It began.[^1]\n\n[^1]: Minutes, kept by\n    the secretary.\n\n"
+    + "OUR CLUB. 2\n\nIt grew.\n\n> **Note without a marker:** 2 Accounts.\n"
+  listed = `page 1, line 3: note 1 was taken to run on at the foot of page 2`
+  expect_run("", pages, result, listed)
 }

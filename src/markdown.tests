@@ -1,5 +1,6 @@
 import html
-import ./helpers { books_from, jumble, marked_lines, marked_prose, with_stand_ins }
+import ./helpers { linked, marked_lines, marked_prose, with_stand_ins }
+import ./made_up { books_from, jumble }
 
 fn rendered(scan: Str) -> Text { render(book.link([scan])) }
 
@@ -14,7 +15,7 @@ test "a note with no marker stays visible, with its number as scanned" {
 }
 
 test "a note with a stand-in is a footnote that opens with a warning" {
-  expect render(with_stand_ins("Preface.\u{c}It began.\n\n1. Ann *Hale*,\nand Bob."))
+  expect render(with_stand_ins(linked("Preface.|It began.\n\n1. Ann *Hale*,\nand Bob.")))
     == "Preface.\n\nIt began.[^1]\n\n[^1]: **Marker not found (page 2):** Ann \\*Hale\\*,\n    and Bob.\n"
 }
 

@@ -1,4 +1,4 @@
-import ./helpers
+import ./made_up { damaged_book }
 import ./scoring { Doubt }
 
 // Lists every convincing reading, as its number and then its doubts.
@@ -260,7 +260,7 @@ test "a no-break space doesn't hide a unit or a currency" {
 
 test "the markers are the same whatever kind of space parts the words" (seed: u32) {
   space = each("\u{a0}", "\u{2003}", "\u{2009}")
-  scan = helpers.damaged_book(seed)
+  scan = damaged_book(seed)
   expect readings(scan.replace(" ", space)) == readings(scan)
 }
 

@@ -1,72 +1,9 @@
 // Checks joining against a slow, plain version of its rules.
-import random
 import ./book { Page }
 import ./helpers { marked_lines, marked_prose, with_stand_ins }
 import ./joined
+import ./made_up { broken_book }
 import ./report
-
-// In the parts of a made-up book, # is the page's number, % any number and @ the next note's.
-// A ~ is a marker that was lost.
-const tops: List<Text> = [
-  "", "", "#\n", "- # -\n\n", "# OUR CLUB\n\n", "OUR CLUB #\n", "% OUR CLUB\n", "OUR CLUB\n\n",
-  "#\n\nOUR CLUB\n", "\nOUR CLUB\n%\n", "The Season@\n\n", "ii\n", "iii OUR CLUB\n", "our club\n",
-  "# OUR CLUB~\n\n",
-]
-
-const starts: List<Text> = ["It had", "  it had", "house", "house.@ It", "yard,", "% men", "Mr"]
-const middles: List<Text> = ["", "", " a boat.@", " a Boat-House", "  a boatyard", " 19%"]
-
-const ends: List<Text> = [
-  "", ".", ".@", ".@,@", ",", ",@", " Ames", " boat-", " boat- ", "-", " 1920s", "~", " Ames@,~",
-  "~ boat-",
-]
-
-const feet: List<Text> = [
-  "", "", "\n\n#", "\n\n%\n", "\n\nOUR CLUB", "\n\n# OUR CLUB", "\n\nOUR CLUB\n#",
-]
-
-const note_texts: List<Text> = [
-  "Ann.",
-  "Ann's boat-",
-  "A boat-\nyard.",
-  "A boat-\nhouse-\nboat 7\n8.",
-]
-
-const rules: List<Text> = ["\n\n", "\n____\n", "\n____\nhouse and boat-\nshed.\n"]
-
-pub fn broken_book(seed: u32, first_page: Int = 1) -> Text {
-  var rng = random.new(seed), pages = List<Text>(), next_note = 1
-  for position in 0..9 {
-    var template = any_of(edit rng, tops)
-    for _ in 0..rng.below(5) {
-      for parts in [starts, middles, ends] { template += any_of(edit rng, parts) }
-      template += any_of(edit rng, ["\n", "\n", "\n\n"])
-    }
-
-    note_count = template.count("@") + template.count("~")
-    if note_count > 0 { template += any_of(edit rng, rules) }
-    for note in 0..note_count {
-      template += "{next_note + note} {any_of(edit rng, note_texts)}\n"
-    }
-
-    var page = ""
-    for c in (template + any_of(edit rng, feet)).chars {
-      match c {
-        '#' => page.add_int(first_page + position)
-        '%' => page.add_int(rng.below(12))
-        '@' => page.add_int(replace(edit next_note, next_note + 1))
-        '~' => next_note += 1
-        else => page.push_char(c)
-      }
-    }
-
-    pages.push(page)
-  }
-
-  pages.join("\u{c}")
-}
-
-fn any_of(edit rng: random.Rng, parts: [Text]) -> Text { parts[rng.below(parts.size)] }
 
 fn shown(footnote: book.Footnote) -> Text {
   if footnote.stand_in is none { "⟦{footnote.id()}⟧" } else { "⟪{footnote.id()}⟫" }
@@ -295,7 +232,7 @@ fn page_of(line: Str) -> Int {
 
 test "the text, the notes and the list are those of the plain version" (seed: u32) {
   scan = broken_book(seed, first_page: each(1, 1496, 2095))
-  pages = if each(false, true) { with_stand_ins(scan) } else { book.link([scan]) }
+  pages = if each(false, true) { with_stand_ins(book.link([scan])) } else { book.link([scan]) }
   plain = plainly_joined(scan, pages)
   whole = joined.join(pages)
   expect whole.paragraphs.map(each => marked_lines(pages, each, note => shown(note)))
@@ -310,7 +247,10 @@ test "the text, the notes and the list are those of the plain version" (seed: u3
 test "the made-up books have everything that joining deals with" {
   scans = List.filled_by(40, seed => broken_book(u32(seed)))
   outcomes = scans.flat_map(scan => {
-    [plainly_joined(scan, book.link([scan])), plainly_joined(scan, with_stand_ins(scan))]
+    [
+      plainly_joined(scan, book.link([scan])),
+      plainly_joined(scan, with_stand_ins(book.link([scan]))),
+    ]
   })
 
   text = outcomes.flat_map(each => each.paragraphs + each.notes + each.new_lines).join("\n")

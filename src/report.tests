@@ -1,6 +1,6 @@
 import random
 import unicode
-import ./helpers { scans_from }
+import ./made_up { damaged_book, scans_from }
 import ./scoring { Doubt }
 
 // The report without its last line, which is the total.
@@ -234,7 +234,7 @@ test "a rival or a missing note in a later chapter has its chapter in its name" 
 }
 
 test "past the first chapter, the list never gives a note a bare number" (seed: u32) {
-  pages = book.link([helpers.damaged_book(seed)])
+  pages = book.link([damaged_book(seed)])
   for line in render(pages).lines() {
     number = line.strip_prefix("page ")?.cut(',').0.to_int() else continue
     if pages[number - 1].footnotes.any(footnote => footnote.chapter == 1) { continue }

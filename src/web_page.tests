@@ -1,5 +1,6 @@
 import html
-import ./helpers { books_from, marked_lines, marked_prose, with_stand_ins }
+import ./helpers { linked, marked_lines, marked_prose, with_stand_ins }
+import ./made_up { books_from, damaged_book }
 
 fn rendered(scan: Str) -> Text { render(book.link([scan])) }
 
@@ -17,7 +18,7 @@ test "a doubtful marker and a note with none stand out" {
 }
 
 test "a stand-in and its note link to each other, and it and the warning stand out" {
-  pages = with_stand_ins("Preface.\u{c}It began.\n\n1 Ann <b>.")
+  pages = with_stand_ins(linked("Preface.|It began.\n\n1 Ann <b>."))
   html = each(render(pages), render_joined(pages, joined.join(pages)))
   expect html.contains("It began.<sup class='doubtful'><a id='marker-1' href='#note-1'>1</a></sup>")
   warning = "<mark>Marker not found (page 2):</mark>"
@@ -124,8 +125,8 @@ fn target_of(link: Tag, tags: [Tag]) -> Size {
 }
 
 test "just the matches that need checking stand out, at the marker and at the note" (seed: u32) {
-  scan = helpers.damaged_book(seed)
-  pages = if each(false, true) { with_stand_ins(scan) } else { book.link([scan]) }
+  scan = damaged_book(seed)
+  pages = if each(false, true) { with_stand_ins(book.link([scan])) } else { book.link([scan]) }
   var classes = List<Text?>(), has_remarks = List<Bool>()
   for page in pages {
     for index in 0..page.footnotes.size {
