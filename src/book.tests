@@ -1,5 +1,6 @@
 import unicode
-import ./helpers { linked, note_texts, outline, with_stand_ins }
+import server/scenarios
+import ./helpers { expect_run, linked, outline, with_stand_ins }
 import ./made_up { broken_book, scans_from }
 import ./report
 
@@ -41,117 +42,19 @@ test "an illegible marker goes to the note that's missing at that point" {
     == "It began.<1:1> It grew.<2:\"> It won.<3:3> It shut.*"
 }
 
+test "misread markers are linked with doubts, and a sum of money isn't" with scenarios {
+  pages: List<Str> = [
+    "It began.l It grew.\" It won.8 It cost £1.4 a year.\n\n1 Minutes.\n2 Accounts.\n3 Ibid.\n4 Hale.\n",
+  ]
+  result = "It began.[^1] It grew.[^2] It won.[^3] It cost £1.4 a year.\n\n"
+    + "[^1]: Minutes.\n\n[^2]: Accounts.\n\n[^3]: Ibid.\n\n> **Note without a marker:** 4 Hale.\n"
+  listed = `1 page, 4 notes: 0 linked, 3 linked with doubts, 1 without a marker`
+  expect_run("", pages, result, listed)
+}
+
 test "a quotation that began on the page before keeps its closing mark" {
   expect outline(linked("He said \"we will|never move.\" They did.\n\n1 Ann."))
     == "He said \"we will / never move.\" They did. (no 1)"
-}
-
-test "a running title below the notes is neither a note nor part of one" {
-  pages = link(["It began.1\n\n1 Ann.\n\n12 Our Club", "It grew.2\n\n2 Bob.\n\nOur Club\n13"])
-  expect pages.map(page => page.footer) == ["12 Our Club", "Our Club\n13"]
-  expect pages.flat_map(page => page.footnotes.map(each => each.note.text)) == ["Ann.", "Bob."]
-}
-
-test "a note that ends several pages isn't a running title" {
-  expect outline(linked("It began.1\n\n1 Club archive|It grew.\n\n2 Club archive"))
-    == "It began.<1:1> / It grew. (no 2)"
-}
-
-test "a page number that's also a note's doesn't make a running title a note" {
-  scan = "One.1\n\n1 Ann.\n\n1 Our Club|Two.2 More.3\n\n2 Bob.\n3 Cy.\n\n2 Our Club"
-  expect note_texts(linked(scan)) == ["Ann.", "Bob.", "Cy."]
-  expect outline(linked(scan)) == "One.<1:1> / Two.<2:2> More.<3:3>"
-}
-
-test "a page number may be above the title, or in Roman numerals" {
-  expect note_texts(linked("One.1\n\n1 Ann.\n\n12\nOur Club|Two.2\n\n2 Bob.\n\n13\nOur Club"))
-    == ["Ann.", "Bob."]
-  expect note_texts(linked("One.1\n\n1 Ann.\n\niv")) == ["Ann."]
-}
-
-test "a page's second note may end as another page's did, and have no marker" {
-  expect outline(linked("One.1\n\n1 Mercury, 1921|Two.2 Three.\n\n2 Ann.\n\n3 Mercury, 1922"))
-    == "One.<1:1> / Two.<2:2> Three. (no 3)"
-  expect outline(linked("One.1\n\n1\nMercury, 1921|Two.2 Three.\n\n2\nAnn.\n\n3\nMercury, 1922"))
-    == "One.<1:1> / Two.<2:2> Three. (no 3)"
-}
-
-test "a note that runs on to later pages is put back together" {
-  scan = "One.1\n\n1 Ann|Two.\n____\nSmith and|Three.2\n____\nher son.\n2 Bob."
-  expect note_texts(linked(scan)) == ["Ann\nSmith and\nher son.", "Bob."]
-  expect outline(linked(scan)) == "One.<1:1> / Two. / Three.<2:2>"
-  expect note_texts(linked("One.1\n\n1 Ann and|Two\nmore.2\n\nher son.\n2 Bob."))
-    == ["Ann and\nher son.", "Bob."]
-}
-
-test "prose isn't mistaken for the rest of a note" {
-  expect note_texts(linked("One.1\n\n1 Ann|Two\nmore.\n\nThree.")) == ["Ann"]
-  expect note_texts(linked("One.1\n\n1 Ann|OUR CLUB\n\nand so on.")) == ["Ann"]
-  expect note_texts(linked("One.1\n\n1 Ann.|Two.\n-----\nThree.")) == ["Ann."]
-  expect note_texts(linked("One.1\n\n1 Ann|Two.\n-----\nThree.2\n\n2 Bob.")) == ["Ann", "Bob."]
-  expect note_texts(linked("One.1\n\n1 Ann|Two.|Three.\n-----\nand so on.")) == ["Ann"]
-}
-
-// What's printed at the bottom of each page of a made-up book. # is the page's number.
-table Footer  | text: Str             | reads_as_note: Bool {
-  plain       | ""                    | false
-  number      | "\n\n#"               | false
-  roman       | "\n\nxiv"             | false
-  title       | "\n\nOur Club"        | false
-  title_above | "\n\nOur Club\n#"     | false
-  title_first | "\n\nOur Club #"      | false
-  title_close | "\nOur Club #"        | false
-  title_last  | "\n\n# Our Club"      | true
-  title_below | "\n\n#\nOur Club"     | true
-  dashed      | "\n\n- # -\nOur Club" | true
-}
-
-type HasMarkers = List<Bool> where it.size <= 3
-type FirstPage = Int where 1 <= it <= 6
-
-test "whatever the footer, the notes are just those that were printed" (
-  leaves: [HasMarkers; 4],
-  first_page: FirstPage,
-) {
-  footer = each(Footer.all)
-  (note, gap) = (each("Told by Ann.", "Mercury, 1921"), each("\n", "\n\n"))
-  var scans = List<Text>(), expected = List<(Int, Text, Bool)>(), number = 1, is_plain = false
-  for index, has_markers in leaves {
-    var prose = "The Club\nIt met.", notes = List<Text>()
-    for has_marker in has_markers {
-      prose.add(if has_marker { " It won.{number}" } else { " It won." })
-      notes.push("{number} {note}")
-      expected.push((number, note, has_marker))
-      number += 1
-    }
-
-    if not notes.is_empty() and first_page + index != number { is_plain = true }
-    foot = if notes.is_empty() { "" } else { "\n\n" + notes.join(gap) }
-    scans.push(prose + foot + footer.text.replace("#", "{first_page + index}"))
-  }
-
-  // If "3 Our Club" could be the next note on every page, nothing shows that it isn't.
-  if footer.reads_as_note and not is_plain { return }
-  footnotes = link(scans).flat_map(page => page.footnotes)
-  expect footnotes.map(found => (found.note.number, found.note.text, found.marker is not none))
-    == expected
-}
-
-test "all of a note's paragraphs that run on are put back" {
-  expect note_texts(linked("One.1\n\n1 Ann and|Two.2\n____\nher son.\n\nShe came back.\n2 Bob."))
-    == ["Ann and\nher son.\n\nShe came back.", "Bob."]
-}
-
-type Paragraphs = Int where 1 <= it <= 4
-
-test "a note is whole wherever a page cuts one of its sentences" (count: Paragraphs) {
-  note = List.filled(count, "Ann and her son rowed.\nThey won twice.").join("\n\n")
-  (rule, below) = (each("\n____\n", "\n\n____\n\n"), each("", "\n2 Bob.", "\n\n2 Bob."))
-  for at in 0..note.size {
-    if note[at] != ' ' { continue }
-    scan = "One.1{rule}1 {note[..at]}|Two.2{rule}{note[at + 1..]}{below}"
-    expect note_texts(linked(scan))[0] == "{note[..at]}\n{note[at + 1..]}"
-  }
 }
 
 test "every marker in a row is linked, and the commas stay" {

@@ -1,4 +1,5 @@
-import ./helpers { clues_of, note_numbered }
+import server/scenarios
+import ./helpers { clues_of, expect_run, note_numbered }
 
 fn layout_of(page: Str, last_note: Note?) -> Layout {
   split(page, clues_of(page), Earlier { last_note })
@@ -84,6 +85,16 @@ test "notes that share a line are separated" {
   expect notes_of(0, "One.1\n\n1 Ann    2 Bob\n3 Cy") == "1=Ann | 2=Bob | 3=Cy"
   expect notes_of(0, "One.1 Two.2\n\n1 Annals, vol. 2 London.") == "1=Annals, vol. 2 London."
   expect notes_of(0, "One.1 Two.2\n\n1 Ann. 2 High St.\n2 Bob.") == "1=Ann. 2 High St. | 2=Bob."
+}
+
+test "notes that share a line are parted, but not at a volume's number" with scenarios {
+  pages: List<Str> = [
+    "It began.1 It grew.2 It won.3\n\n1 Annals, vol. 2 London. 2 Ibid.    3 Hale.\n",
+  ]
+  result = "It began.[^1] It grew.[^2] It won.[^3]\n\n"
+    + "[^1]: Annals, vol. 2 London.\n\n[^2]: Ibid.\n\n[^3]: Hale.\n"
+  listed = `1 page, 3 notes: 3 linked, 0 linked with doubts, 0 without a marker`
+  expect_run("", pages, result, listed)
 }
 
 test "a new chapter's first note isn't left behind because its second would follow on" {

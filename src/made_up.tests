@@ -222,3 +222,44 @@ pub fn scans_from(seed: u32) -> List<Text> { [jumble(seed), damaged_book(seed)] 
 pub fn books_from(seed: u32) -> List<List<Page>> {
   scans_from(seed).flat_map(scan => [book.link([scan]), with_stand_ins(book.link([scan]))])
 }
+
+// # is the page's number.
+pub const page_numbers: List<Text> = ["#", "- # -", "Page #"]
+
+// Each way to print `title` with the page's number, or without.
+pub fn headings_with(title: Str) -> List<Text> {
+  ["@", "# @", "@ #", "#\n\n@", "#\n@", "@\n#", "@\n\n#"].map(form => form.replace("@", title))
+}
+
+// Pages whose tops could be taken for their feet. # is the next note's number.
+const page_shapes: List<Text> = [
+  "It began.# It had only\n\n# Minutes, p. 4",
+  "It grew.\n\n# Accounts.",
+  "fourteen men.",
+  "a boat.\n\nIt sank.",
+  "It sank.\nIt was raised.",
+  "# Boats were bought.",
+  "It grew.\n\nthe secretary.",
+  "It won.#\n____\nthe treasurer.\n# Letter from",
+  "CHAPTER TWO\n____\nIt moved.",
+  "It met.#\n# Ann\nand\nBob\nand\nCy\nand\nDi\nand\nEd.",
+]
+
+pub type FirstPage = Int where 1 <= it <= 30
+
+// Draws a book of six such pages.
+pub fn drawn_book(seed: u32) -> List<Text> {
+  var rng = random.new(seed), scans = List<Text>(), number = 1
+  for _ in 0..6 {
+    shape = any_of(edit rng, page_shapes)
+    scans.push(shape.replace("#", "{number}"))
+    if shape.contains("\n#") { number += 1 }
+  }
+
+  scans
+}
+
+// Puts each page in the place of the @ in `frame`, and its number in the place of any #.
+pub fn framed(scans: [Text], frame: Str, first_page: Int) -> List<Text> {
+  List.filled_by(scans.size, at => frame.replace("#", "{first_page + at}").replace("@", scans[at]))
+}

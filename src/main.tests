@@ -519,223 +519,3 @@ test "stand-ins leave the list as it is, in either format, joined or not" with s
     expect not plain.stdout.contains("Marker not found")
   })
 }
-
-test "joined, years at the tops of pages stay, and the page numbers go" with scenarios {
-  expect_run(
-    "--join",
-    ["1921\n\nThe club won the cup.\n\n14\n", "1922\n\nThe club lost it.\n\n15\n"],
-    "1921\n\nThe club won the cup.\n\n1922\n\nThe club lost it.\n",
-    `2 pages, 0 notes`,
-  )
-}
-
-test "joined, a note's last line stays though it ends in a year" with scenarios {
-  pages: List<Str> = [
-    "1921\n\nIt won.1\n\n1 See the Annual\nReport for 1921\n",
-    "1922\n\nIt lost.2\n\n2 Accounts, in the\nReport for 1922\n",
-    "1923\n\nIt drew.3\n\n3 Obituary in the\nReport for 1923\n",
-  ]
-  result = """
-    1921
-
-    It won.[^1]
-
-    1922
-
-    It lost.[^2]
-
-    1923
-
-    It drew.[^3]
-
-    [^1]: See the Annual
-        Report for 1921
-
-    [^2]: Accounts, in the
-        Report for 1922
-
-    [^3]: Obituary in the
-        Report for 1923
-
-    """
-  expect_run(
-    "--join",
-    pages,
-    result,
-    `3 pages, 3 notes: 3 linked, 0 linked with doubts, 0 without a marker`,
-  )
-}
-
-test "a page reference that's broken after p. or pp. stays in its note" with scenarios {
-  expect_run(
-    "",
-    ["It began.1\n\n1 Ashby Gazette, p.\n4. See also Hale.\n", "It grew.2\n\n2 Accounts.\n"],
-    "It began.[^1]\n\n[^1]: Ashby Gazette, p.\n    4. See also Hale.\n\nIt grew.[^2]\n\n[^2]: Accounts.\n",
-    `2 pages, 2 notes: 2 linked, 0 linked with doubts, 0 without a marker`,
-  )
-
-  pages: List<Str> = [
-    "It began.1 It grew.2\n\n1 Ashby Gazette, p.\n2. See also Hale.\n2 de Vere, p. 9.\n",
-    "It won.3 It shut.4\n\n3 A seat cost 50p.\n4 Accounts, pp.\n14. See also Ames.\n",
-  ]
-  result = """
-    It began.[^1] It grew.[^2]
-
-    [^1]: Ashby Gazette, p.
-        2. See also Hale.
-
-    [^2]: de Vere, p. 9.
-
-    It won.[^3] It shut.[^4]
-
-    [^3]: A seat cost 50p.
-
-    [^4]: Accounts, pp.
-        14. See also Ames.
-
-    """
-  listed = `2 pages, 4 notes: 4 linked, 0 linked with doubts, 0 without a marker`
-  expect_run("--stand-ins", pages, result, listed)
-}
-
-test "text with only the page's heading above it stays in the prose" with scenarios {
-  pages: List<Str> = [
-    "It began.1 It had only\n\n1 Minutes, p. 4\n",
-    "2\n\nOUR CLUB\n\nfourteen men.\n",
-    "It grew.2 It bought\n\n2 Accounts, p. 9\n",
-    "4 OUR CLUB\n________\na boat.\n\nIt sank.\n",
-  ]
-  result = """
-    It began.[^1] It had only
-
-    [^1]: Minutes, p. 4
-
-    2
-
-    OUR CLUB
-
-    fourteen men.
-
-    It grew.[^2] It bought
-
-    [^2]: Accounts, p. 9
-
-    4 OUR CLUB
-    \\_\\_\\_\\_\\_\\_\\_\\_
-    a boat.
-
-    It sank.
-
-    """
-  listed = `4 pages, 2 notes: 2 linked, 0 linked with doubts, 0 without a marker`
-  expect_run("", pages, result, listed)
-}
-
-test "joined, notes from one source are kept below a running title" with scenarios {
-  (first, second) =
-    each(("Club archive", "Club archive"), ("Annual Report, 1921", "Annual Report, 1925"))
-  expect_run(
-    "--join",
-    ["12 OUR CLUB\n\nIt won.1\n\n1 {first}\n", "OUR CLUB 13\n\nIt lost.2\n\n2 {second}\n"],
-    "It won.[^1]\n\nIt lost.[^2]\n\n[^1]: {first}\n\n[^2]: {second}\n",
-    `2 pages, 2 notes: 2 linked, 0 linked with doubts, 0 without a marker`,
-  )
-}
-
-const three_linked = "3 pages, 3 notes: 3 linked, 0 linked with doubts, 0 without a marker"
-
-test "a title at the foot that ends in a full stop isn't a note" with scenarios {
-  pages: List<Str> = [
-    "It began.1\n\n1 Minutes.\n\n1 Ashby F.C.\n",
-    "It grew.2\n\n2 Accounts.\n\n2 Ashby F.C.\n",
-    "It shut.3\n\n3 Letter.\n\n3 Ashby F.C.\n",
-  ]
-  result = [
-    "It began.[^1]\n\n[^1]: Minutes.\n\n1 Ashby F.C.\n",
-    "It grew.[^2]\n\n[^2]: Accounts.\n\n2 Ashby F.C.\n",
-    "It shut.[^3]\n\n[^3]: Letter.\n\n3 Ashby F.C.\n",
-  ]
-  expect_run("", pages, result.join("\n"), three_linked)
-}
-
-test "joined, a title with a full stop and no number is dropped from the foot" with scenarios {
-  pages: List<Str> = [
-    "It began.1\n\n1 Minutes.\n\nAshby F.C.\n",
-    "It grew.2\n\n2 Accounts.\n\nAshby F.C.\n",
-    "It shut.3\n\n3 Letter.\n\nAshby F.C.\n",
-  ]
-  result = "It began.[^1]\n\nIt grew.[^2]\n\nIt shut.[^3]\n\n"
-    + "[^1]: Minutes.\n\n[^2]: Accounts.\n\n[^3]: Letter.\n"
-  listed = `page 1, line 5: the running title "Ashby F.C." was dropped from 3 pages`
-  expect_run("--join", pages, result, listed)
-}
-
-test "joined, a title that starts with a note's number doesn't take its marker" with scenarios {
-  pages: List<Str> = [
-    "It began.24\n\n24 Ann.\n\n25 Years of Rowing\n",
-    "It grew.25\n\n25 Bob.\n\n25 Years of Rowing\n",
-    "It shut.26\n\n26 Cy.\n\n25 Years of Rowing\n",
-  ]
-  result = "It began.[^24]\n\nIt grew.[^25]\n\nIt shut.[^26]\n\n"
-    + "[^24]: Ann.\n\n[^25]: Bob.\n\n[^26]: Cy.\n"
-  listed = `page 1, line 5: the running title "25 Years of Rowing" was dropped from 3 pages`
-  expect_run("--join", pages, result, listed)
-}
-
-test "joined, notes that repeat stay notes, though a page has lost one" with scenarios {
-  source = each("Ibid.", "Club Archive.", "Club archive")
-  pages: List<Str> = [
-    "It began.1 It met.2\n\n1 Minutes.\n\n2 {source}\n",
-    "It grew.1 It won.2\n\n1 Accounts.\n\n2 {source}\n",
-    "It lost.1 It fell.2\n\n1 Letter.\n\n2 {source}\n",
-    "It shut.2\n\n2 {source}\n",
-  ]
-  result = "It began.[^1] It met.[^2]\n\nIt grew.[^2-1] It won.[^2-2]\n\n"
-    + "It lost.[^3-1] It fell.[^3-2]\n\nIt shut.[^4-2]\n\n"
-    + "[^1]: Minutes.\n\n[^2]: {source}\n\n[^2-1]: Accounts.\n\n[^2-2]: {source}\n\n"
-    + "[^3-1]: Letter.\n\n[^3-2]: {source}\n\n[^4-2]: {source}\n"
-  listed = `4 pages, 7 notes: 7 linked, 0 linked with doubts, 0 without a marker`
-  expect_run("--join", pages, result, listed)
-}
-
-test "misread markers are linked with doubts, and a sum of money isn't" with scenarios {
-  pages: List<Str> = [
-    "It began.l It grew.\" It won.8 It cost £1.4 a year.\n\n1 Minutes.\n2 Accounts.\n3 Ibid.\n4 Hale.\n",
-  ]
-  result = "It began.[^1] It grew.[^2] It won.[^3] It cost £1.4 a year.\n\n"
-    + "[^1]: Minutes.\n\n[^2]: Accounts.\n\n[^3]: Ibid.\n\n> **Note without a marker:** 4 Hale.\n"
-  listed = `1 page, 4 notes: 0 linked, 3 linked with doubts, 1 without a marker`
-  expect_run("", pages, result, listed)
-}
-
-test "joined, a title with a Roman page number is dropped from the foot" with scenarios {
-  pages: List<Str> = [
-    "It met.1\n\n1 Ann.\n\nviii PREFACE\n",
-    "It won.\n\nPREFACE ix\n",
-    "It shut.2\n\n2 Bob.\n\nx PREFACE\n",
-  ]
-  result = "It met.[^1]\n\nIt won.\n\nIt shut.[^2]\n\n[^1]: Ann.\n\n[^2]: Bob.\n"
-  listed = `page 1, line 5: the running title "PREFACE" was dropped from 3 pages`
-  expect_run("--join", pages, result, listed)
-}
-
-test "notes that share a line are parted, but not at a volume's number" with scenarios {
-  pages: List<Str> = [
-    "It began.1 It grew.2 It won.3\n\n1 Annals, vol. 2 London. 2 Ibid.    3 Hale.\n",
-  ]
-  result = "It began.[^1] It grew.[^2] It won.[^3]\n\n"
-    + "[^1]: Annals, vol. 2 London.\n\n[^2]: Ibid.\n\n[^3]: Hale.\n"
-  listed = `1 page, 3 notes: 3 linked, 0 linked with doubts, 0 without a marker`
-  expect_run("", pages, result, listed)
-}
-
-test "a note runs on below a heading whose number isn't a marker" with scenarios {
-  pages: List<Str> = [
-    "It began.1\n\n1 Minutes, kept by\n",
-    "OUR CLUB. 2\n\nIt grew.\n\nthe secretary.\n2 Accounts.\n",
-  ]
-  result = "It began.[^1]\n\n[^1]: Minutes, kept by\n    the secretary.\n\n"
-    + "OUR CLUB. 2\n\nIt grew.\n\n> **Note without a marker:** 2 Accounts.\n"
-  listed = `page 1, line 3: note 1 was taken to run on at the foot of page 2`
-  expect_run("", pages, result, listed)
-}
