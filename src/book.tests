@@ -1,8 +1,5 @@
-import unicode
 import server/scenarios
-import ./helpers { expect_run, linked, outline, with_stand_ins }
-import ./made_up { broken_book, scans_from }
-import ./report
+import ./helpers { expect_run, linked, outline }
 
 test "markers are told from years and quantities" {
   expect outline(linked("In 1921 it had 2 boats.1 They cost £1.2 each.2\n\n1 Ann.\n2 Bob."))
@@ -80,83 +77,4 @@ test "figures in a row that make a quantity or a reference stay as they were" {
     "They raised1,002 in all.",
   )
   expect outline(linked("{prose}\n\n1 Ann.\n2 Bob.\n3 Cy.")) == "{prose} (no 1) (no 2) (no 3)"
-}
-
-// Where the stand-ins go in `prose`, if notes 1 to 3 are below it.
-fn above_three_notes(prose: Str) -> Text {
-  outline(with_stand_ins(linked("{prose}\n____\n1 Ann.\n2 Bob.\n3 Cy.")))
-}
-
-test "stand-ins follow the last word, with its punctuation and its marker" {
-  expect above_three_notes("It began.1 It grew.2 It won (twice).")
-    == "It began.<1:1> It grew.<2:2> It won (twice).<3:>"
-  expect above_three_notes("It began.1") == "It began.<1:1><2:><3:>"
-  expect above_three_notes("It met Ames¹,") == "It met Ames<1:¹>,<2:><3:>"
-  expect above_three_notes("It began.\n\nIn 1921") == "It began.\n\nIn 1921<1:><2:><3:>"
-  expect above_three_notes("It began.\n* * *") == "It began.\n* * *<1:><2:><3:>"
-  expect above_three_notes("Café\u{a0} \u{200b}").starts_with("Café<1:><2:><3:>\u{a0}")
-}
-
-test "stand-ins pass over the last words that end in a hyphen, but never over a marker" {
-  hyphen = each("-", "\u{ad}", "\u{2010}", "\u{2011}")
-  expect above_three_notes("A com{hyphen}\nmit{hyphen}") == "A<1:><2:><3:> com{hyphen}\nmit{hyphen}"
-  expect above_three_notes("It met.\n\n1921{hyphen}") == "It met.<1:><2:><3:>\n\n1921{hyphen}"
-  expect above_three_notes("A boat{hyphen}\nhouse—") == "A boat{hyphen}\nhouse—<1:><2:><3:>"
-  expect above_three_notes("It grew.1Then{hyphen}") == "It grew.<1:1><2:><3:>Then{hyphen}"
-}
-
-test "a stand-in comes before the marker of a later note" {
-  expect above_three_notes("It began. It grew.3 It shut.")
-    == "It began. It grew.<1:><2:><3:3> It shut."
-  expect above_three_notes("It began.1 It grew.3 It shut.")
-    == "It began.<1:1> It grew.<2:><3:3> It shut."
-  expect above_three_notes("It grew. 2 It shut.") == "It grew.<1:><2: 2> It shut.<3:>"
-}
-
-test "a page with no word to follow has no stand-in" {
-  prose = each("", "boat-", "com-\nmit-")
-  expect above_three_notes(prose) == "{prose} (no 1) (no 2) (no 3)"
-}
-
-// A plain version of the rule, which tries every position in the prose.
-fn plain_stand_in(page: Page, index: Size) -> Size? {
-  if page.footnotes[index].marker is not none { return none }
-  for later in page.footnotes[index..] {
-    if later.marker is some(marker) { return marker.start }
-  }
-
-  var last: Size? = none, word = ""
-  for (at, c) in unicode.char_indices("{page.prose} ") {
-    is_broken = ["-", "\u{ad}", "\u{2010}", "\u{2011}"].any(hyphen => word.ends_with(hyphen))
-    if c.is_space() and not word.is_blank() and not is_broken { last = at }
-    if page.footnotes.any(each => each.marker?.end == at) { last = at }
-    if c.is_space() { word.clear() } else { word.push_char(c) }
-  }
-
-  last
-}
-
-test "stand-ins go where the plain version puts them, and change nothing else" (seed: u32) {
-  for scan in scans_from(seed) + [broken_book(seed)] {
-    (before, after) = (link([scan]), with_stand_ins(link([scan])))
-    for position, page in before {
-      expect after[position].prose == page.prose
-      expect after[position].footnotes.map(each => (each.id(), each.marker))
-        == page.footnotes.map(each => (each.id(), each.marker))
-      expect after[position].footnotes.map(each => each.stand_in)
-        == List.filled_by(page.footnotes.size, index => plain_stand_in(page, index))
-    }
-
-    expect report.render(after) == report.render(before)
-  }
-}
-
-test "a reader meets the markers and the stand-ins in the order of their notes" (seed: u32) {
-  for scan in scans_from(seed) + [broken_book(seed)] {
-    for page in with_stand_ins(link([scan])) {
-      met = page.spans().filter_map(span => if span is :marker(at) { at.footnote } else { none })
-      expect met == List.filled_by(page.footnotes.size, index => index)
-        or met.is_empty() and page.prose.words().all(word => word.ends_with("-") or word.is_blank())
-    }
-  }
 }

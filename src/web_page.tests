@@ -1,5 +1,6 @@
 import html
-import ./helpers { linked, marked_lines, marked_prose, with_stand_ins }
+import server/scenarios
+import ./helpers { expect_run, linked, marked_lines, marked_prose, with_stand_ins }
 import ./made_up { books_from, damaged_book }
 
 fn rendered(scan: Str) -> Text { render(book.link([scan])) }
@@ -27,6 +28,66 @@ test "a stand-in and its note link to each other, and it and the warning stand o
 
 test "scanned text can't add markup" {
   expect not rendered("<script> began.1\n\n1 Ann <script>.").contains("<script")
+}
+
+// The web page with this title and body.
+fn web_page_of(title: Str, body: Str) -> Text {
+  """
+    <!doctype html>
+    <meta charset="utf-8">
+    <meta name="viewport" content="width=device-width">
+    <title>{title}</title>
+    <style>
+    body \{ max-width: 42em; margin: 0 auto; padding: 0 1em; font: 18px/1.5 Georgia, serif; }
+    section \{ padding: 2em 0; border-bottom: 3px double #bbb; }
+    .prose, footer \{ white-space: pre-wrap; }
+    aside \{ margin-top: 1.5em; font-size: 0.85em; }
+    aside:not(:empty) \{ border-top: 1px solid #bbb; }
+    aside p \{ margin: 0.5em 0; }
+    footer \{ color: #666; text-align: center; }
+    sup \{ line-height: 0; }
+    a \{ text-decoration: none; }
+    mark, .doubtful \{ padding: 0 0.2em; background: #ffe9a8; }
+    mark \{ font: 0.85em sans-serif; }
+    :target \{ outline: 2px solid #69c; }
+    </style>
+    {body}
+
+    """
+}
+
+test "the whole web page, with a doubt, a note with no marker and a footer" with scenarios {
+  pages: List<Str> = [
+    "OUR CLUB\n\nIt began.l It had 2 boats & a <shed>.\n\n1 Minutes.\n2. Accounts.\n\n7\n",
+  ]
+  body = """
+    <section id="page-1">
+    <div class="prose">OUR CLUB
+
+    It began.<sup class='doubtful'><a id='marker-1' href='#note-1'>1</a></sup> It had 2 boats &amp; a &lt;shed&gt;.</div>
+    <aside><p id='note-1'><a href='#marker-1'>1</a> Minutes. <mark>Check the marker: it was scanned as something other than digits; the marker could also be for note 2.</mark></p><p id='note-2'>2. Accounts. <mark>No marker was found.</mark></p></aside>
+    <footer>7</footer>
+    </section>
+    """
+  listed = `1 page, 2 notes: 0 linked, 1 linked with doubts, 1 without a marker`
+  expect_run("--format html", pages, web_page_of("OUR CLUB", body), listed)
+}
+
+test "the whole web page, joined and with a stand-in" with scenarios {
+  pages: List<Str> = [
+    "OUR CLUB\n\nIt began.1 It had\n\n1 Minutes.\n",
+    "a shed.1 It fell.\n\n1 Accounts.\n2 Ibid.\n",
+  ]
+  body = """
+    <main>
+    <p>OUR CLUB</p>
+    <p>It began.<sup class='sure'><a id='marker-1' href='#note-1'>1</a></sup> It had
+    a shed.<sup class='sure'><a id='marker-2-1' href='#note-2-1'>1</a></sup> It fell.<sup class='doubtful'><a id='marker-2-2' href='#note-2-2'>2</a></sup></p>
+    </main>
+    <aside><p id='note-1'><a href='#marker-1'>1</a> Minutes.</p><p id='note-2-1'><a href='#marker-2-1'>2-1</a> Accounts.</p><p id='note-2-2'><a href='#marker-2-2'>2-2</a> <mark>Marker not found (page 2):</mark> Ibid.</p></aside>
+    """
+  listed = `page 2, line 4: note 2-2 has no convincing marker: "Ibid."`
+  expect_run("-f html --join --stand-ins", pages, web_page_of("OUR CLUB", body), listed)
 }
 
 // A tag without its angle brackets, and the text that a reader sees between it and the next one.
