@@ -33,10 +33,8 @@
   so `raised3,4,5 pounds` has none. Its numbers may be raised or misread. If its last number runs
   on into something else, as in `club.1,2,4` or `club.1,2nd`, only those before it are markers. A
   doubt that only concerns the first, as in `club.l,2` or `F.C.1,2`, isn't passed on.
-- A new chapter starts whenever a note's number isn't above the one before. Note 3 is named `3` in
-  the first chapter, `2-3` in the second, and so on, in the result and in the list.
-- The list counts pages by their position in the input, blank ones included, and not by their
-  printed numbers.
+- The list and the result count pages by their position in the input, blank ones included, and not
+  by their printed numbers. Files are read in the order in which they're named.
 - Of two equally good markers the earlier is taken. A match is listed as doubtful if any sequence
   that's about as good gives its note another marker, or its marker another note.
 - A note's own number may be corrected from its neighbors and the markers. The match is then
@@ -51,11 +49,8 @@
 - The page number in a heading such as `OUR CLUB. 13` isn't a marker.
 - In the search for overlooked notes, the digits may be raised, any white space counts as a space,
   and a note's first line starts after its own number. No sentence ends at the stop in `1.2`, or at
-  that of a listed abbreviation such as `No.`, `pp.`, `St.` or `Dec.` These lines come last for
-  their page, but for those that `--join` adds.
-- A last line that's shaped like a note, such as `2 Our Club`, is judged together with all those
-  that have the same words. They're a running title only if the notes' numbers count on worse with
-  them than without, by more than their markers make up for.
+  that of a listed abbreviation such as `No.`, `pp.`, `St.` or `Dec.` These lines follow the
+  others for their page, and those that `--join` adds come last.
 - A last line that ends a sentence is a title only below a blank line, and only if it's capitalized
   like `History of the Club.` or has a page number that keeps pace. `Minutes.` and `See Hale.`
   aren't.
@@ -63,36 +58,36 @@
   lines, a byte-order mark, and a space before a marker.
 - In Markdown, indents are dropped and characters that would be read as markup get a backslash, so
   that the text shows as it was scanned.
+- On the web page, joined or not, a marker or a stand-in shows just its note's number.
 - A quotation stays open until it's closed, even on a later page, and its closing mark isn't taken
   as a marker. It can be, doubtfully, if an apostrophe seemed to close it early (`'Mr Cox' boat.'`),
   or if it holds a quotation of the same kind in a later paragraph or page.
 - If any input can't be read or isn't UTF-8, nothing is written.
 
 ## Other rules for `--join`
-- A title has a letter in it. Its number may be stuck to it, or be a small Roman numeral, as in
-  `xii PREFACE`. With a number at both ends, either may keep pace.
+- A numbered title has a letter in it. Its number may be stuck to it, or be a small Roman numeral,
+  as in `xii PREFACE`. With a number at both ends, either may keep pace.
 - A bare year stays however many pages share it. `Season 1921` is a title if three do.
 - Lines are compared as they were scanned, apart from the white space at their ends. One with a
-  linked marker counts toward dropping the others.
+  linked marker or a stand-in counts toward dropping the others.
 - A title that's dropped for being shared is listed whole, even if it has a number in it. The list
   quotes a run of white space as one space, as it does elsewhere.
 - `Hale's` and `1920s` aren't words of small letters. The commas in a row of linked markers are set
   aside with them, so `club.1,2` ends a sentence.
-- Blank lines part paragraphs, and one is written between them. Lines lose the white space at their
-  ends. A page with no prose left ends in the paragraph before it.
+- One blank line is written between paragraphs, and lines lose the white space at their ends. A page
+  with no prose left ends in the paragraph before it.
 - The halves of a broken word are the runs of letters on each side of the break. They, and the
   joined word, are looked for as whole words, in any case. A line that ends in a marker isn't
   joined.
 - A soft hyphen, U+2010 and U+2011 are hyphens too. A dash isn't.
 - A word that's broken twice is joined twice, as `com-mit` and then `commit-tee`. Only the last 100
   bytes of a first half are carried on to the next break.
-- On the joined web page, a marker still shows just its number, and the title is the first line that
-  was kept.
+- The joined web page's title is the first line that was kept.
 
 ## Other rules for `--stand-ins`
 - A word is whatever stands between white space, unless it's invisible. So a stand-in follows `1921`
   or `* * *`, and passes over `1921-` or a lone `-`. Hyphens are the same as for `--join`.
-- It never passes over a marker, even one in a word that ends in a hyphen: `It grew.[^1][^2]Then-`.
+- A stand-in never passes over a marker, even one in a word that ends in a hyphen:
+  `It grew.[^1][^2]Then-`.
 - A comma that only stand-ins follow isn't part of a row of markers. So for `--join`, a page that
   ends in `Ames[^1],[^2]` is still in mid-sentence.
-- On the web page, a stand-in shows its note's number, as a marker does.
