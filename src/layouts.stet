@@ -109,21 +109,19 @@ fn notes_at(sheet: Sheet, entries: [Entry]) -> List<Note> {
   claim result.flat_map(note => note_words(note))
     == line_words(sheet.lines[(entries.first()?.line else sheet.lines.size)..])
 
+  lines = sheet.lines
   var notes = List<Note>()
   for index, entry in entries {
     invariant notes.flat_map(note => note_words(note)) == line_words(
-      sheet.lines[
-        (entries.first()?.line else sheet.lines.size)..(entries.get(index)?.line
-          else sheet.lines.size)
-      ]
+      lines[(entries.first()?.line else lines.size)..(entries.get(index)?.line else lines.size)]
     )
 
-    end = entries.get(index + 1)?.line else sheet.lines.size
+    end = entries.get(index + 1)?.line else lines.size
     var note = Note(entry.number, entry.label, text_of(sheet, entry.line, end), entry.line + 1)
     while entries.get(index + 1)?.number != note.number + 1
         and note.split_off_next(sheet.has_marker(note.number + 1, entries[0].line)) is some(next) {
       invariant notes.flat_map(each => note_words(each)) + note_words(note)
-        == line_words(sheet.lines[entries[0].line..end])
+        == line_words(lines[entries[0].line..end])
 
       notes.push(replace(edit note, next))
     }
