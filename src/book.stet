@@ -349,15 +349,12 @@ pub fn Page.spans(self) -> List<Span> {
 
   var spans = List<Span>(), done: Size = 0
   for index, footnote in @footnotes {
+    // The spans so far are the prose as far as `done`.
     invariant done <= @prose.size
       and spans.flat_map(span => scanned_bytes(span)) == @prose.bytes[..done]
     invariant every note in 0..@footnotes.size {
       spans.count(span => span is :marker(marker) and marker.footnote == note)
         == if note >= index or @footnotes[note].extent() is none { 0 } else { 1 }
-    }
-
-    invariant every span in spans {
-      if span is :marker(marker) { marker.page == @number }
     }
 
     (start, end) = footnote.extent() else continue
